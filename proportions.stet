@@ -1,0 +1,3 @@
+// Reads ratios, odds, percentages, shares and splits as exact fractions.
+
+pub module
