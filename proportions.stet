@@ -5,5 +5,9 @@ pub module
 must only panic explicitly
 
 import ./values/fraction
+import ./values/percentage
+import ./values/share
 
 pub type Fraction = fraction.Fraction
+pub type Percentage = percentage.Percentage
+pub type Share = share.Share

@@ -31,7 +31,7 @@ pub fn Fraction.from_integer(take whole: Integer) -> Fraction {
   Fraction { numerator: whole, denominator: Integer.from_int(1) }
 }
 
-fn reduced(numerator: Integer, denominator: Integer) -> Fraction {
+pub fn reduced(numerator: Integer, denominator: Integer) -> Fraction {
   proved require denominator.value() > 0
   claim result.equals(numerator.value(), denominator.value())
 
@@ -109,6 +109,35 @@ pub fn Fraction.is_whole(self) -> Bool { @denominator.to_int() == 1 }
 
 // Returns the nearest float, or none if the fraction is too large for one.
 pub fn Fraction.to_float(self) -> F64? { @numerator.divide_to_float(@denominator) }
+
+// Writes the fraction with this many decimal places. It's the only text here that's rounded.
+pub fn Fraction.to_fixed(self, places: Size, rounding: Round = :half_up) -> Text {
+  scaled = @numerator.mul(power_of_ten(places))
+  rounded = scaled.div_rounded(@denominator, rounding) else panic("a denominator is never zero")
+  if places == 0 { return "{rounded}" }
+
+  digits = "{rounded.magnitude}".pad_start(places + 1, '0')
+  sign = if rounded.negative { "-" } else { "" }
+  "{sign}{digits.first_bytes(digits.size - places)}.{digits.last_bytes(places)}"
+}
+
+// Writes "0.375", or returns none if the decimal would never end.
+pub fn Fraction.to_decimal(self) -> Text? {
+  // A denominator has fewer factors of 2 or 5 than it has bits, so this many places are enough.
+  places = @denominator.magnitude.bit_length()
+  if not @mul(Fraction.from_integer(power_of_ten(places))).is_whole() { return none }
+  @to_fixed(places).without_trailing_zeros()
+}
+
+// Writes "12.5" where a decimal is exact, and otherwise "33 1/3" or "1/3".
+pub fn Fraction.to_plain(self) -> Text {
+  if @to_decimal() is some(decimal) { return decimal }
+  division = @numerator.div_rem_truncated(@denominator) else panic("a denominator is never zero")
+  if division.quotient.is_zero() { return "{self}" }
+  "{division.quotient} {division.remainder.magnitude}/{@denominator}"
+}
+
+pub fn power_of_ten(exponent: Size) -> Integer { Integer.from_int(10).pow(exponent) }
 
 // Writes "3/8", or "3" for a whole number.
 pub Fraction is Shown {

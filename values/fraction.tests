@@ -27,3 +27,26 @@ test "arithmetic can be undone, beyond the range of an Int" (
   expect left.compare(right) == left.sub(right).sign()
   if c != 0 { expect left.mul(right).div(right) == left }
 }
+
+test "a decimal is written only if it's exact" {
+  expect Fraction(3, 8).to_decimal() == "0.375"
+  expect Fraction(-1, 250).to_decimal() == "-0.004"
+  expect Fraction(1, 1024).to_decimal() == "0.0009765625"
+  expect Fraction(100).to_decimal() == "100"
+  expect Fraction(0).to_decimal() == "0"
+  expect Fraction(1, 3).to_decimal() is none
+}
+
+test "plain text falls back on a mixed number" {
+  expect Fraction(25, 2).to_plain() == "12.5"
+  expect Fraction(100, 3).to_plain() == "33 1/3"
+  expect Fraction(-100, 3).to_plain() == "-33 1/3"
+  expect Fraction(-1, 3).to_plain() == "-1/3"
+}
+
+test "a caller can ask for rounding" {
+  expect Fraction(2, 3).to_fixed(2) == "0.67"
+  expect Fraction(2, 3).to_fixed(2, :down) == "0.66"
+  expect Fraction(-5, 2).to_fixed(0) == "-3"
+  expect Fraction(-1, 1000).to_fixed(2) == "0.00"
+}
