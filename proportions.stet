@@ -4,6 +4,7 @@ pub module
 
 must only panic explicitly
 
+import ./refusal
 import ./values/fraction
 import ./values/percentage
 import ./values/share
@@ -11,3 +12,4 @@ import ./values/share
 pub type Fraction = fraction.Fraction
 pub type Percentage = percentage.Percentage
 pub type Share = share.Share
+pub type Refusal = refusal.Refusal

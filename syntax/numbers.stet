@@ -1,0 +1,91 @@
+// Reads a number that has no sign, such as 1,250.5 or 33 1/3.
+
+import big
+import system
+import unicode
+import ../refusal { Refusal }
+import ../values/fraction { Fraction, power_of_ten }
+import ./tokens { Tokens }
+
+// `is_fraction` is true of 1/2, which needs no unit to be a proportion, and false of 0.5 and 12
+// 1/2.
+pub data Number { value: Fraction, is_fraction: Bool = false }
+
+// What a slash between two numbers does: it divides in "1/2 : 1", and separates in "60/40".
+pub type Slash = divides | separates
+
+pub fn read_number(edit tokens: Tokens, slash: Slash = :divides) -> Number fails Refusal {
+  if accept_fraction_sign(edit tokens) is some(value) { return Number { value, is_fraction: true } }
+
+  first = read_numeral(edit tokens)
+  if slash == :divides
+      and tokens.peek() == "/"
+      and tokens.is_tight()
+      and is_numeral(tokens.peek(1)) {
+    tokens.skip()
+    value = first.div(read_numeral(edit tokens)) else fail :divides_by_zero
+    return Number { value, is_fraction: true }
+  }
+
+  if first.is_whole() and accept_mixed_part(edit tokens) is some(part) {
+    return Number { value: first.add(part) }
+  }
+
+  Number { value: first }
+}
+
+pub fn is_numeral(token: Str) -> Bool { token.bytes.last() is some('0'..='9') }
+
+fn read_numeral(edit tokens: Tokens) -> Fraction fails Refusal {
+  if not is_numeral(tokens.peek()) { fail tokens.unexpected() }
+  value = numeral_value(tokens.peek()) else fail :unclear_number(tokens.peek())
+  tokens.skip()
+  value
+}
+
+fn numeral_value(numeral: Str) -> Fraction? {
+  (whole, after_point) = numeral.cut('.')
+  decimals = after_point else ""
+  digits = try digits_value("{try without_grouping(whole)}{decimals}")
+  digits.div(Fraction.from_integer(power_of_ten(decimals.size)))
+}
+
+// Returns none unless the groups are thousands. A decimal comma isn't read, since whoever wrote
+// 12,5 and saw it accepted would next write 1,250 and get a thousand times what they meant.
+fn without_grouping(digits: Str) -> Text? {
+  groups = if digits.has(',') { digits.split(',').list() } else { digits.split(' ').list() }
+  if groups.size <= 1 { return digits }
+  if groups[0].size > 3 or groups[0].starts_with("0") { return none }
+  if groups[1..].any(group => group.size != 3) { return none }
+  groups.join("")
+}
+
+fn digits_value(digits: Str) -> Fraction? {
+  number = try big.Nat.parse_decimal(digits, system.no_limit)
+  Fraction.from_integer(number.to_integer())
+}
+
+// Reads a character such as ½.
+fn accept_fraction_sign(edit tokens: Tokens) -> Fraction? {
+  spelled_out = unicode.nfkd(tokens.peek())
+  (top, bottom) = spelled_out.cut_text("\u{2044}")
+  value = try proper_fraction(top, try bottom)
+  tokens.skip()
+  value
+}
+
+// Reads the end of "33⅓" or "33 1/3".
+fn accept_mixed_part(edit tokens: Tokens) -> Fraction? {
+  if accept_fraction_sign(edit tokens) is some(value) { return value }
+  if tokens.peek(1) != "/" or not tokens.is_tight(1) { return none }
+  value = try proper_fraction(tokens.peek(), tokens.peek(2))
+  tokens.skip(3)
+  value
+}
+
+fn proper_fraction(top: Str, bottom: Str) -> Fraction? {
+  // In "1 050/3000", the zero shows that the space was meant to group thousands.
+  if top.starts_with("0") { return none }
+  value = try (try digits_value(top)).div(try digits_value(bottom))
+  if value.compare(Fraction(1)) < 0 { value } else { none }
+}

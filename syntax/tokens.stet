@@ -1,0 +1,134 @@
+// Splits a text into words, numerals and signs, and steps through them.
+
+import unicode
+import ../refusal { Refusal }
+
+// `text` is in lower case, with typographic signs replaced by plain ones.
+pub data Token { text: Text, at: Size, follows_space: Bool }
+
+pub type Tokens { pub readonly all: List<Token>, position: Size = 0 }
+
+// Hyphens that only join words, as in "1-in-5". Any other may be a minus sign or a separator.
+const hyphenated: List<Text> = [
+  "-in-", "-to-", "-out-of-", "-basis", "-percent", "-per-cent", "-point", "odds-",
+]
+
+pub fn Tokens.new(source: Str) -> Tokens fails Refusal {
+  var lowered = source.lower_ascii()
+  for words in hyphenated { lowered = lowered.replace(words, words.replace("-", " ")) }
+
+  written = unicode.char_indices(lowered).list()
+  chars = written.map(((_, char)) => plain_form(char))
+  var all = List<Token>(), end = 0
+  for start, char in chars {
+    if start < end or char == ' ' { continue }
+    end = token_end(chars, start)
+
+    var text = ""
+    for inner in chars[start..end] { text.push_char(inner) }
+    all.push(Token { text, at: written[start].0, follows_space: chars.get(start - 1) == ' ' })
+  }
+
+  if all.is_empty() { fail :empty }
+  Tokens { all }
+}
+
+fn plain_form(char: Char) -> Char {
+  match char {
+    '\t' | '\n' | '\r' | '\u{a0}' | '\u{2000}'..='\u{200a}' | '\u{202f}' | '\u{3000}' => ' '
+    '\u{2010}'..='\u{2013}' | '−' => '-'
+    '∶' | '：' => ':'
+    '\u{2044}' | '\u{2215}' => '/'
+    '％' => '%'
+    else => char
+  }
+}
+
+fn token_end(chars: [Char], start: Size) -> Size {
+  require start < chars.size
+  claim start < result <= chars.size
+
+  is_word = unicode.is_letter(chars[start])
+  is_numeral = is_digit_at(chars, start) or chars[start] == '.' and is_digit_at(chars, start + 1)
+  for at in start + 1..chars.size {
+    continues = if is_word {
+      unicode.is_letter(chars[at])
+    } else {
+      is_numeral and is_in_numeral(chars, at)
+    }
+
+    if not continues { return at }
+  }
+
+  chars.size
+}
+
+// A comma between digits stays in the numeral, so that "12,5%" can't become a list of 12 and 5%.
+fn is_in_numeral(chars: [Char], at: Size) -> Bool {
+  require at < chars.size
+
+  match chars[at] {
+    '0'..='9' => true
+    '.' | ',' => is_digit_at(chars, at + 1)
+    // A space groups thousands in "25 000", but starts a fraction in "33 100/301".
+    ' ' => [1, 2, 3].all(ahead => is_digit_at(chars, at + ahead))
+      and chars.get(at + 4) is not some('0'..='9' | '/')
+    else => false
+  }
+}
+
+fn is_digit_at(chars: [Char], at: Int) -> Bool { chars.get(at) is some('0'..='9') }
+
+pub fn Tokens.is_done(self) -> Bool { @position >= @all.size }
+
+// Returns the text of the next token, or of one that many places later. Past the end, that's "".
+pub fn Tokens.peek(self, ahead: Size = 0) -> Str {
+  if @all.get(@position + ahead) is some(token) { token.text } else { "" }
+}
+
+// Says whether that token touches the ones on both sides, as the slash of "1/3" does.
+pub fn Tokens.is_tight(self, ahead: Size = 0) -> Bool {
+  at = @position + ahead
+  at + 1 < @all.size and not @all[at].follows_space and not @all[at + 1].follows_space
+}
+
+pub fn Tokens.skip(edit self, count: Size = 1) {
+  if @position + count > @all.size { panic("only tokens that were seen are skipped") }
+  @position += count
+}
+
+// Says whether these tokens come next. They're given with spaces between them.
+pub fn Tokens.is_at(self, spelling: Str) -> Bool {
+  for ahead, word in spelling.words().list() {
+    if @peek(ahead) != word { return false }
+  }
+
+  true
+}
+
+// Skips these tokens if they come next.
+pub fn Tokens.accept(edit self, spelling: Str) -> Bool {
+  if not @is_at(spelling) { return false }
+  @skip(spelling.words().list().size)
+  true
+}
+
+// Skips the first of the spellings that comes next, so list one before any that it starts with.
+pub fn Tokens.accept_any(edit self, spellings: [Str]) -> Bool {
+  for spelling in spellings {
+    if @accept(spelling) { return true }
+  }
+
+  false
+}
+
+// The refusal for a next token that has no place there.
+pub fn Tokens.unexpected(self) -> Refusal {
+  token = @all.get(@position) else return :incomplete
+  :unexpected(token.text, token.at)
+}
+
+// Words that are left over could change the meaning, as in "5% or more", so they're refused.
+pub fn Tokens.finish(self) fails Refusal {
+  if not @is_done() { fail @unexpected() }
+}
