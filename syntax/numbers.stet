@@ -1,10 +1,11 @@
-// Reads a number that has no sign, such as 1,250.5 or 33 1/3.
+// Reads a number that has no sign, such as 1,250.5, 33 1/3, two thirds or 1.5 million.
 
 import big
 import system
 import unicode
 import ../refusal { Refusal }
 import ../values/fraction { Fraction, power_of_ten }
+import ./number_words as words
 import ./tokens { Tokens }
 
 // `is_fraction` is true of 1/2, which needs no unit to be a proportion, and false of 0.5 and 12
@@ -15,9 +16,12 @@ pub data Number { value: Fraction, is_fraction: Bool = false }
 pub type Slash = divides | separates
 
 pub fn read_number(edit tokens: Tokens, slash: Slash = :divides) -> Number fails Refusal {
-  if accept_fraction_sign(edit tokens) is some(value) { return Number { value, is_fraction: true } }
+  if (accept_fraction_sign(edit tokens) else words.accept_fraction_words(edit tokens))
+      is some(value) {
+    return Number { value, is_fraction: true }
+  }
 
-  first = read_numeral(edit tokens)
+  first = words.accept_whole_words(edit tokens) else read_numeral(edit tokens)
   if slash == :divides
       and tokens.peek() == "/"
       and tokens.is_tight()
@@ -27,11 +31,24 @@ pub fn read_number(edit tokens: Tokens, slash: Slash = :divides) -> Number fails
     return Number { value, is_fraction: true }
   }
 
-  if first.is_whole() and accept_mixed_part(edit tokens) is some(part) {
-    return Number { value: first.add(part) }
+  if words.accept_denominator(edit tokens, first) is some(value) {
+    return Number { value, is_fraction: true }
   }
 
-  Number { value: first }
+  var value = first
+  if first.is_whole() and accept_mixed_part(edit tokens) is some(part) { value = value.add(part) }
+  Number { value: with_multiplier(edit tokens, value) }
+}
+
+// Reads the end of "1.5 million".
+fn with_multiplier(edit tokens: Tokens, count: Fraction) -> Fraction {
+  multiplier = words.Multiplier.from_name(tokens.peek()) else return count
+  factor = Fraction(multiplier.factor)
+
+  // "One million two million" is two numbers.
+  if count.compare(factor) >= 0 { return count }
+  tokens.skip()
+  count.mul(factor)
 }
 
 pub fn is_numeral(token: Str) -> Bool { token.bytes.last() is some('0'..='9') }
@@ -74,9 +91,17 @@ fn accept_fraction_sign(edit tokens: Tokens) -> Fraction? {
   value
 }
 
-// Reads the end of "33⅓" or "33 1/3".
+// Reads the end of "33⅓", "33 1/3", "two and a half" or "two point five".
 fn accept_mixed_part(edit tokens: Tokens) -> Fraction? {
   if accept_fraction_sign(edit tokens) is some(value) { return value }
+  if words.accept_decimal_words(edit tokens) is some(value) { return value }
+  if tokens.peek() == "and" {
+    return tokens.attempt((edit ahead) => {
+      ahead.skip()
+      words.accept_fraction_words(edit ahead)
+    })
+  }
+
   if tokens.peek(1) != "/" or not tokens.is_tight(1) { return none }
   value = try proper_fraction(tokens.peek(), tokens.peek(2))
   tokens.skip(3)

@@ -122,6 +122,14 @@ pub fn Tokens.accept_any(edit self, spellings: [Str]) -> Bool {
   false
 }
 
+// Runs `reader`, and goes back to where it started if that finds nothing.
+pub fn Tokens.attempt<T: Owned>(edit self, reader: fn(edit Tokens) -> T?) -> T? {
+  start = @position
+  found = reader(edit self)
+  if found is none { @position = start }
+  found
+}
+
 // The refusal for a next token that has no place there.
 pub fn Tokens.unexpected(self) -> Refusal {
   token = @all.get(@position) else return :incomplete
