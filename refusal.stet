@@ -6,6 +6,7 @@ pub type Refusal =
   | unexpected(found: Text, at: Size)  // `at` counts bytes from the start of the text.
   | unclear_number(Text)
   | divides_by_zero
+  | wrong_kind
 
 pub Refusal is Shown {
   fn text(self) -> Text {
@@ -15,6 +16,7 @@ pub Refusal is Shown {
       :unexpected(found, _) => "didn't expect \"{found}\""
       :unclear_number(written) => "can't tell what number \"{written}\" means"
       :divides_by_zero => "it divides by zero"
+      :wrong_kind => "that's another kind of proportion than the one that's expected here"
     }
   }
 }

@@ -1,0 +1,26 @@
+// What a text means in a field that expects a percentage.
+
+import ../reading { Reading, Rival }
+import ../refusal { Refusal }
+import ../syntax/quantities { Quantity, Unit }
+import ../values/fraction { Fraction }
+import ../values/percentage { Percentage }
+
+pub fn of_quantity(quantity: Quantity) -> Reading<Percentage> fails Refusal {
+  unit = quantity.unit else return of_bare_number(quantity.number)
+
+  // Points only ever measure a change.
+  if unit == :percentage_points { fail :wrong_kind }
+  Reading { value: Percentage { fraction: unit.times(quantity.number) }, meaning: :in_its_unit }
+}
+
+// 12.5 is 12.5%. So 0.5 is 0.5%, though its writer may have meant a half.
+fn of_bare_number(number: Fraction) -> Reading<Percentage> {
+  could_be_share = number.sign() > 0 and number.compare(Fraction(1)) <= 0
+  rival = Rival { value: Percentage { fraction: number }, meaning: :as_fraction }
+  Reading {
+    value: Percentage { fraction: Unit.percent.times(number) },
+    meaning: :as_percent,
+    rivals: if could_be_share { [rival] } else { [] },
+  }
+}

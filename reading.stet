@@ -1,0 +1,29 @@
+// What a reader returns.
+
+// A way of understanding a text.
+pub table Meaning | description: Str {
+  part_to_part    | "part to part"
+  part_to_whole   | "part to whole"
+  in_its_unit     | "in its own unit"
+  as_percent      | "in percent"
+  as_fraction     | "as a fraction of one"
+}
+
+pub data Reading<T: Owned> {
+  value: T,
+  meaning: Meaning,
+
+  // What else the writer could have meant. None of these equals `value`.
+  rivals: List<Rival<T>> = [],
+}
+
+pub data Rival<T: Owned> { value: T, meaning: Meaning }
+
+// Converts the value and its rivals to another kind of proportion.
+pub fn Reading.map<T: Owned, U: Owned>(self, convert: fn(T) -> U) -> Reading<U> {
+  Reading {
+    value: convert(@value),
+    meaning: @meaning,
+    rivals: @rivals.map(rival => Rival { value: convert(rival.value), meaning: rival.meaning }),
+  }
+}

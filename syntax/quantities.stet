@@ -1,0 +1,61 @@
+// Reads a number with its sign and its unit, such as -12.5% or 40 basis points.
+
+import ../refusal { Refusal }
+import ../values/fraction { Fraction }
+import ./numbers { Number, Slash, read_number }
+import ./tokens { Tokens }
+
+// `wholes` is the unit of a fraction that stands alone, such as "two thirds".
+pub table Unit      | per_whole: Int {
+  wholes            | 1
+  percent           | 100
+  percentage_points | 100
+  per_mille         | 1_000
+  basis_points      | 10_000
+  per_million       | 1_000_000
+  per_billion       | 1_000_000_000
+}
+
+// A bare number, such as 0.2, has no unit.
+pub data Quantity { number: Fraction, unit: Unit? }
+
+// Returns that many of this unit, as a fraction of one.
+pub fn Unit.times(self, number: Fraction) -> Fraction {
+  claim result.equals(number.top(), number.bottom() * @per_whole)
+
+  number.mul(Fraction(1, @per_whole))
+}
+
+pub fn read_quantity(edit tokens: Tokens, slash: Slash = :divides) -> Quantity fails Refusal {
+  is_negative = tokens.peek() == "-"
+  _ = tokens.accept_any(["-", "+"])
+  number = read_number(edit tokens, slash)
+  unit = unit_of(edit tokens, number)
+  Quantity { number: if is_negative { number.value.neg() } else { number.value }, unit }
+}
+
+fn unit_of(edit tokens: Tokens, number: Number) -> Unit? {
+  if not number.is_fraction { return accept_unit(edit tokens) }
+
+  // As in "half a percent" and "a tenth of 1%".
+  unit = tokens.attempt((edit ahead) => {
+    _ = ahead.accept_any(["a", "of a", "of one", "of 1"])
+    accept_unit(edit ahead)
+  })
+
+  unit else Unit.wholes
+}
+
+fn accept_unit(edit tokens: Tokens) -> Unit? {
+  points = ["point", "points", "pt", "pts"]
+  if tokens.accept_any(["%", "percent", "per cent", "pct", "percentage"]) {
+    return if tokens.accept_any(points) { :percentage_points } else { :percent }
+  }
+
+  if tokens.accept_any(points) or tokens.accept_any(["pp", "p . p ."]) { return :percentage_points }
+  if tokens.accept_any(["‰", "per mille", "permille", "per mil"]) { return :per_mille }
+  if tokens.accept_any(["‱", "basis point", "basis points", "bp", "bps"]) { return :basis_points }
+  if tokens.accept("ppm") { return :per_million }
+  if tokens.accept("ppb") { return :per_billion }
+  none
+}
