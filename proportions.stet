@@ -5,10 +5,10 @@ pub module
 must only panic explicitly
 
 import ./fields/percentages
+import ./fields/shares
 import ./reading
 import ./refusal
-import ./syntax/quantities
-import ./syntax/tokens { Tokens }
+import ./syntax/phrases
 import ./values/fraction
 import ./values/percentage
 import ./values/share
@@ -20,12 +20,17 @@ pub type Refusal = refusal.Refusal
 pub type Reading<T: Owned> = reading.Reading<T>
 pub type Rival<T: Owned> = reading.Rival<T>
 pub type Meaning = reading.Meaning
+pub type Comparison = shares.Comparison
 
-// Reads a rate of any sign and size, such as "12.5%", "150 percent" or "-40 basis points". A bare
-// number is in percent.
-pub fn read_percentage(text: Str) -> Reading<Percentage> fails Refusal {
-  var tokens = Tokens(text)
-  quantity = quantities.read_quantity(edit tokens)
-  tokens.finish()
-  percentages.of_quantity(quantity)
+// Reads a part of a whole, such as "one in five", "one to four", "20%" or "0.2". A colon form is
+// refused as ambiguous, unless `compares` or its own wording says what it compares.
+pub fn read_share(text: Str, compares: Comparison? = none) -> Reading<Share> fails Refusal {
+  shares.interpret(phrases.parse(text), compares)
+}
+
+// Reads a rate of any sign and size, such as "12.5%", "150 percent" or "-40 basis points", or any
+// share. A bare number is in percent.
+pub fn read_percentage(text: Str, compares: Comparison? = none) -> Reading<Percentage>
+    fails Refusal {
+  percentages.interpret(phrases.parse(text), compares)
 }

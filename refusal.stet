@@ -1,5 +1,8 @@
 // Why a text wasn't read. Each message is meant for the person who wrote the text.
 
+import ./reading { Rival }
+import ./values/share { Share }
+
 pub type Refusal =
   | empty
   | incomplete
@@ -7,6 +10,9 @@ pub type Refusal =
   | unclear_number(Text)
   | divides_by_zero
   | wrong_kind
+  | missing_unit
+  | out_of_range
+  | ambiguous(List<Rival<Share>>)  // Holds the readings to choose from.
 
 pub Refusal is Shown {
   fn text(self) -> Text {
@@ -17,6 +23,13 @@ pub Refusal is Shown {
       :unclear_number(written) => "can't tell what number \"{written}\" means"
       :divides_by_zero => "it divides by zero"
       :wrong_kind => "that's another kind of proportion than the one that's expected here"
+      :missing_unit => "it needs a unit, such as %"
+      :out_of_range => "it's out of range for this kind of proportion"
+      :ambiguous(readings) => {
+        offers = readings.map(each => "{each.value} ({each.meaning.description})")
+        ending = if offers.is_empty() { "" } else { ", and could mean {offers.join(" or ")}" }
+        "it doesn't say what it compares{ending}"
+      }
     }
   }
 }

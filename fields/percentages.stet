@@ -2,11 +2,22 @@
 
 import ../reading { Reading, Rival }
 import ../refusal { Refusal }
+import ../syntax/phrases { Phrase }
 import ../syntax/quantities { Quantity, Unit }
 import ../values/fraction { Fraction }
 import ../values/percentage { Percentage }
+import ./shares { Comparison }
 
-pub fn of_quantity(quantity: Quantity) -> Reading<Percentage> fails Refusal {
+pub fn interpret(phrase: Phrase, compares: Comparison?) -> Reading<Percentage> fails Refusal {
+  if phrase is :quantity(quantity) { return of_quantity(quantity) }
+  if phrase is :terms(terms) and terms.plain_fraction() is some(fraction) {
+    return Reading { value: Percentage { fraction }, meaning: :as_fraction }
+  }
+
+  shares.interpret(phrase, compares).map(share => share.percentage())
+}
+
+fn of_quantity(quantity: Quantity) -> Reading<Percentage> fails Refusal {
   unit = quantity.unit else return of_bare_number(quantity.number)
 
   // Points only ever measure a change.

@@ -1,0 +1,80 @@
+// What a text means in a field that expects a share.
+
+import ../reading { Meaning, Reading, Rival }
+import ../refusal { Refusal }
+import ../syntax/phrases { Phrase, Terms }
+import ../syntax/quantities { Quantity, Unit }
+import ../values/fraction { Fraction }
+import ../values/share { Share }
+
+// What a field's colon forms compare. 1:4 is a fifth if it's part to part, and a quarter if it's
+// part to whole.
+pub table Comparison | meaning: Meaning {
+  part_to_part       | :part_to_part
+  part_to_whole      | :part_to_whole
+}
+
+pub fn interpret(phrase: Phrase, compares: Comparison?) -> Reading<Share> fails Refusal {
+  match phrase {
+    :quantity(quantity) => of_quantity(quantity)
+    :terms(terms) => choose(terms, options(terms, compares))
+  }
+}
+
+// The meanings that some terms could have, and the one that the wording or the caller picked.
+pub data Options { picked: Meaning?, possible: List<Meaning> = [] }
+
+fn options(terms: Terms, compares: Comparison?) -> Options {
+  up_to_caller = Options { picked: compares?.meaning, possible: [:part_to_part, :part_to_whole] }
+  match terms.joiner {
+    :colon | :dash => up_to_caller
+    :to => Options { picked: :part_to_part }
+    :out_of => Options { picked: :part_to_whole }
+    // 40/60 is as likely to be a split as a fraction.
+    :slash => if terms.looks_like_split() {
+      up_to_caller
+    } else {
+      Options { picked: :part_to_whole }
+    }
+  }
+}
+
+// Reads two terms with the meaning that was picked. If none was, it refuses them even when only one
+// meaning gives a share: 3:2 can't be part to whole, but it may still be a scale or a gear ratio.
+pub fn choose(terms: Terms, among: Options) -> Reading<Share> fails Refusal {
+  [first, second] = terms.numbers else fail :wrong_kind
+  readings = among.possible.filter_map(meaning => {
+    Rival { value: try share_as(meaning, first, second), meaning }
+  })
+
+  if among.picked is none and not readings.is_empty() { fail :ambiguous(readings) }
+  meaning = among.picked else fail :out_of_range
+  value = share_as(meaning, first, second) else fail :out_of_range
+  Reading { value, meaning, rivals: readings.filter(rival => rival.value != value) }
+}
+
+fn share_as(meaning: Meaning, first: Fraction, second: Fraction) -> Share? {
+  match meaning {
+    :part_to_part => Share.part_to_part(first, second)
+    :part_to_whole => Share.part_to_whole(first, second)
+    else => none
+  }
+}
+
+pub fn of_quantity(quantity: Quantity) -> Reading<Share> fails Refusal {
+  unit = quantity.unit else return of_bare_number(quantity.number)
+  if unit == :percentage_points { fail :wrong_kind }
+  value = Share.of(unit.times(quantity.number)) else fail :out_of_range
+  Reading { value, meaning: :in_its_unit }
+}
+
+// 0.2 is a fifth, though its writer may have meant 0.2%.
+fn of_bare_number(number: Fraction) -> Reading<Share> fails Refusal {
+  in_percent = Share.of(Unit.percent.times(number)) else fail :out_of_range
+
+  // If 2 were 2% while 1 is the whole, a column of percentages would be misread only here and
+  // there.
+  value = Share.of(number) else fail :missing_unit
+  rival = Rival { value: in_percent, meaning: :as_percent }
+  Reading { value, meaning: :as_fraction, rivals: if in_percent == value { [] } else { [rival] } }
+}

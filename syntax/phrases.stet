@@ -1,0 +1,101 @@
+// Parses a text into its numbers and what its wording says about them. What they then mean depends
+// on the field, which is left to fields/.
+
+import ../refusal { Refusal }
+import ../values/fraction { Fraction }
+import ./numbers { Slash, is_numeral, read_number }
+import ./quantities { Quantity, read_quantity }
+import ./tokens { Tokens }
+
+pub type Phrase = quantity(Quantity) | terms(Terms)
+
+// Two or more numbers that are compared, as in "3:2", "one to four" and "one in five".
+pub data Terms { numbers: List<Fraction>, joiner: Joiner }
+
+pub type Joiner = colon | to | out_of | slash | dash
+
+pub fn parse(text: Str) -> Phrase fails Refusal {
+  tokens = Tokens(text)
+
+  // Slashes separate terms where they can, as in "3/1". Otherwise they divide, as in "1/2 : 3".
+  parse_with(tokens, :separates) catch _ { parse_with(tokens, :divides) }
+}
+
+fn parse_with(take tokens: Tokens, slash: Slash) -> Phrase fails Refusal {
+  var ahead = copy tokens
+  _ = read_quantity(edit ahead, slash)
+  phrase: Phrase = if accept_joiner(edit ahead) is some(joiner) {
+    :terms(read_terms(edit tokens, joiner, slash))
+  } else {
+    :quantity(read_quantity(edit tokens, slash))
+  }
+
+  tokens.finish()
+  phrase
+}
+
+fn read_terms(edit tokens: Tokens, joiner: Joiner, slash: Slash) -> Terms fails Refusal {
+  refuse_dotted_thousands(tokens)
+
+  var numbers: List<Fraction> = [read_number(edit tokens, slash).value]
+  for _ in 0..tokens.all.size {
+    if not accept_same_joiner(edit tokens, joiner) { break }
+    numbers.push(read_number(edit tokens, slash).value)
+    if joiner == :out_of { break }
+  }
+
+  if numbers.size < 2 { fail tokens.unexpected() }
+  Terms { numbers, joiner }
+}
+
+fn accept_joiner(edit tokens: Tokens) -> Joiner? {
+  if tokens.accept(":") { return :colon }
+  if tokens.accept("/") { return :slash }
+  if tokens.accept("-") { return :dash }
+  if tokens.accept_any(["to every", "to", "for every", "for each"]) { return :to }
+  if tokens.accept_any(["in every", "in", "out of every", "out of", "of every", "per"]) {
+    return :out_of
+  }
+
+  none
+}
+
+fn accept_same_joiner(edit tokens: Tokens, joiner: Joiner) -> Bool {
+  found = tokens.attempt((edit ahead) => if accept_joiner(edit ahead) == joiner {
+    some(joiner)
+  } else {
+    none
+  })
+
+  found is not none
+}
+
+// Much of Europe writes 1:25,000 as 1:25.000, which would be read as 1:25. Nobody needs the last
+// zero in a decimal, unless it lines up with another, as in 1.000:1.618.
+fn refuse_dotted_thousands(tokens: Tokens) fails Refusal {
+  decimals = tokens.all.filter(token => is_numeral(token.text) and token.text.has('.'))
+  if decimals.first() is some(first) and decimals.all(token => looks_grouped(token.text)) {
+    fail :unclear_number(first.text)
+  }
+}
+
+fn looks_grouped(numeral: Str) -> Bool {
+  (whole, after_point) = numeral.cut('.')
+  decimals = after_point else return false
+  1 <= whole.size <= 3
+    and not whole.starts_with("0")
+    and decimals.size == 3
+    and decimals.ends_with("0")
+}
+
+// Says whether these are two numbers that total 100, as in 60/40 and fifty-fifty.
+pub fn Terms.looks_like_split(self) -> Bool {
+  @numbers is [first, second] and first.add(second) == Fraction(100)
+}
+
+// Returns the value of terms such as 3/2, which have nothing to show that they aren't a fraction.
+pub fn Terms.plain_fraction(self) -> Fraction? {
+  if @joiner != :slash or @looks_like_split() { return none }
+  [top, bottom] = @numbers else return none
+  top.div(bottom)
+}

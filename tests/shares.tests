@@ -1,0 +1,87 @@
+import proportions { Comparison, Fraction, read_percentage, read_share }
+import ./helpers { summary }
+
+fn share(text: Str, compares: Comparison? = none) -> Text { summary(read_share(text, compares)) }
+
+fn complaint(text: Str) -> Text {
+  share(text) catch refusal { "{refusal}" }
+}
+
+test "one in five and one to four give the same share, whatever the field says of colons" {
+  compares = each(none, some(Comparison.part_to_part), some(Comparison.part_to_whole))
+  text = each(
+    "one in five",
+    "one to four",
+    "1-in-5",
+    "2 out of every 10",
+    "1 for every 4",
+    "1/5",
+    "a fifth",
+    "20%",
+    "200 per thousand",
+    "½ to 2",
+    "1/2 in 2 1/2",
+    "2,000 bps",
+  )
+  expect read_share(text, compares).value.fraction == Fraction(1, 5)
+}
+
+test "so does any other such pair" (part: u32, others: u32) {
+  whole = Int(part) + others
+  if whole == 0 {
+    expect read_share(each("0 to 0", "0 in 0")) fails :out_of_range
+    return
+  }
+
+  expect read_share("{part} to {others}").value.fraction == Fraction(part, whole)
+  expect read_share("{part} in {whole}").value.fraction == Fraction(part, whole)
+}
+
+test "a colon form is refused if nobody says what it compares" (first: u32, second: u32) {
+  text = "{first}{each(":", " : ", "∶", "：")}{Int(second) + 1}"
+  expect read_share(text) fails :ambiguous(_)
+  expect read_percentage(text) fails :ambiguous(_)
+}
+
+test "the refusal offers the readings" {
+  start = "it doesn't say what it compares, and could mean"
+  expect complaint("1:4") == "{start} 1 in 5 (part to part) or 1 in 4 (part to whole)"
+  expect complaint("3:2") == "{start} 3 in 5 (part to part)"
+}
+
+test "the caller can say what a colon compares, and gets the other reading as a rival" {
+  expect share("1:4", :part_to_part) == "1 in 5, or 1 in 4 (part to whole)"
+  expect share("1:4", :part_to_whole) == "1 in 4, or 1 in 5 (part to part)"
+  expect share("3:2", :part_to_part) == "3 in 5"
+  expect share("0:4", :part_to_part) == "0 in 1"
+  expect share("3:2", :part_to_whole) fails :out_of_range
+  expect summary(read_percentage("1:4", :part_to_part)) == "20%, or 25% (part to whole)"
+}
+
+test "a slash is a fraction, unless it looks like a split" {
+  expect share(each("1/4", "1 / 4"), :part_to_part) == "1 in 4"
+  expect share(each("50/50", "40/60")) fails :ambiguous([_, _])
+  expect share("40/60", :part_to_part) == "2 in 5, or 2 in 3 (part to whole)"
+}
+
+test "a bare number is a fraction of one" {
+  expect share("0.2") == "1 in 5, or 1 in 500 (in percent)"
+  expect share("0") == "0 in 1"
+  expect share("20") fails :missing_unit
+}
+
+test "what isn't a share is refused" {
+  expect share(each("6 in 5", "101%", "-1%", "-0.1", "1/0", "0:0", "5/4")) fails :out_of_range
+  expect share(each("1:2:3", "2 points"), :part_to_part) fails :wrong_kind
+  expect share(each("1 in 5 in 9", "1:2 to 3", "-1:4", "1:-4", "10% to 20%")) fails :unexpected(
+    _, _,
+  )
+  expect share("one in") fails :incomplete
+}
+
+test "a point that may group thousands is refused" {
+  expect share("1 in 10.000") fails :unclear_number("10.000")
+  expect share("1 in 2.5") == "2 in 5"
+  expect share("1.000 in 3.125") == "8 in 25"
+  expect share("5.000%") == "1 in 20"
+}
