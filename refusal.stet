@@ -13,6 +13,7 @@ pub type Refusal =
   | missing_unit
   | out_of_range
   | ambiguous(List<Rival<Share>>)  // Holds the readings to choose from.
+  | contradictory
 
 pub Refusal is Shown {
   fn text(self) -> Text {
@@ -30,6 +31,7 @@ pub Refusal is Shown {
         ending = if offers.is_empty() { "" } else { ", and could mean {offers.join(" or ")}" }
         "it doesn't say what it compares{ending}"
       }
+      :contradictory => "its words contradict each other"
     }
   }
 }

@@ -4,6 +4,7 @@ import ../reading { Meaning, Reading, Rival }
 import ../refusal { Refusal }
 import ../syntax/phrases { Phrase, Terms }
 import ../syntax/quantities { Quantity, Unit }
+import ../syntax/wording { looks_like_split }
 import ../values/fraction { Fraction }
 import ../values/share { Share }
 
@@ -26,15 +27,18 @@ pub data Options { picked: Meaning?, possible: List<Meaning> = [] }
 
 fn options(terms: Terms, compares: Comparison?) -> Options {
   up_to_caller = Options { picked: compares?.meaning, possible: [:part_to_part, :part_to_whole] }
-  match terms.joiner {
-    :colon | :dash => up_to_caller
-    :to => Options { picked: :part_to_part }
-    :out_of => Options { picked: :part_to_whole }
-    // 40/60 is as likely to be a split as a fraction.
-    :slash => if terms.looks_like_split() {
-      up_to_caller
-    } else {
-      Options { picked: :part_to_whole }
+  match terms.wording {
+    :says(meaning) => Options { picked: meaning }
+    :doubtful => up_to_caller
+    :silent => match terms.joiner {
+      :colon => up_to_caller
+      :to => Options { picked: :part_to_part }
+      :out_of | :slash => Options { picked: :part_to_whole }
+      :dash => {
+        // 60-40 is a split, but 10-20 may be a range.
+        is_parts = compares == :part_to_part or looks_like_split(terms.numbers)
+        Options { picked: if is_parts { :part_to_part } else { none }, possible: [:part_to_part] }
+      }
     }
   }
 }

@@ -3,16 +3,16 @@
 
 import ../refusal { Refusal }
 import ../values/fraction { Fraction }
+import ./cues { read_closing, read_opening }
 import ./numbers { Slash, is_numeral, read_number }
 import ./quantities { Quantity, read_quantity }
 import ./tokens { Tokens }
+import ./wording { Joiner, Wording, wording_of }
 
 pub type Phrase = quantity(Quantity) | terms(Terms)
 
 // Two or more numbers that are compared, as in "3:2", "one to four" and "one in five".
-pub data Terms { numbers: List<Fraction>, joiner: Joiner }
-
-pub type Joiner = colon | to | out_of | slash | dash
+pub data Terms { numbers: List<Fraction>, joiner: Joiner, wording: Wording }
 
 pub fn parse(text: Str) -> Phrase fails Refusal {
   tokens = Tokens(text)
@@ -22,19 +22,28 @@ pub fn parse(text: Str) -> Phrase fails Refusal {
 }
 
 fn parse_with(take tokens: Tokens, slash: Slash) -> Phrase fails Refusal {
-  var ahead = copy tokens
-  _ = read_quantity(edit ahead, slash)
-  phrase: Phrase = if accept_joiner(edit ahead) is some(joiner) {
-    :terms(read_terms(edit tokens, joiner, slash))
-  } else {
-    :quantity(read_quantity(edit tokens, slash))
+  opening = read_opening(edit tokens)
+  joiner = first_joiner(tokens, slash) else {
+    quantity = read_quantity(edit tokens, slash)
+    _ = read_closing(edit tokens)
+    tokens.finish()
+    return :quantity(quantity)
   }
 
+  numbers = read_terms(edit tokens, joiner, slash)
+  cues = opening + read_closing(edit tokens)
   tokens.finish()
-  phrase
+  :terms(Terms { numbers, joiner, wording: wording_of(numbers, joiner, cues) })
 }
 
-fn read_terms(edit tokens: Tokens, joiner: Joiner, slash: Slash) -> Terms fails Refusal {
+// Returns the joiner that follows the first number, or none if that stands alone.
+fn first_joiner(tokens: Tokens, slash: Slash) -> Joiner? fails Refusal {
+  var ahead = copy tokens
+  _ = read_quantity(edit ahead, slash)
+  accept_joiner(edit ahead)
+}
+
+fn read_terms(edit tokens: Tokens, joiner: Joiner, slash: Slash) -> List<Fraction> fails Refusal {
   refuse_dotted_thousands(tokens)
 
   var numbers: List<Fraction> = [read_number(edit tokens, slash).value]
@@ -45,7 +54,7 @@ fn read_terms(edit tokens: Tokens, joiner: Joiner, slash: Slash) -> Terms fails 
   }
 
   if numbers.size < 2 { fail tokens.unexpected() }
-  Terms { numbers, joiner }
+  numbers
 }
 
 fn accept_joiner(edit tokens: Tokens) -> Joiner? {
@@ -88,14 +97,9 @@ fn looks_grouped(numeral: Str) -> Bool {
     and decimals.ends_with("0")
 }
 
-// Says whether these are two numbers that total 100, as in 60/40 and fifty-fifty.
-pub fn Terms.looks_like_split(self) -> Bool {
-  @numbers is [first, second] and first.add(second) == Fraction(100)
-}
-
 // Returns the value of terms such as 3/2, which have nothing to show that they aren't a fraction.
 pub fn Terms.plain_fraction(self) -> Fraction? {
-  if @joiner != :slash or @looks_like_split() { return none }
+  if @joiner != :slash or @wording != :silent { return none }
   [top, bottom] = @numbers else return none
   top.div(bottom)
 }

@@ -85,3 +85,37 @@ test "a point that may group thousands is refused" {
   expect share("1.000 in 3.125") == "8 in 25"
   expect share("5.000%") == "1 in 20"
 }
+
+test "the wording can say what a colon compares, and that overrides the field" {
+  compares = each(none, some(Comparison.part_to_part), some(Comparison.part_to_whole))
+  for text in ["mix 1:4", "a 1:4 mixture (by volume)", "Mixing ratio: 1:4", "1:4, part-to-part"] {
+    expect share(text, compares) == "1 in 5"
+  }
+
+  for text in ["1:4 (part to whole)", "1:4 of the total", "part:whole = 1:4", "mixed 1 in 4"] {
+    expect share(text, compares) == "1 in 4"
+  }
+}
+
+test "wording that's used both ways settles nothing" {
+  text = each("a 1:4 risk", "ratio of 1:4", "1:4 dilution", "dilute 1 to 4", "1:4 by weight")
+  expect share(text) fails :ambiguous([_, _])
+  expect share(text, :part_to_whole) == "1 in 4, or 1 in 5 (part to part)"
+}
+
+test "a share can come with the usual words around it" {
+  expect share(each("a one in five chance", "a 20% share", "the risk is 1/5")) == "1 in 5"
+  expect share("one in a million") == "1 in 1000000"
+  expect share("1 in 5 dilution") == "1 in 5"
+  expect share(each("1:4 (mix", "1:4,", "1:4 ()")) fails :unexpected(_, _)
+}
+
+test "a dash is part to part if it looks like a split, or the caller says so" {
+  expect share(each("fifty-fifty", "50-50", "a 50/50 split"), :part_to_whole) == "1 in 2"
+  expect share("10-20") fails :ambiguous(_)
+  expect read_share("10-20", :part_to_part).value.fraction == Fraction(1, 3)
+}
+
+test "wording that says two things is refused" {
+  expect share(each("part to part 1:4 part to whole", "1 in 5, part to part")) fails :contradictory
+}

@@ -1,0 +1,73 @@
+// The words around a proportion that hint at its meaning, as in "mix 1:4" and "1:4 (part to
+// whole)".
+
+import ./number_words as words
+import ./tokens { Tokens }
+
+pub type Cue = part_to_part | part_to_whole | mix | dilution | chance | ratio | neutral
+
+// A spelling comes before any that it starts with.
+const spellings: List<(Text, Cue)> = [
+  ("part to part", :part_to_part),
+  ("part : part", :part_to_part),
+  ("part to whole", :part_to_whole),
+  ("part : whole", :part_to_whole),
+  ("part to total", :part_to_whole),
+  ("of the whole", :part_to_whole),
+  ("of the total", :part_to_whole),
+  ("mix", :mix),
+  ("mixed", :mix),
+  ("mixing", :mix),
+  ("mixture", :mix),
+  ("blend", :mix),
+  ("split", :mix),
+  ("dilution", :dilution),
+  ("dilute", :dilution),
+  ("diluted", :dilution),
+  ("chance", :chance),
+  ("risk", :chance),
+  ("probability", :chance),
+  ("ratio", :ratio),
+  ("share", :neutral),
+  ("proportion", :neutral),
+  ("by volume", :neutral),
+  ("by weight", :neutral),
+]
+
+// Reads the start of "a 1 in 5 chance" or "the ratio is 3:2".
+pub fn read_opening(edit tokens: Tokens) -> List<Cue> {
+  if not starts_with_number(tokens) { _ = tokens.accept_any(["a", "an", "the"]) }
+  cues = read_cues(edit tokens)
+  if not cues.is_empty() { _ = tokens.accept_any(["of", "at", "is", "are", ":", "="]) }
+  cues
+}
+
+// Reads the end of "1:4 mix", "1:4, part to part" or "1:4 (by volume)".
+pub fn read_closing(edit tokens: Tokens) -> List<Cue> {
+  cues = read_cues(edit tokens)
+  aside = tokens.attempt((edit ahead) => {
+    in_brackets = ahead.accept("(")
+    if not in_brackets and not ahead.accept(",") { return none }
+    inner = read_cues(edit ahead)
+    if inner.is_empty() or in_brackets and not ahead.accept(")") { none } else { some(inner) }
+  })
+
+  if aside is some(more) { cues + more } else { cues }
+}
+
+// The article is part of the number in "a third" and "a million".
+fn starts_with_number(tokens: Tokens) -> Bool {
+  var ahead = copy tokens
+  (words.accept_fraction_words(edit ahead) else words.accept_whole_words(edit ahead)) is not none
+}
+
+fn read_cues(edit tokens: Tokens) -> List<Cue> {
+  var cues = List<Cue>()
+  for _ in 0..tokens.all.size {
+    (spelling, cue) = spellings.first_where(((each, _)) => tokens.is_at(each)) else break
+    _ = tokens.accept(spelling)
+    cues.push_unique(cue)
+  }
+
+  cues
+}
