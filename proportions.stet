@@ -4,12 +4,14 @@ pub module
 
 must only panic explicitly
 
+import ./fields/chances
 import ./fields/percentages
 import ./fields/shares
 import ./reading
 import ./refusal
 import ./syntax/phrases
 import ./values/fraction
+import ./values/odds
 import ./values/percentage
 import ./values/share
 
@@ -21,6 +23,8 @@ pub type Reading<T: Owned> = reading.Reading<T>
 pub type Rival<T: Owned> = reading.Rival<T>
 pub type Meaning = reading.Meaning
 pub type Comparison = shares.Comparison
+pub type Odds = odds.Odds
+pub type Direction = chances.Direction
 
 // Reads a part of a whole, such as "one in five", "one to four", "20%" or "0.2". A colon form is
 // refused as ambiguous, unless `compares` or its own wording says what it compares.
@@ -33,4 +37,10 @@ pub fn read_share(text: Str, compares: Comparison? = none) -> Reading<Share> fai
 pub fn read_percentage(text: Str, compares: Comparison? = none) -> Reading<Percentage>
     fails Refusal {
   percentages.interpret(phrases.parse(text), compares)
+}
+
+// Reads odds, such as "3 to 1 against", "2/1 on" or "evens", or a chance, such as "one in four". A
+// bare "3 to 1" is refused as ambiguous, unless `direction` says which way it runs.
+pub fn read_odds(text: Str, direction: Direction? = none) -> Reading<Odds> fails Refusal {
+  chances.interpret(phrases.parse(text), direction)
 }

@@ -4,6 +4,9 @@
 pub table Meaning | description: Str {
   part_to_part    | "part to part"
   part_to_whole   | "part to whole"
+  odds_against    | "odds against"
+  odds_in_favor   | "odds in favor"
+  odds_on         | "odds on"
   in_its_unit     | "in its own unit"
   as_percent      | "in percent"
   as_fraction     | "as a fraction of one"

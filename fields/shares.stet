@@ -29,15 +29,22 @@ fn options(terms: Terms, compares: Comparison?) -> Options {
   up_to_caller = Options { picked: compares?.meaning, possible: [:part_to_part, :part_to_whole] }
   match terms.wording {
     :says(meaning) => Options { picked: meaning }
+    :odds => Options {
+      picked: if terms.is_even() { :odds_against } else { none },
+      possible: [:odds_against, :odds_in_favor],
+    }
     :doubtful => up_to_caller
     :silent => match terms.joiner {
       :colon => up_to_caller
-      :to => Options { picked: :part_to_part }
+      :to => Options { picked: :part_to_part, possible: [:odds_against] }
       :out_of | :slash => Options { picked: :part_to_whole }
       :dash => {
         // 60-40 is a split, but 10-20 may be a range.
         is_parts = compares == :part_to_part or looks_like_split(terms.numbers)
-        Options { picked: if is_parts { :part_to_part } else { none }, possible: [:part_to_part] }
+        Options {
+          picked: if is_parts { :part_to_part } else { none },
+          possible: [:part_to_part, :odds_against],
+        }
       }
     }
   }
@@ -59,7 +66,11 @@ pub fn choose(terms: Terms, among: Options) -> Reading<Share> fails Refusal {
 
 fn share_as(meaning: Meaning, first: Fraction, second: Fraction) -> Share? {
   match meaning {
-    :part_to_part => Share.part_to_part(first, second)
+    :part_to_part | :odds_in_favor => Share.part_to_part(first, second)
+    :odds_against => Share.part_to_part(second, first)
+    // "On" marks a favorite, whether it's written "2 to 1 on" or "1/2 on".
+    :odds_on if first.compare(second) < 0 => Share.part_to_part(second, first)
+    :odds_on => Share.part_to_part(first, second)
     :part_to_whole => Share.part_to_whole(first, second)
     else => none
   }

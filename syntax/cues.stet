@@ -4,7 +4,18 @@
 import ./number_words as words
 import ./tokens { Tokens }
 
-pub type Cue = part_to_part | part_to_whole | mix | dilution | chance | ratio | neutral
+pub type Cue =
+  | part_to_part
+  | part_to_whole
+  | mix
+  | dilution
+  | odds
+  | against
+  | in_favor
+  | on
+  | chance
+  | ratio
+  | neutral
 
 // A spelling comes before any that it starts with.
 const spellings: List<(Text, Cue)> = [
@@ -24,6 +35,12 @@ const spellings: List<(Text, Cue)> = [
   ("dilution", :dilution),
   ("dilute", :dilution),
   ("diluted", :dilution),
+  ("odds", :odds),
+  ("against", :against),
+  ("in favor", :in_favor),
+  ("in favour", :in_favor),
+  ("for", :in_favor),
+  ("on", :on),
   ("chance", :chance),
   ("risk", :chance),
   ("probability", :chance),

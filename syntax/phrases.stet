@@ -7,7 +7,7 @@ import ./cues { read_closing, read_opening }
 import ./numbers { Slash, is_numeral, read_number }
 import ./quantities { Quantity, read_quantity }
 import ./tokens { Tokens }
-import ./wording { Joiner, Wording, wording_of }
+import ./wording { Joiner, Wording, check_lone_number, wording_of }
 
 pub type Phrase = quantity(Quantity) | terms(Terms)
 
@@ -23,10 +23,21 @@ pub fn parse(text: Str) -> Phrase fails Refusal {
 
 fn parse_with(take tokens: Tokens, slash: Slash) -> Phrase fails Refusal {
   opening = read_opening(edit tokens)
+  if tokens.accept_any(["evens", "even money", "even odds", "even chance"]) {
+    tokens.finish()
+    numbers: List<Fraction> = [Fraction(1), Fraction(1)]
+    return :terms(Terms {
+      numbers,
+      joiner: :to,
+      wording: wording_of(numbers, :to, opening + [:against]),
+    })
+  }
+
   joiner = first_joiner(tokens, slash) else {
     quantity = read_quantity(edit tokens, slash)
-    _ = read_closing(edit tokens)
+    closing = read_closing(edit tokens)
     tokens.finish()
+    check_lone_number(opening + closing, has_unit: quantity.unit is not none)
     return :quantity(quantity)
   }
 
@@ -40,7 +51,7 @@ fn parse_with(take tokens: Tokens, slash: Slash) -> Phrase fails Refusal {
 fn first_joiner(tokens: Tokens, slash: Slash) -> Joiner? fails Refusal {
   var ahead = copy tokens
   _ = read_quantity(edit ahead, slash)
-  accept_joiner(edit ahead)
+  if ahead.is_at("in favor") or ahead.is_at("in favour") { none } else { accept_joiner(edit ahead) }
 }
 
 fn read_terms(edit tokens: Tokens, joiner: Joiner, slash: Slash) -> List<Fraction> fails Refusal {
@@ -103,3 +114,6 @@ pub fn Terms.plain_fraction(self) -> Fraction? {
   [top, bottom] = @numbers else return none
   top.div(bottom)
 }
+
+// Even odds are the same whichever way they run.
+pub fn Terms.is_even(self) -> Bool { @numbers is [first, second] and first == second }

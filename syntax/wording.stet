@@ -10,10 +10,14 @@ pub type Joiner = colon | to | out_of | slash | dash
 
 pub type Wording =
   | says(Meaning)
+  | odds      // They're odds, but it doesn't say which way they run.
   | silent    // There's only the joiner to go by.
   | doubtful  // The joiner can't be trusted here, so it says no more than a colon does.
 
 pub fn wording_of(numbers: [Fraction], joiner: Joiner, cues: [Cue]) -> Wording fails Refusal {
+  // An odds ratio or a risk ratio compares two groups, and is no share of anything.
+  if cues.has(:ratio) and (cues.has(:odds) or cues.has(:chance)) { fail :wrong_kind }
+
   var stated = List<Meaning>()
   for cue in cues {
     if stated_by(cue) is some(meaning) { stated.push_unique(meaning) }
@@ -25,25 +29,45 @@ pub fn wording_of(numbers: [Fraction], joiner: Joiner, cues: [Cue]) -> Wording f
   if cues.has(:mix) and not stated.has(:part_to_whole) { stated.push_unique(:part_to_part) }
 
   match stated {
-    [] => if is_doubtful(numbers, joiner, cues) { :doubtful } else { :silent }
+    [] => hinted_wording(numbers, joiner, cues)
     [meaning] => :says(meaning)
     else => fail :contradictory
   }
 }
 
 table stated_by(cue: Cue) -> Meaning? {
-  :part_to_part                                      => :part_to_part
-  :part_to_whole                                     => :part_to_whole
-  :mix or :dilution or :chance or :ratio or :neutral => none
+  :part_to_part  => :part_to_part
+  :part_to_whole => :part_to_whole
+  :against       => :odds_against
+  :in_favor      => :odds_in_favor
+  :on            => :odds_on
+  :mix or :dilution or :odds or :chance or :ratio or :neutral => none
 }
 
-// A "1 to 10 dilution" is a tenth in a laboratory and an eleventh in a garden, and 40/60 is as
-// likely to be a split as a fraction.
-fn is_doubtful(numbers: [Fraction], joiner: Joiner, cues: [Cue]) -> Bool {
-  cues.has(:dilution) or joiner == :slash and looks_like_split(numbers)
+// Weighs the hints in a text that doesn't state its meaning.
+fn hinted_wording(numbers: [Fraction], joiner: Joiner, cues: [Cue]) -> Wording {
+  if cues.has(:odds) { return :odds }
+
+  // A "1 to 10 dilution" is a tenth in a laboratory, and an eleventh in a garden.
+  if cues.has(:dilution) { return :doubtful }
+
+  // A "million to one chance" and a "50/50 chance" are odds.
+  is_fifty_fifty = numbers == [Fraction(50), Fraction(50)]
+  if cues.has(:chance) and (joiner is :to | :dash or is_fifty_fifty) { return :odds }
+
+  // 40/60 is as likely to be a split as a fraction.
+  if joiner == :slash and looks_like_split(numbers) { return :doubtful }
+  if joiner == :slash and cues.has(:chance) { :says(:part_to_whole) } else { :silent }
 }
 
 // Says whether these are two numbers that total 100, as in 60/40 and fifty-fifty.
 pub fn looks_like_split(numbers: [Fraction]) -> Bool {
   numbers is [first, second] and first.add(second) == Fraction(100)
+}
+
+// Refuses a lone number whose wording says that it isn't a part of the whole. "20% against" may be
+// a chance of 80%, and "25% part to part" a share of 20%.
+pub fn check_lone_number(cues: [Cue], has_unit: Bool) fails Refusal {
+  if cues.any(cue => cue is :against | :on | :part_to_part) { fail :contradictory }
+  if not has_unit and cues.any(cue => cue is :odds | :ratio | :in_favor) { fail :missing_unit }
 }

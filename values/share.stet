@@ -1,5 +1,6 @@
 import big { Integer }
 import ./fraction { Fraction, reduced }
+import ./odds { Odds }
 import ./percentage { Percentage }
 
 // A part of a whole, from none of it to all of it.
@@ -58,6 +59,8 @@ pub fn Share.rest(self) -> Share {
 }
 
 pub fn Share.percentage(self) -> Percentage { Percentage { fraction: @fraction } }
+
+pub fn Share.odds(self) -> Odds { Odds { chance: self } }
 
 pub Share is Shown {
   fn text(self) -> Text { "{@fraction.numerator} in {@fraction.denominator}" }

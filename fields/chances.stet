@@ -1,0 +1,35 @@
+// What a text means in a field that expects odds.
+
+import ../reading { Meaning, Reading }
+import ../refusal { Refusal }
+import ../syntax/phrases { Phrase, Terms }
+import ../values/odds { Odds }
+import ./shares { Options }
+
+// Which way a field's odds run. Bookmakers quote them against, and statisticians in favor.
+pub table Direction | meaning: Meaning {
+  against           | :odds_against
+  in_favor          | :odds_in_favor
+}
+
+pub fn interpret(phrase: Phrase, direction: Direction?) -> Reading<Odds> fails Refusal {
+  chance = match phrase {
+    // A bare 0.25 may be a probability or odds, and a bare 4 may be decimal odds.
+    :quantity(quantity) if quantity.unit is none => fail :missing_unit
+    :quantity(quantity) => shares.of_quantity(quantity)
+    :terms(terms) => shares.choose(terms, options(terms, direction))
+  }
+
+  chance.map(share => share.odds())
+}
+
+fn options(terms: Terms, direction: Direction?) -> Options {
+  if terms.wording is :says(meaning) { return Options { picked: meaning } }
+
+  // Lotteries print "odds 1:4" for a chance of one in four.
+  var possible: List<Meaning> = [:odds_against, :odds_in_favor]
+  if terms.joiner is :colon | :slash { possible.push(:part_to_whole) }
+
+  picked = direction else if terms.is_even() { some(Direction.against) } else { none }
+  Options { picked: picked?.meaning, possible }
+}

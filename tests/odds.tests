@@ -1,0 +1,69 @@
+import proportions { Direction, Fraction, read_odds, read_share }
+import ./helpers { summary }
+
+fn odds(text: Str, direction: Direction? = none) -> Text { summary(read_odds(text, direction)) }
+
+test "3 to 1 against is a chance of one in four, whichever way the field's odds run" {
+  direction = each(none, some(Direction.against), some(Direction.in_favor))
+  text = each(
+    "3 to 1 against",
+    "three-to-one against",
+    "odds of 3:1 against",
+    "6/2 against",
+    "1 to 3 in favour",
+    "odds against: 3-1",
+  )
+  expect odds(text, direction) == "3 to 1 against"
+  expect read_odds(text, direction).value.chance.fraction == Fraction(1, 4)
+  expect summary(read_share(text)) == "1 in 4"
+}
+
+test "a chance is converted to odds" {
+  text = each("one in four", "odds of 1 in 4", "25%", "25% in favor", "a 1/4 chance", "a quarter")
+  expect odds(text, :against) == "3 to 1 against"
+}
+
+test "odds on are a favorite's, whichever number comes first" {
+  expect odds(each("2 to 1 on", "1/2 on", "1-2 odds-on")) == "2 to 1 in favor"
+}
+
+test "even odds need no direction" {
+  expect odds(each("evens", "even money", "an even chance", "fifty-fifty", "1 to 1")) == "evens"
+  expect odds("1:1") == "evens, or 1 to 0 in favor (part to whole)"
+  expect summary(read_share(each("evens", "a 50/50 chance", "odds of 1:1"))) == "1 in 2"
+}
+
+test "other odds are refused if nobody says which way they run" {
+  expect odds(each("3 to 1", "3:1", "3/1", "3-1")) fails :ambiguous([_, _])
+  expect read_share(each("odds of 3:1", "a million to one chance"), :part_to_part) fails :ambiguous(
+    [_, _]
+  )
+}
+
+test "the caller can say which way they run, and gets the other readings as rivals" {
+  expect odds("3/1", :against) == "3 to 1 against, or 3 to 1 in favor (odds in favor)"
+  expect odds("1:4", :in_favor)
+    == "4 to 1 against, or 4 to 1 in favor (odds against), or 3 to 1 against (part to whole)"
+}
+
+test "in a share, a bare 3 to 1 has the bookmaker's reading as its rival" {
+  expect summary(read_share("3 to 1")) == "3 in 4, or 1 in 4 (odds against)"
+}
+
+test "odds may be certain, but not empty" {
+  expect read_odds("1 to 0 against").value.chance.fraction == Fraction(0)
+  expect read_odds("1 to 0 on").value.chance.fraction == Fraction(1)
+  expect odds("0 to 0 against") fails :out_of_range
+}
+
+test "odds convert to decimal odds" {
+  expect read_odds("6/4 against").value.decimal_odds() == Fraction(5, 2)
+  expect read_odds("0%").value.decimal_odds() is none
+}
+
+test "what may not be odds is refused" {
+  expect odds(each("0.25", "4", "+300")) fails :missing_unit
+  expect read_share("odds of 0.25") fails :missing_unit
+  expect odds(each("1 in 4 against", "20% against", "3 to 1 on against")) fails :contradictory
+  expect odds(each("odds ratio 3:1", "1:2:3"), :against) fails :wrong_kind
+}
