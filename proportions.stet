@@ -14,6 +14,7 @@ import ./values/fraction
 import ./values/odds
 import ./values/percentage
 import ./values/share
+import ./values/split
 
 pub type Fraction = fraction.Fraction
 pub type Percentage = percentage.Percentage
@@ -25,6 +26,7 @@ pub type Meaning = reading.Meaning
 pub type Comparison = shares.Comparison
 pub type Odds = odds.Odds
 pub type Direction = chances.Direction
+pub type Split = split.Split
 
 // Reads a part of a whole, such as "one in five", "one to four", "20%" or "0.2". A colon form is
 // refused as ambiguous, unless `compares` or its own wording says what it compares.

@@ -1,6 +1,8 @@
 // Why a text wasn't read. Each message is meant for the person who wrote the text.
 
 import ./reading { Rival }
+import ./values/fraction { Fraction }
+import ./values/percentage { Percentage }
 import ./values/share { Share }
 
 pub type Refusal =
@@ -14,6 +16,8 @@ pub type Refusal =
   | out_of_range
   | ambiguous(List<Rival<Share>>)  // Holds the readings to choose from.
   | contradictory
+  | overfull(excess: Fraction)
+  | underfull(missing: Fraction)
 
 pub Refusal is Shown {
   fn text(self) -> Text {
@@ -32,6 +36,8 @@ pub Refusal is Shown {
         "it doesn't say what it compares{ending}"
       }
       :contradictory => "its words contradict each other"
+      :overfull(excess) => "the parts are {Percentage { fraction: excess }} more than the whole"
+      :underfull(missing) => "the parts leave {Percentage { fraction: missing }} of the whole over"
     }
   }
 }

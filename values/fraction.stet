@@ -89,6 +89,13 @@ pub fn Fraction.neg(self) -> Fraction {
   Fraction { numerator: @numerator.neg(), denominator: @denominator }
 }
 
+// Returns one minus the fraction.
+pub fn Fraction.complement(self) -> Fraction {
+  claim result.top() == @bottom() - @top() and result.bottom() == @bottom()
+
+  Fraction { numerator: @denominator.sub(@numerator), denominator: @denominator }
+}
+
 // Returns -1, 0 or 1, as the fraction is negative, zero or positive.
 pub fn Fraction.sign(self) -> Int {
   claim result == if @top() < 0 { -1 } else if @top() == 0 { 0 } else { 1 }

@@ -55,7 +55,7 @@ fn of_counts(part: Integer, whole: Integer) -> Share? {
 pub fn Share.rest(self) -> Share {
   claim result.fraction.equals(@fraction.bottom() - @fraction.top(), @fraction.bottom())
 
-  Share { fraction: Fraction(1).sub(@fraction) }
+  Share { fraction: @fraction.complement() }
 }
 
 pub fn Share.percentage(self) -> Percentage { Percentage { fraction: @fraction } }
