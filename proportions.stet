@@ -7,6 +7,7 @@ must only panic explicitly
 import ./fields/chances
 import ./fields/percentages
 import ./fields/shares
+import ./fields/splits
 import ./reading
 import ./refusal
 import ./syntax/phrases
@@ -46,3 +47,6 @@ pub fn read_percentage(text: Str, compares: Comparison? = none) -> Reading<Perce
 pub fn read_odds(text: Str, direction: Direction? = none) -> Reading<Odds> fails Refusal {
   chances.interpret(phrases.parse(text), direction)
 }
+
+// Reads the parts of one whole, such as "60/30/rest", "a half, a third and the rest" or "2:1:1".
+pub fn read_split(text: Str) -> Reading<Split> fails Refusal { splits.read(text) }

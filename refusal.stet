@@ -18,6 +18,7 @@ pub type Refusal =
   | contradictory
   | overfull(excess: Fraction)
   | underfull(missing: Fraction)
+  | several_remainders
 
 pub Refusal is Shown {
   fn text(self) -> Text {
@@ -38,6 +39,7 @@ pub Refusal is Shown {
       :contradictory => "its words contradict each other"
       :overfull(excess) => "the parts are {Percentage { fraction: excess }} more than the whole"
       :underfull(missing) => "the parts leave {Percentage { fraction: missing }} of the whole over"
+      :several_remainders => "only one part can be the rest"
     }
   }
 }

@@ -108,7 +108,8 @@ fn accept_mixed_part(edit tokens: Tokens) -> Fraction? {
   value
 }
 
-fn proper_fraction(top: Str, bottom: Str) -> Fraction? {
+// Returns none unless these are plain digits that make a fraction between zero and one.
+pub fn proper_fraction(top: Str, bottom: Str) -> Fraction? {
   // In "1 050/3000", the zero shows that the space was meant to group thousands.
   if top.starts_with("0") { return none }
   value = try (try digits_value(top)).div(try digits_value(bottom))

@@ -59,7 +59,7 @@ fn read_terms(edit tokens: Tokens, joiner: Joiner, slash: Slash) -> List<Fractio
 
   var numbers: List<Fraction> = [read_number(edit tokens, slash).value]
   for _ in 0..tokens.all.size {
-    if not accept_same_joiner(edit tokens, joiner) { break }
+    if not tokens.accept_if((edit ahead) => accept_joiner(edit ahead) == joiner) { break }
     numbers.push(read_number(edit tokens, slash).value)
     if joiner == :out_of { break }
   }
@@ -80,19 +80,9 @@ fn accept_joiner(edit tokens: Tokens) -> Joiner? {
   none
 }
 
-fn accept_same_joiner(edit tokens: Tokens, joiner: Joiner) -> Bool {
-  found = tokens.attempt((edit ahead) => if accept_joiner(edit ahead) == joiner {
-    some(joiner)
-  } else {
-    none
-  })
-
-  found is not none
-}
-
 // Much of Europe writes 1:25,000 as 1:25.000, which would be read as 1:25. Nobody needs the last
 // zero in a decimal, unless it lines up with another, as in 1.000:1.618.
-fn refuse_dotted_thousands(tokens: Tokens) fails Refusal {
+pub fn refuse_dotted_thousands(tokens: Tokens) fails Refusal {
   decimals = tokens.all.filter(token => is_numeral(token.text) and token.text.has('.'))
   if decimals.first() is some(first) and decimals.all(token => looks_grouped(token.text)) {
     fail :unclear_number(first.text)

@@ -130,6 +130,14 @@ pub fn Tokens.attempt<T: Owned>(edit self, reader: fn(edit Tokens) -> T?) -> T? 
   found
 }
 
+// The same, for a reader that only says whether it found what it wanted.
+pub fn Tokens.accept_if(edit self, reader: fn(edit Tokens) -> Bool) -> Bool {
+  start = @position
+  is_found = reader(edit self)
+  if not is_found { @position = start }
+  is_found
+}
+
 // The refusal for a next token that has no place there.
 pub fn Tokens.unexpected(self) -> Refusal {
   token = @all.get(@position) else return :incomplete

@@ -1,0 +1,97 @@
+// Parses the list of parts in a split, such as "60/30/rest" or "a half, a third and the rest".
+
+import ../refusal { Refusal }
+import ./cues { read_closing, read_opening }
+import ./numbers { Slash, is_numeral, proper_fraction }
+import ./phrases { refuse_dotted_thousands }
+import ./quantities { Quantity, read_quantity }
+import ./tokens { Tokens }
+
+pub data Listing {
+  stated: List<Quantity>,
+  remainder_at: Size?,  // How many stated parts come before the remainder.
+  is_ratio: Bool,       // The parts are joined by colons, or by "to".
+} where (remainder_at else 0) <= stated.size
+
+type Separator = comma | tight_slash | spaced_slash | dash | colon
+
+pub fn parse(text: Str, slash: Slash) -> Listing fails Refusal {
+  var tokens = Tokens(text)
+  opening = read_opening(edit tokens)
+
+  var listing = Listing { stated: [], remainder_at: none, is_ratio: false }
+  var separators = List<Separator>()
+  for _ in 0..tokens.all.size {
+    if tokens.accept_any(remainder_words) {
+      listing.add_remainder()
+    } else {
+      listing.stated.push(read_quantity(edit tokens, slash))
+    }
+
+    // Any list may end with "and the rest", unless that would turn "1/3 and the rest" into 1% and
+    // 3%.
+    if (slash == :divides or listing.stated.size > 2) and accept_closing_remainder(edit tokens) {
+      listing.add_remainder()
+      break
+    }
+
+    // Otherwise it keeps to one separator, or the dash of "10-20%, 30%" would hide a range.
+    before_separator = tokens.unexpected()
+    separator = accept_separator(edit tokens) else break
+    separators.push_unique(separator)
+    if separators.size > 1 { fail before_separator }
+  }
+
+  cues = opening + read_closing(edit tokens)
+  tokens.finish()
+  if slash == :divides { refuse_doubtful_fraction(tokens) }
+  if cues.any(cue => cue is not :mix | :part_to_part | :ratio | :neutral) { fail :wrong_kind }
+
+  listing.is_ratio = separators.has(:colon)
+  if listing.is_ratio { refuse_dotted_thousands(tokens) }
+  listing
+}
+
+const remainder_words = ["the rest", "rest", "the remainder", "remainder", "the balance", "balance"]
+
+fn Listing.add_remainder(edit self) fails Refusal {
+  if @remainder_at is not none { fail :several_remainders }
+  @remainder_at = @stated.size
+}
+
+fn accept_closing_remainder(edit tokens: Tokens) -> Bool {
+  tokens.accept_if((edit ahead) => {
+    accept_separator(edit ahead) == :comma and ahead.accept_any(remainder_words) and ahead.is_done()
+  })
+}
+
+fn accept_separator(edit tokens: Tokens) -> Separator? {
+  is_tight = tokens.is_tight()
+  if tokens.accept("/") {
+    return if is_tight { :tight_slash } else { :spaced_slash }
+  }
+
+  if tokens.accept("-") { return :dash }
+  if tokens.accept_any([":", "to"]) { return :colon }
+  if tokens.accept_any([", and", ",", "and", "&", ";", "+", "plus"]) { return :comma }
+  none
+}
+
+// In "30/60 and the rest", the slash probably separates two percentages. So a split's only fraction
+// has to be written as fractions usually are, below one and in its lowest terms.
+fn refuse_doubtful_fraction(tokens: Tokens) fails Refusal {
+  var pairs = List<(Str, Str)>()
+  for at in 2..tokens.all.size {
+    [top, bar, bottom] = tokens.all[at - 2..=at] else panic("that's three tokens")
+    is_bar = bar.text == "/" and not bar.follows_space and not bottom.follows_space
+    if is_bar and is_numeral(top.text) and is_numeral(bottom.text) {
+      pairs.push((top.text, bottom.text))
+    }
+  }
+
+  if pairs is [(top, bottom)] and usual_form(top, bottom) != "{top}/{bottom}" {
+    fail :unclear_number("{top}/{bottom}")
+  }
+}
+
+fn usual_form(top: Str, bottom: Str) -> Text? { "{try proper_fraction(top, bottom)}" }

@@ -1,0 +1,103 @@
+import proportions { Fraction, read_split }
+import ./helpers { summary }
+
+type Percent = Int where 0 <= it <= 60
+type Denominator = Int where 2 <= it <= 12
+
+fn split(text: Str) -> Text { summary(read_split(text)) }
+
+fn complaint(text: Str) -> Text {
+  split(text) catch refusal { "{refusal}" }
+}
+
+test "the ways to write 60/30/rest" {
+  text = each(
+    "60/30/rest",
+    "60 / 30 / the rest",
+    "60-30-balance",
+    "60:30:remainder",
+    "60/30/10",
+    "60/30/10%",
+    "60%, 30% and the rest",
+    "60%/30% and the rest",
+    "3/5, 3/10, rest",
+    "3/5 / 3/10 / rest",
+    "3/5 + 30% + 1,000 bps",
+    "a sixty-thirty-ten split",
+    "split 6:3:1",
+    "6 to 3 to 1",
+  )
+  expect split(text) == "60%, 30%, 10%"
+}
+
+test "the remainder is exact, and may stand anywhere" {
+  expect read_split("half, a third and the rest").value.parts[2] == Fraction(1, 6)
+  expect split("33.33/rest/33.33") == "33.33%, 33.34%, 33.33%"
+  expect split("the rest/33⅓/33 1/3") == "33 1/3%, 33 1/3%, 33 1/3%"
+  expect split("60/40/rest") == "60%, 40%, 0%"
+  expect split("rest") == "100%"
+}
+
+test "an overfull split is refused, however slight the excess" {
+  expect complaint(each("60/50/rest", "110/rest", "60/30/20"))
+    == "the parts are 10% more than the whole"
+  expect split("60/40.000000000000000000000000000001/rest") fails :overfull(_)
+  expect split("1/2, 2/3, rest") fails :overfull(_)
+}
+
+test "a split with no remainder has to reach the whole" {
+  expect complaint("33/33/33") == "the parts leave 1% of the whole over"
+  expect split("60%:30%") fails :underfull(_)
+}
+
+test "percentages and a remainder total 100, or are overfull" (
+  before: List<Percent>,
+  after: List<Percent>,
+) {
+  text = (before.map(part => "{part}") + ["rest"] + after.map(part => "{part}")).join("/")
+  left = 100 - before.sum() - after.sum()
+  if left < 0 {
+    expect complaint(text) == "the parts are {-left}% more than the whole"
+  } else {
+    expected = before.map(part => Fraction(part, 100))
+      + [Fraction(left, 100)]
+      + after.map(part => Fraction(part, 100))
+    expect read_split(text).value.parts == expected
+  }
+}
+
+test "fractions and a remainder total one, or are overfull" (denominators: List<Denominator>) {
+  text = "{denominators.map(each => "1/{each}, ").join("")}rest"
+  common = 27_720
+  left = common - denominators.sum(each => common / each)
+  if left < 0 {
+    expect read_split(text) fails :overfull(_)
+  } else {
+    expect read_split(text).value.parts.last() == Fraction(left, common)
+  }
+}
+
+test "bare numbers that are all below one are fractions of the whole" {
+  expect split("0.6/0.3/0.1") == "60%, 30%, 10%"
+  expect split("0.6/0.3/rest") == "60%, 30%, 10%, or 0.6%, 0.3%, 99.1% (in percent)"
+  expect split("99/0.5/rest") == "99%, 0.5%, 0.5%"
+  expect split("0.6/0.5/rest") fails :overfull(_)
+}
+
+test "a slash that could divide or separate" {
+  expect split("1/4 and the rest") == "25%, 75%"
+  expect split("1/4/rest") == "1%, 4%, 95%, or 25%, 75% (as a fraction of one)"
+  expect read_split("10/20/5/30 and the rest").value == read_split("10/20/5/30/35").value
+  expect split("30/60 and the rest") fails :unclear_number("30/60")
+}
+
+test "what isn't a split is refused" {
+  expect split(each("60/rest/rest", "rest, 60 and the rest")) fails :several_remainders
+  expect split(each("60/-10/rest", "0:0")) fails :out_of_range
+  expect split(each("1/2, 30, rest", "60/30bp/rest")) fails :missing_unit
+  expect split(each("3 to 1 against", "1:4 part to whole", "5 points, rest")) fails :wrong_kind
+  expect split(each("60%, half of the rest, rest", "10-20%, 30%, rest")) fails :unexpected(_, _)
+  expect split("12,5%, rest") fails :unclear_number("12,5")
+  expect split("60/30/") fails :incomplete
+  expect split("60/30/others") fails :unexpected("others", 6)
+}
