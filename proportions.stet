@@ -6,6 +6,7 @@ must only panic explicitly
 
 import ./fields/chances
 import ./fields/percentages
+import ./fields/ratios
 import ./fields/shares
 import ./fields/splits
 import ./reading
@@ -14,6 +15,7 @@ import ./syntax/phrases
 import ./values/fraction
 import ./values/odds
 import ./values/percentage
+import ./values/ratio
 import ./values/share
 import ./values/split
 
@@ -28,6 +30,7 @@ pub type Comparison = shares.Comparison
 pub type Odds = odds.Odds
 pub type Direction = chances.Direction
 pub type Split = split.Split
+pub type Ratio = ratio.Ratio
 
 // Reads a part of a whole, such as "one in five", "one to four", "20%" or "0.2". A colon form is
 // refused as ambiguous, unless `compares` or its own wording says what it compares.
@@ -50,3 +53,9 @@ pub fn read_odds(text: Str, direction: Direction? = none) -> Reading<Odds> fails
 
 // Reads the parts of one whole, such as "60/30/rest", "a half, a third and the rest" or "2:1:1".
 pub fn read_split(text: Str) -> Reading<Split> fails Refusal { splits.read(text) }
+
+// Reads parts that make up a whole, such as "3:2" or "1:2:3". The result is always part to part:
+// where `compares` is `:part_to_whole`, "1:10" is one part to nine.
+pub fn read_ratio(text: Str, compares: Comparison) -> Reading<Ratio> fails Refusal {
+  ratios.interpret(phrases.parse(text), compares)
+}

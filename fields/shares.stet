@@ -25,17 +25,20 @@ pub fn interpret(phrase: Phrase, compares: Comparison?) -> Reading<Share> fails 
 // The meanings that some terms could have, and the one that the wording or the caller picked.
 pub data Options { picked: Meaning?, possible: List<Meaning> = [] }
 
-fn options(terms: Terms, compares: Comparison?) -> Options {
-  up_to_caller = Options { picked: compares?.meaning, possible: [:part_to_part, :part_to_whole] }
+pub fn Options.up_to_caller(compares: Comparison?) -> Options {
+  Options { picked: compares?.meaning, possible: [:part_to_part, :part_to_whole] }
+}
+
+pub fn options(terms: Terms, compares: Comparison?) -> Options {
   match terms.wording {
     :says(meaning) => Options { picked: meaning }
     :odds => Options {
       picked: if terms.is_even() { :odds_against } else { none },
       possible: [:odds_against, :odds_in_favor],
     }
-    :doubtful => up_to_caller
+    :doubtful => Options.up_to_caller(compares)
     :silent => match terms.joiner {
-      :colon => up_to_caller
+      :colon => Options.up_to_caller(compares)
       :to => Options { picked: :part_to_part, possible: [:odds_against] }
       :out_of | :slash => Options { picked: :part_to_whole }
       :dash => {

@@ -2,6 +2,8 @@ import big { Integer }
 import ./fraction { Fraction, reduced }
 import ./odds { Odds }
 import ./percentage { Percentage }
+import ./ratio { Ratio }
+import ./split { Split }
 
 // A part of a whole, from none of it to all of it.
 pub type Share { pub readonly fraction: Fraction }
@@ -61,6 +63,13 @@ pub fn Share.rest(self) -> Share {
 pub fn Share.percentage(self) -> Percentage { Percentage { fraction: @fraction } }
 
 pub fn Share.odds(self) -> Odds { Odds { chance: self } }
+
+// Compares the share with the rest, so one in five is 1:4.
+pub fn Share.ratio(self) -> Ratio {
+  claim result.split.parts is [first, _] and first == @fraction
+
+  Split.of_share(self).ratio()
+}
 
 pub Share is Shown {
   fn text(self) -> Text { "{@fraction.numerator} in {@fraction.denominator}" }

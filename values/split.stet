@@ -1,5 +1,6 @@
 import ../refusal { Refusal }
 import ./fraction { Fraction }
+import ./ratio { Ratio }
 import ./share { Share }
 
 part split_lemmas
@@ -98,6 +99,15 @@ pub fn Split.by_weights(weights: [Fraction]) -> Split fails Refusal {
   parts = weights.map(weight => weight.div(whole) else panic("the whole isn't zero"))
   Split.of(parts) catch _ { panic("weights that are divided by their sum total one") }
 }
+
+// Divides a whole into a share and the rest.
+pub fn Split.of_share(share: Share) -> Split {
+  claim result.parts is [first, _] and first == share.fraction
+
+  Split { parts: [share.fraction, share.fraction.complement()] }
+}
+
+pub fn Split.ratio(self) -> Ratio { Ratio { split: self } }
 
 pub fn Split.shares(self) -> List<Share> {
   @parts.map(part => Share.of(part) else panic("no part is more than the whole"))
