@@ -18,6 +18,10 @@ pub data Reading<T: Owned> {
 
   // What else the writer could have meant. None of these equals `value`.
   rivals: List<Rival<T>> = [],
+
+  // The name after each number of "1 part cement to 4 parts sand", in lower case, or "" where
+  // there's none. The list is empty for a text that isn't given in parts.
+  names: List<Text> = [],
 }
 
 pub data Rival<T: Owned> { value: T, meaning: Meaning }
@@ -28,5 +32,6 @@ pub fn Reading.map<T: Owned, U: Owned>(self, convert: fn(T) -> U) -> Reading<U> 
     value: convert(@value),
     meaning: @meaning,
     rivals: @rivals.map(rival => Rival { value: convert(rival.value), meaning: rival.meaning }),
+    names: @names,
   }
 }

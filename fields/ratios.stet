@@ -18,7 +18,8 @@ pub fn interpret(phrase: Phrase, compares: Comparison) -> Reading<Ratio> fails R
 
 fn of_terms(terms: Terms, among: Options) -> Reading<Ratio> fails Refusal {
   if terms.numbers.size > 2 and among.picked == :part_to_part {
-    return Reading { value: Split.by_weights(terms.numbers).ratio(), meaning: :part_to_part }
+    value = Split.by_weights(terms.numbers).ratio()
+    return Reading { value, meaning: :part_to_part, names: terms.names }
   }
 
   shares.choose(terms, among).map(share => share.ratio())

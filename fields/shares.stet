@@ -64,7 +64,12 @@ pub fn choose(terms: Terms, among: Options) -> Reading<Share> fails Refusal {
   if among.picked is none and not readings.is_empty() { fail :ambiguous(readings) }
   meaning = among.picked else fail :out_of_range
   value = share_as(meaning, first, second) else fail :out_of_range
-  Reading { value, meaning, rivals: readings.filter(rival => rival.value != value) }
+  Reading {
+    value,
+    meaning,
+    rivals: readings.filter(rival => rival.value != value),
+    names: terms.names,
+  }
 }
 
 fn share_as(meaning: Meaning, first: Fraction, second: Fraction) -> Share? {

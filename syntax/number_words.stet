@@ -61,6 +61,10 @@ const denominators: Map<Text, Int> = Map.of_pairs([
   ("billionth", 1_000_000_000),
 ])
 
+pub fn is_number_word(word: Str) -> Bool {
+  units.has(word) or tens.has(word) or denominators.has(word)
+}
+
 // Reads "five", "a million" or "two thousand and twenty-five".
 pub fn accept_whole_words(edit tokens: Tokens) -> Fraction? {
   var group = try (accept_implied_one(edit tokens) else accept_below_hundred(edit tokens))

@@ -6,13 +6,14 @@ import ../values/fraction { Fraction }
 import ./cues { read_closing, read_opening }
 import ./numbers { Slash, is_numeral, read_number }
 import ./quantities { Quantity, read_quantity }
+import ./recipes
 import ./tokens { Tokens }
 import ./wording { Joiner, Wording, check_lone_number, wording_of }
 
 pub type Phrase = quantity(Quantity) | terms(Terms)
 
 // Two or more numbers that are compared, as in "3:2", "one to four" and "one in five".
-pub data Terms { numbers: List<Fraction>, joiner: Joiner, wording: Wording }
+pub data Terms { numbers: List<Fraction>, joiner: Joiner, wording: Wording, names: List<Text> = [] }
 
 pub fn parse(text: Str) -> Phrase fails Refusal {
   tokens = Tokens(text)
@@ -32,6 +33,8 @@ fn parse_with(take tokens: Tokens, slash: Slash) -> Phrase fails Refusal {
       wording: wording_of(numbers, :to, opening + [:against]),
     })
   }
+
+  if recipes.is_next(tokens) { return :terms(recipes.read_to_end(edit tokens, opening)) }
 
   joiner = first_joiner(tokens, slash) else {
     quantity = read_quantity(edit tokens, slash)
@@ -68,7 +71,7 @@ fn read_terms(edit tokens: Tokens, joiner: Joiner, slash: Slash) -> List<Fractio
   numbers
 }
 
-fn accept_joiner(edit tokens: Tokens) -> Joiner? {
+pub fn accept_joiner(edit tokens: Tokens) -> Joiner? {
   if tokens.accept(":") { return :colon }
   if tokens.accept("/") { return :slash }
   if tokens.accept("-") { return :dash }

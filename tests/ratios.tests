@@ -1,4 +1,4 @@
-import proportions { Comparison, Fraction, read_ratio, read_split }
+import proportions { Comparison, Fraction, read_ratio, read_share, read_split }
 import ./helpers { summary }
 
 fn ratio(text: Str, compares: Comparison = :part_to_part) -> Text {
@@ -40,4 +40,40 @@ test "what isn't a ratio is refused" {
   expect ratio(each("0:0", "0:0:0")) fails :out_of_range
   expect ratio("0.5") fails :missing_unit
   expect ratio("1 cup to 4 liters") fails :unexpected("cup", 2)
+}
+
+test "a mixing instruction keeps the names of its parts" {
+  reading = read_ratio(
+    "Mix 1 part cement, two parts of sharp sand and 3 parts gravel, by volume",
+    :part_to_whole,
+  )
+  expect summary(reading) == "1:2:3"
+  expect reading.names == ["cement", "sharp sand", "gravel"]
+  expect read_share("4 parts water to 1 part crème").names == ["water", "crème"]
+}
+
+test "parts say what they compare" {
+  text = each(
+    "1 part : 4 parts",
+    "dilute one part squash with four parts water",
+    "1 part coffee to 4 parts whole milk",
+    "1 part stock : 5 parts final volume",
+    "1 part to 5 parts in total",
+    "1 part in 5",
+    "200,000 parts per million",
+  )
+  expect summary(read_share(text)) == "1 in 5"
+  expect ratio(text, each(Comparison.all)) == "1:4"
+}
+
+test "a last part that may be the whole is left to the caller" {
+  text = each("1 part bleach in 10 parts water", "1 part stock to 10 parts solution", "1 part : 10")
+  expect read_share(text) fails :ambiguous([_, _])
+  expect ratio(text) == "1:10, or 1:9 (part to whole)"
+}
+
+test "a name doesn't swallow words that matter" {
+  expect ratio("1 part oil to 4 parts water or more") fails :unexpected("or", _)
+  expect ratio("1 part oil to 4 parts water two parts salt") fails :unexpected("two", _)
+  expect ratio("1 part oil") fails :incomplete
 }

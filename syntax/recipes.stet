@@ -1,0 +1,98 @@
+// Parses a mixing instruction, such as "1 part cement to 4 parts sand".
+
+import unicode
+import ../refusal { Refusal }
+import ../values/fraction { Fraction }
+import ./cues { Cue, read_closing }
+import ./number_words as words
+import ./numbers { read_number }
+import ./phrases { Terms, accept_joiner, refuse_dotted_thousands }
+import ./tokens { Tokens }
+import ./wording { Joiner, wording_of }
+
+// `name` is none for a bare number, and empty for a plain "4 parts".
+data Ingredient { amount: Fraction, name: Text? }
+
+pub fn is_next(tokens: Tokens) -> Bool {
+  var ahead = copy tokens
+  _ = read_number(edit ahead) catch _ { return false }
+  ahead.peek() is "part" | "parts"
+}
+
+pub fn read_to_end(edit tokens: Tokens, opening: [Cue]) -> Terms fails Refusal {
+  refuse_dotted_thousands(tokens)
+
+  var ingredients: List<Ingredient> = [read_ingredient(edit tokens)]
+  link = accept_link(edit tokens) else fail tokens.unexpected()
+  for _ in 0..tokens.all.size {
+    ingredients.push(read_ingredient(edit tokens))
+    if link == :out_of or not accept_another(edit tokens, link) { break }
+  }
+
+  var cues = read_closing(edit tokens)
+  cues.extend(opening)
+  tokens.finish()
+
+  var joiner = link
+  if ingredients.last()?.name is some(name) {
+    if names_the_whole(name) {
+      cues.push(:part_to_whole)
+    } else if may_name_the_whole(name, link) {
+      joiner = :colon
+    } else if link != :out_of {
+      cues.push(:part_to_part)
+    }
+  }
+
+  numbers = ingredients.map(ingredient => ingredient.amount)
+  names = ingredients.map(ingredient => copy (ingredient.name else ""))
+  Terms { numbers, joiner, wording: wording_of(numbers, joiner, cues), names }
+}
+
+// A comma may also lead to an aside, as in "3 parts gravel, by volume".
+fn accept_another(edit tokens: Tokens, link: Joiner) -> Bool {
+  tokens.accept_if(
+    (edit ahead) => read_closing(edit ahead).is_empty() and accept_link(edit ahead) == link
+  )
+}
+
+fn accept_link(edit tokens: Tokens) -> Joiner? {
+  if tokens.accept_any([", and", ",", "and", "with", "plus", "+"]) { return :to }
+  accept_joiner(edit tokens)
+}
+
+fn read_ingredient(edit tokens: Tokens) -> Ingredient fails Refusal {
+  amount = read_number(edit tokens).value
+  if not tokens.accept_any(["part", "parts"]) { return Ingredient { amount, name: none } }
+  if tokens.accept_any(["in total", "in all"]) { return Ingredient { amount, name: "total" } }
+
+  _ = tokens.accept_any(["of the", "of"])
+  var name = List<Text>()
+  for _ in 0..tokens.all.size {
+    if not can_be_in_name(tokens.peek()) { break }
+    name.push(tokens.peek())
+    tokens.skip()
+  }
+
+  Ingredient { amount, name: name.join(" ") }
+}
+
+// These join the ingredients or qualify the amounts, so a name mustn't swallow them.
+const reserved = "to in out per for with and plus or not by at on against part parts"
+
+fn can_be_in_name(token: Str) -> Bool {
+  is_word = not token.is_empty() and token.char_list().all(unicode.is_letter)
+  is_word and not reserved.words().has(token) and not words.is_number_word(token)
+}
+
+// "Whole milk" is an ingredient, and "final volume" isn't.
+fn names_the_whole(name: Str) -> Bool {
+  name == "whole"
+    or name.words().any(word => word is "total" | "overall" | "altogether" | "final" | "finished")
+}
+
+// "1 part stock to 10 parts solution" may be ten parts in all or eleven, and so may "1 part bleach
+// in 10 parts water". Neither says more than 1:10 does.
+fn may_name_the_whole(name: Str, link: Joiner) -> Bool {
+  name is "solution" | "mixture" | "mix" | "product" or link == :out_of and not name.is_empty()
+}
