@@ -7,6 +7,7 @@ must only panic explicitly
 import ./fields/chances
 import ./fields/percentages
 import ./fields/ratios
+import ./fields/scales
 import ./fields/shares
 import ./fields/splits
 import ./reading
@@ -16,6 +17,7 @@ import ./values/fraction
 import ./values/odds
 import ./values/percentage
 import ./values/ratio
+import ./values/scale
 import ./values/share
 import ./values/split
 
@@ -31,6 +33,7 @@ pub type Odds = odds.Odds
 pub type Direction = chances.Direction
 pub type Split = split.Split
 pub type Ratio = ratio.Ratio
+pub type Scale = scale.Scale
 
 // Reads a part of a whole, such as "one in five", "one to four", "20%" or "0.2". A colon form is
 // refused as ambiguous, unless `compares` or its own wording says what it compares.
@@ -58,4 +61,10 @@ pub fn read_split(text: Str) -> Reading<Split> fails Refusal { splits.read(text)
 // where `compares` is `:part_to_whole`, "1:10" is one part to nine.
 pub fn read_ratio(text: Str, compares: Comparison) -> Reading<Ratio> fails Refusal {
   ratios.interpret(phrases.parse(text), compares)
+}
+
+// Reads the scale of a map or a model, such as "1:25,000" or "4 cm to 1 km", or another ratio that
+// has no whole, such as "16:9".
+pub fn read_scale(text: Str) -> Reading<Scale> fails Refusal {
+  scales.interpret(phrases.parse(text))
 }

@@ -7,6 +7,7 @@ pub table Meaning | description: Str {
   odds_against    | "odds against"
   odds_in_favor   | "odds in favor"
   odds_on         | "odds on"
+  scale           | "a scale"
   in_its_unit     | "in its own unit"
   as_percent      | "in percent"
   as_fraction     | "as a fraction of one"

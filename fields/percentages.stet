@@ -18,11 +18,8 @@ pub fn interpret(phrase: Phrase, compares: Comparison?) -> Reading<Percentage> f
 }
 
 fn of_quantity(quantity: Quantity) -> Reading<Percentage> fails Refusal {
-  unit = quantity.unit else return of_bare_number(quantity.number)
-
-  // Points only ever measure a change.
-  if unit == :percentage_points { fail :wrong_kind }
-  Reading { value: Percentage { fraction: unit.times(quantity.number) }, meaning: :in_its_unit }
+  if quantity.unit is none { return of_bare_number(quantity.number) }
+  Reading { value: Percentage { fraction: quantity.fraction() }, meaning: :in_its_unit }
 }
 
 // 12.5 is 12.5%. So 0.5 is 0.5%, though its writer may have meant a half.

@@ -57,6 +57,8 @@ pub fn options(terms: Terms, compares: Comparison?) -> Options {
 // meaning gives a share: 3:2 can't be part to whole, but it may still be a scale or a gear ratio.
 pub fn choose(terms: Terms, among: Options) -> Reading<Share> fails Refusal {
   [first, second] = terms.numbers else fail :wrong_kind
+  if among.picked == :scale { fail :wrong_kind }
+
   readings = among.possible.filter_map(meaning => {
     Rival { value: try share_as(meaning, first, second), meaning }
   })
@@ -85,9 +87,8 @@ fn share_as(meaning: Meaning, first: Fraction, second: Fraction) -> Share? {
 }
 
 pub fn of_quantity(quantity: Quantity) -> Reading<Share> fails Refusal {
-  unit = quantity.unit else return of_bare_number(quantity.number)
-  if unit == :percentage_points { fail :wrong_kind }
-  value = Share.of(unit.times(quantity.number)) else fail :out_of_range
+  if quantity.unit is none { return of_bare_number(quantity.number) }
+  value = Share.of(quantity.fraction()) else fail :out_of_range
   Reading { value, meaning: :in_its_unit }
 }
 

@@ -14,6 +14,7 @@ pub type Cue =
   | in_favor
   | on
   | chance
+  | scale
   | ratio
   | neutral
 
@@ -44,6 +45,9 @@ const spellings: List<(Text, Cue)> = [
   ("chance", :chance),
   ("risk", :chance),
   ("probability", :chance),
+  ("scale", :scale),
+  ("map scale", :scale),
+  ("aspect", :scale),
   ("ratio", :ratio),
   ("share", :neutral),
   ("proportion", :neutral),

@@ -3,7 +3,8 @@
 
 import ../refusal { Refusal }
 import ../values/fraction { Fraction }
-import ./cues { read_closing, read_opening }
+import ./cues { Cue, read_closing, read_opening }
+import ./lengths
 import ./numbers { Slash, is_numeral, read_number }
 import ./quantities { Quantity, read_quantity }
 import ./recipes
@@ -25,29 +26,45 @@ pub fn parse(text: Str) -> Phrase fails Refusal {
 fn parse_with(take tokens: Tokens, slash: Slash) -> Phrase fails Refusal {
   opening = read_opening(edit tokens)
   if tokens.accept_any(["evens", "even money", "even odds", "even chance"]) {
-    tokens.finish()
-    numbers: List<Fraction> = [Fraction(1), Fraction(1)]
-    return :terms(Terms {
-      numbers,
-      joiner: :to,
-      wording: wording_of(numbers, :to, opening + [:against]),
-    })
+    return finish_terms(edit tokens, [Fraction(1), Fraction(1)], :to, opening + [:against])
   }
 
-  if recipes.is_next(tokens) { return :terms(recipes.read_to_end(edit tokens, opening)) }
-
-  joiner = first_joiner(tokens, slash) else {
-    quantity = read_quantity(edit tokens, slash)
-    closing = read_closing(edit tokens)
-    tokens.finish()
-    check_lone_number(opening + closing, has_unit: quantity.unit is not none)
-    return :quantity(quantity)
+  if lengths.accept_pair(edit tokens) is some((model, real)) {
+    return finish_terms(edit tokens, [model, real], :to, opening + [:scale])
   }
 
-  numbers = read_terms(edit tokens, joiner, slash)
+  if recipes.is_next(tokens) { return recipes.read_to_end(edit tokens, opening) }
+
+  if first_joiner(tokens, slash) is some(joiner) {
+    numbers = read_terms(edit tokens, joiner, slash)
+    return finish_terms(edit tokens, numbers, joiner, opening)
+  }
+
+  quantity = read_quantity(edit tokens, slash)
   cues = opening + read_closing(edit tokens)
+  if cues.has(:scale) {
+    return finish_terms(edit tokens, [quantity.fraction(), Fraction(1)], :to, cues)
+  }
+
   tokens.finish()
-  :terms(Terms { numbers, joiner, wording: wording_of(numbers, joiner, cues) })
+  check_lone_number(cues, has_unit: quantity.unit is not none)
+  :quantity(quantity)
+}
+
+// Reads whatever follows the numbers, and weighs it with the cues that were already found.
+pub fn finish_terms(
+  edit tokens: Tokens,
+  take numbers: List<Fraction>,
+  joiner: Joiner,
+  take cues: List<Cue>,
+  take names: List<Text> = [],
+) -> Phrase fails Refusal {
+  cues += read_closing(edit tokens)
+  tokens.finish()
+  refuse_dotted_thousands(tokens)
+
+  wording = wording_of(numbers, joiner, cues)
+  :terms(Terms { numbers, joiner, wording, names })
 }
 
 // Returns the joiner that follows the first number, or none if that stands alone.
@@ -58,8 +75,6 @@ fn first_joiner(tokens: Tokens, slash: Slash) -> Joiner? fails Refusal {
 }
 
 fn read_terms(edit tokens: Tokens, joiner: Joiner, slash: Slash) -> List<Fraction> fails Refusal {
-  refuse_dotted_thousands(tokens)
-
   var numbers: List<Fraction> = [read_number(edit tokens, slash).value]
   for _ in 0..tokens.all.size {
     if not tokens.accept_if((edit ahead) => accept_joiner(edit ahead) == joiner) { break }

@@ -26,6 +26,13 @@ pub fn Unit.times(self, number: Fraction) -> Fraction {
   number.mul(Fraction(1, @per_whole))
 }
 
+// Returns the quantity as a fraction of one. Points are refused, since they only measure a change.
+pub fn Quantity.fraction(self) -> Fraction fails Refusal {
+  unit = @unit else fail :missing_unit
+  if unit == :percentage_points { fail :wrong_kind }
+  unit.times(@number)
+}
+
 pub fn read_quantity(edit tokens: Tokens, slash: Slash = :divides) -> Quantity fails Refusal {
   is_negative = tokens.peek() == "-"
   _ = tokens.accept_any(["-", "+"])

@@ -6,9 +6,9 @@ import ../values/fraction { Fraction }
 import ./cues { Cue, read_closing }
 import ./number_words as words
 import ./numbers { read_number }
-import ./phrases { Terms, accept_joiner, refuse_dotted_thousands }
+import ./phrases { Phrase, accept_joiner, finish_terms }
 import ./tokens { Tokens }
-import ./wording { Joiner, wording_of }
+import ./wording { Joiner }
 
 // `name` is none for a bare number, and empty for a plain "4 parts".
 data Ingredient { amount: Fraction, name: Text? }
@@ -19,19 +19,13 @@ pub fn is_next(tokens: Tokens) -> Bool {
   ahead.peek() is "part" | "parts"
 }
 
-pub fn read_to_end(edit tokens: Tokens, opening: [Cue]) -> Terms fails Refusal {
-  refuse_dotted_thousands(tokens)
-
+pub fn read_to_end(edit tokens: Tokens, take cues: List<Cue>) -> Phrase fails Refusal {
   var ingredients: List<Ingredient> = [read_ingredient(edit tokens)]
   link = accept_link(edit tokens) else fail tokens.unexpected()
   for _ in 0..tokens.all.size {
     ingredients.push(read_ingredient(edit tokens))
     if link == :out_of or not accept_another(edit tokens, link) { break }
   }
-
-  var cues = read_closing(edit tokens)
-  cues.extend(opening)
-  tokens.finish()
 
   var joiner = link
   if ingredients.last()?.name is some(name) {
@@ -46,7 +40,7 @@ pub fn read_to_end(edit tokens: Tokens, opening: [Cue]) -> Terms fails Refusal {
 
   numbers = ingredients.map(ingredient => ingredient.amount)
   names = ingredients.map(ingredient => copy (ingredient.name else ""))
-  Terms { numbers, joiner, wording: wording_of(numbers, joiner, cues), names }
+  finish_terms(edit tokens, numbers, joiner, cues, names)
 }
 
 // A comma may also lead to an aside, as in "3 parts gravel, by volume".

@@ -23,7 +23,7 @@ pub fn wording_of(numbers: [Fraction], joiner: Joiner, cues: [Cue]) -> Wording f
     if stated_by(cue) is some(meaning) { stated.push_unique(meaning) }
   }
 
-  if joiner == :out_of { stated.push_unique(:part_to_whole) }
+  if joiner == :out_of and not cues.has(:scale) { stated.push_unique(:part_to_whole) }
 
   // A mix lists its ingredients, unless it's "mixed 1 in 5".
   if cues.has(:mix) and not stated.has(:part_to_whole) { stated.push_unique(:part_to_part) }
@@ -41,6 +41,7 @@ table stated_by(cue: Cue) -> Meaning? {
   :against       => :odds_against
   :in_favor      => :odds_in_favor
   :on            => :odds_on
+  :scale         => :scale
   :mix or :dilution or :odds or :chance or :ratio or :neutral => none
 }
 

@@ -1,0 +1,47 @@
+import proportions {
+  Comparison, Fraction, read_odds, read_ratio, read_scale, read_share, read_split,
+}
+import ./helpers { summary }
+
+fn scale(text: Str) -> Text { summary(read_scale(text)) }
+
+test "a mix, a map and a risk read 1:4 in three ways" {
+  expect read_ratio("1:4", :part_to_part).value.shares()[0].fraction == Fraction(1, 5)
+  expect read_scale("1:4").value.to_real(Fraction(3)) == Fraction(12)
+  expect read_share("1:4", :part_to_whole).value.fraction == Fraction(1, 4)
+}
+
+test "the ways to write a scale" {
+  expect scale(each("1:25,000", "Scale 1:25 000", "1/25000", "scale of 1 in 25,000", "1 to 25000"))
+    == "1:25000"
+  expect scale(each("half scale", "50%", "1/2 scale")) == "1:2"
+  expect scale(each("200%", "2:1")) == "2:1"
+  expect scale("aspect ratio 1920:1080") == "16:9"
+  expect scale("1/99") == "1:99"
+  expect read_scale("1:50").value.to_model(Fraction(125)) == Fraction(5, 2)
+}
+
+test "two lengths are brought to one unit" {
+  expect scale(each("4 cm to 1 km", "1cm:250m", "1 mm represents 25 metres")) == "1:25000"
+  expect scale(each("one inch to the mile", "1 in = 1760 yd")) == "1:63360"
+  expect scale("1/4\" = 1'") == "1:48"
+  expect scale("1 inch to 254 cm") == "1:100"
+}
+
+test "a scale never becomes a share, whatever the field says of colons" {
+  text = each("scale 1:4", "1 cm : 4 m", "scale of 1 in 4", "25% scale", "aspect ratio 3:4")
+  expect read_share(text, each(Comparison.all)) fails :wrong_kind
+  expect read_ratio(text, :part_to_part) fails :wrong_kind
+  expect read_odds(text, :against) fails :wrong_kind
+  expect read_split("scale 1:4") fails :wrong_kind
+}
+
+test "what isn't a scale is refused" {
+  expect scale(
+    each("mix 1:4", "3 to 1 against", "odds 3:1", "1:4 dilution", "1:2:3")
+  ) fails :wrong_kind
+  expect scale(each("0:4", "1:0", "-50%")) fails :out_of_range
+  expect scale("50") fails :missing_unit
+  expect scale(each("1:25.000", "1 cm to 2.500 m")) fails :unclear_number(_)
+  expect scale("1 cm to 4") fails :unexpected(_, _)
+}
