@@ -5,6 +5,7 @@ pub module
 must only panic explicitly
 
 import ./fields/chances
+import ./fields/changes
 import ./fields/percentages
 import ./fields/ratios
 import ./fields/scales
@@ -12,7 +13,9 @@ import ./fields/shares
 import ./fields/splits
 import ./reading
 import ./refusal
+import ./syntax/movements
 import ./syntax/phrases
+import ./values/change
 import ./values/fraction
 import ./values/odds
 import ./values/percentage
@@ -34,6 +37,8 @@ pub type Direction = chances.Direction
 pub type Split = split.Split
 pub type Ratio = ratio.Ratio
 pub type Scale = scale.Scale
+pub type Change = change.Change
+pub type Measure = movements.Measure
 
 // Reads a part of a whole, such as "one in five", "one to four", "20%" or "0.2". A colon form is
 // refused as ambiguous, unless `compares` or its own wording says what it compares.
@@ -67,4 +72,10 @@ pub fn read_ratio(text: Str, compares: Comparison) -> Reading<Ratio> fails Refus
 // has no whole, such as "16:9".
 pub fn read_scale(text: Str) -> Reading<Scale> fails Refusal {
   scales.interpret(phrases.parse(text))
+}
+
+// Reads a change, such as "up 5%", "down 2 percentage points" or "from 4% to 5%". `percent_means`
+// applies to a change that's written in plain percent, and the other measure is then its rival.
+pub fn read_change(text: Str, percent_means: Measure = :relative) -> Reading<Change> fails Refusal {
+  changes.interpret(movements.parse(text), percent_means)
 }

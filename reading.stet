@@ -1,16 +1,18 @@
 // What a reader returns.
 
 // A way of understanding a text.
-pub table Meaning | description: Str {
-  part_to_part    | "part to part"
-  part_to_whole   | "part to whole"
-  odds_against    | "odds against"
-  odds_in_favor   | "odds in favor"
-  odds_on         | "odds on"
-  scale           | "a scale"
-  in_its_unit     | "in its own unit"
-  as_percent      | "in percent"
-  as_fraction     | "as a fraction of one"
+pub table Meaning  | description: Str {
+  part_to_part     | "part to part"
+  part_to_whole    | "part to whole"
+  odds_against     | "odds against"
+  odds_in_favor    | "odds in favor"
+  odds_on          | "odds on"
+  scale            | "a scale"
+  in_its_unit      | "in its own unit"
+  as_percent       | "in percent"
+  as_fraction      | "as a fraction of one"
+  relative_change  | "a relative change"
+  change_in_points | "a change in points"
 }
 
 pub data Reading<T: Owned> {

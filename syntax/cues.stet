@@ -57,7 +57,7 @@ const spellings: List<(Text, Cue)> = [
 
 // Reads the start of "a 1 in 5 chance" or "the ratio is 3:2".
 pub fn read_opening(edit tokens: Tokens) -> List<Cue> {
-  if not starts_with_number(tokens) { _ = tokens.accept_any(["a", "an", "the"]) }
+  skip_article(edit tokens)
   cues = read_cues(edit tokens)
   if not cues.is_empty() { _ = tokens.accept_any(["of", "at", "is", "are", ":", "="]) }
   cues
@@ -76,10 +76,11 @@ pub fn read_closing(edit tokens: Tokens) -> List<Cue> {
   if aside is some(more) { cues + more } else { cues }
 }
 
-// The article is part of the number in "a third" and "a million".
-fn starts_with_number(tokens: Tokens) -> Bool {
+// Skips an article, unless it's part of a number, as in "a third" and "a million".
+pub fn skip_article(edit tokens: Tokens) {
   var ahead = copy tokens
-  (words.accept_fraction_words(edit ahead) else words.accept_whole_words(edit ahead)) is not none
+  number = words.accept_fraction_words(edit ahead) else words.accept_whole_words(edit ahead)
+  if number is none { _ = tokens.accept_any(["a", "an", "the"]) }
 }
 
 fn read_cues(edit tokens: Tokens) -> List<Cue> {

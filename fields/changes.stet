@@ -1,0 +1,59 @@
+// What a text means in a field that expects a change.
+
+import ../reading { Meaning, Reading, Rival }
+import ../refusal { Refusal }
+import ../syntax/movements { Measure, Movement }
+import ../syntax/quantities { Quantity }
+import ../values/change { Change }
+import ../values/percentage { Percentage }
+
+pub fn interpret(movement: Movement, usual: Measure) -> Reading<Change> fails Refusal {
+  match movement {
+    :amount(quantity, stated) => of_amount(quantity, stated, usual)
+    :endpoints(first, last, trend) => {
+      before = Percentage { fraction: first.fraction() }
+      after = Percentage { fraction: last.fraction() }
+      if trend is some(way) and after.fraction.compare(before.fraction) != way.sign {
+        fail :contradictory
+      }
+
+      points = Change.between(before, after)
+      relative = points.to_relative(before) else return reading_of(points)
+      if usual == :relative { reading_of(relative, points) } else { reading_of(points, relative) }
+    }
+  }
+}
+
+fn of_amount(quantity: Quantity, stated: Measure?, usual: Measure) -> Reading<Change>
+    fails Refusal {
+  unit = quantity.unit else fail :missing_unit
+  amount = Percentage { fraction: unit.times(quantity.number) }
+  if unit is :percentage_points | :basis_points {
+    if stated == :relative { fail :contradictory }
+    return reading_of(:points(amount))
+  }
+
+  // "Up a quarter" is 25% of what there was. Where points are usual it may be a quarter of a point,
+  // but it's never 25 of them.
+  if unit == :wholes and stated is none and usual == :points { fail :missing_unit }
+
+  is_settled = stated is not none or unit == :wholes or quantity.number.sign() == 0
+  match stated else usual {
+    :relative => reading_of(:relative(amount), if is_settled { none } else { :points(amount) })
+    :points => reading_of(:points(amount), if is_settled { none } else { :relative(amount) })
+  }
+}
+
+fn reading_of(value: Change, rival: Change? = none) -> Reading<Change> {
+  var reading = Reading { value, meaning: meaning_of(value) }
+  if rival is some(other) {
+    reading.rivals.push(Rival { value: other, meaning: meaning_of(other) })
+  }
+
+  reading
+}
+
+table meaning_of(change: Change) -> Meaning {
+  :relative(_) => :relative_change
+  :points(_)   => :change_in_points
+}

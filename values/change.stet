@@ -1,0 +1,50 @@
+import ./fraction { Fraction }
+import ./percentage { Percentage }
+
+// A change to a rate. From 20%, a relative rise of 5% leads to 21%, and one of 5 points to 25%. A
+// fall is negative.
+pub type Change = relative(Percentage) | points(Percentage)
+
+pub fn Change.between(before: Percentage, after: Percentage) -> Change {
+  :points(Percentage { fraction: after.fraction.sub(before.fraction) })
+}
+
+// Returns the rate that `base` becomes.
+pub fn Change.apply(self, base: Percentage) -> Percentage {
+  Percentage { fraction: base.fraction.add(@difference(base)) }
+}
+
+// Returns the change in points that has the same effect on `base`.
+pub fn Change.to_points(self, base: Percentage) -> Change {
+  :points(Percentage { fraction: @difference(base) })
+}
+
+// Returns the relative change that has the same effect on `base`, or none unless that's above zero.
+// No percentage of zero is anything, and a rise from below zero would come out as a fall.
+pub fn Change.to_relative(self, base: Percentage) -> Change? {
+  if base.fraction.sign() <= 0 { return none }
+  :relative(Percentage { fraction: try @difference(base).div(base.fraction) })
+}
+
+fn Change.difference(self, base: Percentage) -> Fraction {
+  match self {
+    :relative(amount) => base.fraction.mul(amount.fraction)
+    :points(amount) => amount.fraction
+  }
+}
+
+pub Change is Shown {
+  fn text(self) -> Text {
+    match self {
+      :relative(amount) => "{signed(amount)}% relative"
+      :points(amount) => {
+        number = signed(amount)
+        "{number} percentage {if number is "+1" | "-1" { "point" } else { "points" }}"
+      }
+    }
+  }
+}
+
+fn signed(amount: Percentage) -> Text {
+  "{if amount.fraction.sign() > 0 { "+" } else { "" }}{amount.percent().to_plain()}"
+}
