@@ -16,6 +16,7 @@ import ./refusal
 import ./syntax/movements
 import ./syntax/phrases
 import ./values/change
+import ./values/forms
 import ./values/fraction
 import ./values/odds
 import ./values/percentage
@@ -39,6 +40,7 @@ pub type Ratio = ratio.Ratio
 pub type Scale = scale.Scale
 pub type Change = change.Change
 pub type Measure = movements.Measure
+pub type Forms = forms.Forms
 
 // Reads a part of a whole, such as "one in five", "one to four", "20%" or "0.2". A colon form is
 // refused as ambiguous, unless `compares` or its own wording says what it compares.

@@ -86,7 +86,7 @@ pub fn Fraction.div(self, other: Fraction) -> Fraction? {
 pub fn Fraction.neg(self) -> Fraction {
   claim result.top() == -@top() and result.bottom() == @bottom()
 
-  Fraction { numerator: @numerator.neg(), denominator: @denominator }
+  Fraction { numerator: @numerator.neg(), denominator: copy @denominator }
 }
 
 // Returns one minus the fraction.

@@ -1,4 +1,5 @@
 import ./fraction { Fraction }
+import ./share { Share }
 
 // A multiple of some base, such as an interest rate or a markup. Unlike a share, it may be negative
 // or above 100%. 12.5% has the fraction 1/8.
@@ -15,6 +16,9 @@ pub fn Percentage.basis_points(self) -> Fraction {
 
   @fraction.mul(Fraction(10_000))
 }
+
+// Returns none unless the percentage is from 0% to 100%.
+pub fn Percentage.share(self) -> Share? { Share.of(@fraction) }
 
 pub Percentage is Shown {
   fn text(self) -> Text { "{@percent().to_plain()}%" }

@@ -1,4 +1,5 @@
 import ./fraction { Fraction }
+import ./percentage { Percentage }
 
 // The size of a map or a model beside the real thing, or any other two quantities that aren't parts
 // of one whole, such as a screen's 16:9. It has no conversion to a share, since it has no whole.
@@ -22,6 +23,9 @@ pub fn Scale.to_real(self, length: Fraction) -> Fraction {
 }
 
 pub fn Scale.to_model(self, length: Fraction) -> Fraction { length.mul(@factor) }
+
+// As a photocopier puts it: 1:2 is 50%.
+pub fn Scale.percent(self) -> Fraction { Percentage { fraction: @factor }.percent() }
 
 pub Scale is Shown {
   fn text(self) -> Text { "{@factor.numerator}:{@factor.denominator}" }

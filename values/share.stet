@@ -1,4 +1,5 @@
 import big { Integer }
+import ./forms { Forms }
 import ./fraction { Fraction, reduced }
 import ./odds { Odds }
 import ./percentage { Percentage }
@@ -70,6 +71,8 @@ pub fn Share.ratio(self) -> Ratio {
 
   Split.of_share(self).ratio()
 }
+
+pub fn Share.forms(self) -> Forms { Forms.of(self) }
 
 pub Share is Shown {
   fn text(self) -> Text { "{@fraction.numerator} in {@fraction.denominator}" }

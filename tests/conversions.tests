@@ -1,0 +1,63 @@
+import proportions {
+  Forms, Fraction, read_odds, read_percentage, read_ratio, read_scale, read_share, read_split,
+}
+
+test "a share in all of its forms" {
+  expect read_share("one in five").value.forms() == Forms {
+    fraction: "1/5",
+    decimal: "0.2",
+    percent: "20%",
+    basis_points: "2000 basis points",
+    part_to_whole: "1 in 5",
+    part_to_part: "1 to 4",
+    odds: "4 to 1 against",
+  }
+}
+
+test "no form is rounded" {
+  forms = read_share("two thirds").value.forms()
+  expect forms.decimal is none
+  expect forms.percent == "66 2/3%"
+  expect forms.basis_points == "6666 2/3 basis points"
+}
+
+fn check_round_trips(part: Int, whole: Int) {
+  share = read_share("{part} in {whole}").value
+  forms = share.forms()
+  for text in [
+    forms.percent,
+    forms.basis_points,
+    forms.part_to_whole,
+    forms.part_to_part,
+    forms.odds,
+  ] {
+    expect read_share(text).value == share
+  }
+
+  if forms.decimal is some(text) { expect read_share(text).value == share }
+
+  // A fraction such as 49/51 looks like a split, so it's read only where the field says.
+  expect read_share(forms.fraction, :part_to_whole).value == share
+
+  expect read_odds(forms.odds).value == share.odds()
+  expect read_percentage(forms.percent).value.share() == share
+  expect read_ratio("{share.ratio()}", :part_to_part).value.shares() == [share, share.rest()]
+  expect read_split("{share.ratio().split}").value.ratio() == share.ratio()
+}
+
+test "each form of every small share is read back as that share" {
+  whole = each(1..=60)
+  for part in 0..=whole { check_round_trips(part, whole) }
+}
+
+test "and so is each form of a large one" (part: u32, others: u32) {
+  check_round_trips(part, Int(part) + others + 1)
+}
+
+test "a percentage is a share only if it fits the whole" {
+  expect read_percentage(each("101%", "-1%")).value.share() is none
+}
+
+test "a scale can be given in percent" {
+  expect read_scale("1:8").value.percent() == Fraction(25, 2)
+}
