@@ -13,6 +13,11 @@ pub table Direction | meaning: Meaning {
 }
 
 pub fn interpret(phrase: Phrase, direction: Direction?) -> Reading<Odds> fails Refusal {
+  // A long shot is never turned into a favorite, whichever way the field's odds run.
+  claim if phrase is :terms(terms) and terms.is_pair() and terms.wording == :says(:odds_against) {
+    succeeds and result.value.chance.fraction.equals(terms.second(), terms.first() + terms.second())
+  }
+
   chance = match phrase {
     // A bare 0.25 may be a probability or odds, and a bare 4 may be decimal odds.
     :quantity(quantity) if quantity.unit is none => fail :missing_unit

@@ -8,6 +8,18 @@ import ../values/change { Change }
 import ../values/percentage { Percentage }
 
 pub fn interpret(movement: Movement, usual: Measure) -> Reading<Change> fails Refusal {
+  // Points are always points.
+  claim if movement is :amount(quantity, stated)
+      and quantity.unit is some(:percentage_points | :basis_points) {
+    if stated == :relative { fails } else { succeeds and result.value is :points(_) }
+  }
+
+  // Percent is relative, unless the wording says otherwise, or is silent and the caller does.
+  claim if movement is :amount(quantity, stated) and quantity.unit == :percent {
+    succeeds
+      and (result.value is :points(_)) == (stated == :points or stated is none and usual == :points)
+  }
+
   match movement {
     :amount(quantity, stated) => of_amount(quantity, stated, usual)
     :endpoints(first, last, trend) => {

@@ -16,10 +16,33 @@ pub table Comparison | meaning: Meaning {
 }
 
 pub fn interpret(phrase: Phrase, compares: Comparison?) -> Reading<Share> fails Refusal {
+  // So one to four is 1 / (1 + 4), and one in five is 1 / 5.
+  claim if phrase is :terms(terms) and terms.is_pair() and is_part_to_part(terms, compares) {
+    succeeds and result.value.fraction.equals(terms.first(), terms.first() + terms.second())
+  }
+
+  claim if phrase is :terms(terms) and terms.is_pair() and is_part_to_whole(terms, compares) {
+    if terms.first() > terms.second() {
+      fails
+    } else {
+      succeeds and result.value.fraction.equals(terms.first(), terms.second())
+    }
+  }
+
   match phrase {
     :quantity(quantity) => of_quantity(quantity)
     :terms(terms) => choose(terms, options(terms, compares))
   }
+}
+
+spec fn is_part_to_part(terms: Terms, compares: Comparison?) -> Bool {
+  terms.wording == :says(:part_to_part)
+    or terms.joiner == :to and terms.wording == :silent
+    or terms.is_bare_colon() and compares == :part_to_part
+}
+
+spec fn is_part_to_whole(terms: Terms, compares: Comparison?) -> Bool {
+  terms.wording == :says(:part_to_whole) or terms.is_bare_colon() and compares == :part_to_whole
 }
 
 // The meanings that some terms could have, and the one that the wording or the caller picked.

@@ -125,3 +125,21 @@ pub fn Terms.plain_fraction(self) -> Fraction? {
 
 // Even odds are the same whichever way they run.
 pub fn Terms.is_even(self) -> Bool { @numbers is [first, second] and first == second }
+
+pub spec fn Terms.is_bare_colon(self) -> Bool {
+  @joiner == :colon and @wording is :silent | :doubtful
+}
+
+// Says that there are two numbers, neither negative and not both zero.
+pub spec fn Terms.is_pair(self) -> Bool {
+  @numbers.size == 2 and @first() >= 0 and @second() >= 0 and @first() + @second() > 0
+}
+
+// A pair's numbers over a common denominator, so "1.5 to 2" has 3 and 4.
+pub spec fn Terms.first(self) -> Int {
+  if @numbers is [a, b] { a.top() * b.bottom() } else { 0 }
+}
+
+pub spec fn Terms.second(self) -> Int {
+  if @numbers is [a, b] { b.top() * a.bottom() } else { 0 }
+}

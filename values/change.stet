@@ -11,7 +11,45 @@ pub fn Change.between(before: Percentage, after: Percentage) -> Change {
 
 // Returns the rate that `base` becomes.
 pub fn Change.apply(self, base: Percentage) -> Percentage {
-  Percentage { fraction: base.fraction.add(@difference(base)) }
+  spec rate = base.fraction
+
+  // Points are added to the rate, and a relative change multiplies it by one plus the amount.
+  claim if self is :points(Percentage { fraction: amount }) {
+    result.fraction.equals(
+      rate.top() * amount.bottom() + amount.top() * rate.bottom(),
+      rate.bottom() * amount.bottom(),
+    )
+  }
+
+  claim if self is :relative(Percentage { fraction: amount }) {
+    result.fraction.equals(
+      rate.top() * (amount.bottom() + amount.top()),
+      rate.bottom() * amount.bottom(),
+    )
+  }
+
+  difference = @difference(base)
+  after = base.fraction.add(difference)
+  if self is :relative(amount) {
+    proof adding_a_multiple(rate, amount.fraction, difference, after)
+  }
+
+  Percentage { fraction: after }
+}
+
+proof fn adding_a_multiple(rate: Fraction, amount: Fraction, product: Fraction, sum: Fraction) {
+  require product.equals(rate.top() * amount.top(), rate.bottom() * amount.bottom())
+  require sum.equals(
+    rate.top() * product.bottom() + product.top() * rate.bottom(),
+    rate.bottom() * product.bottom(),
+  )
+
+  spec top = rate.top() * (amount.bottom() + amount.top())
+  spec bottom = rate.bottom() * amount.bottom()
+
+  claim sum.equals(top, bottom)
+
+  prove sum.top() * bottom * product.bottom() == top * sum.bottom() * product.bottom()
 }
 
 // Returns the change in points that has the same effect on `base`.
