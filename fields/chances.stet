@@ -30,6 +30,7 @@ pub fn interpret(phrase: Phrase, direction: Direction?) -> Reading<Odds> fails R
 
 fn options(terms: Terms, direction: Direction?) -> Options {
   if terms.wording is :says(meaning) { return Options { picked: meaning } }
+  if terms.wording == :doubtful { return Options.up_to_caller(none) }
 
   // Lotteries print "odds 1:4" for a chance of one in four.
   var possible: List<Meaning> = [:odds_against, :odds_in_favor]

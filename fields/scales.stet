@@ -27,8 +27,7 @@ fn sizes(phrase: Phrase) -> (Fraction, Fraction) fails Refusal {
 fn can_be_scale(terms: Terms) -> Bool {
   match terms.wording {
     :says(meaning) => meaning == :scale or terms.joiner == :out_of
-    :odds => false
+    :odds | :doubtful => false
     :silent => terms.joiner != :dash
-    :doubtful => terms.joiner == :slash
   }
 }

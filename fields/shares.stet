@@ -63,6 +63,8 @@ pub fn options(terms: Terms, compares: Comparison?) -> Options {
     :silent => match terms.joiner {
       :colon => Options.up_to_caller(compares)
       :to => Options { picked: :part_to_part, possible: [:odds_against] }
+      // 40/60 is as likely to be a split as a fraction.
+      :slash if looks_like_split(terms.numbers) => Options.up_to_caller(compares)
       :out_of | :slash => Options { picked: :part_to_whole }
       :dash => {
         // 60-40 is a split, but 10-20 may be a range.

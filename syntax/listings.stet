@@ -28,9 +28,11 @@ pub fn parse(text: Str, slash: Slash) -> Listing fails Refusal {
       listing.stated.push(read_quantity(edit tokens, slash))
     }
 
-    // Any list may end with "and the rest", unless that would turn "1/3 and the rest" into 1% and
-    // 3%.
-    if (slash == :divides or listing.stated.size > 2) and accept_closing_remainder(edit tokens) {
+    // A list may end with "and the rest", unless the two numbers before that may be one part, as in
+    // "1/3", "1:4" and "10-20%".
+    may_be_one_part =
+      listing.stated.size == 2 and (slash == :separates or separators is [:colon | :dash])
+    if not may_be_one_part and accept_closing_remainder(edit tokens) {
       listing.add_remainder()
       break
     }

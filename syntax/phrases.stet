@@ -9,7 +9,7 @@ import ./numbers { Slash, is_numeral, read_number }
 import ./quantities { Quantity, read_quantity }
 import ./recipes
 import ./tokens { Tokens }
-import ./wording { Joiner, Wording, check_lone_number, wording_of }
+import ./wording { Joiner, Wording, check_lone_number, looks_like_split, wording_of }
 
 pub type Phrase = quantity(Quantity) | terms(Terms)
 
@@ -71,7 +71,11 @@ pub fn finish_terms(
 fn first_joiner(tokens: Tokens, slash: Slash) -> Joiner? fails Refusal {
   var ahead = copy tokens
   _ = read_quantity(edit ahead, slash)
-  if ahead.is_at("in favor") or ahead.is_at("in favour") { none } else { accept_joiner(edit ahead) }
+  if ahead.is_at("in favor") or ahead.is_at("in favour") { return none }
+
+  // "2-1/2" may be two and a half.
+  if slash == :divides and ahead.is_at("-") { return none }
+  accept_joiner(edit ahead)
 }
 
 fn read_terms(edit tokens: Tokens, joiner: Joiner, slash: Slash) -> List<Fraction> fails Refusal {
@@ -118,7 +122,7 @@ fn looks_grouped(numeral: Str) -> Bool {
 
 // Returns the value of terms such as 3/2, which have nothing to show that they aren't a fraction.
 pub fn Terms.plain_fraction(self) -> Fraction? {
-  if @joiner != :slash or @wording != :silent { return none }
+  if @joiner != :slash or @wording != :silent or looks_like_split(@numbers) { return none }
   [top, bottom] = @numbers else return none
   top.div(bottom)
 }

@@ -27,6 +27,13 @@ pub fn read_to_end(edit tokens: Tokens, take cues: List<Cue>) -> Phrase fails Re
     if link == :out_of or not accept_another(edit tokens, link) { break }
   }
 
+  names = ingredients.map(ingredient => copy (ingredient.name else ""))
+
+  // A total that comes first would be taken for an ingredient.
+  if names.find_where(name => names_the_whole(name)) is some(at) and at < names.size - 1 {
+    fail :wrong_kind
+  }
+
   var joiner = link
   if ingredients.last()?.name is some(name) {
     if names_the_whole(name) {
@@ -39,7 +46,6 @@ pub fn read_to_end(edit tokens: Tokens, take cues: List<Cue>) -> Phrase fails Re
   }
 
   numbers = ingredients.map(ingredient => ingredient.amount)
-  names = ingredients.map(ingredient => copy (ingredient.name else ""))
   finish_terms(edit tokens, numbers, joiner, cues, names)
 }
 
@@ -88,5 +94,6 @@ fn names_the_whole(name: Str) -> Bool {
 // "1 part stock to 10 parts solution" may be ten parts in all or eleven, and so may "1 part bleach
 // in 10 parts water". Neither says more than 1:10 does.
 fn may_name_the_whole(name: Str, link: Joiner) -> Bool {
-  name is "solution" | "mixture" | "mix" | "product" or link == :out_of and not name.is_empty()
+  name.words().last() is some("solution" | "mixture" | "mix" | "product")
+    or link == :out_of and not name.is_empty()
 }

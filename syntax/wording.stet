@@ -12,11 +12,10 @@ pub type Wording =
   | says(Meaning)
   | odds      // They're odds, but it doesn't say which way they run.
   | silent    // There's only the joiner to go by.
-  | doubtful  // The joiner can't be trusted here, so it says no more than a colon does.
+  | doubtful  // It's part to part or part to whole, and the joiner doesn't settle which.
 
 pub fn wording_of(numbers: [Fraction], joiner: Joiner, cues: [Cue]) -> Wording fails Refusal {
-  // An odds ratio or a risk ratio compares two groups, and is no share of anything.
-  if cues.has(:ratio) and (cues.has(:odds) or cues.has(:chance)) { fail :wrong_kind }
+  if compares_groups(cues) { fail :wrong_kind }
 
   var stated = List<Meaning>()
   for cue in cues {
@@ -25,14 +24,21 @@ pub fn wording_of(numbers: [Fraction], joiner: Joiner, cues: [Cue]) -> Wording f
 
   if joiner == :out_of and not cues.has(:scale) { stated.push_unique(:part_to_whole) }
 
-  // A mix lists its ingredients, unless it's "mixed 1 in 5".
-  if cues.has(:mix) and not stated.has(:part_to_whole) { stated.push_unique(:part_to_part) }
+  // A mix lists its ingredients, unless it's "mixed 1 in 5" or a dilution.
+  if cues.has(:mix) and not cues.has(:dilution) and not stated.has(:part_to_whole) {
+    stated.push_unique(:part_to_part)
+  }
 
   match stated {
     [] => hinted_wording(numbers, joiner, cues)
     [meaning] => :says(meaning)
     else => fail :contradictory
   }
+}
+
+// An odds ratio or a risk ratio compares two groups, and is no share of anything.
+fn compares_groups(cues: [Cue]) -> Bool {
+  cues.has(:ratio) and (cues.has(:odds) or cues.has(:chance))
 }
 
 table stated_by(cue: Cue) -> Meaning? {
@@ -52,13 +58,12 @@ fn hinted_wording(numbers: [Fraction], joiner: Joiner, cues: [Cue]) -> Wording {
   // A "1 to 10 dilution" is a tenth in a laboratory, and an eleventh in a garden.
   if cues.has(:dilution) { return :doubtful }
 
-  // A "million to one chance" and a "50/50 chance" are odds.
-  is_fifty_fifty = numbers == [Fraction(50), Fraction(50)]
-  if cues.has(:chance) and (joiner is :to | :dash or is_fifty_fifty) { return :odds }
+  if not cues.has(:chance) { return :silent }
 
-  // 40/60 is as likely to be a split as a fraction.
-  if joiner == :slash and looks_like_split(numbers) { return :doubtful }
-  if joiner == :slash and cues.has(:chance) { :says(:part_to_whole) } else { :silent }
+  // A "million to one chance" and a "50/50 chance" are odds. A "1/4 chance" and a "1:4 risk"
+  // aren't, and a bookmaker's reading would turn them into 80%.
+  if joiner is :to | :dash or numbers == [Fraction(50), Fraction(50)] { return :odds }
+  if joiner == :slash and not looks_like_split(numbers) { :says(:part_to_whole) } else { :doubtful }
 }
 
 // Says whether these are two numbers that total 100, as in 60/40 and fifty-fifty.
@@ -69,6 +74,7 @@ pub fn looks_like_split(numbers: [Fraction]) -> Bool {
 // Refuses a lone number whose wording says that it isn't a part of the whole. "20% against" may be
 // a chance of 80%, and "25% part to part" a share of 20%.
 pub fn check_lone_number(cues: [Cue], has_unit: Bool) fails Refusal {
+  if compares_groups(cues) { fail :wrong_kind }
   if cues.any(cue => cue is :against | :on | :part_to_part) { fail :contradictory }
   if not has_unit and cues.any(cue => cue is :odds | :ratio | :in_favor) { fail :missing_unit }
 }

@@ -61,6 +61,15 @@ test "odds convert to decimal odds" {
   expect read_odds("0%").value.decimal_odds() is none
 }
 
+test "a risk is never read as a bet" {
+  expect odds(each("a 1:4 risk", "1/99 chance", "1:10 dilution"), :against) fails :ambiguous([_, _])
+  expect read_odds("99/1", :against).value.chance.fraction == Fraction(1, 100)
+}
+
+test "a ratio of two risks is no share" {
+  expect read_share(each("risk ratio 1/2", "risk ratio 50%")) fails :wrong_kind
+}
+
 test "what may not be odds is refused" {
   expect odds(each("0.25", "4", "+300")) fails :missing_unit
   expect read_share("odds of 0.25") fails :missing_unit

@@ -72,6 +72,17 @@ test "a last part that may be the whole is left to the caller" {
   expect ratio(text) == "1:10, or 1:9 (part to whole)"
 }
 
+test "a whole isn't taken for an ingredient" {
+  expect read_share(
+    each("1 part dye : 10 parts diluted solution", "mix 1:10 dilution")
+  ) fails :ambiguous(_)
+  expect ratio("5 parts total : 1 part") fails :wrong_kind
+}
+
+test "a hyphenated mixed number isn't taken for a ratio" {
+  expect ratio("2-1/2") fails :unexpected("-", 1)
+}
+
 test "a name doesn't swallow words that matter" {
   expect ratio("1 part oil to 4 parts water or more") fails :unexpected("or", _)
   expect ratio("1 part oil to 4 parts water two parts salt") fails :unexpected("two", _)

@@ -91,6 +91,10 @@ test "a slash that could divide or separate" {
   expect split("30/60 and the rest") fails :unclear_number("30/60")
 }
 
+test "a ratio or a range before the rest isn't taken for two parts" {
+  expect split(each("1:4, rest", "10-20% and the rest", "10 to 20, rest")) fails :unexpected(_, _)
+}
+
 test "what isn't a split is refused" {
   expect split(each("60/rest/rest", "rest, 60 and the rest")) fails :several_remainders
   expect split(each("60/-10/rest", "0:0")) fails :out_of_range
