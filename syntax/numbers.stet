@@ -18,7 +18,13 @@ pub type Slash = divides | separates
 pub fn read_number(edit tokens: Tokens, slash: Slash = :divides) -> Number fails Refusal {
   if (accept_fraction_sign(edit tokens) else words.accept_fraction_words(edit tokens))
       is some(value) {
-    return Number { value, is_fraction: true }
+    // As in "half a million".
+    is_count = tokens.accept_if((edit ahead) => {
+      _ = ahead.accept_any(["of a", "a"])
+      words.Multiplier.from_name(ahead.peek()) is not none
+    })
+
+    return Number { value: with_multiplier(edit tokens, value), is_fraction: not is_count }
   }
 
   first = words.accept_whole_words(edit tokens) else read_numeral(edit tokens)

@@ -95,6 +95,7 @@ pub fn accept_joiner(edit tokens: Tokens) -> Joiner? {
   if tokens.accept("/") { return :slash }
   if tokens.accept("-") { return :dash }
   if tokens.accept_any(["to every", "to", "for every", "for each"]) { return :to }
+  if tokens.accept_any(["chance in", "chances in"]) { return :out_of }
   if tokens.accept_any(["in every", "in", "out of every", "out of", "of every", "per"]) {
     return :out_of
   }

@@ -59,7 +59,10 @@ fn accept_unit(edit tokens: Tokens) -> Unit? {
     return if tokens.accept_any(points) { :percentage_points } else { :percent }
   }
 
-  if tokens.accept_any(points) or tokens.accept_any(["pp", "p . p ."]) { return :percentage_points }
+  if tokens.accept_any(points) or tokens.accept_any(["pp", "p . p .", "p . p"]) {
+    return :percentage_points
+  }
+
   if tokens.accept_any(["‰", "per mille", "permille", "per mil"]) { return :per_mille }
   if tokens.accept_any(["‱", "basis point", "basis points", "bp", "bps"]) { return :basis_points }
   if tokens.accept("ppm") { return :per_million }

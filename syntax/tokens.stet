@@ -29,6 +29,7 @@ pub fn Tokens.new(source: Str) -> Tokens fails Refusal {
     all.push(Token { text, at: written[start].0, follows_space: chars.get(start - 1) == ' ' })
   }
 
+  if all.last()?.text == "." { _ = all.pop() }
   if all.is_empty() { fail :empty }
   Tokens { all }
 }

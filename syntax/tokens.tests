@@ -7,7 +7,7 @@ expect split("−.5％") == "-|.5|%"
 expect split("40bps") == "40|bps"
 expect split("1∶25\u{202f}000") == "1|:|25 000"
 expect split("33 100/301") == "33|100|/|301"
-expect split("12,5, 7.") == "12,5|,|7|."
+expect split("12,5, 7. 8.") == "12,5|,|7|.|8"
 expect split(" \u{a0}") fails :empty
 
 test "a refusal points at the token's first byte" {

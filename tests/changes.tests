@@ -17,6 +17,7 @@ test "points are points, whatever the field says of percent" {
   text = each(
     "down 0.25 percentage points",
     "-0.25pp",
+    "-0.25 p.p.",
     "a 25-basis-point cut",
     "fell by a quarter of a point",
     "a quarter-point cut",

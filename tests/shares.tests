@@ -106,6 +106,8 @@ test "wording that's used both ways settles nothing" {
 test "a share can come with the usual words around it" {
   expect share(each("a one in five chance", "a 20% share", "the risk is 1/5")) == "1 in 5"
   expect share("one in a million") == "1 in 1000000"
+  expect share(each("1 in half a million", "2 chances in a million.")) == "1 in 500000"
+  expect share("one chance in a quarter of a million") == "1 in 250000"
   expect share("1 in 5 dilution") == "1 in 5"
   expect share(each("1:4 (mix", "1:4,", "1:4 ()")) fails :unexpected(_, _)
 }
