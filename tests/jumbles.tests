@@ -1,0 +1,61 @@
+// Texts that are strung together from pieces of the grammar, and so reach far into the parsers.
+
+import proportions { Comparison, Direction, Fraction, Measure }
+
+const numbers: List<Text> = ["0", "1", "4", "50", "0.5", "1/3", "½", "two", "a third", "1,000"]
+
+const links: List<Text> = [
+  ":", " to ", " in ", "/", " / ", "-", ", ", " and ", "% ", " parts ", " cm = ", " ",
+]
+
+const edges: List<Text> = [
+  "", "", "%", " bp", "a ", "-", "mix ", "up from ", " against", " m", " risk", "/rest",
+  " and the rest",
+]
+
+data Jumble { start: u8, first: u8, steps: List<(u8, u8)>, end: u8 } where steps.size <= 4
+
+fn pick(pieces: [Text], choice: u8) -> Text { pieces[Int(choice) % pieces.size] }
+
+fn Jumble.written(self) -> Text {
+  middle = @steps.map(((link, number)) => pick(links, link) + pick(numbers, number)).join("")
+  "{pick(edges, @start)}{pick(numbers, @first)}{middle}{pick(edges, @end)}"
+}
+
+fn read_every_way(text: Str, compares: Comparison, direction: Direction?, measure: Measure) {
+  _ = ("{proportions.read_share(text, compares).value.forms()}") catch refusal { "{refusal}" }
+  _ = ("{proportions.read_percentage(text).value}") catch refusal { "{refusal}" }
+  _ = ("{proportions.read_ratio(text, compares).value}") catch refusal { "{refusal}" }
+  _ = ("{proportions.read_odds(text, direction).value}") catch refusal { "{refusal}" }
+  _ = ("{proportions.read_scale(text).value}") catch refusal { "{refusal}" }
+  _ = ("{proportions.read_split(text).value}") catch refusal { "{refusal}" }
+  _ = ("{proportions.read_change(text, measure).value}") catch refusal { "{refusal}" }
+}
+
+test "no text causes a panic" (
+  jumble: Jumble,
+  noise: Text,
+  compares: Comparison,
+  direction: Direction?,
+  measure: Measure,
+) {
+  for text in [jumble.written(), noise, jumble.written() + noise] {
+    read_every_way(text, compares, direction, measure)
+  }
+}
+
+test "no text with a colon is a share without words that say what it compares" {
+  text = "{each(edges)}{each("1", "1/3", "two")}:{each("0", "4", "a third")}{each(edges)}"
+  _ = proportions.read_share(text) catch _ { return }
+  expect text.contains("mix") or text.contains("against")
+}
+
+test "every reading of a split totals one" (jumble: Jumble) {
+  reading = proportions.read_split(jumble.written()) catch _ { return }
+  expect reading.rivals.all(rival => rival.value != reading.value)
+  for split in reading.rivals.map(rival => rival.value) + [reading.value] {
+    var total = Fraction(0)
+    for share in split.shares() { total = total.add(share.fraction) }
+    expect total == Fraction(1)
+  }
+}
