@@ -126,20 +126,19 @@ fn hyphen_count(tokens: Tokens) -> Size {
   if tokens.peek() == "-" and tokens.is_tight() { 1 } else { 0 }
 }
 
-// Reads the end of "twelve point seven five".
-pub fn accept_decimal_words(edit tokens: Tokens) -> Fraction? {
+// Reads the end of "twelve point seven five", and returns its digits.
+pub fn accept_decimal_words(edit tokens: Tokens) -> Text? {
   if tokens.peek() != "point" or digit_word(tokens.peek(1)) is none { return none }
   tokens.skip()
 
-  var value = Fraction(0), place = Fraction(1)
+  var digits = ""
   for _ in 0..tokens.all.size {
     digit = digit_word(tokens.peek()) else break
     tokens.skip()
-    place = place.mul(Fraction(1, 10))
-    value = value.add(place.mul(Fraction(digit)))
+    digits.add_int(digit)
   }
 
-  value
+  digits
 }
 
 fn digit_word(word: Str) -> Int? { units[..10].find(word) }

@@ -100,7 +100,7 @@ fn accept_fraction_sign(edit tokens: Tokens) -> Fraction? {
 // Reads the end of "33⅓", "33 1/3", "two and a half" or "two point five".
 fn accept_mixed_part(edit tokens: Tokens) -> Fraction? {
   if accept_fraction_sign(edit tokens) is some(value) { return value }
-  if words.accept_decimal_words(edit tokens) is some(value) { return value }
+  if words.accept_decimal_words(edit tokens) is some(digits) { return numeral_value(".{digits}") }
   if tokens.peek() == "and" {
     return tokens.attempt((edit ahead) => {
       ahead.skip()

@@ -9,6 +9,7 @@ test "decimals are exact, however long they are" {
   expect number("12.5") == "25/2"
   expect number(each("0.1", ".1", "00.100")) == "1/10"
   expect number("0.{"0".repeat(5999)}1") == "1/1{"0".repeat(6000)}"
+  expect number("zero point {"one six ".repeat(500)}") == number("0.{"16".repeat(500)}")
 }
 
 test "commas or spaces group thousands" {
