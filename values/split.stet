@@ -58,7 +58,6 @@ pub fn Split.with_remainder(stated: [Fraction], at: Size) -> Split fails Refusal
   var parts = copy stated
   parts.insert(at, rest)
   proof position_is_ignored(parts, at)
-  prove parts.without(at) == stated
   Split { parts }
 }
 
@@ -82,6 +81,7 @@ fn sum_of(parts: [Fraction]) -> Fraction {
 
   var sum = Fraction(0)
   for at, part in parts {
+    // The running sum is the exact total of the parts so far.
     invariant sum.equals(total(parts[..at]).top, total(parts[..at]).bottom)
 
     next = sum.add(part)

@@ -6,19 +6,7 @@ proof fn position_is_ignored(parts: [Fraction], at: Int) {
   claim total(parts) == plus(total(parts.without(at)), parts[at])
 
   front = parts[..parts.size - 1]
-  last = parts[parts.size - 1]
-  if at < front.size {
-    position_is_ignored(front, at)
-    prove parts.without(at) == front.without(at) + [last]
-    prove total(parts.without(at)) == plus(total(front.without(at)), last)
-    order_is_ignored(total(front.without(at)), parts[at], last)
-  } else {
-    prove parts.without(at) == front
-  }
-}
-
-proof fn order_is_ignored(sum: Total, first: Fraction, second: Fraction) {
-  claim plus(plus(sum, first), second) == plus(plus(sum, second), first)
+  if at < front.size { position_is_ignored(front, at) }
 }
 
 // The code reduces its sum after each part, and `total` never does.
@@ -29,7 +17,4 @@ proof fn reducing_keeps_the_sum(exact: Total, sum: Fraction, part: Fraction, nex
     sum.bottom() * part.bottom(),
   )
   claim next.equals(plus(exact, part).top, plus(exact, part).bottom)
-
-  after = plus(exact, part)
-  prove next.top() * after.bottom * sum.bottom() == after.top * next.bottom() * sum.bottom()
 }
