@@ -1,10 +1,31 @@
 # Notes
 
+## Open questions
+- Which words say what a colon compares? We count "mix", "split", "parts", "part to part", "part to whole", "of the total", "against", "on" and "in favor". We don't count "ratio", "risk", "chance" or "dilution", which are used both ways.
+- Should a split with no remainder that falls short, such as 33/33/33, be scaled up? We refuse it as underfull, since it may be a slip. With colons, as in 1:1:1, the numbers are weights, and asking for a split counts as saying that they're parts.
+- Is "up 5%" relative when nobody says? We take it to be, and give 5 points as its rival.
+
 ## Rules that must always hold
 1. What I write is what I get, exactly: no number is rounded, however long it is.
 2. One in five and one to four are the same share, and so is every other such pair.
 3. A colon form such as 1:4 never becomes a share unless I, or the wording, said what it compares.
 4. A split with a remainder totals exactly one, or is refused as overfull.
 5. Nobody's share is less than nothing or more than the whole.
-6. A change in percent is never taken for a change in percentage points, nor the other way round.
+6. A change in percent is never taken for a change in percentage points unless I said so, and points are never taken for percent.
 7. Converting a proportion to another form doesn't change it.
+
+## Other rules
+- The whole text has to be one proportion, so "about 5%", "5% or more" and "10-20%" are refused. Case and a final full stop are ignored.
+- Commas and spaces group thousands. "12,5" is refused, and so is "1:25.000", where the point may group thousands.
+- 33.33% is 3333/10000, and not a third.
+- A bare number is a fraction of one in a share, and is in percent in a percentage. In a ratio, odds, a scale or a change it's refused.
+- In a share or a percentage a slash is a fraction, unless its numbers total 100, as in 40/60. That's treated like a colon, as any slash in a ratio is.
+- A dash is part to part if its numbers total 100 or the caller says so, and is never part to whole.
+- "1 to 10 dilution", "1 part bleach in 10 parts water" and "1 part stock to 10 parts solution" are treated like a bare colon.
+- Odds need a direction unless they're even. That includes a bare "1 to 4" in an odds field, and "a million to one chance" in a share.
+- "On" marks a favorite, so "2 to 1 on" and "1/2 on" are the same. Decimal and moneyline odds aren't read, and nor are odds ratios and risk ratios.
+- A term of a ratio may be zero, but not all of them. Neither side of a scale may be.
+- In a split, bare numbers are in percent, unless they're all below one. There's at most one remainder, which may stand anywhere and may be nothing.
+- A split keeps to one separator, apart from a closing "and the rest". Slashes separate parts where they can, so 1/4/rest is 1%, 4% and 95%, with a quarter as its rival.
+- A change with no sign is a rise. "Down -5%" is a fall, and "down +5%" is refused. "Up a quarter" is relative, and is refused in a field where percent means points.
+- A change from one rate to another is given in the field's measure, with the other as its rival. From zero or below, it's only given in points.

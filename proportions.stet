@@ -1,4 +1,10 @@
 // Reads ratios, odds, percentages, shares and splits as exact fractions.
+//
+// Call the reader for the kind of proportion that a field expects. It returns a Reading, with the
+// value and any rivals, or fails with a Refusal that can be shown to whoever wrote the text.
+//
+//     risk = proportions.read_share("one in five").value
+//     Console.print(risk.forms().odds)  // 4 to 1 against
 
 pub module
 
