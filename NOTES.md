@@ -19,7 +19,7 @@
 - Commas and spaces group thousands. "12,5" is refused, and so is "1:25.000", where the point may group thousands.
 - 33.33% is 3333/10000, and not a third.
 - A bare number is a fraction of one in a share, and is in percent in a percentage. In a ratio, odds, a scale or a change it's refused.
-- In a share or a percentage a slash is a fraction, unless its numbers total 100, as in 40/60. That's treated like a colon, as any slash in a ratio is.
+- In a share or a percentage a slash is a fraction, unless its numbers total 100, as in 40/60. That's treated like a colon, as any slash in a ratio is. But a "50/50 chance" or risk is even odds, which "50:50" isn't.
 - A dash is part to part if its numbers total 100 or the caller says so, and is never part to whole.
 - "1 to 10 dilution", "1 part bleach in 10 parts water" and "1 part stock to 10 parts solution" are treated like a bare colon.
 - Odds need a direction unless they're even. That includes a bare "1 to 4" in an odds field, and "a million to one chance" in a share.

@@ -15,6 +15,26 @@ pub type Wording =
   | doubtful  // It's part to part or part to whole, and the joiner doesn't settle which.
 
 pub fn wording_of(numbers: [Fraction], joiner: Joiner, cues: [Cue]) -> Wording fails Refusal {
+  // Words that are used both ways leave a colon open, whatever its numbers are.
+  claim if succeeds and joiner == :colon {
+    if every cue in cues { cue is :dilution | :chance | :ratio | :neutral } {
+      result is :silent | :doubtful
+    }
+  }
+
+  // A meaning that's stated is never swapped for another.
+  claim if succeeds and cues.has(:part_to_part) { result == :says(:part_to_part) }
+  claim if succeeds and cues.has(:part_to_whole) { result == :says(:part_to_whole) }
+  claim if succeeds and cues.has(:against) { result == :says(:odds_against) }
+  claim if succeeds and cues.has(:in_favor) { result == :says(:odds_in_favor) }
+  claim if succeeds and cues.has(:on) { result == :says(:odds_on) }
+  claim if succeeds and cues.has(:scale) { result == :says(:scale) }
+
+  // With no words around it, only "in" says anything.
+  claim if cues.is_empty() {
+    succeeds and result == if joiner == :out_of { :says(:part_to_whole) } else { :silent }
+  }
+
   if compares_groups(cues) { fail :wrong_kind }
 
   var stated = List<Meaning>()
@@ -62,7 +82,8 @@ fn hinted_wording(numbers: [Fraction], joiner: Joiner, cues: [Cue]) -> Wording {
 
   // A "million to one chance" and a "50/50 chance" are odds. A "1/4 chance" and a "1:4 risk"
   // aren't, and a bookmaker's reading would turn them into 80%.
-  if joiner is :to | :dash or numbers == [Fraction(50), Fraction(50)] { return :odds }
+  is_fifty_fifty = joiner == :slash and numbers == [Fraction(50), Fraction(50)]
+  if joiner is :to | :dash or is_fifty_fifty { return :odds }
   if joiner == :slash and not looks_like_split(numbers) { :says(:part_to_whole) } else { :doubtful }
 }
 

@@ -103,6 +103,19 @@ test "wording that's used both ways settles nothing" {
   expect share(text, :part_to_whole) == "1 in 4, or 1 in 5 (part to part)"
 }
 
+test "no numbers settle a colon, even if they're equal or total 100" {
+  numbers = each("50:50", "fifty:fifty", "1:1", "40:60")
+  word = each("risk", "chance", "probability", "ratio", "dilution", "share", "by weight")
+  text = each("{numbers} {word}", "{word} {numbers}", "{numbers} ({word})")
+  expect read_share(text) fails :ambiguous([_, _])
+  expect read_percentage(text) fails :ambiguous([_, _])
+}
+
+test "a 50:50 risk is left to the caller" {
+  expect share("50:50 risk", :part_to_part) == "1 in 2, or 1 in 1 (part to whole)"
+  expect share("50:50 risk", :part_to_whole) == "1 in 1, or 1 in 2 (part to part)"
+}
+
 test "a share can come with the usual words around it" {
   expect share(each("a one in five chance", "a 20% share", "the risk is 1/5")) == "1 in 5"
   expect share("one in a million") == "1 in 1000000"
