@@ -1,7 +1,7 @@
 # Notes
 
 ## Open questions
-- Which words say what a colon compares? We count "mix", "split", "parts", "part to part", "part to whole", "of the total", "against", "on" and "in favor". We don't count "ratio", "risk", "chance" or "dilution", which are used both ways.
+- Which words say what a colon compares? We count "mix" and its forms, "blend", "split", "parts", "part to part", "part to whole", "part to total", "of the whole", "of the total", "against", "on", "for" and "in favor". "Odds" counts too, but settles only even odds, and "scale" and "aspect" say that it's no share. `telling_words` in syntax/cues.stet has the exact list. We don't count "ratio", "risk", "chance" or "dilution", which are used both ways, so even "a 50:50 chance" is refused unless the caller says.
 - Should a split with no remainder that falls short, such as 33/33/33, be scaled up? We refuse it as underfull, since it may be a slip. With colons, as in 1:1:1, the numbers are weights, and asking for a split counts as saying that they're parts.
 - Is "up 5%" relative when nobody says? We take it to be, and give 5 points as its rival.
 

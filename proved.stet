@@ -6,7 +6,10 @@ import ./fields/chances { Direction }
 import ./fields/percentages
 import ./fields/ratios
 import ./fields/shares { Comparison }
+import ./proportions { read_percentage, read_share }
+import ./syntax/cues { has_telling_words }
 import ./syntax/phrases { Terms }
+import ./syntax/tokens { Tokens }
 
 // The other fields say what a colon compares by their kind, or make their caller say it.
 pub proof fn a_bare_colon_is_never_a_share(terms: Terms) {
@@ -14,6 +17,19 @@ pub proof fn a_bare_colon_is_never_a_share(terms: Terms) {
 
   claim not (shares.interpret(:terms(terms), none) returns _)
   claim not (percentages.interpret(:terms(terms), none) returns _)
+}
+
+// This goes by the words of the text, and not by what the parser took them to say.
+pub proof fn only_the_listed_words_settle_a_colon(text: Str) {
+  claim if phrases.parse(text) returns :terms(terms) and terms.joiner == :colon {
+    if read_share(text) returns _ or read_percentage(text) returns _ {
+      has_telling_words(Tokens(text).all)
+    }
+  }
+
+  if phrases.parse(text) returns :terms(terms) and terms.is_bare_colon() {
+    a_bare_colon_is_never_a_share(terms)
+  }
 }
 
 pub proof fn a_scale_is_never_a_share(terms: Terms, compares: Comparison?, direction: Direction?) {

@@ -2,7 +2,7 @@
 // whole)".
 
 import ./number_words as words
-import ./tokens { Tokens }
+import ./tokens { Token, Tokens, has_words }
 
 pub type Cue =
   | part_to_part
@@ -55,8 +55,29 @@ const spellings: List<(Text, Cue)> = [
   ("by weight", :neutral),
 ]
 
+// The only words that may say what a colon compares, as NOTES.md lists them. This is kept apart
+// from `spellings`, so that a slip there breaks a proof.
+const telling_words: List<Text> = [
+  "part", "parts", "part to part", "part : part", "part to whole", "part : whole", "part to total",
+  "of the whole", "of the total", "mix", "mixed", "mixing", "mixture", "blend", "split", "odds",
+  "against", "in favor", "in favour", "for", "on", "scale", "map scale", "aspect",
+]
+
+pub spec fn has_telling_words(tokens: [Token]) -> Bool {
+  opaque
+  any spelling in telling_words { has_words(tokens, spelling) }
+}
+
+// Says that each of the cues is used of both part-to-part and part-to-whole terms.
+pub spec fn are_used_both_ways(cues: [Cue]) -> Bool {
+  every cue in cues { cue is :dilution | :chance | :ratio | :neutral }
+}
+
 // Reads the start of "a 1 in 5 chance" or "the ratio is 3:2".
 pub fn read_opening(edit tokens: Tokens) -> List<Cue> {
+  claim tokens.all == old tokens.all
+  claim are_used_both_ways(result) or has_telling_words(tokens.all)
+
   skip_article(edit tokens)
   cues = read_cues(edit tokens)
   if not cues.is_empty() { _ = tokens.accept_any(["of", "at", "is", "are", ":", "="]) }
@@ -65,6 +86,9 @@ pub fn read_opening(edit tokens: Tokens) -> List<Cue> {
 
 // Reads the end of "1:4 mix", "1:4, part to part" or "1:4 (by volume)".
 pub fn read_closing(edit tokens: Tokens) -> List<Cue> {
+  claim tokens.all == old tokens.all
+  claim are_used_both_ways(result) or has_telling_words(tokens.all)
+
   cues = read_cues(edit tokens)
   aside = tokens.attempt((edit ahead) => {
     in_brackets = ahead.accept("(")
@@ -84,6 +108,9 @@ pub fn skip_article(edit tokens: Tokens) {
 }
 
 fn read_cues(edit tokens: Tokens) -> List<Cue> {
+  claim tokens.all == old tokens.all
+  claim are_used_both_ways(result) or has_telling_words(tokens.all)
+
   var cues = List<Cue>()
   for _ in 0..tokens.all.size {
     (spelling, cue) = spellings.first_where(((each, _)) => tokens.is_at(each)) else break

@@ -3,7 +3,7 @@
 
 import ../refusal { Refusal }
 import ../values/fraction { Fraction }
-import ./cues { Cue, read_closing, read_opening }
+import ./cues { Cue, are_used_both_ways, has_telling_words, read_closing, read_opening }
 import ./lengths
 import ./numbers { Slash, is_numeral, read_number }
 import ./quantities { Quantity, read_quantity }
@@ -17,6 +17,8 @@ pub type Phrase = quantity(Quantity) | terms(Terms)
 pub data Terms { numbers: List<Fraction>, joiner: Joiner, wording: Wording, names: List<Text> = [] }
 
 pub fn parse(text: Str) -> Phrase fails Refusal {
+  claim if succeeds and result.is_settled_colon() { has_telling_words(Tokens(text).all) }
+
   tokens = Tokens(text)
 
   // Slashes separate terms where they can, as in "3/1". Otherwise they divide, as in "1/2 : 3".
@@ -24,6 +26,8 @@ pub fn parse(text: Str) -> Phrase fails Refusal {
 }
 
 fn parse_with(take tokens: Tokens, slash: Slash) -> Phrase fails Refusal {
+  claim if succeeds and result.is_settled_colon() { has_telling_words((old tokens).all) }
+
   opening = read_opening(edit tokens)
   if tokens.accept_any(["evens", "even money", "even odds", "even chance"]) {
     return finish_terms(edit tokens, [Fraction(1), Fraction(1)], :to, opening + [:against])
@@ -59,6 +63,11 @@ pub fn finish_terms(
   take cues: List<Cue>,
   take names: List<Text> = [],
 ) -> Phrase fails Refusal {
+  claim if succeeds { result is :terms(terms) and terms.joiner == joiner }
+  claim if succeeds and result.is_settled_colon() and are_used_both_ways(old cues) {
+    has_telling_words(old tokens.all)
+  }
+
   cues += read_closing(edit tokens)
   tokens.finish()
   refuse_dotted_thousands(tokens)
@@ -133,6 +142,10 @@ pub fn Terms.is_even(self) -> Bool { @numbers is [first, second] and first == se
 
 pub spec fn Terms.is_bare_colon(self) -> Bool {
   @joiner == :colon and @wording is :silent | :doubtful
+}
+
+pub spec fn Phrase.is_settled_colon(self) -> Bool {
+  self is :terms(terms) and terms.joiner == :colon and not terms.is_bare_colon()
 }
 
 // Says that there are two numbers, neither negative and not both zero.

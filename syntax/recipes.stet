@@ -3,7 +3,7 @@
 import unicode
 import ../refusal { Refusal }
 import ../values/fraction { Fraction }
-import ./cues { Cue, read_closing }
+import ./cues { Cue, has_telling_words, read_closing }
 import ./number_words as words
 import ./numbers { read_number }
 import ./phrases { Phrase, accept_joiner, finish_terms }
@@ -14,9 +14,11 @@ import ./wording { Joiner }
 data Ingredient { amount: Fraction, name: Text? }
 
 pub fn is_next(tokens: Tokens) -> Bool {
+  claim if result { has_telling_words(tokens.all) }
+
   var ahead = copy tokens
   _ = read_number(edit ahead) catch _ { return false }
-  ahead.peek() is "part" | "parts"
+  ahead.is_at("part") or ahead.is_at("parts")
 }
 
 pub fn read_to_end(edit tokens: Tokens, take cues: List<Cue>) -> Phrase fails Refusal {

@@ -100,11 +100,21 @@ pub fn Tokens.skip(edit self, count: Size = 1) {
 
 // Says whether these tokens come next. They're given with spaces between them.
 pub fn Tokens.is_at(self, spelling: Str) -> Bool {
+  claim if result { has_words(@all, spelling) }
+
   for ahead, word in spelling.words().list() {
     if @peek(ahead) != word { return false }
   }
 
   true
+}
+
+// Says that each word of the spelling is somewhere among the tokens.
+pub spec fn has_words(tokens: [Token], spelling: Str) -> Bool {
+  opaque
+  every word in spelling.word_list() {
+    any token in tokens { token.text == word }
+  }
 }
 
 // Skips these tokens if they come next.

@@ -3,7 +3,7 @@
 import ../reading { Meaning }
 import ../refusal { Refusal }
 import ../values/fraction { Fraction }
-import ./cues { Cue }
+import ./cues { Cue, are_used_both_ways }
 
 // What stands between the terms. `out_of` is also "in" and "per".
 pub type Joiner = colon | to | out_of | slash | dash
@@ -16,10 +16,8 @@ pub type Wording =
 
 pub fn wording_of(numbers: [Fraction], joiner: Joiner, cues: [Cue]) -> Wording fails Refusal {
   // Words that are used both ways leave a colon open, whatever its numbers are.
-  claim if succeeds and joiner == :colon {
-    if every cue in cues { cue is :dilution | :chance | :ratio | :neutral } {
-      result is :silent | :doubtful
-    }
+  claim if succeeds and joiner == :colon and are_used_both_ways(cues) {
+    result is :silent | :doubtful
   }
 
   // A meaning that's stated is never swapped for another.
