@@ -1,10 +1,14 @@
 // Exact fractions of any size, which every kind of proportion is made of.
 
 import big { Integer }
+import ./divisors { Weights, combinations_nest, combine, greatest_common, is_combination }
+
+part fraction_lemmas
 
 // A fraction is kept in its lowest terms, so `==` compares values.
 pub type Fraction { pub readonly numerator: Integer, pub readonly denominator: Integer }
   claim @denominator.value() > 0
+  claim is_combination(1, @numerator.value(), @denominator.value())
 
 pub Fraction is Equal
 
@@ -28,6 +32,7 @@ pub fn Fraction.new(numerator: Int, denominator: Int = 1) -> Fraction {
 pub fn Fraction.from_integer(take whole: Integer) -> Fraction {
   claim result.top() == (old whole).value() and result.bottom() == 1
 
+  proof combine(1, whole.value(), 1, 0, 1)
   Fraction { numerator: whole, denominator: Integer.from_int(1) }
 }
 
@@ -35,19 +40,25 @@ pub fn reduced(numerator: Integer, denominator: Integer) -> Fraction {
   proved require denominator.value() > 0
   claim result.equals(numerator.value(), denominator.value())
 
-  common = numerator.magnitude.gcd(denominator.magnitude).to_integer()
-  Fraction {
-    numerator: divide_exactly(numerator, common),
-    denominator: divide_exactly(denominator, common),
-  }
+  common = greatest_common(numerator, denominator)
+  top = divide_exactly(numerator, common)
+  bottom = divide_exactly(denominator, common)
+  proof nothing_is_left_in_common(top.value(), bottom.value(), common.value())
+  Fraction { numerator: top, denominator: bottom }
 }
 
-// The library's gcd isn't proved, so this checks that what it found leaves no remainder.
 fn divide_exactly(number: Integer, factor: Integer) -> Integer {
+  proved require factor.value() > 0 and is_combination(number.value(), factor.value(), 0)
   claim result.value() * factor.value() == number.value()
 
+  if factor.to_int() == 1 { return number }
   division = number.div_rem_floor(factor) else panic("a common factor is never zero")
-  if not division.remainder.is_zero() { panic("a common factor leaves no remainder") }
+  proof a_multiple_leaves_nothing(
+    number.value(),
+    factor.value(),
+    division.quotient.value(),
+    division.remainder.value(),
+  )
   division.quotient
 }
 
@@ -86,6 +97,7 @@ pub fn Fraction.div(self, other: Fraction) -> Fraction? {
 pub fn Fraction.neg(self) -> Fraction {
   claim result.top() == -@top() and result.bottom() == @bottom()
 
+  proof subtracting_keeps_lowest_terms(0, self)
   Fraction { numerator: @numerator.neg(), denominator: copy @denominator }
 }
 
@@ -93,6 +105,7 @@ pub fn Fraction.neg(self) -> Fraction {
 pub fn Fraction.complement(self) -> Fraction {
   claim result.top() == @bottom() - @top() and result.bottom() == @bottom()
 
+  proof subtracting_keeps_lowest_terms(1, self)
   Fraction { numerator: @denominator.sub(@numerator), denominator: @denominator }
 }
 

@@ -1,0 +1,56 @@
+part of fraction
+
+// Two fractions are `==` exactly when they have the same value.
+pub proof fn equal_by_value(left: Fraction, right: Fraction) {
+  claim (left == right) == left.equals(right.top(), right.bottom())
+
+  if left.equals(right.top(), right.bottom()) {
+    no_bottom_is_smaller(left, right.top(), right.bottom())
+    no_bottom_is_smaller(right, left.top(), left.bottom())
+    left.numerator.equals_by_value(right.numerator)
+    left.denominator.equals_by_value(right.denominator)
+  }
+}
+
+// A fraction can't be written with a smaller denominator.
+pub proof fn no_bottom_is_smaller(fraction: Fraction, top: Int, bottom: Int) {
+  require bottom > 0, fraction.equals(top, bottom)
+  claim fraction.bottom() <= bottom
+
+  prove every weights: Weights {
+    if 1 == weights.first * fraction.top() + weights.second * fraction.bottom() {
+      fraction.bottom() <= bottom
+    }
+  } by {
+    prove bottom == fraction.bottom() * (weights.first * top + weights.second * bottom)
+  }
+}
+
+proof fn nothing_is_left_in_common(top: Int, bottom: Int, common: Int) {
+  require common > 0, is_combination(common, top * common, bottom * common)
+  claim is_combination(1, top, bottom)
+
+  prove every weights: Weights {
+    if common == weights.first * (top * common) + weights.second * (bottom * common) {
+      is_combination(1, top, bottom)
+    }
+  } by {
+    combine(1, top, bottom, weights.first, weights.second)
+  }
+}
+
+// Taking a fraction from a whole number leaves it in its lowest terms.
+proof fn subtracting_keeps_lowest_terms(whole: Int, fraction: Fraction) {
+  spec top = whole * fraction.bottom() - fraction.top()
+  claim is_combination(1, top, fraction.bottom())
+
+  combine(fraction.top(), top, fraction.bottom(), -1, whole)
+  combine(fraction.bottom(), top, fraction.bottom(), 0, 1)
+  combinations_nest(1, fraction.top(), fraction.bottom(), top, fraction.bottom())
+}
+
+proof fn a_multiple_leaves_nothing(number: Int, factor: Int, quotient: Int, remainder: Int) {
+  require is_combination(number, factor, 0)
+  require number == quotient * factor + remainder, 0 <= remainder < factor
+  claim remainder == 0
+}
