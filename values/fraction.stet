@@ -1,7 +1,9 @@
 // Exact fractions of any size, which every kind of proportion is made of.
 
 import big { Integer }
-import ./divisors { Weights, combinations_nest, combine, greatest_common, is_combination }
+import ./divisors {
+  Weights, combinations_nest, combine, greatest_common, is_combination, share_divisors,
+}
 
 part fraction_lemmas
 
@@ -40,7 +42,14 @@ pub fn reduced(numerator: Integer, denominator: Integer) -> Fraction {
   proved require denominator.value() > 0
   claim result.equals(numerator.value(), denominator.value())
 
-  common = greatest_common(numerator, denominator)
+  reduced_by(numerator, denominator, greatest_common(numerator, denominator))
+}
+
+fn reduced_by(numerator: Integer, denominator: Integer, common: Integer) -> Fraction {
+  proved require denominator.value() > 0 and common.value() >= 0
+  proved require share_divisors(numerator.value(), denominator.value(), common.value(), 0)
+  claim result.equals(numerator.value(), denominator.value())
+
   top = divide_exactly(numerator, common)
   bottom = divide_exactly(denominator, common)
   proof nothing_is_left_in_common(top.value(), bottom.value(), common.value())
@@ -66,7 +75,14 @@ pub fn Fraction.add(self, other: Fraction) -> Fraction {
   claim result.equals(@top() * other.bottom() + other.top() * @bottom(), @bottom() * other.bottom())
 
   numerator = @numerator.mul(other.denominator).add(other.numerator.mul(@denominator))
-  reduced(numerator, @denominator.mul(other.denominator))
+  denominator = @denominator.mul(other.denominator)
+
+  // Whatever cancels also divides the square of either denominator. Looking there first is much
+  // quicker when a short fraction is added to a long sum.
+  bound = greatest_common(numerator, other.denominator.mul(other.denominator))
+  common = greatest_common(bound, denominator)
+  proof only_the_square_cancels(self, other, bound.value(), common.value())
+  reduced_by(numerator, denominator, common)
 }
 
 pub fn Fraction.sub(self, other: Fraction) -> Fraction {

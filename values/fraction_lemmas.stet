@@ -54,3 +54,34 @@ proof fn a_multiple_leaves_nothing(number: Int, factor: Int, quotient: Int, rema
   require number == quotient * factor + remainder, 0 <= remainder < factor
   claim remainder == 0
 }
+
+proof fn only_the_square_cancels(left: Fraction, right: Fraction, bound: Int, common: Int) {
+  spec top = left.top() * right.bottom() + right.top() * left.bottom()
+  spec bottom = left.bottom() * right.bottom()
+  spec square = right.bottom() * right.bottom()
+
+  require share_divisors(top, square, bound, 0), share_divisors(bound, bottom, common, 0)
+
+  claim share_divisors(top, bottom, common, 0)
+
+  prove every weights: Weights {
+    if 1 == weights.first * left.top() + weights.second * left.bottom() {
+      is_combination(square, top, bottom)
+    }
+  } by {
+    combine(
+      square,
+      top,
+      bottom,
+      weights.first * right.bottom(),
+      weights.second * right.bottom() - weights.first * right.top(),
+    )
+  }
+
+  combine(top, top, bottom, 1, 0)
+  combine(bottom, top, bottom, 0, 1)
+  combinations_nest(bound, top, square, top, bottom)
+  combinations_nest(common, bound, bottom, top, bottom)
+  combine(0, common, 0, 0, 0)
+  combinations_nest(top, bound, 0, common, 0)
+}
