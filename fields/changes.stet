@@ -20,6 +20,29 @@ pub fn interpret(movement: Movement, usual: Measure) -> Reading<Change> fails Re
       and (result.value is :points(_)) == (stated == :points or stated is none and usual == :points)
   }
 
+  // An amount keeps its size and its sign, in whichever measure it's read.
+  claim if succeeds and movement is :amount(quantity, _) {
+    quantity.is_worth(result.value.amount())
+      and every rival in result.rivals { quantity.is_worth(rival.value.amount()) }
+  }
+
+  // Every reading of two rates leads from the first to the second.
+  claim if succeeds and movement is :endpoints(first, last, _) {
+    before = Percentage { fraction: first.fraction() }
+    last.is_worth(result.value.apply(before).fraction)
+      and every rival in result.rivals { last.is_worth(rival.value.apply(before).fraction) }
+  }
+
+  claim if succeeds and movement is :endpoints(first, _, _) {
+    (result.value is :relative(_)) == (usual == :relative and first.fraction().top() > 0)
+  }
+
+  claim if movement is :endpoints(first, last, none)
+      and first.unit == :percent
+      and last.unit == :percent {
+    succeeds
+  }
+
   match movement {
     :amount(quantity, stated) => of_amount(quantity, stated, usual)
     :endpoints(first, last, trend) => {

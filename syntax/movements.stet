@@ -61,12 +61,24 @@ fn read_amount(edit tokens: Tokens, early_trend: Trend?, early_measure: Measure?
   stated = early_measure else accept_measure(edit tokens)
 
   if (early_trend else accept_trend(edit tokens)) is some(trend) {
-    // "Down -5%" is a fall, since people repeat themselves far more often than they negate twice.
-    if has_sign and quantity.number.sign() == -trend.sign { fail :contradictory }
-    if not has_sign and trend == :down { quantity.number = quantity.number.neg() }
+    quantity.number = directed(quantity.number, has_sign, trend)
   }
 
   :amount(quantity, stated)
+}
+
+// "Down -5%" is a fall, since people repeat themselves far more often than they negate twice.
+fn directed(number: Fraction, has_sign: Bool, trend: Trend) -> Fraction fails Refusal {
+  claim if not has_sign { succeeds }
+  claim if succeeds { result == number or result == number.neg() }
+
+  // A rise never comes out as a fall, or a fall as a rise.
+  claim if succeeds and (has_sign or number.top() >= 0) {
+    if trend == :up { result.top() >= 0 } else { result.top() <= 0 }
+  }
+
+  if has_sign and number.sign() == -trend.sign { fail :contradictory }
+  if not has_sign and trend == :down { number.neg() } else { number }
 }
 
 fn accept_trend(edit tokens: Tokens) -> Trend? {

@@ -1,7 +1,7 @@
 // Reads a number with its sign and its unit, such as -12.5% or 40 basis points.
 
 import ../refusal { Refusal }
-import ../values/fraction { Fraction }
+import ../values/fraction { Fraction, reduced }
 import ./numbers { Number, Slash, read_number }
 import ./tokens { Tokens }
 
@@ -19,15 +19,34 @@ pub table Unit      | per_whole: Int {
 // A bare number, such as 0.2, has no unit.
 pub data Quantity { number: Fraction, unit: Unit? }
 
+// Says that `number` of this unit is exactly `value`. It doesn't use the table, which it checks.
+pub spec fn Unit.makes(self, number: Fraction, value: Fraction) -> Bool {
+  match self {
+    :wholes => value.equals(number.top(), number.bottom())
+    :percent | :percentage_points => value.equals(number.top(), 100 * number.bottom())
+    :per_mille => value.equals(number.top(), 1_000 * number.bottom())
+    :basis_points => value.equals(number.top(), 10_000 * number.bottom())
+    :per_million => value.equals(number.top(), 1_000_000 * number.bottom())
+    :per_billion => value.equals(number.top(), 1_000_000_000 * number.bottom())
+  }
+}
+
+pub spec fn Quantity.is_worth(self, value: Fraction) -> Bool {
+  @unit is some(unit) and unit.makes(@number, value)
+}
+
 // Returns that many of this unit, as a fraction of one.
 pub fn Unit.times(self, number: Fraction) -> Fraction {
-  claim result.equals(number.top(), number.bottom() * @per_whole)
+  claim @makes(number, result)
 
-  number.mul(Fraction(1, @per_whole))
+  reduced(number.numerator, number.denominator.mul_int(@per_whole))
 }
 
 // Returns the quantity as a fraction of one. Points are refused, since they only measure a change.
 pub fn Quantity.fraction(self) -> Fraction fails Refusal {
+  claim succeeds == (@unit is not none and @unit != :percentage_points)
+  claim if succeeds { @is_worth(result) }
+
   unit = @unit else fail :missing_unit
   if unit == :percentage_points { fail :wrong_kind }
   unit.times(@number)

@@ -1,11 +1,22 @@
-import ./fraction { Fraction }
+import ./fraction { Fraction, equal_by_value, multiplying_undoes_dividing }
 import ./percentage { Percentage }
+
+part change_lemmas
 
 // A change to a rate. From 20%, a relative rise of 5% leads to 21%, and one of 5 points to 25%. A
 // fall is negative.
 pub type Change = relative(Percentage) | points(Percentage)
 
+pub spec fn Change.amount(self) -> Fraction {
+  match self {
+    :relative(amount) | :points(amount) => amount.fraction
+  }
+}
+
 pub fn Change.between(before: Percentage, after: Percentage) -> Change {
+  claim result is :points(_) and result.apply(before) == after
+
+  proof adding_undoes_subtracting(before.fraction, after.fraction)
   :points(Percentage { fraction: after.fraction.sub(before.fraction) })
 }
 
@@ -37,29 +48,22 @@ pub fn Change.apply(self, base: Percentage) -> Percentage {
   Percentage { fraction: after }
 }
 
-proof fn adding_a_multiple(rate: Fraction, amount: Fraction, product: Fraction, sum: Fraction) {
-  require product.equals(rate.top() * amount.top(), rate.bottom() * amount.bottom())
-  require sum.equals(
-    rate.top() * product.bottom() + product.top() * rate.bottom(),
-    rate.bottom() * product.bottom(),
-  )
-
-  spec top = rate.top() * (amount.bottom() + amount.top())
-  spec bottom = rate.bottom() * amount.bottom()
-
-  claim sum.equals(top, bottom)
-
-  prove sum.top() * bottom * product.bottom() == top * sum.bottom() * product.bottom()
-}
-
 // Returns the change in points that has the same effect on `base`.
 pub fn Change.to_points(self, base: Percentage) -> Change {
+  claim result is :points(_) and result.apply(base) == @apply(base)
+
   :points(Percentage { fraction: @difference(base) })
 }
 
 // Returns the relative change that has the same effect on `base`, or none unless that's above zero.
 // No percentage of zero is anything, and a rise from below zero would come out as a fall.
 pub fn Change.to_relative(self, base: Percentage) -> Change? {
+  claim (result is not none) == (base.fraction.top() > 0)
+  claim if result is some(change) {
+    change is :relative(_) and change.apply(base) == @apply(base)
+  }
+
+  proof multiplying_undoes_dividing(@difference(base), base.fraction)
   if base.fraction.sign() <= 0 { return none }
   :relative(Percentage { fraction: try @difference(base).div(base.fraction) })
 }

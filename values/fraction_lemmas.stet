@@ -85,3 +85,14 @@ proof fn only_the_square_cancels(left: Fraction, right: Fraction, bound: Int, co
   combine(0, common, 0, 0, 0)
   combinations_nest(top, bound, 0, common, 0)
 }
+
+pub proof fn multiplying_undoes_dividing(number: Fraction, divisor: Fraction) {
+  claim if number.div(divisor) is some(quotient) { divisor.mul(quotient) == number }
+
+  if number.div(divisor) is some(quotient) {
+    product = divisor.mul(quotient)
+    prove product.top() * number.bottom() * (divisor.bottom() * quotient.bottom())
+      == number.top() * product.bottom() * (divisor.bottom() * quotient.bottom())
+    equal_by_value(product, number)
+  }
+}
