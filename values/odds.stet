@@ -16,7 +16,14 @@ pub fn Odds.against(self) -> Integer {
 }
 
 // What a winning stake of one returns, with the stake. It's none if there's no chance of winning.
-pub fn Odds.decimal_odds(self) -> Fraction? { Fraction(1).div(@chance.fraction) }
+pub fn Odds.decimal_odds(self) -> Fraction? {
+  claim (result is none) == (@chance.fraction.top() == 0)
+  claim if result is some(payout) {
+    payout.equals(@chance.fraction.bottom(), @chance.fraction.top())
+  }
+
+  Fraction(1).div(@chance.fraction)
+}
 
 // The larger number comes first, as it does in speech.
 pub Odds is Shown {

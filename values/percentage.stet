@@ -18,7 +18,12 @@ pub fn Percentage.basis_points(self) -> Fraction {
 }
 
 // Returns none unless the percentage is from 0% to 100%.
-pub fn Percentage.share(self) -> Share? { Share.of(@fraction) }
+pub fn Percentage.share(self) -> Share? {
+  claim (result is not none) == (0 <= @fraction.top() <= @fraction.bottom())
+  claim if result is some(share) { share.fraction == @fraction }
+
+  Share.of(@fraction)
+}
 
 pub Percentage is Shown {
   fn text(self) -> Text { "{@percent().to_plain()}%" }

@@ -19,7 +19,11 @@ pub fn Ratio.terms(self) -> List<Integer> {
 }
 
 // Returns each part's share of the whole.
-pub fn Ratio.shares(self) -> List<Share> { @split.shares() }
+pub fn Ratio.shares(self) -> List<Share> {
+  claim result.map(share => share.fraction) == @split.parts
+
+  @split.shares()
+}
 
 pub Ratio is Shown {
   fn text(self) -> Text { @terms().map(term => "{term}").join(":") }

@@ -61,13 +61,21 @@ pub fn Share.rest(self) -> Share {
   Share { fraction: @fraction.complement() }
 }
 
-pub fn Share.percentage(self) -> Percentage { Percentage { fraction: @fraction } }
+pub fn Share.percentage(self) -> Percentage {
+  claim result.fraction == @fraction
 
-pub fn Share.odds(self) -> Odds { Odds { chance: self } }
+  Percentage { fraction: @fraction }
+}
+
+pub fn Share.odds(self) -> Odds {
+  claim result.chance == self
+
+  Odds { chance: self }
+}
 
 // Compares the share with the rest, so one in five is 1:4.
 pub fn Share.ratio(self) -> Ratio {
-  claim result.split.parts is [first, _] and first == @fraction
+  claim result.split.parts is [first, second] and first == @fraction and second == @rest().fraction
 
   Split.of_share(self).ratio()
 }

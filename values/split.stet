@@ -17,6 +17,7 @@ pub spec data Total { top: Int, bottom: Int }
 // Adds fractions as it's done at school, with none of the package's own arithmetic.
 pub spec fn total(parts: [Fraction]) -> Total {
   claim result.bottom > 0
+  claim if none_negative(parts) { result.top >= 0 }
 
   last = parts.last() else return Total { top: 0, bottom: 1 }
   plus(total(parts[..parts.size - 1]), last)
@@ -31,6 +32,16 @@ pub spec fn plus(sum: Total, part: Fraction) -> Total {
 
 pub spec fn none_negative(parts: [Fraction]) -> Bool {
   every part in parts { part.top() >= 0 }
+}
+
+// Says that each part is its weight over the total of the weights.
+pub spec fn are_in_proportion(parts: [Fraction], weights: [Fraction]) -> Bool {
+  parts.size == weights.size
+    and every at in 0..parts.size { is_quotient(parts[at], weights[at], total(weights)) }
+}
+
+pub spec fn is_quotient(part: Fraction, weight: Fraction, whole: Total) -> Bool {
+  part.equals(weight.top() * whole.bottom, weight.bottom() * whole.top)
 }
 
 // Makes a split from parts that have to total one.
@@ -94,22 +105,43 @@ fn sum_of(parts: [Fraction]) -> Fraction {
 
 // Divides a whole in proportion to some weights, so 2, 1 and 1 give a half and two quarters.
 pub fn Split.by_weights(weights: [Fraction]) -> Split fails Refusal {
+  claim succeeds == (none_negative(weights) and total(weights).top > 0)
+  claim if succeeds { are_in_proportion(result.parts, weights) }
+
   whole = sum_of(weights)
   if whole.sign() <= 0 or weights.any(weight => weight.sign() < 0) { fail :out_of_range }
   parts = weights.map(weight => weight.div(whole) else panic("the whole isn't zero"))
-  Split.of(parts) catch _ { panic("weights that are divided by their sum total one") }
+  prove every at in 0..parts.size { is_quotient(parts[at], weights[at], total(weights)) } by {
+    reducing_keeps_the_quotient(parts[at], weights[at], whole, total(weights))
+  }
+
+  proof dividing_each_divides_the_total(parts, weights, total(weights))
+  Split { parts }
 }
 
 // Divides a whole into a share and the rest.
 pub fn Split.of_share(share: Share) -> Split {
-  claim result.parts is [first, _] and first == share.fraction
+  claim result.parts is [first, second]
+    and first == share.fraction
+    and second == share.rest().fraction
 
   Split { parts: [share.fraction, share.fraction.complement()] }
 }
 
-pub fn Split.ratio(self) -> Ratio { Ratio { split: self } }
+pub fn Split.ratio(self) -> Ratio {
+  claim result.split == self
+
+  Ratio { split: self }
+}
 
 pub fn Split.shares(self) -> List<Share> {
+  claim result.map(share => share.fraction) == @parts
+
+  // This shows that the panic can't happen.
+  prove every part in @parts { 0 <= part.top() <= part.bottom() } by {
+    no_part_exceeds_the_total(@parts)
+  }
+
   @parts.map(part => Share.of(part) else panic("no part is more than the whole"))
 }
 
