@@ -30,6 +30,14 @@ pub proof fn combinations_nest(number: Int, x: Int, y: Int, a: Int, b: Int) {
   }
 }
 
+pub proof fn multiples_stay_divisible(factor: Int, number: Int, times: Int) {
+  require divides(factor, number)
+  claim divides(factor, number * times)
+
+  combine(number * times, number, number, times, 0)
+  combinations_nest(number * times, number, number, factor, 0)
+}
+
 proof fn sharing_carries_on(a: Int, b: Int, x: Int, y: Int, next_x: Int, next_y: Int) {
   require share_divisors(a, b, x, y), share_divisors(x, y, next_x, next_y)
   claim share_divisors(a, b, next_x, next_y)

@@ -15,6 +15,8 @@ pub spec fn is_combination(number: Int, a: Int, b: Int) -> Bool {
   any weights: Weights { number == weights.first * a + weights.second * b }
 }
 
+pub spec fn divides(factor: Int, number: Int) -> Bool { is_combination(number, factor, 0) }
+
 // Says that each pair can be made from the other, so that they have the same common divisors.
 pub spec fn share_divisors(a: Int, b: Int, x: Int, y: Int) -> Bool {
   is_combination(a, x, y)

@@ -2,7 +2,7 @@
 
 import big { Integer }
 import ./divisors {
-  Weights, combinations_nest, combine, greatest_common, is_combination, share_divisors,
+  Weights, combinations_nest, combine, divides, greatest_common, is_combination, share_divisors,
 }
 
 part fraction_lemmas
@@ -56,8 +56,8 @@ fn reduced_by(numerator: Integer, denominator: Integer, common: Integer) -> Frac
   Fraction { numerator: top, denominator: bottom }
 }
 
-fn divide_exactly(number: Integer, factor: Integer) -> Integer {
-  proved require factor.value() > 0 and is_combination(number.value(), factor.value(), 0)
+pub fn divide_exactly(number: Integer, factor: Integer) -> Integer {
+  proved require factor.value() > 0 and divides(factor.value(), number.value())
   claim result.value() * factor.value() == number.value()
 
   if factor.to_int() == 1 { return number }

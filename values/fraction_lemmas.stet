@@ -50,7 +50,7 @@ proof fn subtracting_keeps_lowest_terms(whole: Int, fraction: Fraction) {
 }
 
 proof fn a_multiple_leaves_nothing(number: Int, factor: Int, quotient: Int, remainder: Int) {
-  require is_combination(number, factor, 0)
+  require divides(factor, number)
   require number == quotient * factor + remainder, 0 <= remainder < factor
   claim remainder == 0
 }
