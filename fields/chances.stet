@@ -18,6 +18,28 @@ pub fn interpret(phrase: Phrase, direction: Direction?) -> Reading<Odds> fails R
     succeeds and result.value.chance.fraction.equals(terms.second(), terms.first() + terms.second())
   }
 
+  claim if phrase is :terms(terms)
+      and terms.is_pair()
+      and way_they_run(terms, direction) is some(way) {
+    ways_to_win = if way == :against { terms.second() } else { terms.first() }
+    succeeds and result.value.chance.fraction.equals(ways_to_win, terms.first() + terms.second())
+  }
+
+  // Odds on are a favorite's, whichever number comes first.
+  claim if phrase is :terms(terms) and terms.is_pair() and terms.wording == :says(:odds_on) {
+    larger = max(terms.first(), terms.second())
+    succeeds and result.value.chance.fraction.equals(larger, terms.first() + terms.second())
+  }
+
+  // A chance, such as "one in four" or "25%", is never turned around by the field's direction.
+  claim if succeeds and phrase is :terms(terms) and terms.wording == :says(:part_to_whole) {
+    result.value.chance.fraction.equals(terms.first(), terms.second())
+  }
+
+  claim if succeeds and phrase is :quantity(quantity) {
+    quantity.is_worth(result.value.chance.fraction)
+  }
+
   chance = match phrase {
     // A bare 0.25 may be a probability or odds, and a bare 4 may be decimal odds.
     :quantity(quantity) if quantity.unit is none => fail :missing_unit
@@ -26,6 +48,16 @@ pub fn interpret(phrase: Phrase, direction: Direction?) -> Reading<Odds> fails R
   }
 
   chance.map(share => share.odds())
+}
+
+// The wording comes before the caller.
+spec fn way_they_run(terms: Terms, direction: Direction?) -> Direction? {
+  match terms.wording {
+    :says(:odds_against) => :against
+    :says(:odds_in_favor) => :in_favor
+    :silent | :odds => direction
+    else => none
+  }
 }
 
 fn options(terms: Terms, direction: Direction?) -> Options {

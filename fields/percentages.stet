@@ -6,9 +6,36 @@ import ../syntax/phrases { Phrase }
 import ../syntax/quantities { Quantity, Unit }
 import ../values/fraction { Fraction }
 import ../values/percentage { Percentage }
-import ./shares { Comparison }
+import ./shares { Comparison, is_part_to_part, is_part_to_whole }
 
 pub fn interpret(phrase: Phrase, compares: Comparison?) -> Reading<Percentage> fails Refusal {
+  // A bare number is in percent, and points are never taken for percent.
+  claim if phrase is :quantity(quantity) {
+    unit = quantity.unit else Unit.percent
+    if unit == :percentage_points {
+      fails
+    } else {
+      succeeds and unit.makes(quantity.number, result.value.fraction)
+    }
+  }
+
+  claim if phrase is :terms(terms) and terms.is_pair() and is_part_to_part(terms, compares) {
+    succeeds and result.value.fraction.equals(terms.first(), terms.first() + terms.second())
+  }
+
+  claim if phrase is :terms(terms) and terms.is_pair() and is_part_to_whole(terms, compares) {
+    if terms.first() > terms.second() {
+      fails
+    } else {
+      succeeds and result.value.fraction.equals(terms.first(), terms.second())
+    }
+  }
+
+  // A fraction, such as 3/2, may be above the whole.
+  claim if phrase is :terms(terms) and terms.is_plain_fraction() {
+    succeeds and result.value.fraction.equals(terms.first(), terms.second())
+  }
+
   if phrase is :quantity(quantity) { return of_quantity(quantity) }
   if phrase is :terms(terms) and terms.plain_fraction() is some(fraction) {
     return Reading { value: Percentage { fraction }, meaning: :as_fraction }

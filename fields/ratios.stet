@@ -4,16 +4,54 @@ import ../reading { Reading }
 import ../refusal { Refusal }
 import ../syntax/phrases { Phrase, Terms }
 import ../values/ratio { Ratio }
-import ../values/split { Split }
+import ../values/split { Split, are_in_proportion, none_negative, total }
 import ./shares { Comparison, Options }
 
 pub fn interpret(phrase: Phrase, compares: Comparison) -> Reading<Ratio> fails Refusal {
+  // Part to part, each part is its term over the sum of the terms, however many there are.
+  claim if phrase is :terms(terms) and comparison(terms, compares) == :part_to_part {
+    if terms.is_pair() {
+      succeeds and is_part_and_rest(result.value, terms.first(), terms.first() + terms.second())
+    } else if terms.numbers.size > 2
+        and none_negative(terms.numbers)
+        and total(terms.numbers).top > 0 {
+      succeeds and are_in_proportion(result.value.split.parts, terms.numbers)
+    }
+  }
+
+  // Part to whole, 1:10 is one part to nine.
+  claim if phrase is :terms(terms) and comparison(terms, compares) == :part_to_whole {
+    if terms.is_pair() and terms.first() <= terms.second() {
+      succeeds and is_part_and_rest(result.value, terms.first(), terms.second())
+    } else {
+      fails
+    }
+  }
+
+  claim if succeeds and phrase is :quantity(quantity) {
+    result.value.split.parts is [first, _] and quantity.is_worth(first)
+  }
+
   match phrase {
     // A bare 0.5 may be 1:1 or 1:2.
     :quantity(quantity) if quantity.unit is none => fail :missing_unit
     :quantity(quantity) => shares.of_quantity(quantity).map(share => share.ratio())
     :terms(terms) => of_terms(terms, options(terms, compares))
   }
+}
+
+spec fn comparison(terms: Terms, compares: Comparison) -> Comparison? {
+  match (terms.wording, terms.joiner) {
+    (:says(:part_to_part), _) | (:silent, :to) => :part_to_part
+    (:says(:part_to_whole), _) => :part_to_whole
+    (:doubtful, _) | (:silent, :colon | :slash) => compares
+    else => none
+  }
+}
+
+// The second part is then the rest, since a split totals one.
+spec fn is_part_and_rest(ratio: Ratio, top: Int, bottom: Int) -> Bool {
+  ratio.split.parts is [first, _] and first.equals(top, bottom)
 }
 
 fn of_terms(terms: Terms, among: Options) -> Reading<Ratio> fails Refusal {

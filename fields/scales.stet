@@ -3,12 +3,30 @@
 import ../reading { Reading }
 import ../refusal { Refusal }
 import ../syntax/phrases { Phrase, Terms }
-import ../values/fraction { Fraction }
+import ../values/fraction { Fraction, equal_by_value }
 import ../values/scale { Scale }
 
 pub fn interpret(phrase: Phrase) -> Reading<Scale> fails Refusal {
+  // The model comes first, so 1:25,000 is never 25,000:1.
+  claim if succeeds {
+    match phrase {
+      :terms(terms) => terms.is_pair() and result.value.factor.equals(terms.first(), terms.second())
+      :quantity(quantity) => quantity.is_worth(result.value.factor)
+    }
+  }
+
+  claim if phrase is :terms(terms) and terms.first() > 0 and terms.second() > 0 {
+    if terms.wording == :says(:scale) or terms.wording == :silent and terms.joiner == :colon {
+      succeeds
+    }
+  }
+
   (model, real) = sizes(phrase)
   value = Scale.of(model, real) else fail :out_of_range
+  prove if phrase is :quantity(_) { value.factor == model } by {
+    equal_by_value(value.factor, model)
+  }
+
   Reading { value, meaning: :scale }
 }
 

@@ -29,19 +29,24 @@ pub fn interpret(phrase: Phrase, compares: Comparison?) -> Reading<Share> fails 
     }
   }
 
+  // A bare number is a fraction of one.
+  claim if succeeds and phrase is :quantity(quantity) {
+    (quantity.unit else Unit.wholes).makes(quantity.number, result.value.fraction)
+  }
+
   match phrase {
     :quantity(quantity) => of_quantity(quantity)
     :terms(terms) => choose(terms, options(terms, compares))
   }
 }
 
-spec fn is_part_to_part(terms: Terms, compares: Comparison?) -> Bool {
+pub spec fn is_part_to_part(terms: Terms, compares: Comparison?) -> Bool {
   terms.wording == :says(:part_to_part)
     or terms.joiner == :to and terms.wording == :silent
     or terms.is_bare_colon() and compares == :part_to_part
 }
 
-spec fn is_part_to_whole(terms: Terms, compares: Comparison?) -> Bool {
+pub spec fn is_part_to_whole(terms: Terms, compares: Comparison?) -> Bool {
   terms.wording == :says(:part_to_whole) or terms.is_bare_colon() and compares == :part_to_whole
 }
 

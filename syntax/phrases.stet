@@ -153,6 +153,15 @@ pub spec fn Terms.is_pair(self) -> Bool {
   @numbers.size == 2 and @first() >= 0 and @second() >= 0 and @first() + @second() > 0
 }
 
+// Says that it's a slash between a pair that doesn't total 100, with no words around it.
+pub spec fn Terms.is_plain_fraction(self) -> Bool {
+  @joiner == :slash
+    and @wording == :silent
+    and @second() > 0
+    and @numbers is [a, b]
+    and @first() + @second() != 100 * a.bottom() * b.bottom()
+}
+
 // A pair's numbers over a common denominator, so "1.5 to 2" has 3 and 4.
 pub spec fn Terms.first(self) -> Int {
   if @numbers is [a, b] { a.top() * b.bottom() } else { 0 }
