@@ -6,10 +6,13 @@ import ./fields/chances { Direction }
 import ./fields/percentages
 import ./fields/ratios
 import ./fields/shares { Comparison }
-import ./proportions { read_percentage, read_share }
+import ./fields/splits { has_clear_units, has_rest_at, usual_unit, worth_of }
+import ./proportions { read_percentage, read_share, read_split }
 import ./syntax/cues { has_telling_words }
+import ./syntax/listings { Listing }
 import ./syntax/phrases { Terms }
 import ./syntax/tokens { Tokens }
+import ./values/split { none_negative, total }
 
 // The other fields say what a colon compares by their kind, or make their caller say it.
 pub proof fn a_bare_colon_is_never_a_share(terms: Terms) {
@@ -45,4 +48,25 @@ pub proof fn the_way_odds_run_is_never_guessed(terms: Terms) {
   require terms.wording is not :says(_), terms.is_pair(), terms.first() != terms.second()
 
   claim not (chances.interpret(:terms(terms), none) returns _)
+}
+
+pub proof fn a_split_keeps_its_parts_or_is_overfull(text: Str) {
+  claim if parts_in(text) returns listing and listing.remainder_at is some(at) {
+    written = worth_of(listing, usual_unit(listing))
+    if read_split(text) returns reading { has_rest_at(reading.value, at, written) }
+  }
+
+  claim if parts_in(text) returns listing and listing.remainder_at is not none {
+    written = worth_of(listing, usual_unit(listing))
+    if has_clear_units(listing) and none_negative(written) {
+      is_overfull = total(written).top > total(written).bottom
+      (if read_split(text) returns _ { not is_overfull })
+        and if read_split(text) fails refusal { is_overfull and refusal is :overfull(_) }
+    }
+  }
+}
+
+// Slashes separate the parts where they can.
+fn parts_in(text: Str) -> Listing {
+  listings.parse(text, :separates) catch _ { listings.parse(text, :divides) }
 }

@@ -5,7 +5,7 @@ import ../refusal { Refusal }
 import ../syntax/listings { Listing }
 import ../syntax/quantities { Unit }
 import ../values/fraction { Fraction }
-import ../values/split { Split }
+import ../values/split { Split, are_in_proportion, none_negative, total }
 
 // Slashes separate the parts if they can, as in "60/30/rest". Otherwise they divide, as in
 // "1/2, 1/3, rest". If they could do either, as in "1/3/rest", the fraction is a rival.
@@ -24,7 +24,28 @@ pub fn read(text: Str) -> Reading<Split> fails Refusal {
 }
 
 pub fn interpret(listing: Listing) -> Reading<Split> fails Refusal {
+  spec written = worth_of(listing, usual_unit(listing))
+
+  // The parts that were written come out in their order, with the rest in its place.
+  claim if succeeds and listing.remainder_at is some(at) { has_rest_at(result.value, at, written) }
+
+  claim if listing.remainder_at is not none
+      and has_clear_units(listing)
+      and none_negative(written) {
+    if total(written).top <= total(written).bottom { succeeds } else { fails :overfull(_) }
+  }
+
+  // With no remainder, only weights are ever scaled to fit the whole.
+  claim if succeeds and listing.remainder_at is none {
+    if listing.is_ratio and has_plain_numbers(listing) {
+      are_in_proportion(result.value.parts, listing.stated.map(part => part.number))
+    } else {
+      result.value.parts == written
+    }
+  }
+
   units = listing.stated.filter_map(part => part.unit)
+  prove units.all(unit => unit == :wholes) == has_plain_numbers(listing)
   if listing.is_ratio and listing.remainder_at is none and units.all(unit => unit == :wholes) {
     weights = listing.stated.map(part => part.number)
     return Reading { value: Split.by_weights(weights), meaning: :part_to_part }
@@ -32,11 +53,14 @@ pub fn interpret(listing: Listing) -> Reading<Split> fails Refusal {
 
   bare = listing.stated.filter(part => part.unit is none)
   if bare.is_empty() {
+    prove every part in listing.stated { part.unit is not none }
+    prove usual_unit(listing) == :wholes
     return Reading { value: split_of(listing, :wholes), meaning: :in_its_unit }
   }
 
   // Nobody who writes 0.6/0.3/rest is likely to mean 0.6%.
   if units.all(unit => unit == :wholes) and bare.all(part => part.number.compare(Fraction(1)) < 0) {
+    prove usual_unit(listing) == :wholes
     value = split_of(listing, :wholes)
     in_percent = split_of(listing, :percent) catch _ {
       return Reading { value, meaning: :as_fraction }
@@ -51,6 +75,9 @@ pub fn interpret(listing: Listing) -> Reading<Split> fails Refusal {
     return Reading { value, meaning: :as_fraction, rivals }
   }
 
+  prove any part in listing.stated { part.unit is none }
+  prove usual_unit(listing) == :percent
+
   // In "60/30/10%" the sign serves for all, but the 30 of "1/2, 30, rest" could be anything.
   if units.any(unit => unit != :percent) { fail :missing_unit }
   Reading { value: split_of(listing, :percent), meaning: :as_percent }
@@ -58,6 +85,41 @@ pub fn interpret(listing: Listing) -> Reading<Split> fails Refusal {
 
 fn split_of(listing: Listing, bare_unit: Unit) -> Split fails Refusal {
   if listing.stated.any(part => part.unit == :percentage_points) { fail :wrong_kind }
-  stated = listing.stated.map(part => (part.unit else bare_unit).times(part.number))
+  stated = worth_of(listing, bare_unit)
   if listing.remainder_at is some(at) { Split.with_remainder(stated, at) } else { Split.of(stated) }
+}
+
+// Returns each stated part as a fraction of one.
+pub fn worth_of(listing: Listing, bare_unit: Unit) -> List<Fraction> {
+  claim result.size == listing.stated.size
+  claim every at, part in listing.stated {
+    (part.unit else bare_unit).makes(part.number, result[at])
+  }
+
+  listing.stated.map(part => (part.unit else bare_unit).times(part.number))
+}
+
+// Says that the split is the written parts and one more. That's the rest, since a split totals one.
+pub spec fn has_rest_at(split: Split, at: Int, written: [Fraction]) -> Bool {
+  0 <= at < split.parts.size and split.parts.without(at) == written
+}
+
+// Bare numbers are in percent, unless they're all below one and nothing has a sign such as %.
+pub spec fn usual_unit(listing: Listing) -> Unit {
+  are_below_one = every part in listing.stated {
+    part.unit is not none or part.number.top() < part.number.bottom()
+  }
+
+  none_is_bare = every part in listing.stated { part.unit is not none }
+  if none_is_bare or has_plain_numbers(listing) and are_below_one { :wholes } else { :percent }
+}
+
+spec fn has_plain_numbers(listing: Listing) -> Bool {
+  every part in listing.stated { part.unit is none | some(:wholes) }
+}
+
+// Says that no part is in points, and that no bare number stands beside a unit other than its own.
+pub spec fn has_clear_units(listing: Listing) -> Bool {
+  (every part in listing.stated { part.unit is not none | some(:percentage_points) })
+    or every part in listing.stated { part.unit is none or part.unit == usual_unit(listing) }
 }

@@ -77,6 +77,27 @@ test "fractions and a remainder total one, or are overfull" (denominators: List<
   }
 }
 
+test "parts in different units keep their worth and their order around the rest" {
+  at = each(0..=4)
+  var written: List<Text> = ["12.5%", "a third", "40 bp", "5‰"]
+  var expected: List<Fraction> = [
+    Fraction(1, 8),
+    Fraction(1, 3),
+    Fraction(1, 250),
+    Fraction(1, 200),
+  ]
+  written.insert(at, each("rest", "the remainder", "the balance"))
+  expected.insert(at, Fraction(799, 1500))
+  expect read_split(written.join(each(", ", "; ", " & ", " plus "))).value.parts == expected
+}
+
+test "a long split of unlike fractions leaves the exact rest" {
+  // 1/2 + 1/6 + 1/12 and so on, up to 1/(n(n + 1)), leaves 1/(n + 1).
+  text = List.filled_by(300, at => "1/{(at + 1) * (at + 2)}").sorted().join(", ")
+  expect read_split("{text}, rest").value.parts.last() == Fraction(1, 301)
+  expect read_split("{text}, 1/300, rest") fails :overfull(_)
+}
+
 test "bare numbers that are all below one are fractions of the whole" {
   expect split("0.6/0.3/0.1") == "60%, 30%, 10%"
   expect split("0.6/0.3/rest") == "60%, 30%, 10%, or 0.6%, 0.3%, 99.1% (in percent)"
