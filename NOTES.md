@@ -18,6 +18,7 @@
 - The whole text has to be one proportion, so "about 5%", "5% or more" and "10-20%" are refused. Case and a final full stop are ignored.
 - Commas and spaces group thousands. "12,5" is refused, and so is "1:25.000", where the point may group thousands.
 - 33.33% is 3333/10000, and not a third.
+- "A million and a half" is refused, and "one and a half million" is read.
 - A bare number is a fraction of one in a share, and is in percent in a percentage. In a ratio, odds, a scale or a change it's refused.
 - In a share or a percentage a slash is a fraction, unless its numbers total 100, as in 40/60. That's treated like a colon, as any slash in a ratio is. But a "50/50 chance" or risk is even odds, which "50:50" isn't.
 - A dash is part to part if its numbers total 100 or the caller says so, and is never part to whole.
@@ -28,4 +29,4 @@
 - In a split, bare numbers are in percent, unless they're all below one. There's at most one remainder, which may stand anywhere and may be nothing.
 - A split keeps to one separator, apart from a closing "and the rest". Slashes separate parts where they can, so 1/4/rest is 1%, 4% and 95%, with a quarter as its rival.
 - A change with no sign is a rise. "Down -5%" is a fall, and "down +5%" is refused. "Up a quarter" is relative, and is refused in a field where percent means points.
-- A change from one rate to another is given in the field's measure, with the other as its rival. From zero or below, it's only given in points.
+- A change from one rate to another is given in the field's measure, with the other as its rival. From zero or below, it's only given in points. "From 4 to 5%" starts at 4%, but "from 1/4 to 1/2 percent" is refused, since its 1/4 may be 25%.

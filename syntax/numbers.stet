@@ -41,6 +41,11 @@ pub fn read_number(edit tokens: Tokens, slash: Slash = :divides) -> Number fails
     return Number { value, is_fraction: true }
   }
 
+  // "A million and a half" isn't 1,000,000.5, so its last words are left over, and refused.
+  if words.Multiplier.from_name(tokens.previous()) is not none {
+    return Number { value: with_multiplier(edit tokens, first) }
+  }
+
   var value = first
   if first.is_whole() and accept_mixed_part(edit tokens) is some(part) { value = value.add(part) }
   Number { value: with_multiplier(edit tokens, value) }

@@ -58,6 +58,11 @@ test "words that don't make one number are refused" {
   expect number(text) fails :unexpected(_, _)
 }
 
+test "half a million more isn't taken for a half more" {
+  text = each("a million and a half", "two thousand and a half", "one million point five")
+  expect number(text) fails :unexpected(_, _)
+}
+
 fn spell(whole: Int) -> Text {
   small = "zero one two three four five six seven eight nine ten eleven twelve thirteen fourteen"
   names = "{small} fifteen sixteen seventeen eighteen nineteen"

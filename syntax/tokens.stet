@@ -87,6 +87,11 @@ pub fn Tokens.peek(self, ahead: Size = 0) -> Str {
   if @all.get(@position + ahead) is some(token) { token.text } else { "" }
 }
 
+// Returns the text of the token that was just read, or "" at the start.
+pub fn Tokens.previous(self) -> Str {
+  if @all.get(@position - 1) is some(token) { token.text } else { "" }
+}
+
 // Says whether that token touches the ones on both sides, as the slash of "1/3" does.
 pub fn Tokens.is_tight(self, ahead: Size = 0) -> Bool {
   at = @position + ahead

@@ -61,6 +61,14 @@ test "every reading of two rates leads from the one to the other" (
   }
 }
 
+test "a first rate that may or may not share the second one's unit is refused" {
+  expect change(each("from 1/4 to 1/2 percent", "from half to 60%")) fails :missing_unit
+  expect change("from 1/4% to 1/2%", :points)
+    == "+0.25 percentage points, or +100% relative (a relative change)"
+  expect change("from 1/4 to 1/2", :points)
+    == "+25 percentage points, or +100% relative (a relative change)"
+}
+
 test "a sign may repeat the trend, but not oppose it" {
   expect change("down -5 points") == "-5 percentage points"
   expect change(each("down +5%", "a -5% increase", "fell from 4% to 5%")) fails :contradictory
