@@ -4,7 +4,7 @@ import big
 import system
 import unicode
 import ../refusal { Refusal }
-import ../values/fraction { Fraction, power_of_ten }
+import ../values/fraction { Fraction, power_of_ten, reduced }
 import ./number_words as words
 import ./tokens { Tokens }
 
@@ -74,8 +74,19 @@ fn read_numeral(edit tokens: Tokens) -> Fraction fails Refusal {
 fn numeral_value(numeral: Str) -> Fraction? {
   (whole, after_point) = numeral.cut('.')
   decimals = after_point else ""
-  digits = try digits_value("{try without_grouping(whole)}{decimals}")
-  digits.div(Fraction.from_integer(power_of_ten(decimals.size)))
+  decimal_value("{try without_grouping(whole)}{decimals}", decimals.size)
+}
+
+// Returns the number that has these digits, with the last `places` of them after the point.
+fn decimal_value(digits: Str, places: Size) -> Fraction? {
+  // There's no limit on the digits, and none is dropped.
+  claim (result is not none) == (digits.size > 0 and every c in digits.bytes { '0' <= c <= '9' })
+  claim if result is some(value) {
+    value.equals(value_of_digits(digits, 10), big.power(10, places))
+  }
+
+  number = try big.Nat.parse_decimal(digits, system.no_limit)
+  reduced(number.to_integer(), power_of_ten(places))
 }
 
 // Returns none unless the groups are thousands. A decimal comma isn't read, since whoever wrote
@@ -86,11 +97,6 @@ fn without_grouping(digits: Str) -> Text? {
   if groups[0].size > 3 or groups[0].starts_with("0") { return none }
   if groups[1..].any(group => group.size != 3) { return none }
   groups.join("")
-}
-
-fn digits_value(digits: Str) -> Fraction? {
-  number = try big.Nat.parse_decimal(digits, system.no_limit)
-  Fraction.from_integer(number.to_integer())
 }
 
 // Reads a character such as ½.
@@ -123,6 +129,6 @@ fn accept_mixed_part(edit tokens: Tokens) -> Fraction? {
 pub fn proper_fraction(top: Str, bottom: Str) -> Fraction? {
   // In "1 050/3000", the zero shows that the space was meant to group thousands.
   if top.starts_with("0") { return none }
-  value = try (try digits_value(top)).div(try digits_value(bottom))
+  value = try (try decimal_value(top, 0)).div(try decimal_value(bottom, 0))
   if value.compare(Fraction(1)) < 0 { value } else { none }
 }

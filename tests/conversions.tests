@@ -1,5 +1,6 @@
 import proportions {
-  Forms, Fraction, read_odds, read_percentage, read_ratio, read_scale, read_share, read_split,
+  Change, Forms, Fraction, Measure, Percentage, Scale, Split, read_change, read_odds,
+  read_percentage, read_ratio, read_scale, read_share, read_split,
 }
 
 test "a share in all of its forms" {
@@ -60,4 +61,35 @@ test "a percentage is a share only if it fits the whole" {
 
 test "a scale can be given in percent" {
   expect read_scale("1:8").value.percent() == Fraction(25, 2)
+}
+
+// Its numerator and denominator may each be far beyond the range of an Int.
+data Large { top: (Int, Int), bottom: (u32, u32, u32) }
+
+fn Large.fraction(self) -> Fraction {
+  Fraction(@top.0, Int(@bottom.0) + 1)
+    .mul(Fraction(@top.1, Int(@bottom.1) + 1))
+    .add(Fraction(1, Int(@bottom.2) + 1))
+}
+
+test "any percentage or change is read back as it's written" (large: Large, usual: Measure) {
+  rate = Percentage { fraction: large.fraction() }
+  expect read_percentage("{rate}").value == rate
+  for change in [Change.relative(rate), Change.points(rate)] {
+    expect read_change("{change}", usual).value == change
+  }
+}
+
+test "so is any scale, and its lengths convert back" (model: u32, real: u32, length: Large) {
+  scale =
+    Scale.of(Fraction(Int(model) + 1), Fraction(Int(real) + 1)) else panic("both are above zero")
+  expect read_scale("{scale}").value == scale
+  expect scale.to_real(scale.to_model(length.fraction())) == length.fraction()
+}
+
+test "so is any split, and its ratio" (first: u32, more: List<u32>) {
+  split = Split.by_weights([Fraction(first), Fraction(1, 3)] + more.map(weight => Fraction(weight)))
+  expect read_split("{split}").value == split
+  expect read_split("{split.ratio()}").value == split
+  expect read_ratio("{split.ratio()}", :part_to_part).value == split.ratio()
 }
