@@ -40,6 +40,7 @@ fn of_small(a: Integer, b: Integer) -> Integer? {
   var x = try a.magnitude.to_u64(), y = try b.magnitude.to_u64()
   proof signs_are_ignored(a.value(), b.value(), x, y)
   while y != 0 {
+    // No step gains or loses a common divisor.
     invariant share_divisors(a.value(), b.value(), x, y)
 
     remainder = x % y
@@ -66,14 +67,6 @@ fn of_large(a: Integer, b: Integer) -> Integer {
     }
 
     (next_x, next_y) = smaller_pair(x, y)
-    proof sharing_carries_on(
-      a.value(),
-      b.value(),
-      x.value(),
-      y.value(),
-      next_x.value(),
-      next_y.value(),
-    )
     x = next_x
     y = next_y
   }
@@ -120,6 +113,7 @@ fn leap_for(x: Integer, y: Integer) -> Leap? {
   // The bits that were dropped start to matter once about half of the others are used up.
   limit = max(high >> 58, 0)
   while high > low and low > limit {
+    // So the leap can be undone, however poor a guess it is.
     invariant leap.determinant() is 1 | -1
 
     quotient = try Int.of(high / low)

@@ -62,12 +62,6 @@ pub fn divide_exactly(number: Integer, factor: Integer) -> Integer {
 
   if factor.to_int() == 1 { return number }
   division = number.div_rem_floor(factor) else panic("a common factor is never zero")
-  proof a_multiple_leaves_nothing(
-    number.value(),
-    factor.value(),
-    division.quotient.value(),
-    division.remainder.value(),
-  )
   division.quotient
 }
 

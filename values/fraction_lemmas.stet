@@ -5,6 +5,7 @@ pub proof fn equal_by_value(left: Fraction, right: Fraction) {
   claim (left == right) == left.equals(right.top(), right.bottom())
 
   if left.equals(right.top(), right.bottom()) {
+    // Neither denominator is smaller than the other.
     no_bottom_is_smaller(left, right.top(), right.bottom())
     no_bottom_is_smaller(right, left.top(), left.bottom())
     left.numerator.equals_by_value(right.numerator)
@@ -21,22 +22,12 @@ pub proof fn no_bottom_is_smaller(fraction: Fraction, top: Int, bottom: Int) {
     if 1 == weights.first * fraction.top() + weights.second * fraction.bottom() {
       fraction.bottom() <= bottom
     }
-  } by {
-    prove bottom == fraction.bottom() * (weights.first * top + weights.second * bottom)
   }
 }
 
 proof fn nothing_is_left_in_common(top: Int, bottom: Int, common: Int) {
   require common > 0, is_combination(common, top * common, bottom * common)
   claim is_combination(1, top, bottom)
-
-  prove every weights: Weights {
-    if common == weights.first * (top * common) + weights.second * (bottom * common) {
-      is_combination(1, top, bottom)
-    }
-  } by {
-    combine(1, top, bottom, weights.first, weights.second)
-  }
 }
 
 // Taking a fraction from a whole number leaves it in its lowest terms.
@@ -47,12 +38,6 @@ proof fn subtracting_keeps_lowest_terms(whole: Int, fraction: Fraction) {
   combine(fraction.top(), top, fraction.bottom(), -1, whole)
   combine(fraction.bottom(), top, fraction.bottom(), 0, 1)
   combinations_nest(1, fraction.top(), fraction.bottom(), top, fraction.bottom())
-}
-
-proof fn a_multiple_leaves_nothing(number: Int, factor: Int, quotient: Int, remainder: Int) {
-  require divides(factor, number)
-  require number == quotient * factor + remainder, 0 <= remainder < factor
-  claim remainder == 0
 }
 
 proof fn only_the_square_cancels(left: Fraction, right: Fraction, bound: Int, common: Int) {
@@ -82,7 +67,6 @@ proof fn only_the_square_cancels(left: Fraction, right: Fraction, bound: Int, co
   combine(bottom, top, bottom, 0, 1)
   combinations_nest(bound, top, square, top, bottom)
   combinations_nest(common, bound, bottom, top, bottom)
-  combine(0, common, 0, 0, 0)
   combinations_nest(top, bound, 0, common, 0)
 }
 

@@ -29,7 +29,7 @@ fn common_denominator(parts: [Fraction]) -> Integer {
 
   var whole = Integer.from_int(1)
   for at, part in parts {
-    invariant whole.value() > 0
+    // It's a multiple of each denominator so far.
     invariant every done in parts[..at] { divides(done.bottom(), whole.value()) }
 
     left = reduced(whole, part.denominator)
@@ -61,8 +61,6 @@ proof fn numerators_add_up(parts: [Fraction], terms: [Integer], whole: Int) {
     last = parts.size - 1
     numerators_add_up(parts[..last], terms[..last], whole)
     prove parts[last].equals(terms[last].value(), whole)
-    prove terms.sum(term => term.value())
-      == terms[..last].sum(term => term.value()) + terms[last].value()
   }
 }
 

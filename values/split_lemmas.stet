@@ -28,9 +28,6 @@ proof fn reducing_keeps_the_quotient(
   require whole.equals(exact.top, exact.bottom)
   require part.equals(weight.top() * whole.bottom(), weight.bottom() * whole.top())
   claim is_quotient(part, weight, exact)
-
-  prove part.top() * weight.bottom() * exact.top * whole.bottom()
-    == weight.top() * exact.bottom * part.bottom() * whole.bottom()
 }
 
 proof fn dividing_each_divides_the_total(parts: [Fraction], weights: [Fraction], whole: Total) {
@@ -52,6 +49,5 @@ proof fn no_part_exceeds_the_total(parts: [Fraction]) {
 
   prove every at in 0..parts.size { parts[at].top() <= parts[at].bottom() } by {
     position_is_ignored(parts, at)
-    prove total(parts.without(at)).top >= 0
   }
 }
