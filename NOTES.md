@@ -4,6 +4,7 @@
 - Which words say what a colon compares? We count "mix" and its forms, "blend", "split", "parts", "part to part", "part to whole", "part to total", "of the whole", "of the total", "against", "on", "for" and "in favor". "Odds" counts too, but settles only even odds, and "scale" and "aspect" say that it's no share. `telling_words` in syntax/cues.stet has the exact list. We don't count "ratio", "risk", "chance" or "dilution", which are used both ways, so even "a 50:50 chance" is refused unless the caller says.
 - Should a split with no remainder that falls short, such as 33/33/33, be scaled up? We refuse it as underfull, since it may be a slip. With colons, as in 1:1:1, the numbers are weights, and asking for a split counts as saying that they're parts.
 - Is "up 5%" relative when nobody says? We take it to be, and give 5 points as its rival.
+- Should wording be able to make a dash part to whole? It can, since wording comes first, so "10-20 of the total" is a half, though it may be a range.
 
 ## Rules that must always hold
 1. What I write is what I get, exactly: no number is rounded, however long it is.
@@ -13,6 +14,7 @@
 5. Nobody's share is less than nothing or more than the whole.
 6. A change in percent is never taken for a change in percentage points unless I said so, and points are never taken for percent.
 7. Converting a proportion to another form doesn't change it.
+8. Two values of one kind are `==` exactly when they're the same proportion.
 
 ## Other rules
 - The whole text has to be one proportion, so "about 5%", "5% or more" and "10-20%" are refused. Case and a final full stop are ignored.
@@ -21,7 +23,7 @@
 - "A million and a half" is refused, and "one and a half million" is read.
 - A bare number is a fraction of one in a share, and is in percent in a percentage. In a ratio, odds, a scale or a change it's refused.
 - In a share or a percentage a slash is a fraction, unless its numbers total 100, as in 40/60. That's treated like a colon, as any slash in a ratio is. But a "50/50 chance" or risk is even odds, which "50:50" isn't.
-- A dash is part to part if its numbers total 100 or the caller says so, and is never part to whole.
+- A dash with no words around it is part to part if its numbers total 100 or the caller says so, and is never part to whole.
 - "1 to 10 dilution", "1 part bleach in 10 parts water" and "1 part stock to 10 parts solution" are treated like a bare colon.
 - Odds need a direction unless they're even. That includes a bare "1 to 4" in an odds field, and "a million to one chance" in a share.
 - "On" marks a favorite, so "2 to 1 on" and "1/2 on" are the same. Decimal and moneyline odds aren't read, and nor are odds ratios and risk ratios.

@@ -59,7 +59,7 @@ The second argument says what the field means when the wording doesn't. Wording 
 
 Each returns a `Reading`, with the `value`, the `meaning` that was used, any `rivals` that the writer could have meant instead, and the `names` of a mix's parts. Or it fails with a [`Refusal`](refusal.stet). `:ambiguous` holds the readings to choose from, and `:overfull` holds the excess.
 
-It reads English, with a decimal point. Numbers may be any length, so limit the size of untrusted text. A usual field takes about 7 µs, and the slowest that we found took 40 ms at 10 KB and 10 s at 100 KB.
+It reads English, with a decimal point. Numbers may be any length, so limit the size of untrusted text. A usual field takes about 7 µs, and the slowest that we found, a ratio of unlike fractions, took 0.3 s at 10 KB and 45 s at 100 KB.
 
 ## Conversions
 
@@ -78,17 +78,31 @@ A `?` marks a result that may be none.
 
 ## What's proved
 
-These hold of every value, wherever it came from:
+The proofs cover the calls that return. That each call ends, and doesn't panic, is only tested.
+
+### Of every value, wherever it came from
 - A split totals exactly one, and has no negative part. A share is from nothing to the whole.
-- Given parts that aren't negative, a split with a remainder is refused as overfull if they total more than one. Otherwise it's made, and keeps those parts as they were.
-- Adding, subtracting, multiplying, dividing and comparing fractions is exact.
-- A change in points is added to a rate, and a relative change multiplies it by one plus its amount.
+- Adding, subtracting, multiplying, dividing and comparing fractions is exact. A fraction is always in its lowest terms, so two are `==` exactly when they have the same value.
+- A share is the same proportion as a percentage, odds or a ratio, and so is a split as a ratio or a list of shares. `percent()`, `basis_points()` and `decimal_odds()` are exact.
+- `Split.by_weights` gives each weight its exact part of their total, and refuses only a negative weight or a total of zero. A ratio's `terms()` are in the ratio of its parts. That they're the smallest such numbers is only tested.
+- A scale's factor is the model over the real thing. `to_model` multiplies by it, and `to_real` divides.
+- A change in points is added to a rate, and a relative change multiplies it by one plus its amount. `Change.between` leads from the one rate to the other, and `to_points` and `to_relative` keep a change's effect on its base.
 
-These start from the numbers and the wording that the parser found. Finding them in the text is only tested.
-- `read_share` accepts a plain *a* to *b* and *a* in *a + b*, and gives exactly *a* / (*a* + *b*) for both, unless both numbers are zero.
-- `read_share` and `read_percentage` refuse a colon form if neither the caller nor the wording says what it compares. If the caller does, `read_share` gives that reading.
-- What's worded as a scale is never read as a share, a percentage, a ratio or odds.
-- `read_odds` gives *a* to *b* against the chance *b* / (*a* + *b*), and refuses uneven odds if nobody says which way they run.
-- An amount in points or basis points is never read as a relative change. One in percent is read as points only if the wording or the caller says so.
+### From the words of a text
+- If a text is parsed as a colon form and the caller doesn't say what it compares, `read_share` and `read_percentage` refuse it unless it has one of the words that NOTES.md lists, whatever its numbers are. Finding the colon, and what each of those words means, are only tested. So are the texts that have such a word and are still refused, such as `1 part : 10`.
 
-The rest is only tested: the parsers, rivals, written forms and reading them back, changes from one rate to another, a ratio's terms, a scale's size, and that fractions are in their lowest terms, which `==` relies on. Two things are checked on every call: that reducing a fraction leaves no remainder, and that the shares worked out from a list of weights total one.
+### From the numbers, units and wording that the parser found
+Finding them in the text is only tested. So is the line in each reader that passes them on, apart from `read_split`'s.
+- **Numbers.** Once a decimal's digits and its point are found, its value is exact, however long it is.
+- **Shares.** A plain *a* to *b* and *a* in *a + b* are accepted, and both give exactly *a* / (*a* + *b*), unless both numbers are zero. A bare colon is refused, or has the reading that the caller gave. A number with a unit keeps its worth.
+- **Percentages.** The same holds, a plain *a*/*b* is that fraction, and a bare number is in percent. Percentage points are refused.
+- **Ratios.** Part to part, each part is its term over the sum of the terms. Part to whole, *a*:*b* is *a* / *b* and the rest, and is refused if *a* is the larger.
+- **Odds.** *a* to *b* against is the chance *b* / (*a* + *b*), in favor it's *a* / (*a* + *b*), and "on" gives the larger of the two. The caller's direction applies where the wording gives none, and uneven odds are refused if nobody does. A chance such as 25% is never turned around.
+- **Scales.** *a*:*b* is accepted if both are above zero, and has the factor *a* / *b*. What's worded as a scale is never read as a share, a percentage, a ratio or odds.
+- **Splits.** `read_split` gives the parts that were written, in their order, with the rest in its place. With a remainder, it refuses them as overfull if they total more than one, and otherwise accepts them, provided that none is negative or in points, and that no bare number stands beside a unit other than its own. Only weights, such as 2:1:1, are ever scaled to fit.
+- **Changes.** An amount keeps its size and its sign. One in points or basis points is never relative, and one in percent is in points only if the wording or the caller says so. Every reading of "from *a* to *b*" leads from *a* to *b*.
+
+### Only tested
+The rest of the parsers, including which words mean a fall. Ratios and shares that are written with a dash or as odds, and shares with a slash. Rivals, apart from the size of a change's. A reading's `meaning` and `names`, what a refusal holds, the written forms and reading them back, and rounding.
+
+One thing is checked on every call: that a parser doesn't step past the end of its text.

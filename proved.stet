@@ -1,6 +1,6 @@
-// What must never happen, in any field. These start from what the parser found in a text, and the
-// parser is only tested. This file has no `pub module` line, so the package's users can't import
-// it.
+// What must never happen, in any field. These start from what the parser found in a text, and
+// README.md says where each stops. This file has no `pub module` line, so the package's users can't
+// import it.
 
 import ./fields/chances { Direction }
 import ./fields/percentages
