@@ -92,13 +92,13 @@ The proofs cover the calls that return. That each call ends, and doesn't panic, 
 - If a text is parsed as a colon form and the caller doesn't say what it compares, `read_share` and `read_percentage` refuse it unless it has one of the words that NOTES.md lists, whatever its numbers are. Finding the colon, and what each of those words means, are only tested. So are the texts that have such a word and are still refused, such as `1 part : 10`.
 
 ### From the numbers, units and wording that the parser found
-Finding them in the text is only tested. So is the line in each reader that passes them on, apart from `read_split`'s.
+Finding them in the text is only tested. So is the code in each reader that passes them on, apart from `read_split` on a text with a remainder.
 - **Numbers.** Once a decimal's digits and its point are found, its value is exact, however long it is.
 - **Shares.** A plain *a* to *b* and *a* in *a + b* are accepted, and both give exactly *a* / (*a* + *b*), unless both numbers are zero. A bare colon is refused, or has the reading that the caller gave. A number with a unit keeps its worth.
 - **Percentages.** The same holds, a plain *a*/*b* is that fraction, and a bare number is in percent. Percentage points are refused.
 - **Ratios.** Part to part, each part is its term over the sum of the terms. Part to whole, *a*:*b* is *a* / *b* and the rest, and is refused if *a* is the larger.
-- **Odds.** *a* to *b* against is the chance *b* / (*a* + *b*), in favor it's *a* / (*a* + *b*), and "on" gives the larger of the two. The caller's direction applies where the wording gives none, and uneven odds are refused if nobody does. A chance such as 25% is never turned around.
-- **Scales.** *a*:*b* is accepted if both are above zero, and has the factor *a* / *b*. What's worded as a scale is never read as a share, a percentage, a ratio or odds.
+- **Odds.** *a* to *b* against is the chance *b* / (*a* + *b*), in favor it's *a* / (*a* + *b*), and "on" gives the larger of the two. The caller's direction applies to plain odds such as `3/1`, and uneven odds are refused if nobody gives one. A chance such as 25% is never turned around.
+- **Scales.** A plain *a*:*b* is accepted if both are above zero, and has the factor *a* / *b*. What's worded as a scale is never read as a share, a percentage, a ratio or odds.
 - **Splits.** `read_split` gives the parts that were written, in their order, with the rest in its place. With a remainder, it refuses them as overfull if they total more than one, and otherwise accepts them, provided that none is negative or in points, and that no bare number stands beside a unit other than its own. Only weights, such as 2:1:1, are ever scaled to fit.
 - **Changes.** An amount keeps its size and its sign. One in points or basis points is never relative, and one in percent is in points only if the wording or the caller says so. Every reading of "from *a* to *b*" leads from *a* to *b*.
 
