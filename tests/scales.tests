@@ -45,3 +45,9 @@ test "what isn't a scale is refused" {
   expect scale(each("1:25.000", "1 cm to 2.500 m")) fails :unclear_number(_)
   expect scale("1 cm to 4") fails :unexpected(_, _)
 }
+
+test "miles to the inch is a map, and not an enlargement" {
+  expect scale("4 miles to the inch") == "1:253440"
+  expect scale("8 feet to the inch") == "1:96"
+  expect scale("1 km = 4 cm") == "1:25000"
+}
