@@ -51,3 +51,18 @@ test "miles to the inch is a map, and not an enlargement" {
   expect scale("8 feet to the inch") == "1:96"
   expect scale("1 km = 4 cm") == "1:25000"
 }
+
+test "no map is larger than its ground, whichever length comes first" (count: u8) {
+  paper = each("1 inch", "1 mm", "1/4\"", "2 cm")
+  ground = "{Int(count) + 1} {each("feet", "yards", "m", "km", "miles")}"
+  link = each("to", "=", ":", "equals")
+  map = read_scale("{paper} {link} {ground}").value
+  expect map.factor.compare(Fraction(1)) < 0
+
+  reversed = read_scale("{ground} {link} {paper}") catch :ambiguous(_) {
+    expect ground.words().last() is some("feet" | "yards" | "m")
+    return
+  }
+
+  expect reversed.value == map
+}
