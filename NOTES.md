@@ -28,6 +28,7 @@
 - Odds need a direction unless they're even. That includes a bare "1 to 4" in an odds field, and "a million to one chance" in a share.
 - "On" marks a favorite, so "2 to 1 on" and "1/2 on" are the same. Decimal and moneyline odds aren't read, and nor are odds ratios and risk ratios.
 - A term of a ratio may be zero, but not all of them. Neither side of a scale may be.
+- In a scale of two lengths the model comes first, so "1 cm = 1 mm" enlarges. If the first is the longer and is in feet or a larger unit, it's the ground in "8 feet to the inch" and "1 km = 4 cm". "1 m = 1 cm" could be either and is refused, but "1 m represents 1 cm" is read.
 - In a split, bare numbers are in percent, unless they're all below one. There's at most one remainder, which may stand anywhere and may be nothing.
 - A split keeps to one separator, apart from a closing "and the rest". Slashes separate parts where they can, so 1/4/rest is 1%, 4% and 95%, with a quarter as its rival.
 - A change with no sign is a rise. "Down -5%" is a fall, and "down +5%" is refused. "Up a quarter" is relative, and is refused in a field where percent means points.

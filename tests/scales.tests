@@ -66,3 +66,8 @@ test "no map is larger than its ground, whichever length comes first" (count: u8
 
   expect reversed.value == map
 }
+
+test "an enlargement is in small units, or says which length represents which" {
+  expect scale(each("1 cm = 1 mm", "1 m represents 10 cm")) == "10:1"
+  expect scale("1 m = 1 cm") fails :ambiguous([])
+}
