@@ -71,3 +71,8 @@ test "an enlargement is in small units, or says which length represents which" {
   expect scale(each("1 cm = 1 mm", "1 m represents 10 cm")) == "10:1"
   expect scale("1 m = 1 cm") fails :ambiguous([])
 }
+
+test "a scale may start with an article that stands for one" {
+  expect scale(each("an inch to the mile", "scale of an inch to a mile", "a mile to the inch"))
+    == "1:63360"
+}
