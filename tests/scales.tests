@@ -53,7 +53,7 @@ test "miles to the inch is a map, and not an enlargement" {
 }
 
 test "no map is larger than its ground, whichever length comes first" (count: u8) {
-  paper = each("1 inch", "1 mm", "1/4\"", "2 cm")
+  paper = each("1 inch", "an inch", "the cm", "1 mm", "1/4\"", "2 cm")
   ground = "{Int(count) + 1} {each("feet", "yards", "m", "km", "miles")}"
   link = each("to", "=", ":", "equals")
   map = read_scale("{paper} {link} {ground}").value
