@@ -31,10 +31,10 @@ pub fn accept_pair(edit tokens: Tokens) -> (Fraction, Fraction)? fails Refusal {
 }
 
 fn accept_length(edit tokens: Tokens) -> Length? {
-  // As in "an inch to the mile".
-  has_article = tokens.peek() is "a" | "an" | "the" and micrometers(tokens.peek(1)) is not none
+  // As in "an inch to the mile". An article that starts the text has been skipped already.
+  if is_article(tokens.peek()) and micrometers(tokens.peek(1)) is not none { tokens.skip() }
+  has_article = is_article(tokens.previous()) and micrometers(tokens.peek()) is not none
   count = if has_article {
-    tokens.skip()
     Fraction(1)
   } else {
     (read_number(edit tokens) catch _ { return none }).value
@@ -44,6 +44,8 @@ fn accept_length(edit tokens: Tokens) -> Length? {
   tokens.skip()
   Length { size: count.mul(Fraction(unit)), unit, is_one_unit: has_article }
 }
+
+fn is_article(word: Str) -> Bool { word is "a" | "an" | "the" }
 
 table micrometers(unit: Str) -> Int? {
   "mm" or "millimeter" or "millimeters" or "millimetre" or "millimetres" => 1_000
