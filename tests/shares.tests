@@ -134,3 +134,8 @@ test "a dash is part to part if it looks like a split, or the caller says so" {
 test "wording that says two things is refused" {
   expect share(each("part to part 1:4 part to whole", "1 in 5, part to part")) fails :contradictory
 }
+
+test "60/40% isn't one and a half percent" {
+  expect share(each("60/40%", "a 50/50% split", "33/67 percent")) fails :unclear_number(_)
+  expect read_percentage(each("5/10%", "25/50 bps")) fails :unclear_number(_)
+}
