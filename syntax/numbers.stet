@@ -7,10 +7,17 @@ import ../refusal { Refusal }
 import ../values/fraction { Fraction, power_of_ten, reduced }
 import ./number_words as words
 import ./tokens { Tokens }
+import ./wording { looks_like_split }
 
-// `is_fraction` is true of 1/2, which needs no unit to be a proportion, and false of 0.5 and 12
-// 1/2.
-pub data Number { value: Fraction, is_fraction: Bool = false }
+pub data Number {
+  value: Fraction,
+
+  // True of 1/2, which needs no unit to be a proportion, and false of 0.5 and 12 1/2.
+  is_fraction: Bool = false,
+
+  // How it's written, if it may be two numbers and not a fraction, as 60/40 and 5/10 may.
+  as_pair: Text? = none,
+}
 
 // What a slash between two numbers does: it divides in "1/2 : 1", and separates in "60/40".
 pub type Slash = divides | separates
@@ -32,9 +39,12 @@ pub fn read_number(edit tokens: Tokens, slash: Slash = :divides) -> Number fails
       and tokens.peek() == "/"
       and tokens.is_tight()
       and is_numeral(tokens.peek(1)) {
+    written = "{tokens.previous()}/{tokens.peek(1)}"
     tokens.skip()
-    value = first.div(read_numeral(edit tokens)) else fail :divides_by_zero
-    return Number { value, is_fraction: true }
+    second = read_numeral(edit tokens)
+    value = first.div(second) else fail :divides_by_zero
+    is_clear = is_usual_fraction(first, second) and not looks_like_split([first, second])
+    return Number { value, is_fraction: true, as_pair: if is_clear { none } else { written } }
   }
 
   if words.accept_denominator(edit tokens, first) is some(value) {
@@ -49,6 +59,12 @@ pub fn read_number(edit tokens: Tokens, slash: Slash = :divides) -> Number fails
   var value = first
   if first.is_whole() and accept_mixed_part(edit tokens) is some(part) { value = value.add(part) }
   Number { value: with_multiplier(edit tokens, value) }
+}
+
+// Fractions are usually written below one, and in their lowest terms.
+fn is_usual_fraction(top: Fraction, bottom: Fraction) -> Bool {
+  value = top.div(bottom) else return false
+  0 < top.sign() and top.compare(bottom) < 0 and Fraction.from_integer(value.denominator) == bottom
 }
 
 // Reads the end of "1.5 million".

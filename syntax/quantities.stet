@@ -60,8 +60,14 @@ pub fn read_quantity(edit tokens: Tokens, slash: Slash = :divides) -> Quantity f
   Quantity { number: if is_negative { number.value.neg() } else { number.value }, unit }
 }
 
-fn unit_of(edit tokens: Tokens, number: Number) -> Unit? {
-  if not number.is_fraction { return accept_unit(edit tokens) }
+fn unit_of(edit tokens: Tokens, number: Number) -> Unit? fails Refusal {
+  if accept_unit(edit tokens) is some(unit) {
+    // The unit may serve for two numbers, so "60/40%" isn't 1.5%.
+    if number.as_pair is some(written) { fail :unclear_number(written) }
+    return unit
+  }
+
+  if not number.is_fraction { return none }
 
   // As in "half a percent" and "a tenth of 1%".
   unit = tokens.attempt((edit ahead) => {

@@ -163,8 +163,13 @@ pub fn Fraction.to_decimal(self) -> Text? {
 pub fn Fraction.to_plain(self) -> Text {
   if @to_decimal() is some(decimal) { return decimal }
   division = @numerator.div_rem_truncated(@denominator) else panic("a denominator is never zero")
-  if division.quotient.is_zero() { return "{self}" }
-  "{division.quotient} {division.remainder.magnitude}/{@denominator}"
+  part = "{division.remainder.magnitude}/{@denominator}"
+  if not division.quotient.is_zero() { return "{division.quotient} {part}" }
+
+  // "33/67%" would look like a split, so it's written "0 33/67%".
+  sign = if @sign() < 0 { "-" } else { "" }
+  is_like_split = @numerator.magnitude.to_integer().add(@denominator).to_int() == 100
+  if is_like_split { "{sign}0 {part}" } else { "{sign}{part}" }
 }
 
 pub fn power_of_ten(exponent: Size) -> Integer { Integer.from_int(10).pow(exponent) }
