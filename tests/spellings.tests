@@ -1,6 +1,6 @@
 // Numbers that are written in several pieces, which mustn't be taken apart or put together wrongly.
 
-import proportions { read_ratio, read_scale, read_split }
+import proportions { read_odds, read_percentage, read_ratio, read_scale, read_split }
 import ./helpers { summary }
 
 test "one number isn't taken for two" {
@@ -9,4 +9,58 @@ test "one number isn't taken for two" {
   expect summary(read_ratio("1 part rice to 2 and 1/2 parts water", :part_to_part)) == "2:5"
   expect read_split("33-1/3%-66-2/3%") fails :unexpected("-", 2)
   expect read_ratio(each("2-½", "one-hundred"), :part_to_part) fails :unexpected("-", _)
+}
+
+// What each field makes of the text, or none where it's refused.
+fn readings(text: Str) -> List<Text?> {
+  [
+    some(summary(read_percentage(text, :part_to_part))) catch _ { none },
+    some(summary(read_ratio(text, :part_to_part))) catch _ { none },
+    some(summary(read_odds(text, :against))) catch _ { none },
+    some(summary(read_scale(text))) catch _ { none },
+    some(summary(read_split(text))) catch _ { none },
+  ]
+}
+
+// Wherever a spelling stands, it's refused or means what its plain form does.
+fn check_spelling(spelling: Str, plain: Str) {
+  for place in [
+    "#",
+    "#%",
+    "# scale",
+    "# against",
+    "mix #",
+    "#:7",
+    "7 to #",
+    "#%, rest",
+    "#%-rest",
+    "1 part oil to # parts water",
+  ] {
+    expected = readings(place.replace("#", plain))
+    for field, found in readings(place.replace("#", spelling)) {
+      expect found is none or found == expected[field]
+    }
+  }
+}
+
+const counts: List<(Text, Int)> = [
+  ("1", 1),
+  ("33", 33),
+  ("three", 3),
+  ("twenty", 20),
+  ("twenty-five", 25),
+  ("a hundred", 100),
+]
+
+test "a mixed number keeps its value wherever it stands" {
+  (count, whole) = each(counts)
+  (part, plain) = each(("1/2", "1/2"), ("½", "1/2"), ("a half", "1/2"), ("2/3", "2/3"))
+  check_spelling("{count}{each(" ", "-", " and ")}{part}", "{whole} {plain}")
+}
+
+test "so does a number with a hyphen between its words" {
+  (count, whole) = each(counts)
+  check_spelling("{count}-quarter", "{whole} quarters")
+  check_spelling("{count}-hundred", "{whole}00")
+  check_spelling("{count}-million", "{whole},000,000")
 }
