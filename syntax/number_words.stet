@@ -65,6 +65,10 @@ pub fn is_number_word(word: Str) -> Bool {
   units.has(word) or tens.has(word) or denominators.has(word)
 }
 
+pub fn is_multiplier(word: Str) -> Bool {
+  word == "hundred" or Multiplier.from_name(word) is not none
+}
+
 // Reads "five", "a million" or "two thousand and twenty-five".
 pub fn accept_whole_words(edit tokens: Tokens) -> Fraction? {
   var group = try (accept_implied_one(edit tokens) else accept_below_hundred(edit tokens))
@@ -84,8 +88,7 @@ pub fn accept_whole_words(edit tokens: Tokens) -> Fraction? {
 // Reads the one that's understood in "a hundred" and "per million".
 fn accept_implied_one(edit tokens: Tokens) -> Fraction? {
   article = if tokens.peek() == "a" { 1 } else { 0 }
-  word = tokens.peek(article)
-  if word != "hundred" and Multiplier.from_name(word) is none { return none }
+  if not is_multiplier(tokens.peek(article)) { return none }
   tokens.skip(article)
   Fraction(1)
 }
@@ -158,11 +161,12 @@ pub fn accept_fraction_words(edit tokens: Tokens) -> Fraction? {
 }
 
 // Reads the "thirds" of "two thirds", and returns the whole fraction. The word has to be a plural
-// unless the count is one, or "twenty-fifth" would be read as twenty fifths.
+// unless the count is one, or "twenty-fifth" would be read as twenty fifths. "Three-quarter", as in
+// "three-quarter scale", is the one exception.
 pub fn accept_denominator(edit tokens: Tokens, count: Fraction) -> Fraction? {
   hyphen = hyphen_count(tokens)
   word = tokens.peek(hyphen)
-  singular = if count == Fraction(1) {
+  singular = if count == Fraction(1) or count == Fraction(3) and word == "quarter" {
     word
   } else if word == "halves" {
     "half"

@@ -51,6 +51,8 @@ pub fn read_number(edit tokens: Tokens, slash: Slash = :divides) -> Number fails
     return Number { value, is_fraction: true }
   }
 
+  if first.is_whole() { refuse_hyphen_in_number(edit tokens) }
+
   // "A million and a half" isn't 1,000,000.5, so its last words are left over, and refused.
   if words.Multiplier.from_name(tokens.previous()) is not none {
     return Number { value: with_multiplier(edit tokens, first) }
@@ -65,6 +67,15 @@ pub fn read_number(edit tokens: Tokens, slash: Slash = :divides) -> Number fails
 fn is_usual_fraction(top: Fraction, bottom: Fraction) -> Bool {
   value = top.div(bottom) else return false
   0 < top.sign() and top.compare(bottom) < 0 and Fraction.from_integer(value.denominator) == bottom
+}
+
+// The hyphen of "2-½" or "one-hundred" may join one number, so it mustn't be left to separate two.
+fn refuse_hyphen_in_number(edit tokens: Tokens) fails Refusal {
+  if tokens.peek() != "-" or not tokens.is_tight() { return }
+  hyphen = tokens.unexpected()
+  if words.is_multiplier(tokens.peek(1)) or accept_fraction_after(edit tokens) is not none {
+    fail hyphen
+  }
 }
 
 // Reads the end of "1.5 million".
@@ -126,15 +137,25 @@ fn accept_fraction_sign(edit tokens: Tokens) -> Fraction? {
 
 // Reads the end of "33⅓", "33 1/3", "two and a half" or "two point five".
 fn accept_mixed_part(edit tokens: Tokens) -> Fraction? {
-  if accept_fraction_sign(edit tokens) is some(value) { return value }
   if words.accept_decimal_words(edit tokens) is some(digits) { return numeral_value(".{digits}") }
   if tokens.peek() == "and" {
-    return tokens.attempt((edit ahead) => {
-      ahead.skip()
-      words.accept_fraction_words(edit ahead)
-    })
+    accept_fraction_after(edit tokens)
+  } else {
+    accept_figures(edit tokens)
   }
+}
 
+// Reads the next token, which is "and" or a hyphen, if a fraction follows it, and returns that.
+fn accept_fraction_after(edit tokens: Tokens) -> Fraction? {
+  tokens.attempt((edit ahead) => {
+    ahead.skip()
+    accept_figures(edit ahead) else words.accept_fraction_words(edit ahead)
+  })
+}
+
+// Reads "½" or "1/2".
+fn accept_figures(edit tokens: Tokens) -> Fraction? {
+  if accept_fraction_sign(edit tokens) is some(value) { return value }
   if tokens.peek(1) != "/" or not tokens.is_tight(1) { return none }
   value = try proper_fraction(tokens.peek(), tokens.peek(2))
   tokens.skip(3)

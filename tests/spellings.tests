@@ -60,7 +60,7 @@ test "a mixed number keeps its value wherever it stands" {
 
 test "so does a number with a hyphen between its words" {
   (count, whole) = each(counts)
-  check_spelling("{count}-quarter", "{whole} quarters")
+  check_spelling("{count}-quarter", whole.with_noun("quarter", "quarters"))
   check_spelling("{count}-hundred", "{whole}00")
   check_spelling("{count}-million", "{whole},000,000")
 }
