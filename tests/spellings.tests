@@ -64,3 +64,8 @@ test "so does a number with a hyphen between its words" {
   check_spelling("{count}-hundred", "{whole}00")
   check_spelling("{count}-million", "{whole},000,000")
 }
+
+test "a word that belongs to the denominator isn't counted in the numerator" {
+  text = each("fifty one-hundredths of one percent", "two hundred-thousandths")
+  expect read_percentage(text) fails :unexpected(_, _)
+}
