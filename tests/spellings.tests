@@ -69,3 +69,22 @@ test "a word that belongs to the denominator isn't counted in the numerator" {
   text = each("fifty one-hundredths of one percent", "two hundred-thousandths")
   expect read_percentage(text) fails :unexpected(_, _)
 }
+
+test "a hyphen binds a word to the denominator, and not to the count before it" {
+  (count, whole) = each(counts)
+  (denominator, bottom) = each(
+    ("one-hundredths", 100),
+    ("one-thousandths", 1_000),
+    ("ten-thousandths", 10_000),
+    ("hundred-thousandths", 100_000),
+    ("thousand-millionths", 1_000_000_000),
+  )
+  check_spelling("{count} {denominator} of a percent", "{whole}/{bottom} of a percent")
+  check_spelling("{count} two-thirds percent", "{whole} 2/3%")
+}
+
+test "a count in several words is read, where no hyphen takes one of them away" {
+  expect summary(read_percentage(each("fifty-one hundredths", "fifty one hundredths"))) == "51%"
+  expect summary(read_percentage("two hundred thousandths")) == "20%"
+  expect summary(read_percentage("a hundred and two-thirds percent")) == "100 2/3%"
+}
