@@ -165,6 +165,8 @@ pub fn accept_fraction_words(edit tokens: Tokens) -> Fraction? {
 // "three-quarter scale", is the one exception.
 pub fn accept_denominator(edit tokens: Tokens, count: Fraction) -> Fraction? {
   hyphen = hyphen_count(tokens)
+  if hyphen == 1 and hyphen_takes_from_count(tokens) { return none }
+
   word = tokens.peek(hyphen)
   singular = if count == Fraction(1) or count == Fraction(3) and word == "quarter" {
     word
@@ -177,4 +179,11 @@ pub fn accept_denominator(edit tokens: Tokens, count: Fraction) -> Fraction? {
   denominator = try denominators.get(singular)
   tokens.skip(hyphen + 1)
   count.div(Fraction(denominator))
+}
+
+// In "fifty one-hundredths" and "two hundred-thousandths", the word that was just read belongs to
+// the denominator, so the count isn't 51 or 200.
+fn hyphen_takes_from_count(tokens: Tokens) -> Bool {
+  earlier = tokens.previous(1)
+  is_multiplier(tokens.previous()) or is_multiplier(earlier) or tens.has(earlier)
 }

@@ -87,9 +87,10 @@ pub fn Tokens.peek(self, ahead: Size = 0) -> Str {
   if @all.get(@position + ahead) is some(token) { token.text } else { "" }
 }
 
-// Returns the text of the token that was just read, or "" at the start.
-pub fn Tokens.previous(self) -> Str {
-  if @all.get(@position - 1) is some(token) { token.text } else { "" }
+// Returns the text of the token that was just read, or of one that many places earlier. Before the
+// start, that's "".
+pub fn Tokens.previous(self, behind: Size = 0) -> Str {
+  if @all.get(@position - 1 - behind) is some(token) { token.text } else { "" }
 }
 
 // Says whether that token touches the ones on both sides, as the slash of "1/3" does.
