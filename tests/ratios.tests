@@ -88,3 +88,8 @@ test "a name doesn't swallow words that matter" {
   expect ratio("1 part oil to 4 parts water two parts salt") fails :unexpected("two", _)
   expect ratio("1 part oil") fails :incomplete
 }
+
+test "a range of parts isn't two ingredients" {
+  text = each("1 part cement to 2 to 3 parts sand", "1 part rice to two parts and a half")
+  expect ratio(text) fails :wrong_kind
+}
