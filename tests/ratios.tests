@@ -93,3 +93,13 @@ test "a range of parts isn't two ingredients" {
   text = each("1 part cement to 2 to 3 parts sand", "1 part rice to two parts and a half")
   expect ratio(text) fails :wrong_kind
 }
+
+test "a mix has no more parts than ingredients, however an amount is written" {
+  amount = each("2 to 3 parts", "2-3 parts", "2 and 3 parts", "2 parts and a half", "2 parts to 3")
+  link = each(" to ", ", ", " and ", " with ", " - ", " : ", " / ")
+  name = each("", " sand")
+  for text in ["1 part lime{link}{amount}{name}", "{amount}{name}{link}1 part lime"] {
+    reading = read_ratio(text, :part_to_part) catch _ { continue }
+    expect reading.value.terms().size == 2
+  }
+}
