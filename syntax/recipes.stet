@@ -29,6 +29,11 @@ pub fn read_to_end(edit tokens: Tokens, take cues: List<Cue>) -> Phrase fails Re
     if link == :out_of or not accept_another(edit tokens, link) { break }
   }
 
+  // The bare number in "1 part cement to 2 to 3 parts sand" starts a range, and isn't an
+  // ingredient.
+  has_bare_number = ingredients.any(ingredient => ingredient.name is none)
+  if has_bare_number and ingredients.size > 2 and link is :to | :dash { fail :wrong_kind }
+
   names = ingredients.map(ingredient => copy (ingredient.name else ""))
 
   // A total that comes first would be taken for an ingredient.

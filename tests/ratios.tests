@@ -95,7 +95,15 @@ test "a range of parts isn't two ingredients" {
 }
 
 test "a mix has no more parts than ingredients, however an amount is written" {
-  amount = each("2 to 3 parts", "2-3 parts", "2 and 3 parts", "2 parts and a half", "2 parts to 3")
+  amount = each(
+    "2 to 3 parts",
+    "2-3 parts",
+    "2 and 3 parts",
+    "2 parts and a half",
+    "2 parts to 3",
+    "2 parts",
+    "2 and ½ parts",
+  )
   link = each(" to ", ", ", " and ", " with ", " - ", " : ", " / ")
   name = each("", " sand")
   for text in ["1 part lime{link}{amount}{name}", "{amount}{name}{link}1 part lime"] {
@@ -103,3 +111,5 @@ test "a mix has no more parts than ingredients, however an amount is written" {
     expect reading.value.terms().size == 2
   }
 }
+
+expect ratio(each("1 part : 2 : 3", "1 part to 2 parts to 3 parts")) == "1:2:3"
