@@ -113,3 +113,9 @@ test "a mix has no more parts than ingredients, however an amount is written" {
 }
 
 expect ratio(each("1 part : 2 : 3", "1 part to 2 parts to 3 parts")) == "1:2:3"
+
+test "finished compost may be an ingredient, and a whole batch isn't" {
+  expect ratio("1 part sand to 4 parts finished compost") == "1:4, or 1:3 (part to whole)"
+  expect ratio("1 part dye to 5 parts of the whole batch") == "1:4"
+  expect read_share("1 part dye to 10 parts dilution") fails :ambiguous([_, _])
+}
