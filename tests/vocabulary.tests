@@ -120,3 +120,19 @@ test "each name for the whole of a mix is known" {
     expect percentage("1 part dye : 4 parts {name}") fails :ambiguous([_, _])
   }
 }
+
+test "a last name is the whole only if it names no substance, and is never guessed at" {
+  start = "{each("", "mix ")}1 part dye {each("to", ":", "and")} 4 parts"
+  word = each("total", "overall", "final", "finished")
+  for noun in "volume weight amount batch blend dilution solution mixture mix product".words() {
+    expect percentage("{start} {word} {noun}") == Fraction(1, 4)
+    expect percentage("{start} of the whole {noun}") == Fraction(1, 4)
+    expect percentage("1 part dye to 4 parts {noun}") fails :ambiguous([_, _])
+  }
+
+  for noun in "compost drink yogurt rinse".words() {
+    expect percentage("{start} {word} {noun}") fails :ambiguous([_, _])
+    expect percentage("{start} whole {noun}") == Fraction(1, 5)
+    expect percentage("1 part dye in 4 parts {word} {noun}") == Fraction(1, 4)
+  }
+}
