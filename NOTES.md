@@ -27,6 +27,7 @@
 - A fraction just before a unit has to be below one and in its lowest terms, and its numbers mustn't total 100. So "60/40%" and "25/50 bps" are refused, while "3/8%" and "25/100 of 1%" are read. That's why 33/67 of a percent is written "0 33/67%".
 - A dash with no words around it is part to part if its numbers total 100 or the caller says so, and is never part to whole.
 - "1 to 10 dilution", "1 part bleach in 10 parts water" and "1 part stock to 10 parts solution" are treated like a bare colon.
+- A mix's last part is the whole if its name says only that, as "total", "final volume" and "whole batch" do. "Finished compost" and "finished drink" are left to the caller, unless they follow "in". "Whole milk" is an ingredient.
 - In a mix of three or more, each amount needs its "part" or "parts", unless colons or slashes join them. So "1 part cement to 2 to 3 parts sand" is refused.
 - Odds need a direction unless they're even. That includes a bare "1 to 4" in an odds field, and "a million to one chance" in a share.
 - "On" marks a favorite, so "2 to 1 on" and "1/2 on" are the same. Decimal and moneyline odds aren't read, and nor are odds ratios and risk ratios.

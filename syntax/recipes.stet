@@ -37,14 +37,18 @@ pub fn read_to_end(edit tokens: Tokens, take cues: List<Cue>) -> Phrase fails Re
   names = ingredients.map(ingredient => copy (ingredient.name else ""))
 
   // A total that comes first would be taken for an ingredient.
-  if names.find_where(name => names_the_whole(name)) is some(at) and at < names.size - 1 {
+  if names.find_where(name => mentions_the_whole(name)) is some(at) and at < names.size - 1 {
     fail :wrong_kind
   }
 
   var joiner = link
   if ingredients.last()?.name is some(name) {
-    if names_the_whole(name) {
+    if names_the_whole(name) or mentions_the_whole(name) and link == :out_of {
       cues.push(:part_to_whole)
+    } else if mentions_the_whole(name) {
+      // Like a dilution, this is left to the caller even if it's called a mix.
+      joiner = :colon
+      cues.push(:dilution)
     } else if may_name_the_whole(name, link) {
       joiner = :colon
     } else if link != :out_of {
@@ -92,15 +96,30 @@ fn can_be_in_name(token: Str) -> Bool {
   is_word and not reserved.words().has(token) and not words.is_number_word(token)
 }
 
-// "Whole milk" is an ingredient, and "final volume" isn't.
+fn is_word_for_all(word: Str) -> Bool {
+  word is "total" | "overall" | "altogether" | "final" | "finished"
+}
+
+// These say how much there is, or that it's mixed, but not what it's made of.
+fn is_bulk_noun(word: Str) -> Bool {
+  amounts = "volume weight mass amount quantity batch"
+  amounts.words().has(word) or "blend dilution solution mixture mix product".words().has(word)
+}
+
+// "Final volume" and "whole batch" do, but "whole milk" is an ingredient.
 fn names_the_whole(name: Str) -> Bool {
-  name == "whole"
-    or name.words().any(word => word is "total" | "overall" | "altogether" | "final" | "finished")
+  others = name.words().filter(word => not is_bulk_noun(word))
+  not others.is_empty() and others.all(word => word == "whole" or is_word_for_all(word))
+}
+
+// "Finished drink" is the whole, but "finished compost" is an ingredient.
+fn mentions_the_whole(name: Str) -> Bool {
+  names_the_whole(name) or name.words().any(is_word_for_all)
 }
 
 // "1 part stock to 10 parts solution" may be ten parts in all or eleven, and so may "1 part bleach
 // in 10 parts water". Neither says more than 1:10 does.
 fn may_name_the_whole(name: Str, link: Joiner) -> Bool {
-  name.words().last() is some("solution" | "mixture" | "mix" | "product")
+  name.words().last() is some(word) and is_bulk_noun(word)
     or link == :out_of and not name.is_empty()
 }

@@ -124,7 +124,8 @@ test "each name for the whole of a mix is known" {
 test "a last name is the whole only if it names no substance, and is never guessed at" {
   start = "{each("", "mix ")}1 part dye {each("to", ":", "and")} 4 parts"
   word = each("total", "overall", "final", "finished")
-  for noun in "volume weight amount batch blend dilution solution mixture mix product".words() {
+  bulk = "volume weight mass amount quantity batch blend dilution solution mixture mix product"
+  for noun in bulk.words() {
     expect percentage("{start} {word} {noun}") == Fraction(1, 4)
     expect percentage("{start} of the whole {noun}") == Fraction(1, 4)
     expect percentage("1 part dye to 4 parts {noun}") fails :ambiguous([_, _])
