@@ -139,3 +139,9 @@ test "60/40% isn't one and a half percent" {
   expect share(each("60/40%", "a 50/50% split", "33/67 percent")) fails :unclear_number(_)
   expect read_percentage(each("5/10%", "25/50 bps")) fails :unclear_number(_)
 }
+
+test "2/3 in favor isn't two fifths" {
+  expect complaint("2/3 in favor")
+    == "it doesn't say what it compares, and could mean 2 in 5 (odds in favor) or 2 in 3 (part to whole)"
+  expect share(each("a 1/2 split", "1/3 against")) fails :ambiguous([_, _])
+}
