@@ -145,3 +145,25 @@ test "2/3 in favor isn't two fifths" {
     == "it doesn't say what it compares, and could mean 2 in 5 (odds in favor) or 2 in 3 (part to whole)"
   expect share(each("a 1/2 split", "1/3 against")) fails :ambiguous([_, _])
 }
+
+test "no everyday word silently changes what a fraction is worth" {
+  word = each("in favor", "for", "against", "split", "mix", "blend", "share", "chance", "dilution")
+  compares = each(none, some(Comparison.part_to_part), some(Comparison.part_to_whole))
+  for bottom in 2..=12 {
+    for top in 1..bottom {
+      text = "{top}/{bottom} {word}"
+      reading = read_share(text, compares) catch :ambiguous(_) { continue }
+      if reading.value.fraction == Fraction(top, bottom) { continue }
+
+      // Only the caller can make it part to part, and the fraction is then a rival.
+      expect compares == :part_to_part
+      expect reading.rivals.any(rival => rival.value.fraction == Fraction(top, bottom))
+    }
+  }
+}
+
+test "words that only go with terms still settle a slash" {
+  text = each("odds of 1/4 in favor", "mixing ratio 1/4", "1/4 (part to part)", "a 20/80 split")
+  expect share(text) == "1 in 5"
+  expect share("1/4 on") == "4 in 5"
+}
