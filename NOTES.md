@@ -24,6 +24,7 @@
 - "33 and 1/3" is one number, even in a list. "33-1/3" and "one-hundred" are refused, since the hyphen may join one number or separate two.
 - A bare number is a fraction of one in a share, and is in percent in a percentage. In a ratio, odds, a scale or a change it's refused.
 - In a share or a percentage a slash is a fraction, unless its numbers total 100, as in 40/60. That's treated like a colon, as any slash in a ratio is. But a "50/50 chance" or risk is even odds, which "50:50" isn't.
+- In a share or a percentage, "2/3 in favor" and "1/3 against" are refused, and "a 1/2 split" is left to the caller, since each may be a fraction. "Odds", "ratio" or "part to part" settles them. In odds or a ratio they're terms, with the fraction as a rival.
 - A fraction just before a unit has to be below one and in its lowest terms, and its numbers mustn't total 100. So "60/40%" and "25/50 bps" are refused, while "3/8%" and "25/100 of 1%" are read. That's why 33/67 of a percent is written "0 33/67%".
 - A dash with no words around it is part to part if its numbers total 100 or the caller says so, and is never part to whole.
 - "1 to 10 dilution", "1 part bleach in 10 parts water" and "1 part stock to 10 parts solution" are treated like a bare colon.

@@ -61,7 +61,7 @@ spec fn way_they_run(terms: Terms, direction: Direction?) -> Direction? {
 }
 
 fn options(terms: Terms, direction: Direction?) -> Options {
-  if terms.wording is :says(meaning) { return Options { picked: meaning } }
+  if terms.wording is :says(meaning) { return Options.as_worded(meaning, terms) }
   if terms.wording == :doubtful { return Options.up_to_caller(none) }
 
   // Lotteries print "odds 1:4" for a chance of one in four.

@@ -66,6 +66,7 @@ fn of_terms(terms: Terms, among: Options) -> Reading<Ratio> fails Refusal {
 // Where a ratio is expected, "3/2" is another way to write 3:2, and "3 to 2" isn't a bet.
 fn options(terms: Terms, compares: Comparison) -> Options {
   match (terms.wording, terms.joiner) {
+    (:says(meaning), _) => Options.as_worded(meaning, terms)
     (:silent, :slash) => Options.up_to_caller(compares)
     (:silent, :to) => Options { picked: :part_to_part }
     else => shares.options(terms, compares)

@@ -41,7 +41,7 @@ pub fn interpret(phrase: Phrase, compares: Comparison?) -> Reading<Share> fails 
 }
 
 pub spec fn is_part_to_part(terms: Terms, compares: Comparison?) -> Bool {
-  terms.wording == :says(:part_to_part)
+  terms.wording == :says(:part_to_part) and (not terms.may_be_fraction or compares == :part_to_part)
     or terms.joiner == :to and terms.wording == :silent
     or terms.is_bare_colon() and compares == :part_to_part
 }
@@ -57,8 +57,18 @@ pub fn Options.up_to_caller(compares: Comparison?) -> Options {
   Options { picked: compares?.meaning, possible: [:part_to_part, :part_to_whole] }
 }
 
+pub fn Options.as_worded(meaning: Meaning, terms: Terms) -> Options {
+  Options { picked: meaning, possible: if terms.may_be_fraction { [:part_to_whole] } else { [] } }
+}
+
 pub fn options(terms: Terms, compares: Comparison?) -> Options {
   match terms.wording {
+    :says(:part_to_part) if terms.may_be_fraction => Options.up_to_caller(compares)
+    :says(meaning)
+      if terms.may_be_fraction and meaning is :odds_against | :odds_in_favor => Options {
+        picked: none,
+        possible: [meaning, :part_to_whole],
+      }
     :says(meaning) => Options { picked: meaning }
     :odds => Options {
       picked: if terms.is_even() { :odds_against } else { none },

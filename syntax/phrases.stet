@@ -9,12 +9,18 @@ import ./numbers { Slash, is_numeral, read_number }
 import ./quantities { Quantity, read_quantity }
 import ./recipes
 import ./tokens { Tokens }
-import ./wording { Joiner, Wording, check_lone_number, looks_like_split, wording_of }
+import ./wording { Joiner, Wording, check_lone_number, could_divide, looks_like_split, wording_of }
 
 pub type Phrase = quantity(Quantity) | terms(Terms)
 
 // Two or more numbers that are compared, as in "3:2", "one to four" and "one in five".
-pub data Terms { numbers: List<Fraction>, joiner: Joiner, wording: Wording, names: List<Text> = [] }
+pub data Terms {
+  numbers: List<Fraction>,
+  joiner: Joiner,
+  wording: Wording,
+  names: List<Text> = [],
+  may_be_fraction: Bool = false,  // As "2/3 in favor" may, despite its wording.
+}
 
 pub fn parse(text: Str) -> Phrase fails Refusal {
   claim if succeeds and result.is_settled_colon() { has_telling_words(Tokens(text).all) }
@@ -73,7 +79,8 @@ pub fn finish_terms(
   refuse_dotted_thousands(tokens)
 
   wording = wording_of(numbers, joiner, cues)
-  :terms(Terms { numbers, joiner, wording, names })
+  may_be_fraction = could_divide(numbers, joiner, cues)
+  :terms(Terms { numbers, joiner, wording, names, may_be_fraction })
 }
 
 // Returns the joiner that follows the first number, or none if that stands alone.

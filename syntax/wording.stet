@@ -85,6 +85,16 @@ fn hinted_wording(numbers: [Fraction], joiner: Joiner, cues: [Cue]) -> Wording {
   if joiner == :slash and not looks_like_split(numbers) { :says(:part_to_whole) } else { :doubtful }
 }
 
+// "2/3 in favor" and "a 1/2 split" may be fractions, whatever those words would say of a colon.
+pub fn could_divide(numbers: [Fraction], joiner: Joiner, cues: [Cue]) -> Bool {
+  [top, bottom] = numbers else return false
+  joiner == :slash
+    and top.compare(bottom) < 0
+    and not looks_like_split(numbers)
+    and cues.any(cue => cue is :mix | :against | :in_favor)
+    and not cues.any(cue => cue is :odds | :ratio | :part_to_part | :part_to_whole)
+}
+
 // Says whether these are two numbers that total 100, as in 60/40 and fifty-fifty.
 pub fn looks_like_split(numbers: [Fraction]) -> Bool {
   numbers is [first, second] and first.add(second) == Fraction(100)

@@ -1,4 +1,4 @@
-import proportions { Direction, Fraction, read_odds, read_share }
+import proportions { Direction, Fraction, read_odds, read_ratio, read_share }
 import ./helpers { summary }
 
 fn odds(text: Str, direction: Direction? = none) -> Text { summary(read_odds(text, direction)) }
@@ -75,4 +75,9 @@ test "what may not be odds is refused" {
   expect read_share("odds of 0.25") fails :missing_unit
   expect odds(each("1 in 4 against", "20% against", "3 to 1 on against")) fails :contradictory
   expect odds(each("odds ratio 3:1", "1:2:3"), :against) fails :wrong_kind
+}
+
+test "where odds or a ratio are expected, the fraction is a rival" {
+  expect odds("2/3 in favor") == "3 to 2 against, or 2 to 1 in favor (part to whole)"
+  expect summary(read_ratio("mix 1/4", :part_to_whole)) == "1:4, or 1:3 (part to whole)"
 }
