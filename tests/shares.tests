@@ -167,3 +167,8 @@ test "words that only go with terms still settle a slash" {
   expect share(text) == "1 in 5"
   expect share("1/4 on") == "4 in 5"
 }
+
+test "a range of the total isn't a half" {
+  text = each("10-20 of the total", "0.1 to 0.2 of the total", "1/4 to 1/2 of the whole")
+  expect share(text) fails :wrong_kind
+}
