@@ -59,3 +59,13 @@ test "every reading of a split totals one" (jumble: Jumble) {
     expect total == Fraction(1)
   }
 }
+
+test "no range of a whole is read as one proportion, in any field" {
+  range = "{each(numbers)}{each("-", " - ", "–", " to ")}{each(numbers)}"
+  text = "{range}{each("", "%")} {each("of the total", "(of the whole)")}"
+  compares = each(Comparison.all)
+  expect proportions.read_share(text, compares) fails _
+  expect proportions.read_percentage(text, compares) fails _
+  expect proportions.read_ratio(text, compares) fails _
+  expect proportions.read_odds(text, :against) fails _
+}
