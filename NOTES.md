@@ -4,7 +4,6 @@
 - Which words say what a colon compares? We count "mix" and its forms, "blend", "split", "parts", "part to part", "part to whole", "part to total", "of the whole", "of the total", "against", "on", "for" and "in favor". "Odds" counts too, but settles only even odds, and "scale" and "aspect" say that it's no share. `telling_words` in syntax/cues.stet has the exact list. We don't count "ratio", "risk", "chance" or "dilution", which are used both ways, so even "a 50:50 chance" is refused unless the caller says.
 - Should a split with no remainder that falls short, such as 33/33/33, be scaled up? We refuse it as underfull, since it may be a slip. With colons, as in 1:1:1, the numbers are weights, and asking for a split counts as saying that they're parts.
 - Is "up 5%" relative when nobody says? We take it to be, and give 5 points as its rival.
-- Should wording be able to make a dash part to whole? It can, since wording comes first, so "10-20 of the total" is a half, though it may be a range.
 
 ## Rules that must always hold
 1. What I write is what I get, exactly: no number is rounded, however long it is.
@@ -17,7 +16,7 @@
 8. Two values of one kind are `==` exactly when they're the same proportion.
 
 ## Other rules
-- The whole text has to be one proportion, so "about 5%", "5% or more" and "10-20%" are refused. Case and a final full stop are ignored.
+- The whole text has to be one proportion, so "about 5%", "5% or more", "10-20%" and "0.1 to 0.2 of the total" are refused. Case and a final full stop are ignored.
 - Commas and spaces group thousands. "12,5" is refused, and so is "1:25.000", where the point may group thousands.
 - 33.33% is 3333/10000, and not a third.
 - "A million and a half" is refused, and "one and a half million" is read. So that no word is counted on the wrong side of a fraction, "fifty one-hundredths" and "two hundred-thousandths" are refused.

@@ -7,6 +7,7 @@ import ./tokens { Token, Tokens, has_words }
 pub type Cue =
   | part_to_part
   | part_to_whole
+  | of_the_whole
   | mix
   | dilution
   | odds
@@ -25,8 +26,8 @@ const spellings: List<(Text, Cue)> = [
   ("part to whole", :part_to_whole),
   ("part : whole", :part_to_whole),
   ("part to total", :part_to_whole),
-  ("of the whole", :part_to_whole),
-  ("of the total", :part_to_whole),
+  ("of the whole", :of_the_whole),
+  ("of the total", :of_the_whole),
   ("mix", :mix),
   ("mixed", :mix),
   ("mixing", :mix),

@@ -23,6 +23,7 @@ pub fn wording_of(numbers: [Fraction], joiner: Joiner, cues: [Cue]) -> Wording f
   // A meaning that's stated is never swapped for another.
   claim if succeeds and cues.has(:part_to_part) { result == :says(:part_to_part) }
   claim if succeeds and cues.has(:part_to_whole) { result == :says(:part_to_whole) }
+  claim if succeeds and cues.has(:of_the_whole) { result == :says(:part_to_whole) }
   claim if succeeds and cues.has(:against) { result == :says(:odds_against) }
   claim if succeeds and cues.has(:in_favor) { result == :says(:odds_in_favor) }
   claim if succeeds and cues.has(:on) { result == :says(:odds_on) }
@@ -34,6 +35,9 @@ pub fn wording_of(numbers: [Fraction], joiner: Joiner, cues: [Cue]) -> Wording f
   }
 
   if compares_groups(cues) { fail :wrong_kind }
+
+  // "10-20 of the total" is a range.
+  if cues.has(:of_the_whole) and joiner is :to | :dash { fail :wrong_kind }
 
   var stated = List<Meaning>()
   for cue in cues {
@@ -62,6 +66,7 @@ fn compares_groups(cues: [Cue]) -> Bool {
 table stated_by(cue: Cue) -> Meaning? {
   :part_to_part  => :part_to_part
   :part_to_whole => :part_to_whole
+  :of_the_whole  => :part_to_whole
   :against       => :odds_against
   :in_favor      => :odds_in_favor
   :on            => :odds_on
@@ -92,7 +97,7 @@ pub fn could_divide(numbers: [Fraction], joiner: Joiner, cues: [Cue]) -> Bool {
     and top.compare(bottom) < 0
     and not looks_like_split(numbers)
     and cues.any(cue => cue is :mix | :against | :in_favor)
-    and not cues.any(cue => cue is :odds | :ratio | :part_to_part | :part_to_whole)
+    and not cues.any(cue => cue is :odds | :ratio | :part_to_part | :part_to_whole | :of_the_whole)
 }
 
 // Says whether these are two numbers that total 100, as in 60/40 and fifty-fifty.
