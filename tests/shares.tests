@@ -172,3 +172,8 @@ test "a range of the total isn't a half" {
   text = each("10-20 of the total", "0.1 to 0.2 of the total", "1/4 to 1/2 of the whole")
   expect share(text) fails :wrong_kind
 }
+
+test "a preposition doesn't make a colon into a bet" {
+  expect share(each("risk for 1:4", "on 1:10 dilution")) fails :unexpected(_, _)
+  expect share("1:10 for dilution") fails :contradictory
+}
