@@ -81,3 +81,5 @@ test "where odds or a ratio are expected, the fraction is a rival" {
   expect odds("2/3 in favor") == "3 to 2 against, or 2 to 1 in favor (part to whole)"
   expect summary(read_ratio("mix 1/4", :part_to_whole)) == "1:4, or 1:3 (part to whole)"
 }
+
+expect odds(each("odds on 2:1", "odds for 2:1", "for: 2:1", "a 2-1 on chance")) == "2 to 1 in favor"

@@ -177,3 +177,18 @@ test "a preposition doesn't make a colon into a bet" {
   expect share(each("risk for 1:4", "on 1:10 dilution")) fails :unexpected(_, _)
   expect share("1:10 for dilution") fails :contradictory
 }
+
+test "no preposition settles a colon, or overrides the caller" {
+  word = each("risk", "chance", "ratio", "dilution", "share", "proportion")
+  link = each("for", "on")
+  text = each(
+    "{link} 1:4",
+    "{word} {link} 1:4",
+    "{link} {word} 1:4",
+    "{link} 1:4 {word}",
+    "{word} {link}: 1:4",
+    "1:4 {link} dilution",
+    "dilute 1:4 {link}",
+  )
+  expect read_share(text, each(none, some(Comparison.part_to_whole))) fails _
+}
