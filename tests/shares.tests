@@ -169,8 +169,8 @@ test "words that only go with terms still settle a slash" {
 }
 
 test "a range of the total isn't a half" {
-  text = each("10-20 of the total", "0.1 to 0.2 of the total", "1/4 to 1/2 of the whole")
-  expect share(text) fails :wrong_kind
+  expect share(each("0.1 to 0.2 of the total", "1/4 to 1/2 of the whole")) fails :wrong_kind
+  expect share("10-20 of the total") fails :unexpected("-", 2)
 }
 
 test "a preposition doesn't make a colon into a bet" {
