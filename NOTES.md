@@ -30,6 +30,7 @@
 - A mix's last part is the whole if its name says only that, as "total", "final volume" and "whole batch" do. "Finished compost" and "finished drink" are left to the caller, unless they follow "in". "Whole milk" is an ingredient.
 - In a mix of three or more, each amount needs its "part" or "parts", unless colons or slashes join them. So "1 part cement to 2 to 3 parts sand" is refused.
 - Odds need a direction unless they're even. That includes a bare "1 to 4" in an odds field, and "a million to one chance" in a share.
+- Before the numbers, "for" and "on" only count after "odds" or as a label, as in "for: 2:1". So "risk for 1:4" is refused, and so is a dilution with any word for a direction.
 - "On" marks a favorite, so "2 to 1 on" and "1/2 on" are the same. Decimal and moneyline odds aren't read, and nor are odds ratios and risk ratios.
 - A term of a ratio may be zero, but not all of them. Neither side of a scale may be.
 - In a scale of two lengths the model comes first, so "1 cm = 1 mm" enlarges. If the first is the longer and is in feet or a larger unit, it's the ground in "8 feet to the inch" and "1 km = 4 cm". "1 m = 1 cm" could be either and is refused, but "1 m represents 1 cm" is read.

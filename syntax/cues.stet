@@ -80,7 +80,7 @@ pub fn read_opening(edit tokens: Tokens) -> List<Cue> {
   claim are_used_both_ways(result) or has_telling_words(tokens.all)
 
   skip_article(edit tokens)
-  cues = read_cues(edit tokens)
+  cues = read_cues(edit tokens, are_leading: true)
   if not cues.is_empty() { _ = tokens.accept_any(["of", "at", "is", "are", ":", "="]) }
   cues
 }
@@ -108,16 +108,24 @@ pub fn skip_article(edit tokens: Tokens) {
   if number is none { _ = tokens.accept_any(["a", "an", "the"]) }
 }
 
-fn read_cues(edit tokens: Tokens) -> List<Cue> {
+fn read_cues(edit tokens: Tokens, are_leading: Bool = false) -> List<Cue> {
   claim tokens.all == old tokens.all
   claim are_used_both_ways(result) or has_telling_words(tokens.all)
 
   var cues = List<Cue>()
   for _ in 0..tokens.all.size {
+    if are_leading and is_at_preposition(tokens) { break }
     (spelling, cue) = spellings.first_where(((each, _)) => tokens.is_at(each)) else break
     _ = tokens.accept(spelling)
     cues.push_unique(cue)
   }
 
   cues
+}
+
+// Before the numbers, "for" and "on" only give a direction in "odds on 2:1" or a label, "for: 2:1".
+// In "risk for 1:4" they say nothing of the colon.
+fn is_at_preposition(tokens: Tokens) -> Bool {
+  is_label = tokens.previous() == "" and tokens.peek(1) is ":" | "="
+  tokens.peek() is "for" | "on" and tokens.previous() != "odds" and not is_label
 }

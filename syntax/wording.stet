@@ -39,6 +39,11 @@ pub fn wording_of(numbers: [Fraction], joiner: Joiner, cues: [Cue]) -> Wording f
   // "10-20 of the total" is a range.
   if cues.has(:of_the_whole) and joiner is :to | :dash { fail :wrong_kind }
 
+  // "1:10 for dilution" is no bet.
+  if cues.has(:dilution) and cues.any(cue => cue is :against | :in_favor | :on) {
+    fail :contradictory
+  }
+
   var stated = List<Meaning>()
   for cue in cues {
     if stated_by(cue) is some(meaning) { stated.push_unique(meaning) }
