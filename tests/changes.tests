@@ -81,3 +81,9 @@ test "what isn't a change is refused" {
   expect change(each("up to 5%", "rose to 5%", "up 5% down", "1:4")) fails :unexpected(_, _)
   expect change("up from 4%") fails :incomplete
 }
+
+test "a second rate that may or may not share the first one's unit is refused" {
+  expect change(
+    each("from half a percent to three quarters", "from 1/4% to 1/2")
+  ) fails :missing_unit
+}
