@@ -43,6 +43,11 @@ pub fn parse(text: Str) -> Movement fails Refusal {
 }
 
 fn read_endpoints(edit tokens: Tokens, trend: Trend?) -> Movement fails Refusal {
+  // A fraction is only taken to be of the whole if the other rate is too.
+  claim if succeeds {
+    result is :endpoints(first, last, _) and (first.unit == :wholes) == (last.unit == :wholes)
+  }
+
   var before = read_quantity(edit tokens)
   if not tokens.accept("to") { fail tokens.unexpected() }
   after = read_quantity(edit tokens)
