@@ -55,8 +55,8 @@ fn read_endpoints(edit tokens: Tokens, trend: Trend?) -> Movement fails Refusal 
   // In "from 4 to 5%", the unit serves for both.
   if before.unit is none and after.unit != :wholes { before.unit = after.unit }
 
-  // But "from 1/4 to 1/2 percent" may start at a quarter of a percent, or of the whole.
-  if before.unit == :wholes and after.unit != :wholes { fail :missing_unit }
+  // But the 1/4 of "from 1/4 to 1/2%" or "from 1/2% to 1/4" may be of a percent, or of the whole.
+  if (before.unit == :wholes) != (after.unit == :wholes) { fail :missing_unit }
   :endpoints(before, after, trend)
 }
 
