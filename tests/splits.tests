@@ -126,3 +126,7 @@ test "what isn't a split is refused" {
   expect split("60/30/") fails :incomplete
   expect split("60/30/others") fails :unexpected("others", 6)
 }
+
+test "a bare one may be the whole" {
+  expect split("1.0/rest") == "1%, 99%, or 100%, 0% (as a fraction of one)"
+}
