@@ -130,3 +130,11 @@ test "what isn't a split is refused" {
 test "a bare one may be the whole" {
   expect split("1.0/rest") == "1%, 99%, or 100%, 0% (as a fraction of one)"
 }
+
+test "bare numbers that fit the whole as fractions have that reading, as the value or a rival" {
+  (first, second) = (each(0..=10), each(0..=10))
+  if first + second > 10 { return }
+  parts = [first, second, 10 - first - second].map(tenths => Fraction(tenths, 10))
+  reading = read_split([parts[0].to_fixed(1), parts[1].to_fixed(1), "rest"].join(each("/", ", ")))
+  expect reading.value.parts == parts or reading.rivals.any(rival => rival.value.parts == parts)
+}
