@@ -62,17 +62,7 @@ pub fn interpret(listing: Listing) -> Reading<Split> fails Refusal {
   if units.all(unit => unit == :wholes) and bare.all(part => part.number.compare(Fraction(1)) < 0) {
     prove usual_unit(listing) == :wholes
     value = split_of(listing, :wholes)
-    in_percent = split_of(listing, :percent) catch _ {
-      return Reading { value, meaning: :as_fraction }
-    }
-
-    rivals: List<Rival<Split>> = if in_percent == value {
-      []
-    } else {
-      [Rival { value: in_percent, meaning: :as_percent }]
-    }
-
-    return Reading { value, meaning: :as_fraction, rivals }
+    return Reading { value, meaning: :as_fraction, rivals: rivals_in(:percent, listing, value) }
   }
 
   prove any part in listing.stated { part.unit is none }
@@ -80,7 +70,18 @@ pub fn interpret(listing: Listing) -> Reading<Split> fails Refusal {
 
   // In "60/30/10%" the sign serves for all, but the 30 of "1/2, 30, rest" could be anything.
   if units.any(unit => unit != :percent) { fail :missing_unit }
-  Reading { value: split_of(listing, :percent), meaning: :as_percent }
+  value = split_of(listing, :percent)
+
+  // The 1.0 of "1.0/rest" may be the whole.
+  rivals = if units.is_empty() { rivals_in(:wholes, listing, value) } else { [] }
+  Reading { value, meaning: :as_percent, rivals }
+}
+
+// Returns the split that the bare numbers make in another unit, if they make a different one.
+fn rivals_in(bare_unit: Unit, listing: Listing, value: Split) -> List<Rival<Split>> {
+  other = split_of(listing, bare_unit) catch _ { return [] }
+  if other == value { return [] }
+  [Rival { value: other, meaning: if bare_unit == :wholes { :as_fraction } else { :as_percent } }]
 }
 
 fn split_of(listing: Listing, bare_unit: Unit) -> Split fails Refusal {
