@@ -119,3 +119,7 @@ test "finished compost may be an ingredient, and a whole batch isn't" {
   expect ratio("1 part dye to 5 parts of the whole batch") == "1:4"
   expect read_share("1 part dye to 10 parts dilution") fails :ambiguous([_, _])
 }
+
+test "names are in lower case, in any alphabet" {
+  expect read_share("1 PART CRÈME TO 4 PARTS ВОДА").names == ["crème", "вода"]
+}
