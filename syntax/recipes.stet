@@ -85,7 +85,7 @@ fn read_ingredient(edit tokens: Tokens) -> Ingredient fails Refusal {
     tokens.skip()
   }
 
-  Ingredient { amount, name: name.join(" ") }
+  Ingredient { amount, name: unicode.lower(name.join(" ")) }
 }
 
 // These join the ingredients or qualify the amounts, so a name mustn't swallow them.

@@ -3,7 +3,7 @@
 import unicode
 import ../refusal { Refusal }
 
-// `text` is in lower case, with typographic signs replaced by plain ones.
+// `text` has its ASCII letters in lower case, and typographic signs replaced by plain ones.
 pub data Token { text: Text, at: Size, follows_space: Bool }
 
 pub type Tokens { pub readonly all: List<Token>, position: Size = 0 }
