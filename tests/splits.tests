@@ -138,3 +138,7 @@ test "bare numbers that fit the whole as fractions have that reading, as the val
   reading = read_split([parts[0].to_fixed(1), parts[1].to_fixed(1), "rest"].join(each("/", ", ")))
   expect reading.value.parts == parts or reading.rivals.any(rival => rival.value.parts == parts)
 }
+
+test "two fractions that are joined by \"and\" are two parts" {
+  expect split("1/3 and {each("2/3", "⅔", "two thirds")}") == "33 1/3%, 66 2/3%"
+}
