@@ -142,3 +142,13 @@ test "bare numbers that fit the whole as fractions have that reading, as the val
 test "two fractions that are joined by \"and\" are two parts" {
   expect split("1/3 and {each("2/3", "⅔", "two thirds")}") == "33 1/3%, 66 2/3%"
 }
+
+test "any fraction and its complement are a split, whichever word or sign joins them" {
+  link = each(" and ", ", ", ", and ", " & ", "; ", " + ", " plus ", " / ", " : ", " to ")
+  for bottom in 2..=12 {
+    for top in 1..bottom {
+      parts = [Fraction(top, bottom), Fraction(bottom - top, bottom)]
+      expect read_split("{parts[0]}{link}{parts[1]}").value.parts == parts
+    }
+  }
+}
