@@ -20,7 +20,7 @@
 - Commas and spaces group thousands. "12,5" is refused, and so is "1:25.000", where the point may group thousands.
 - 33.33% is 3333/10000, and not a third.
 - "A million and a half" is refused, and "one and a half million" is read. So that no word is counted on the wrong side of a fraction, "fifty one-hundredths" and "two hundred-thousandths" are refused.
-- "33 and 1/3" is one number, even in a list. "33-1/3" and "one-hundred" are refused, since the hyphen may join one number or separate two.
+- "33 and 1/3" is one number, even in a list, but "1/3 and 2/3" is two. "33-1/3" and "one-hundred" are refused, since the hyphen may join one number or separate two.
 - A bare number is a fraction of one in a share, and is in percent in a percentage. In a ratio, odds, a scale or a change it's refused.
 - In a share or a percentage a slash is a fraction, unless its numbers total 100, as in 40/60. That's treated like a colon, as any slash in a ratio is. But a "50/50 chance" or risk is even odds, which "50:50" isn't.
 - In a share or a percentage, "2/3 in favor" and "1/3 against" are refused, and "a 1/2 split" is left to the caller, since each may be a fraction. "Odds", "ratio" or "part to part" settles them. In odds or a ratio they're terms, with the fraction as a rival.

@@ -93,7 +93,10 @@ pub fn Tokens.previous(self, behind: Size = 0) -> Str {
   if @all.get(@position - 1 - behind) is some(token) { token.text } else { "" }
 }
 
-// Says whether that token touches the ones on both sides, as the slash of "1/3" does.
+// Says whether there's a space before the next token.
+pub fn Tokens.follows_space(self) -> Bool { @all.get(@position)?.follows_space == true }
+
+// Says whether a token touches the ones on both sides, as the slash of "1/3" does.
 pub fn Tokens.is_tight(self, ahead: Size = 0) -> Bool {
   at = @position + ahead
   at + 1 < @all.size and not @all[at].follows_space and not @all[at + 1].follows_space
