@@ -123,3 +123,7 @@ test "finished compost may be an ingredient, and a whole batch isn't" {
 test "names are in lower case, in any alphabet" {
   expect read_share("1 PART CRÈME TO 4 PARTS ВОДА").names == ["crème", "вода"]
 }
+
+test "two fractions with a slash between them aren't four parts" {
+  expect ratio("1/3 / 2/3") fails :unexpected("/", _)
+}
