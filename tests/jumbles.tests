@@ -69,3 +69,10 @@ test "no range of a whole is read as one proportion, in any field" {
   expect proportions.read_ratio(text, compares) fails _
   expect proportions.read_odds(text, :against) fails _
 }
+
+test "a ratio and a split that read the same fractions agree on them" {
+  parts = each(["1/2", "1/2"], ["1/3", "2/3"], ["1/2", "1/4", "1/4"], ["½", "1/4", "a quarter"])
+  text = parts.join(each(":", " : ", " to ", " / ", "/ ", " /", " - "))
+  ratio = proportions.read_ratio(text, :part_to_part) catch _ { return }
+  expect ratio.value.split == proportions.read_split(text).value
+}
