@@ -46,7 +46,7 @@ fn parse_with(take tokens: Tokens, slash: Slash) -> Phrase fails Refusal {
   if recipes.is_next(tokens) { return recipes.read_to_end(edit tokens, opening) }
 
   if first_joiner(tokens, slash) is some(joiner) {
-    numbers = read_terms(edit tokens, joiner, slash)
+    numbers = read_terms(edit tokens, joiner, if joiner == :slash { :separates } else { slash })
     return finish_terms(edit tokens, numbers, joiner, opening)
   }
 
@@ -96,7 +96,10 @@ fn first_joiner(tokens: Tokens, slash: Slash) -> Joiner? fails Refusal {
 
 fn read_terms(edit tokens: Tokens, joiner: Joiner, slash: Slash) -> List<Fraction> fails Refusal {
   var numbers: List<Fraction> = [read_number(edit tokens, slash).value]
+  is_tight = tokens.is_tight()
   for _ in 0..tokens.all.size {
+    // The slashes of "1/3 / 2/3" don't all separate, so it isn't 1:3:2:3.
+    if joiner == :slash and tokens.is_tight() != is_tight { break }
     if not tokens.accept_if((edit ahead) => accept_joiner(edit ahead) == joiner) { break }
     numbers.push(read_number(edit tokens, slash).value)
     if joiner == :out_of { break }
