@@ -34,7 +34,9 @@ pub fn read_number(edit tokens: Tokens, slash: Slash = :divides) -> Number fails
     return Number { value: with_multiplier(edit tokens, value), is_fraction: not is_count }
   }
 
-  follows_slash = tokens.previous() == "/" and not tokens.follows_space()
+  may_be_denominator = tokens.previous() == "/"
+    and not tokens.follows_space()
+    and proper_fraction(tokens.previous(1), tokens.peek()) is not none
   first = words.accept_whole_words(edit tokens) else read_numeral(edit tokens)
   if slash == :divides
       and tokens.peek() == "/"
@@ -60,7 +62,7 @@ pub fn read_number(edit tokens: Tokens, slash: Slash = :divides) -> Number fails
   }
 
   // The 3 of "1/3 and 2/3" doesn't start a mixed number.
-  if follows_slash and tokens.peek() == "and" { return Number { value: first } }
+  if may_be_denominator and tokens.peek() == "and" { return Number { value: first } }
 
   var value = first
   if first.is_whole() and accept_mixed_part(edit tokens) is some(part) { value = value.add(part) }

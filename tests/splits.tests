@@ -152,3 +152,8 @@ test "any fraction and its complement are a split, whichever word or sign joins 
     }
   }
 }
+
+test "a number after a slash may be mixed, where it can't be a denominator" {
+  expect split("60/20 and a half/rest") == "60%, 20.5%, 19.5%"
+  expect split("33 and a third/66 and two thirds") == "33 1/3%, 66 2/3%"
+}
