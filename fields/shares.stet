@@ -34,6 +34,12 @@ pub fn interpret(phrase: Phrase, compares: Comparison?) -> Reading<Share> fails 
     (quantity.unit else Unit.wholes).makes(quantity.number, result.value.fraction)
   }
 
+  // Any amount from nothing to the whole is accepted, unless it's in points.
+  claim if phrase is :quantity(Quantity { number, unit: some(unit) })
+      and unit != :percentage_points {
+    succeeds == (0 <= number.top() <= unit.per_whole * number.bottom())
+  }
+
   match phrase {
     :quantity(quantity) => of_quantity(quantity)
     :terms(terms) => choose(terms, options(terms, compares))
