@@ -3,7 +3,15 @@
 ## Open questions
 - Which words say what a colon compares? We count "mix" and its forms, "blend", "split", "parts", "part to part", "part to whole", "part to total", "of the whole", "of the total", "against", "on", "for" and "in favor". "Odds" counts too, but settles only even odds, and "scale" and "aspect" say that it's no share. `telling_words` in syntax/cues.stet has the exact list. We don't count "ratio", "risk", "chance" or "dilution", which are used both ways, so even "a 50:50 chance" is refused unless the caller says.
 - Should a split with no remainder that falls short, such as 33/33/33, be scaled up? We refuse it as underfull, since it may be a slip. With colons, as in 1:1:1, the numbers are weights, and asking for a split counts as saying that they're parts.
-- Is "up 5%" relative when nobody says? We take it to be, and give 5 points as its rival.
+- Is "up 5%" relative when nobody says? We take it to be, and give 5 points as its rival. "Up 2 ppm" and "up 5‰" are relative too, though they're usually meant as differences.
+- Should "to" between small numbers be refused as a possible range? With no other words it's part to part, so "0.1 to 0.2" is a third.
+- Is "5 for every 100" part to part? We take it to be, so it's 5 in 105, and 5 in 100 isn't among its rivals.
+- Should a field whose odds run against refuse "a 1 to 4 risk"? We read it as a bet, so it's 80%, with 20% as its rival.
+- Should a scale field refuse "a one in four chance" and "20% mix"? It reads them as 1:4 and 1:5, though it refuses "a 1:4 risk".
+- Should these splits be refused? "33/34 and the rest" has one fraction, of 97%, and "2:1:rest" is 2%, 1% and 97%. Neither has a rival.
+- Should a mix refuse names that it doesn't know? Any word may be in one, so "4 parts water max" is exactly four parts, and "5 parts of the whole drink" is an ingredient, like "whole milk".
+- Should these numbers be refused? "1 in 1.234" has a decimal, "1 250/5000" is a mixed number, and "a hundred and twenty-five thousandths" is 100.025. Each may be meant another way.
+- Should the package limit a text's length? It leaves that to the caller, and README.md has the worst time that we found.
 
 ## Rules that must always hold
 1. What I write is what I get, exactly: no number is rounded, however long it is.

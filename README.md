@@ -48,7 +48,7 @@ To try your own texts, build the demo. With no arguments, it shows some samples.
 | `read_percentage(text, compares?)` | `150%`, `-40 bp`, `33 1/3%`, `5‰`, `400 ppm`, or a share | a `Percentage` of any sign and size |
 | `read_ratio(text, compares)` | `3:2`, `1:2:3`, `1 part cement to 4 parts sand` | a `Ratio`, always part to part |
 | `read_odds(text, direction?)` | `3 to 1 against`, `2/1 on`, `evens`, `one in four` | `Odds` |
-| `read_scale(text)` | `1:25,000`, `4 cm to 1 km`, `half scale`, `16:9` | a `Scale`, which has no whole |
+| `read_scale(text)` | `1:25,000`, `4 cm to 1 km`, `4 miles to the inch`, `half scale`, `16:9` | a `Scale`, which has no whole |
 | `read_split(text)` | `60/30/rest`, `half, a third and the rest`, `2:1:1` | a `Split` that totals one |
 | `read_change(text, percent_means?)` | `up 5%`, `-2pp`, `a 25-basis-point cut`, `from 4% to 5%` | a `Change`, `:relative(_)` or `:points(_)` |
 
@@ -57,7 +57,7 @@ The second argument says what the field means when the wording doesn't. Wording 
 - `direction` is `:against`, as bookmakers quote odds, or `:in_favor`. Without it, a bare `3/1` is refused.
 - `percent_means` is `:relative`, unless you pass `:points`.
 
-Each returns a `Reading`, with the `value`, the `meaning` that was used, any `rivals` that the writer could have meant instead, and the `names` of a mix's parts. Or it fails with a [`Refusal`](refusal.stet). `:ambiguous` holds the readings to choose from, and `:overfull` holds the excess.
+Each returns a `Reading`, with the `value`, the `meaning` that was used, any `rivals` that the writer could have meant instead, and the `names` of a mix's parts. Or it fails with a [`Refusal`](refusal.stet). `:ambiguous` holds the shares to choose from, which are none for a scale, and `:overfull` holds the excess.
 
 It reads English, with a decimal point. Numbers may be any length, so limit the size of untrusted text. A usual field takes about 7 µs, and the slowest that we found, a ratio of unlike fractions, took 0.3 s at 10 KB and 45 s at 100 KB.
 
@@ -94,15 +94,15 @@ The proofs cover the calls that return. That each call ends, and doesn't panic, 
 ### From the numbers, units and wording that the parser found
 Finding them in the text is only tested. So is the code in each reader that passes them on, apart from `read_split` on a text with a remainder.
 - **Numbers.** Once a decimal's digits and its point are found, its value is exact, however long it is.
-- **Shares.** A plain *a* to *b* and *a* in *a + b* are accepted, and both give exactly *a* / (*a* + *b*), unless both numbers are zero. A bare colon is refused, or has the reading that the caller gave. A number with a unit keeps its worth.
-- **Percentages.** The same holds, a plain *a*/*b* is that fraction, and a bare number is in percent. Percentage points are refused.
+- **Shares.** A plain *a* to *b* and *a* in *a + b* are accepted, and both give exactly *a* / (*a* + *b*), unless both numbers are zero. A bare colon is refused, or has the reading that the caller gave. A number with a unit other than points keeps its worth, and is accepted exactly when it's from nothing to the whole.
+- **Percentages.** The same holds, a plain *a*/*b* is that fraction unless its numbers total 100, and a bare number is in percent. Percentage points are refused.
 - **Ratios.** Part to part, each part is its term over the sum of the terms. Part to whole, *a*:*b* is *a* / *b* and the rest, and is refused if *a* is the larger.
 - **Odds.** *a* to *b* against is the chance *b* / (*a* + *b*), in favor it's *a* / (*a* + *b*), and "on" gives the larger of the two. The caller's direction applies to plain odds such as `3/1`, and uneven odds are refused if nobody gives one. A chance such as 25% is never turned around.
 - **Scales.** A plain *a*:*b* is accepted if both are above zero, and has the factor *a* / *b*. What's worded as a scale is never read as a share, a percentage, a ratio or odds.
 - **Splits.** `read_split` gives the parts that were written, in their order, with the rest in its place. With a remainder, it refuses them as overfull if they total more than one, and otherwise accepts them, provided that none is negative or in points, and that no bare number stands beside a unit other than its own. Only weights, such as 2:1:1, are ever scaled to fit.
-- **Changes.** An amount keeps its size and its sign. One in points or basis points is never relative, and one in percent is in points only if the wording or the caller says so. Every reading of "from *a* to *b*" leads from *a* to *b*.
+- **Changes.** An amount keeps its size and its sign. One in points or basis points is never relative, and one in percent is in points only if the wording or the caller says so. Every reading of "from *a* to *b*" leads from *a* to *b*, and a fraction with no unit is never paired with a rate that has one.
 
 ### Only tested
-The rest of the parsers, including which words mean a fall. Ratios and shares that are written with a dash or as odds, and shares with a slash. Rivals, apart from the size of a change's. A reading's `meaning` and `names`, what a refusal holds, the written forms and reading them back, and rounding.
+The rest of the parsers, including where one number ends and the next begins, which of a scale's two lengths is the model, which part of a mix is its whole, and which words mean a fall. Ratios and shares that are written with a dash or as odds, and shares with a slash. Rivals, apart from the size of a change's. A reading's `meaning` and `names`, what a refusal holds, the written forms and reading them back, and rounding.
 
 One thing is checked on every call: that a parser doesn't step past the end of its text.
