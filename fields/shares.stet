@@ -63,18 +63,21 @@ pub fn Options.up_to_caller(compares: Comparison?) -> Options {
   Options { picked: compares?.meaning, possible: [:part_to_part, :part_to_whole] }
 }
 
+// For odds and ratios, where a slash joins terms. If it may be a fraction, that's a rival.
 pub fn Options.as_worded(meaning: Meaning, terms: Terms) -> Options {
   Options { picked: meaning, possible: if terms.may_be_fraction { [:part_to_whole] } else { [] } }
 }
 
 pub fn options(terms: Terms, compares: Comparison?) -> Options {
+  // "2/3 in favor" may be odds or a fraction, and the caller has no way to say which.
+  if terms.may_be_fraction
+      and terms.wording is :says(way)
+      and way is :odds_against | :odds_in_favor {
+    return Options { picked: none, possible: [way, :part_to_whole] }
+  }
+
   match terms.wording {
     :says(:part_to_part) if terms.may_be_fraction => Options.up_to_caller(compares)
-    :says(meaning)
-      if terms.may_be_fraction and meaning is :odds_against | :odds_in_favor => Options {
-        picked: none,
-        possible: [meaning, :part_to_whole],
-      }
     :says(meaning) => Options { picked: meaning }
     :odds => Options {
       picked: if terms.is_even() { :odds_against } else { none },

@@ -29,8 +29,7 @@ pub fn read_to_end(edit tokens: Tokens, take cues: List<Cue>) -> Phrase fails Re
     if link == :out_of or not accept_another(edit tokens, link) { break }
   }
 
-  // The bare number in "1 part cement to 2 to 3 parts sand" starts a range, and isn't an
-  // ingredient.
+  // The 2 of "1 part cement to 2 to 3 parts sand" starts a range, and isn't an ingredient.
   has_bare_number = ingredients.any(ingredient => ingredient.name is none)
   if has_bare_number and ingredients.size > 2 and link is :to | :dash { fail :wrong_kind }
 
@@ -106,7 +105,7 @@ fn is_bulk_noun(word: Str) -> Bool {
   amounts.words().has(word) or "blend dilution solution mixture mix product".words().has(word)
 }
 
-// "Final volume" and "whole batch" do, but "whole milk" is an ingredient.
+// "Final volume" and "whole batch" can only be the whole, but "whole milk" is an ingredient.
 fn names_the_whole(name: Str) -> Bool {
   others = name.words().filter(word => not is_bulk_noun(word))
   not others.is_empty() and others.all(word => word == "whole" or is_word_for_all(word))

@@ -141,8 +141,8 @@ test "60/40% isn't one and a half percent" {
 }
 
 test "2/3 in favor isn't two fifths" {
-  expect complaint("2/3 in favor")
-    == "it doesn't say what it compares, and could mean 2 in 5 (odds in favor) or 2 in 3 (part to whole)"
+  start = "it doesn't say what it compares, and could mean"
+  expect complaint("2/3 in favor") == "{start} 2 in 5 (odds in favor) or 2 in 3 (part to whole)"
   expect share(each("a 1/2 split", "1/3 against")) fails :ambiguous([_, _])
 }
 
