@@ -1,17 +1,12 @@
 # Notes
 
 ## Open questions
-- Which words say what a colon compares? We count "mix" and its forms, "blend", "split", "parts", "part to part", "part to whole", "part to total", "of the whole", "of the total", "against", "on", "for" and "in favor". "Odds" counts too, but settles only even odds, and "scale" and "aspect" say that it's no share. `telling_words` in syntax/cues.stet has the exact list. We don't count "ratio", "risk", "chance" or "dilution", which are used both ways, so even "a 50:50 chance" is refused unless the caller says.
-- Should a split with no remainder that falls short, such as 33/33/33, be scaled up? We refuse it as underfull, since it may be a slip. With colons, as in 1:1:1, the numbers are weights, and asking for a split counts as saying that they're parts.
-- Is "up 5%" relative when nobody says? We take it to be, and give 5 points as its rival. "Up 2 ppm" and "up 5‰" are relative too, though they're usually meant as differences.
-- Should "to" between small numbers be refused as a possible range? With no other words it's part to part, so "0.1 to 0.2" is a third.
+- Are "up 2 ppm" and "up 5‰" relative when nobody says? We take them to be, though they're usually meant as differences.
 - Is "5 for every 100" part to part? We take it to be, so it's 5 in 105, and 5 in 100 isn't among its rivals.
 - Should a field whose odds run against refuse "a 1 to 4 risk"? We read it as a bet, so it's 80%, with 20% as its rival.
 - Should a scale field refuse "a one in four chance" and "20% mix"? It reads them as 1:4 and 1:5, though it refuses "a 1:4 risk".
-- Should these splits be refused? "33/34 and the rest" has one fraction, of 97%, and "2:1:rest" is 2%, 1% and 97%. Neither has a rival.
+- Should "33/34 and the rest" be refused? It has one fraction, of 97%, and no rival.
 - Should a mix refuse names that it doesn't know? Any word may be in one, so "4 parts water max" is exactly four parts, and "5 parts of the whole drink" is an ingredient, like "whole milk".
-- Should these numbers be refused? "1 in 1.234" has a decimal, "1 250/5000" is a mixed number, and "a hundred and twenty-five thousandths" is 100.025. Each may be meant another way.
-- Should the package limit a text's length? It leaves that to the caller, and README.md has the worst time that we found.
 
 ## Rules that must always hold
 1. What I write is what I get, exactly: no number is rounded, however long it is.
@@ -25,7 +20,10 @@
 
 ## Other rules
 - The whole text has to be one proportion, so "about 5%", "5% or more", "10-20%" and "0.1 to 0.2 of the total" are refused. Case and a final full stop are ignored.
+- These words say what a colon compares: "mix" and its forms, "blend", "split", "parts", "part to part", "part to whole", "part to total", "of the whole", "of the total", "against", "on", "for" and "in favor". "Odds" counts too, but settles only even odds, and "scale" and "aspect" say that it's no share. `telling_words` in syntax/cues.stet has the exact list. "Ratio", "risk", "chance" and "dilution" are used both ways, so even "a 50:50 chance" is refused unless the caller says.
+- "To" with no other words is part to part, and is never taken for a range, so "0.1 to 0.2" is a third.
 - Commas and spaces group thousands. "12,5" is refused, and so is "1:25.000", where the point may group thousands.
+- "1 in 1.234" has a decimal, "1 250/5000" is a mixed number, and "a hundred and twenty-five thousandths" is 100.025.
 - 33.33% is 3333/10000, and not a third.
 - "A million and a half" is refused, and "one and a half million" is read. So that no word is counted on the wrong side of a fraction, "fifty one-hundredths" and "two hundred-thousandths" are refused.
 - "33 and 1/3" is one number, even in a list, but "1/3 and 2/3" is two. "33-1/3" and "one-hundred" are refused, since the hyphen may join one number or separate two.
@@ -44,6 +42,8 @@
 - A term of a ratio may be zero, but not all of them. Neither side of a scale may be.
 - In a scale of two lengths the model comes first, so "1 cm = 1 mm" enlarges. If the first is the longer and is in feet or a larger unit, it's the ground in "8 feet to the inch" and "1 km = 4 cm". "1 m = 1 cm" could be either and is refused, but "1 m represents 1 cm" is read.
 - In a split, bare numbers are in percent, unless they're all below one. There's at most one remainder, which may stand anywhere and may be nothing.
+- A split with no remainder that falls short, such as 33/33/33, is refused as underfull. With colons, as in 1:1:1, the numbers are weights, and asking for a split counts as saying that they're parts.
 - A split keeps to one separator, apart from a closing "and the rest". Slashes separate parts where they can, so 1/4/rest is 1%, 4% and 95%, with a quarter as its rival.
+- "Up 5%" is relative when nobody says, with 5 points as its rival.
 - A change with no sign is a rise. "Down -5%" is a fall, and "down +5%" is refused. "Up a quarter" is relative, and is refused in a field where percent means points.
 - A change from one rate to another is given in the field's measure, with the other as its rival. From zero or below, it's only given in points. "From 4 to 5%" starts at 4%, but "from 1/4 to 1/2%" and "from 1/2% to 1/4" are refused, since their 1/4 may be 25%.

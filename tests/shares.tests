@@ -192,3 +192,7 @@ test "no preposition settles a colon, or overrides the caller" {
   )
   expect read_share(text, each(none, some(Comparison.part_to_whole))) fails _
 }
+
+test "with no other words, \"to\" isn't a range" {
+  expect share("0.1 to 0.2") == "1 in 3, or 2 in 3 (odds against)"
+}

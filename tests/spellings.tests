@@ -88,3 +88,9 @@ test "a count in several words is read, where no hyphen takes one of them away" 
   expect summary(read_percentage("two hundred thousandths")) == "20%"
   expect summary(read_percentage("a hundred and two-thirds percent")) == "100 2/3%"
 }
+
+test "a number that may be meant another way has one reading" {
+  expect read_percentage("1 in 1.234").value == read_percentage("1000 in 1234").value
+  expect summary(read_percentage("1 250/5000")) == "1.05%"
+  expect summary(read_percentage("a hundred and twenty-five thousandths")) == "100.025%"
+}

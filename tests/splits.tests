@@ -157,3 +157,8 @@ test "a number after a slash may be mixed, where it can't be a denominator" {
   expect split("60/20 and a half/rest") == "60%, 20.5%, 19.5%"
   expect split("33 and a third/66 and two thirds") == "33 1/3%, 66 2/3%"
 }
+
+test "weights can't have a remainder, so numbers beside one are in percent" {
+  expect split("2:1:1") == "50%, 25%, 25%"
+  expect split("2:1:rest") == "2%, 1%, 97%"
+}
