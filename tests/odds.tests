@@ -83,3 +83,17 @@ test "where odds or a ratio are expected, the fraction is a rival" {
 }
 
 expect odds(each("odds on 2:1", "odds for 2:1", "for: 2:1", "a 2-1 on chance")) == "2 to 1 in favor"
+
+test "a 1 to 250 risk isn't a near certainty where odds run against" {
+  expect odds(each("a 1 to 250 risk", "Probability 1-4"), :against) fails :ambiguous([_, _])
+  expect (odds("a 1 to 250 risk", :against) catch refusal { "{refusal}" }).ends_with(
+    "250 in 251 (odds against) or 1 in 251 (odds in favor)"
+  )
+}
+
+test "a risk is still read if it's even or has a direction, and so is a bookmaker's chance" {
+  expect read_odds("a 250 to 1 risk against", :against).value.chance.fraction == Fraction(1, 251)
+  expect odds("a 1 to 1 risk", :against) == "evens"
+  expect read_odds("a 4-7 chance", :against).value.chance.fraction == Fraction(7, 11)
+  expect read_odds("a 1 to 250 risk", :in_favor).value.chance.fraction == Fraction(1, 251)
+}
