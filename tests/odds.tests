@@ -86,9 +86,8 @@ expect odds(each("odds on 2:1", "odds for 2:1", "for: 2:1", "a 2-1 on chance")) 
 
 test "a 1 to 250 risk isn't a near certainty where odds run against" {
   expect odds(each("a 1 to 250 risk", "Probability 1-4"), :against) fails :ambiguous([_, _])
-  expect (odds("a 1 to 250 risk", :against) catch refusal { "{refusal}" }).ends_with(
-    "250 in 251 (odds against) or 1 in 251 (odds in favor)"
-  )
+  complaint = odds("a 1 to 250 risk", :against) catch refusal { "{refusal}" }
+  expect complaint.ends_with("250 in 251 (odds against) or 1 in 251 (odds in favor)")
 }
 
 test "a risk is still read if it's even or has a direction, and so is a bookmaker's chance" {
@@ -96,4 +95,30 @@ test "a risk is still read if it's even or has a direction, and so is a bookmake
   expect odds("a 1 to 1 risk", :against) == "evens"
   expect read_odds("a 4-7 chance", :against).value.chance.fraction == Fraction(7, 11)
   expect read_odds("a 1 to 250 risk", :in_favor).value.chance.fraction == Fraction(1, 251)
+}
+
+// Every way to write a risk of two numbers, with no word that makes it a bet.
+fn risks(first: Int, second: Int) -> List<Text> {
+  links = [" to ", "-to-", "-", " – ", " for every ", " to every ", " part to ", ":", "/", " in "]
+  places = ["a # ?", "? #", "the ? is #", "# (?)", "? of # by volume", "# chance, ?"]
+  links.flat_map(link => places.flat_map(place => {
+    text = place.replace("#", "{first}{link}{second}")
+    [text.replace("?", "risk"), text.replace("?", "probability")]
+  }))
+}
+
+test "a risk's first number counts the times that it happens, in any field" {
+  (first, second) = each((1, 250), (4, 7), (40, 60), (250, 1), (0, 3))
+  direction = each(none, some(Direction.against), some(Direction.in_favor))
+  for text in risks(first, second) {
+    reading = read_odds(text, direction) catch _ { continue }
+    chance = reading.value.chance.fraction
+    expect chance == Fraction(first, first + second) or chance == Fraction(first, second)
+  }
+}
+
+test "a risk that's worded as a bet is read as one" {
+  terms = "1{each(" to ", "-")}250 {each("risk", "probability")}"
+  text = each("odds of {terms}", "{terms} odds", "{terms} against", "{terms} on")
+  expect read_odds(text, :against).value.chance.fraction == Fraction(250, 251)
 }
