@@ -3,7 +3,6 @@
 ## Open questions
 - Are "up 2 ppm" and "up 5‰" relative when nobody says? We take them to be, though they're usually meant as differences.
 - Is "5 for every 100" part to part? We take it to be, so it's 5 in 105, and 5 in 100 isn't among its rivals.
-- Should a field whose odds run against refuse "a 1 to 4 risk"? We read it as a bet, so it's 80%, with 20% as its rival.
 - Should a scale field refuse "a one in four chance" and "20% mix"? It reads them as 1:4 and 1:5, though it refuses "a 1:4 risk".
 - Should "33/34 and the rest" be refused? It has one fraction, of 97%, and no rival.
 - Should a mix refuse names that it doesn't know? Any word may be in one, so "4 parts water max" is exactly four parts, and "5 parts of the whole drink" is an ingredient, like "whole milk".
@@ -17,6 +16,7 @@
 6. A change in percent is never taken for a change in percentage points unless I said so, and points are never taken for percent.
 7. Converting a proportion to another form doesn't change it.
 8. Two values of one kind are `==` exactly when they're the same proportion.
+9. A risk is never turned into its opposite unless its wording makes it a bet.
 
 ## Other rules
 - The whole text has to be one proportion, so "about 5%", "5% or more", "10-20%" and "0.1 to 0.2 of the total" are refused. Case and a final full stop are ignored.
@@ -36,6 +36,7 @@
 - A mix's last part is the whole if its name says only that, as "total", "final volume" and "whole batch" do. "Finished compost" and "finished drink" are left to the caller, unless they follow "in". "Whole milk" is an ingredient.
 - In a mix of three or more, each amount needs its "part" or "parts", unless colons or slashes join them. So "1 part cement to 2 to 3 parts sand" is refused.
 - Odds need a direction unless they're even. That includes a bare "1 to 4" in an odds field, and "a million to one chance" in a share.
+- Where odds run against, uneven terms with "risk" or "probability" are refused as ambiguous if they're joined by "to", a dash, "for every" or the like. "Odds" or a word for a direction settles them. "A 4-7 chance" is a bet, and where odds run in favor "a 1 to 250 risk" is 1 in 251.
 - Before the numbers, "for" and "on" only count after "odds" or as a label, as in "for: 2:1". So "risk for 1:4" is refused, and so is a dilution with any word for a direction.
 - "On" marks a favorite, so "2 to 1 on" and "1/2 on" are the same. Decimal and moneyline odds aren't read, and nor are odds ratios and risk ratios.
 - The slashes of a ratio all have spaces beside them, or none does, so "1/3 / 2/3" is refused.

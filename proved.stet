@@ -8,10 +8,11 @@ import ./fields/ratios
 import ./fields/shares { Comparison }
 import ./fields/splits { has_clear_units, has_rest_at, usual_unit, worth_of }
 import ./proportions { read_percentage, read_share, read_split }
-import ./syntax/cues { has_telling_words }
+import ./syntax/cues { Cue, has_telling_words }
 import ./syntax/listings { Listing }
 import ./syntax/phrases { Terms }
 import ./syntax/tokens { Tokens }
+import ./syntax/wording { wording_of }
 import ./values/split { none_negative, total }
 
 // The other fields say what a colon compares by their kind, or make their caller say it.
@@ -48,6 +49,18 @@ pub proof fn the_way_odds_run_is_never_guessed(terms: Terms) {
   require terms.wording is not :says(_), terms.is_pair(), terms.first() != terms.second()
 
   claim not (chances.interpret(:terms(terms), none) returns _)
+}
+
+// Unless it's worded as a bet, a risk's first number counts the times that it happens.
+pub proof fn a_risk_is_never_turned_around(terms: Terms, cues: [Cue], direction: Direction?) {
+  require terms.is_pair(), cues.has(:risk), not cues.any(cue => cue is :odds | :against | :on)
+
+  claim if wording_of(terms.numbers, terms.joiner, cues) returns found and found == terms.wording {
+    if chances.interpret(:terms(terms), direction) returns reading {
+      reading.value.chance.fraction.equals(terms.first(), terms.first() + terms.second())
+        or reading.value.chance.fraction.equals(terms.first(), terms.second())
+    }
+  }
 }
 
 pub proof fn a_split_keeps_its_parts_or_is_overfull(text: Str) {

@@ -31,6 +31,13 @@ pub fn interpret(phrase: Phrase, direction: Direction?) -> Reading<Odds> fails R
     succeeds and result.value.chance.fraction.equals(larger, terms.first() + terms.second())
   }
 
+  // A risk or a mix is never turned around, whichever way the field's odds run.
+  claim if succeeds and phrase is :terms(terms) and terms.is_pair() {
+    if terms.wording is :risk | :says(:part_to_part) {
+      result.value.chance.fraction.equals(terms.first(), terms.first() + terms.second())
+    }
+  }
+
   // A chance, such as "one in four" or "25%", is never turned around by the field's direction.
   claim if succeeds and phrase is :terms(terms) and terms.wording == :says(:part_to_whole) {
     result.value.chance.fraction.equals(terms.first(), terms.second())
@@ -56,6 +63,7 @@ spec fn way_they_run(terms: Terms, direction: Direction?) -> Direction? {
     :says(:odds_against) => :against
     :says(:odds_in_favor) => :in_favor
     :silent | :odds => direction
+    :risk if direction == :in_favor or terms.is_even() => direction
     else => none
   }
 }
@@ -68,6 +76,8 @@ fn options(terms: Terms, direction: Direction?) -> Options {
   var possible: List<Meaning> = [:odds_against, :odds_in_favor]
   if terms.joiner is :colon | :slash { possible.push(:part_to_whole) }
 
-  picked = direction else if terms.is_even() { some(Direction.against) } else { none }
+  // Whoever writes "a 1 to 250 risk" means a small one, even where bets run against.
+  usual = if terms.wording == :risk and direction == :against { none } else { direction }
+  picked = usual else if terms.is_even() { some(Direction.against) } else { none }
   Options { picked: picked?.meaning, possible }
 }

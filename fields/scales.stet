@@ -45,7 +45,7 @@ fn sizes(phrase: Phrase) -> (Fraction, Fraction) fails Refusal {
 fn can_be_scale(terms: Terms) -> Bool {
   match terms.wording {
     :says(meaning) => meaning == :scale or terms.joiner == :out_of
-    :odds | :doubtful => false
+    :odds | :risk | :doubtful => false
     :silent => terms.joiner != :dash
   }
 }

@@ -79,7 +79,7 @@ pub fn options(terms: Terms, compares: Comparison?) -> Options {
   match terms.wording {
     :says(:part_to_part) if terms.may_be_fraction => Options.up_to_caller(compares)
     :says(meaning) => Options { picked: meaning }
-    :odds => Options {
+    :odds | :risk => Options {
       picked: if terms.is_even() { :odds_against } else { none },
       possible: [:odds_against, :odds_in_favor],
     }

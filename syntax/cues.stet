@@ -15,6 +15,7 @@ pub type Cue =
   | in_favor
   | on
   | chance
+  | risk
   | scale
   | ratio
   | neutral
@@ -44,8 +45,8 @@ const spellings: List<(Text, Cue)> = [
   ("for", :in_favor),
   ("on", :on),
   ("chance", :chance),
-  ("risk", :chance),
-  ("probability", :chance),
+  ("risk", :risk),
+  ("probability", :risk),
   ("scale", :scale),
   ("map scale", :scale),
   ("aspect", :scale),
@@ -71,7 +72,7 @@ pub spec fn has_telling_words(tokens: [Token]) -> Bool {
 
 // Says that each of the cues is used of both part-to-part and part-to-whole terms.
 pub spec fn are_used_both_ways(cues: [Cue]) -> Bool {
-  every cue in cues { cue is :dilution | :chance | :ratio | :neutral }
+  every cue in cues { cue is :dilution | :chance | :risk | :ratio | :neutral }
 }
 
 // Reads the start of "a 1 in 5 chance" or "the ratio is 3:2".

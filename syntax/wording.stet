@@ -11,6 +11,7 @@ pub type Joiner = colon | to | out_of | slash | dash
 pub type Wording =
   | says(Meaning)
   | odds      // They're odds, but it doesn't say which way they run.
+  | risk      // The same, but in words that no bookmaker uses.
   | silent    // There's only the joiner to go by.
   | doubtful  // It's part to part or part to whole, and the joiner doesn't settle which.
 
@@ -28,6 +29,11 @@ pub fn wording_of(numbers: [Fraction], joiner: Joiner, cues: [Cue]) -> Wording f
   claim if succeeds and cues.has(:in_favor) { result == :says(:odds_in_favor) }
   claim if succeeds and cues.has(:on) { result == :says(:odds_on) }
   claim if succeeds and cues.has(:scale) { result == :says(:scale) }
+
+  // A risk is only a bet if a word makes it one.
+  claim if succeeds and cues.has(:risk) and not cues.any(cue => cue is :odds | :against | :on) {
+    result is not :silent | :odds | :says(:odds_against | :odds_on)
+  }
 
   // With no words around it, only "in" says anything.
   claim if cues.is_empty() {
@@ -65,7 +71,7 @@ pub fn wording_of(numbers: [Fraction], joiner: Joiner, cues: [Cue]) -> Wording f
 
 // An odds ratio or a risk ratio compares two groups, and is no share of anything.
 fn compares_groups(cues: [Cue]) -> Bool {
-  cues.has(:ratio) and (cues.has(:odds) or cues.has(:chance))
+  cues.has(:ratio) and cues.any(cue => cue is :odds | :chance | :risk)
 }
 
 table stated_by(cue: Cue) -> Meaning? {
@@ -76,7 +82,7 @@ table stated_by(cue: Cue) -> Meaning? {
   :in_favor      => :odds_in_favor
   :on            => :odds_on
   :scale         => :scale
-  :mix or :dilution or :odds or :chance or :ratio or :neutral => none
+  :mix or :dilution or :odds or :chance or :risk or :ratio or :neutral => none
 }
 
 // Weighs the hints in a text that doesn't state its meaning.
@@ -86,12 +92,15 @@ fn hinted_wording(numbers: [Fraction], joiner: Joiner, cues: [Cue]) -> Wording {
   // A "1 to 10 dilution" is a tenth in a laboratory, and an eleventh in a garden.
   if cues.has(:dilution) { return :doubtful }
 
-  if not cues.has(:chance) { return :silent }
+  if not cues.has(:chance) and not cues.has(:risk) { return :silent }
 
   // A "million to one chance" and a "50/50 chance" are odds. A "1/4 chance" and a "1:4 risk"
   // aren't, and a bookmaker's reading would turn them into 80%.
   is_fifty_fifty = joiner == :slash and numbers == [Fraction(50), Fraction(50)]
-  if joiner is :to | :dash or is_fifty_fifty { return :odds }
+  if joiner is :to | :dash or is_fifty_fifty {
+    return if cues.has(:risk) { :risk } else { :odds }
+  }
+
   if joiner == :slash and not looks_like_split(numbers) { :says(:part_to_whole) } else { :doubtful }
 }
 
