@@ -87,3 +87,24 @@ test "a second rate that may or may not share the first one's unit is refused" {
     each("from half a percent to three quarters", "from 1/4% to 1/2")
   ) fails :missing_unit
 }
+
+test "up 2 ppm takes 420 ppm to 422 ppm, whatever the field says of percent" {
+  base = read_percentage("420 ppm").value
+  reading = read_change("up 2 ppm", each(Measure.all))
+  expect reading.value.apply(base) == read_percentage("422 ppm").value
+  expect reading.rivals.map(rival => rival.value.apply(base))
+    == [read_percentage("420.00084 ppm").value]
+}
+
+test "down 5 per mille takes 12‰ to 7‰, however it's spelled" {
+  text = "Down 5 {each("per mille", "permille", "per mil", "‰")}"
+  base = read_percentage("12‰").value
+  expect read_change(text, each(Measure.all)).value.apply(base) == read_percentage("7‰").value
+}
+
+test "wording settles a change in ppm, and two rates follow the field" {
+  expect change("up 2 ppm relative", each(Measure.all)) == "+0.0002% relative"
+  expect change("an absolute rise of 2 ppb", each(Measure.all)) == "+0.0000002 percentage points"
+  expect change("from 400 ppm to 402 ppm")
+    == "+0.5% relative, or +0.0002 percentage points (a change in points)"
+}
