@@ -20,6 +20,19 @@ pub fn interpret(movement: Movement, usual: Measure) -> Reading<Change> fails Re
       and (result.value is :points(_)) == (stated == :points or stated is none and usual == :points)
   }
 
+  // An amount in ppm, ppb or per mille is a difference unless the wording says otherwise. If that's
+  // silent, the relative change is the one rival.
+  claim if movement is :amount(quantity, stated)
+      and quantity.unit is some(:per_mille | :per_million | :per_billion) {
+    succeeds
+      and (result.value is :relative(_)) == (stated == :relative)
+      and if stated is none and quantity.number.top() != 0 {
+        result.rivals is [rival] and rival.value is :relative(_)
+      } else {
+        result.rivals.is_empty()
+      }
+  }
+
   // An amount keeps its size and its sign, in whichever measure it's read.
   claim if succeeds and movement is :amount(quantity, _) {
     quantity.is_worth(result.value.amount())
