@@ -1,7 +1,6 @@
 # Notes
 
 ## Open questions
-- Are "up 2 ppm" and "up 5‰" relative when nobody says? We take them to be, though they're usually meant as differences.
 - Is "5 for every 100" part to part? We take it to be, so it's 5 in 105, and 5 in 100 isn't among its rivals.
 - Should a scale field refuse "a one in four chance" and "20% mix"? It reads them as 1:4 and 1:5, though it refuses "a 1:4 risk".
 - Should "33/34 and the rest" be refused? It has one fraction, of 97%, and no rival.
@@ -17,6 +16,7 @@
 7. Converting a proportion to another form doesn't change it.
 8. Two values of one kind are `==` exactly when they're the same proportion.
 9. A risk is never turned into its opposite unless its wording makes it a bet.
+10. A difference in ppm, ppb or per mille is never taken for a relative change unless the wording says so.
 
 ## Other rules
 - The whole text has to be one proportion, so "about 5%", "5% or more", "10-20%" and "0.1 to 0.2 of the total" are refused. Case and a final full stop are ignored.
@@ -45,6 +45,6 @@
 - In a split, bare numbers are in percent, unless they're all below one. There's at most one remainder, which may stand anywhere and may be nothing.
 - A split with no remainder that falls short, such as 33/33/33, is refused as underfull. With colons, as in 1:1:1, the numbers are weights, and asking for a split counts as saying that they're parts.
 - A split keeps to one separator, apart from a closing "and the rest". Slashes separate parts where they can, so 1/4/rest is 1%, 4% and 95%, with a quarter as its rival.
-- "Up 5%" is relative when nobody says, with 5 points as its rival.
+- "Up 5%" is relative when nobody says, with 5 points as its rival. "Up 2 ppm" is in points in any field, with the relative change as its rival. "Relative" or "absolute" settles either, and leaves no rival.
 - A change with no sign is a rise. "Down -5%" is a fall, and "down +5%" is refused. "Up a quarter" is relative, and is refused in a field where percent means points.
 - A change from one rate to another is given in the field's measure, with the other as its rival. From zero or below, it's only given in points. "From 4 to 5%" starts at 4%, but "from 1/4 to 1/2%" and "from 1/2% to 1/4" are refused, since their 1/4 may be 25%.

@@ -55,7 +55,7 @@ To try your own texts, build the demo. With no arguments, it shows some samples.
 The second argument says what the field means when the wording doesn't. Wording always comes first.
 - `compares` is `:part_to_part` or `:part_to_whole`. Without it, a bare `1:4` is refused.
 - `direction` is `:against`, as bookmakers quote odds, or `:in_favor`. Without it, a bare `3/1` is refused.
-- `percent_means` is `:relative`, unless you pass `:points`.
+- `percent_means` is `:relative`, unless you pass `:points`. It doesn't apply to an amount in ppm, ppb or per mille, so `up 2 ppm` takes 420 ppm to 422 ppm.
 
 Each returns a `Reading`, with the `value`, the `meaning` that was used, any `rivals` that the writer could have meant instead, and the `names` of a mix's parts. Or it fails with a [`Refusal`](refusal.stet). `:ambiguous` holds the shares to choose from, which are none for a scale, and `:overfull` holds the excess.
 

@@ -83,7 +83,8 @@ pub fn read_scale(text: Str) -> Reading<Scale> fails Refusal {
 }
 
 // Reads a change, such as "up 5%", "down 2 percentage points" or "from 4% to 5%". `percent_means`
-// applies to a change that's written in plain percent, and the other measure is then its rival.
+// applies to a change that's written in plain percent, and the other measure is then its rival. An
+// amount in ppm, ppb or per mille is in points, unless its wording says that it's relative.
 pub fn read_change(text: Str, percent_means: Measure = :relative) -> Reading<Change> fails Refusal {
   changes.interpret(movements.parse(text), percent_means)
 }

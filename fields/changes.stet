@@ -85,8 +85,10 @@ fn of_amount(quantity: Quantity, stated: Measure?, usual: Measure) -> Reading<Ch
   // but it's never 25 of them.
   if unit == :wholes and stated is none and usual == :points { fail :missing_unit }
 
+  // "Up 2 ppm" is a difference, whatever the field says of percent.
+  implied: Measure = if unit is :per_mille | :per_million | :per_billion { :points } else { usual }
   is_settled = stated is not none or unit == :wholes or quantity.number.sign() == 0
-  match stated else usual {
+  match stated else implied {
     :relative => reading_of(:relative(amount), if is_settled { none } else { :points(amount) })
     :points => reading_of(:points(amount), if is_settled { none } else { :relative(amount) })
   }
