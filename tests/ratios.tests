@@ -127,3 +127,15 @@ test "names are in lower case, in any alphabet" {
 test "two fractions with a slash between them aren't four parts" {
   expect ratio("1/3 / 2/3") fails :unexpected("/", _)
 }
+
+test "a limit isn't read as an exact mix" {
+  expect ratio("1 part oil to 4 parts water max") fails :unexpected("max", 28)
+  expect ratio("1 part oil max to 4 parts water") fails :unexpected("max", 11)
+  expect ratio("1 part sugar to 2 parts water approximately") fails :unexpected("approximately", 30)
+}
+
+test "a name may start like a limit" {
+  reading = read_ratio("1 part mint to 4 parts mineral water", :part_to_part)
+  expect summary(reading) == "1:4"
+  expect reading.names == ["mint", "mineral water"]
+}
