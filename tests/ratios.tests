@@ -139,3 +139,20 @@ test "a name may start like a limit" {
   expect summary(reading) == "1:4"
   expect reading.names == ["mint", "mineral water"]
 }
+
+test "a word for a limit or an estimate is refused wherever it stands in a mix" {
+  word = each("max maximum min minimum about approx approximately roughly".words().list())
+  mix = each(
+    "1 part oil to 4 parts water",
+    "mix 1 part : 4 parts",
+    "1 part lime, 2 parts of sharp sand and 3 parts gravel",
+    "1 part dye in 5 parts final volume",
+  )
+  written = if each(false, true) { word.upper_ascii() } else { copy word }
+  pieces = mix.words().list()
+  for at in 0..=pieces.size {
+    text = "{pieces[..at].join(" ")} {written} {pieces[at..].join(" ")}"
+    expect ratio(text) fails :unexpected(found, _) and found == word
+    expect read_share(text) fails :unexpected(found, _) and found == word
+  }
+}
