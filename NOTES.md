@@ -4,7 +4,7 @@
 - Is "5 for every 100" part to part? We take it to be, so it's 5 in 105, and 5 in 100 isn't among its rivals.
 - Should a scale field refuse "a one in four chance" and "20% mix"? It reads them as 1:4 and 1:5, though it refuses "a 1:4 risk".
 - Should "33/34 and the rest" be refused? It has one fraction, of 97%, and no rival.
-- Should a mix refuse names that it doesn't know? Any word may be in one, so "4 parts water max" is exactly four parts, and "5 parts of the whole drink" is an ingredient, like "whole milk".
+- Is "5 parts of the whole drink" an ingredient, like "whole milk"? We take it to be.
 
 ## Rules that must always hold
 1. What I write is what I get, exactly: no number is rounded, however long it is.

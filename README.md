@@ -59,6 +59,8 @@ The second argument says what the field means when the wording doesn't. Wording 
 
 Each returns a `Reading`, with the `value`, the `meaning` that was used, any `rivals` that the writer could have meant instead, and the `names` of a mix's parts. Or it fails with a [`Refusal`](refusal.stet). `:ambiguous` holds the shares to choose from, which are none for a scale, and `:overfull` holds the excess.
 
+A mix is exact, so it's refused if a name has the word `max`, `maximum`, `min`, `minimum`, `about`, `approx`, `approximately` or `roughly`. Other words become part of a name, unless they're numbers or join the parts, so `4 parts water tops` is exactly four parts of "water tops".
+
 Weights can't have a remainder, so the split `2:1:1` is a half and two quarters, but `2:1:rest` is in percent: 2%, 1% and 97%.
 
 It reads English, with a decimal point. Numbers may be any length, so limit the size of untrusted text. A usual field takes about 7 µs, and the slowest that we found, a ratio of unlike fractions, took 0.3 s at 10 KB and 45 s at 100 KB.

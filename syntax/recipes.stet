@@ -80,6 +80,7 @@ fn read_ingredient(edit tokens: Tokens) -> Ingredient fails Refusal {
   var name = List<Text>()
   for _ in 0..tokens.all.size {
     if not can_be_in_name(tokens.peek()) { break }
+    if is_hedge(tokens.peek()) { fail tokens.unexpected() }
     name.push(tokens.peek())
     tokens.skip()
   }
@@ -93,6 +94,11 @@ const reserved = "to in out per for with and plus or not by at on against part p
 fn can_be_in_name(token: Str) -> Bool {
   is_word = not token.is_empty() and token.char_list().all(unicode.is_letter)
   is_word and not reserved.words().has(token) and not words.is_number_word(token)
+}
+
+// These make an amount a limit or an estimate, as in "4 parts water max".
+fn is_hedge(word: Str) -> Bool {
+  "max maximum min minimum about approx approximately roughly".words().has(word)
 }
 
 fn is_word_for_all(word: Str) -> Bool {

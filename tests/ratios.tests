@@ -152,6 +152,13 @@ test "a word for a limit or an estimate is refused wherever it stands in a mix" 
   pieces = mix.words().list()
   for at in 0..=pieces.size {
     text = "{pieces[..at].join(" ")} {written} {pieces[at..].join(" ")}"
+
+    // "3 max parts" leaves the 3 without its "parts", which is refused first.
+    if pieces[..at].last() == "3" {
+      expect ratio(text) fails :wrong_kind
+      continue
+    }
+
     expect ratio(text) fails :unexpected(found, _) and found == word
     expect read_share(text) fails :unexpected(found, _) and found == word
   }
