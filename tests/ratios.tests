@@ -163,3 +163,15 @@ test "a word for a limit or an estimate is refused wherever it stands in a mix" 
     expect read_share(text) fails :unexpected(found, _) and found == word
   }
 }
+
+test "the whole drink isn't taken for an ingredient" {
+  text = "1 part syrup to 5 parts of the whole drink"
+  expect ratio(text, :part_to_whole) == "1:4, or 1:5 (part to part)"
+  expect ratio(text, :part_to_part) == "1:5, or 1:4 (part to whole)"
+  expect read_share(text) fails :ambiguous([_, _])
+  expect read_ratio(text, :part_to_whole).names == ["syrup", "whole drink"]
+
+  compares = each(Comparison.all)
+  expect ratio("1 part syrup in 5 parts of the whole drink", compares) == "1:4"
+  expect ratio("1 part syrup to 5 parts of whole milk", compares) == "1:5"
+}
