@@ -1,4 +1,4 @@
-import proportions { Comparison, Fraction, read_ratio, read_share, read_split }
+import proportions { Comparison, Fraction, read_odds, read_ratio, read_share, read_split }
 import ./helpers { summary }
 
 fn ratio(text: Str, compares: Comparison = :part_to_part) -> Text {
@@ -174,4 +174,30 @@ test "the whole drink isn't taken for an ingredient" {
   compares = each(Comparison.all)
   expect ratio("1 part syrup in 5 parts of the whole drink", compares) == "1:4"
   expect ratio("1 part syrup to 5 parts of whole milk", compares) == "1:5"
+}
+
+// What a ratio, a share and odds make of the text, with their rivals or their refusals.
+fn answers(text: Str, compares: Comparison) -> List<Text> {
+  [
+    ratio(text, compares) catch refusal { "{refusal}" },
+    summary(read_share(text)) catch refusal { "{refusal}" },
+    summary(read_odds(text, :against)) catch refusal { "{refusal}" },
+  ]
+}
+
+test "a name after \"of the whole\" is treated as a finished drink is, wherever it stands" {
+  link = each("to", "in", "out of", "for every", "and", ",", ":", "/", "-")
+  place = each(
+    "1 part syrup {link} 5 parts #",
+    "mix 1 part syrup {link} 5 parts #",
+    "1 part syrup {link} 5 parts # (part to part)",
+    "5 parts # {link} 1 part syrup",
+    "1 part gin {link} 2 parts syrup {link} 9 parts #",
+    "1 part gin {link} 9 parts # {link} 2 parts syrup",
+  )
+  compares = each(Comparison.all)
+  expected = answers(place.replace("#", "finished drink"), compares)
+  for name in ["drink", "milk", "fruit punch", "sugar solution"] {
+    expect answers(place.replace("#", "of the whole {name}"), compares) == expected
+  }
 }
