@@ -11,7 +11,7 @@ import ./tokens { Tokens }
 import ./wording { Joiner }
 
 // `name` is none for a bare number, and empty for a plain "4 parts".
-data Ingredient { amount: Fraction, name: Text? }
+data Ingredient { amount: Fraction, name: Text?, is_of_the_whole: Bool = false }
 
 pub fn is_next(tokens: Tokens) -> Bool {
   claim if result { has_telling_words(tokens.all) }
@@ -33,18 +33,16 @@ pub fn read_to_end(edit tokens: Tokens, take cues: List<Cue>) -> Phrase fails Re
   has_bare_number = ingredients.any(ingredient => ingredient.name is none)
   if has_bare_number and ingredients.size > 2 and link is :to | :dash { fail :wrong_kind }
 
-  names = ingredients.map(ingredient => copy (ingredient.name else ""))
-
   // A total that comes first would be taken for an ingredient.
-  if names.find_where(name => mentions_the_whole(name)) is some(at) and at < names.size - 1 {
+  if ingredients.find_where(mentions_the_whole) is some(at) and at < ingredients.size - 1 {
     fail :wrong_kind
   }
 
   var joiner = link
-  if ingredients.last()?.name is some(name) {
-    if names_the_whole(name) or mentions_the_whole(name) and link == :out_of {
+  if ingredients.last() is some(last) and last.name is some(name) {
+    if names_the_whole(name) or mentions_the_whole(last) and link == :out_of {
       cues.push(:part_to_whole)
-    } else if mentions_the_whole(name) {
+    } else if mentions_the_whole(last) {
       // Like a dilution, this is left to the caller even if it's called a mix.
       joiner = :colon
       cues.push(:dilution)
@@ -56,6 +54,7 @@ pub fn read_to_end(edit tokens: Tokens, take cues: List<Cue>) -> Phrase fails Re
   }
 
   numbers = ingredients.map(ingredient => ingredient.amount)
+  names = ingredients.map(ingredient => copy (ingredient.name else ""))
   finish_terms(edit tokens, numbers, joiner, cues, names)
 }
 
@@ -76,6 +75,7 @@ fn read_ingredient(edit tokens: Tokens) -> Ingredient fails Refusal {
   if not tokens.accept_any(["part", "parts"]) { return Ingredient { amount, name: none } }
   if tokens.accept_any(["in total", "in all"]) { return Ingredient { amount, name: "total" } }
 
+  is_of_the_whole = tokens.is_at("of the whole")
   _ = tokens.accept_any(["of the", "of"])
   var name = List<Text>()
   for _ in 0..tokens.all.size {
@@ -85,7 +85,7 @@ fn read_ingredient(edit tokens: Tokens) -> Ingredient fails Refusal {
     tokens.skip()
   }
 
-  Ingredient { amount, name: unicode.lower(name.join(" ")) }
+  Ingredient { amount, name: unicode.lower(name.join(" ")), is_of_the_whole }
 }
 
 // These join the ingredients or qualify the amounts, so a name mustn't swallow them.
@@ -117,9 +117,11 @@ fn names_the_whole(name: Str) -> Bool {
   not others.is_empty() and others.all(word => word == "whole" or is_word_for_all(word))
 }
 
-// "Finished drink" is the whole, but "finished compost" is an ingredient.
-fn mentions_the_whole(name: Str) -> Bool {
-  names_the_whole(name) or name.words().any(is_word_for_all)
+// "Finished drink" and "of the whole drink" are the whole, but "finished compost" and "of the whole
+// milk" are ingredients.
+fn mentions_the_whole(ingredient: Ingredient) -> Bool {
+  name = ingredient.name else return false
+  ingredient.is_of_the_whole or names_the_whole(name) or name.words().any(is_word_for_all)
 }
 
 // "1 part stock to 10 parts solution" may be ten parts in all or eleven, and so may "1 part bleach
