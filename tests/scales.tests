@@ -76,3 +76,27 @@ test "a scale may start with an article that stands for one" {
   expect scale(each("an inch to the mile", "scale of an inch to a mile", "a mile to the inch"))
     == "1:63360"
 }
+
+test "a risk or a mix isn't a scale, however its numbers are written" {
+  text = each(
+    "a one in four chance",
+    "one chance in four",
+    "20% mix",
+    "1 in 10 dilution",
+    "a quarter of the total",
+    "25% in favor",
+    "1 part bleach in 10 parts water",
+  )
+  expect scale(text) fails :wrong_kind
+}
+
+test "a share with no such word is still a scale" {
+  expect scale(each("1 in 50", "1 part in 50", "a ratio of 1 in 50")) == "1:50"
+  expect scale(each("50%", "half scale")) == "1:2"
+}
+
+test "a risk or a mix that has another fault is refused for that" {
+  expect scale("0.25 chance") fails :missing_unit
+  expect scale(each("0% chance", "0 in 4 mix")) fails :out_of_range
+  expect scale(each("25% against", "1 in 4 against")) fails :contradictory
+}
