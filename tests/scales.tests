@@ -100,3 +100,40 @@ test "a risk or a mix that has another fault is refused for that" {
   expect scale(each("0% chance", "0 in 4 mix")) fails :out_of_range
   expect scale(each("25% against", "1 in 4 against")) fails :contradictory
 }
+
+fn is_scale(text: Str) -> Bool {
+  _ = read_scale(text) catch _ { return false }
+  true
+}
+
+const cues =
+  "part to part,part to whole,of the whole,of the total,mix,blend,split,dilution,diluted,odds,"
+    + "against,in favor,for,on,chance,risk,probability,scale,aspect,ratio,share,by volume,"
+
+test "the words around a scale decide whether it's one, and not how its numbers are written" {
+  word = each(cues.split(',').list())
+  for other in cues.split(',') {
+    for place in ["{word} # {other}", "{word}: # ({other})", "# {word} {other}"] {
+      expected = is_scale(place.replace("#", "1:4"))
+      for numbers in ["1 in 4", "1 out of 4", "25%", "2,500 bps", "a quarter"] {
+        expect is_scale(place.replace("#", numbers)) == expected
+      }
+    }
+  }
+}
+
+test "the same goes for words that stand between its numbers" {
+  for last in [
+    "",
+    "parts",
+    "parts water",
+    "parts total",
+    "parts finished drink",
+    "parts solution",
+  ] {
+    expect is_scale("1 part dye in 4 {last}") == is_scale("1 part dye : 4 {last}")
+  }
+
+  word = each("chance", "chances")
+  expect scale("2 {word} in 8") fails :wrong_kind
+}
