@@ -2,7 +2,6 @@
 
 ## Open questions
 - Is "5 for every 100" part to part? We take it to be, so it's 5 in 105, and 5 in 100 isn't among its rivals.
-- Should a scale field refuse "a one in four chance" and "20% mix"? It reads them as 1:4 and 1:5, though it refuses "a 1:4 risk".
 - Should "33/34 and the rest" be refused? It has one fraction, of 97%, and no rival.
 
 ## Rules that must always hold
@@ -31,7 +30,7 @@
 - In a share or a percentage, "2/3 in favor" and "1/3 against" are refused, and "a 1/2 split" is left to the caller, since each may be a fraction. "Odds", "ratio" or "part to part" settles them. In odds or a ratio they're terms, with the fraction as a rival.
 - A fraction just before a unit has to be below one and in its lowest terms, and its numbers mustn't total 100. So "60/40%" and "25/50 bps" are refused, while "3/8%" and "25/100 of 1%" are read. That's why 33/67 of a percent is written "0 33/67%".
 - A dash with no words around it is part to part if its numbers total 100 or the caller says so, and is never part to whole.
-- "1 to 10 dilution", "1 part bleach in 10 parts water" and "1 part stock to 10 parts solution" are treated like a bare colon.
+- "1 to 10 dilution", "1 part bleach in 10 parts water" and "1 part stock to 10 parts solution" are treated like a bare colon, though a scale field refuses the first two.
 - A mix's last part is the whole if its name says only that, as "total", "final volume" and "whole batch" do. "Finished compost", "finished drink" and any other name that starts with "of the whole" are left to the caller, unless they follow "in". Any of these is refused before the last part. "Whole milk" and "of whole milk" are ingredients.
 - In a mix of three or more, each amount needs its "part" or "parts", unless colons or slashes join them. So "1 part cement to 2 to 3 parts sand" is refused.
 - Odds need a direction unless they're even. That includes a bare "1 to 4" in an odds field, and "a million to one chance" in a share.
@@ -40,6 +39,7 @@
 - "On" marks a favorite, so "2 to 1 on" and "1/2 on" are the same. Decimal and moneyline odds aren't read, and nor are odds ratios and risk ratios.
 - The slashes of a ratio all have spaces beside them, or none does, so "1/3 / 2/3" is refused.
 - A term of a ratio may be zero, but not all of them. Neither side of a scale may be.
+- A word that makes a scale field refuse "1:4" makes it refuse "1 in 4", "25%" and "a quarter" too. So "20% mix", "1 chance in 4" and "1 part in 4 parts" are another kind of proportion, but "1 part in 4" is 1:4.
 - In a scale of two lengths the model comes first, so "1 cm = 1 mm" enlarges. If the first is the longer and is in feet or a larger unit, it's the ground in "8 feet to the inch" and "1 km = 4 cm". "1 m = 1 cm" could be either and is refused, but "1 m represents 1 cm" is read.
 - In a split, bare numbers are in percent, unless they're all below one. There's at most one remainder, which may stand anywhere and may be nothing.
 - A split with no remainder that falls short, such as 33/33/33, is refused as underfull. With colons, as in 1:1:1, the numbers are weights, and asking for a split counts as saying that they're parts.

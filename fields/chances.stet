@@ -43,14 +43,14 @@ pub fn interpret(phrase: Phrase, direction: Direction?) -> Reading<Odds> fails R
     result.value.chance.fraction.equals(terms.first(), terms.second())
   }
 
-  claim if succeeds and phrase is :quantity(quantity) {
+  claim if succeeds and phrase is :quantity(quantity, _) {
     quantity.is_worth(result.value.chance.fraction)
   }
 
   chance = match phrase {
     // A bare 0.25 may be a probability or odds, and a bare 4 may be decimal odds.
-    :quantity(quantity) if quantity.unit is none => fail :missing_unit
-    :quantity(quantity) => shares.of_quantity(quantity)
+    :quantity(quantity, _) if quantity.unit is none => fail :missing_unit
+    :quantity(quantity, _) => shares.of_quantity(quantity)
     :terms(terms) => shares.choose(terms, options(terms, direction))
   }
 

@@ -10,7 +10,7 @@ import ./shares { Comparison, is_part_to_part, is_part_to_whole }
 
 pub fn interpret(phrase: Phrase, compares: Comparison?) -> Reading<Percentage> fails Refusal {
   // A bare number is in percent, and points are never taken for percent.
-  claim if phrase is :quantity(quantity) {
+  claim if phrase is :quantity(quantity, _) {
     unit = quantity.unit else Unit.percent
     if unit == :percentage_points {
       fails
@@ -36,7 +36,7 @@ pub fn interpret(phrase: Phrase, compares: Comparison?) -> Reading<Percentage> f
     succeeds and result.value.fraction.equals(terms.first(), terms.second())
   }
 
-  if phrase is :quantity(quantity) { return of_quantity(quantity) }
+  if phrase is :quantity(quantity, _) { return of_quantity(quantity) }
   if phrase is :terms(terms) and terms.plain_fraction() is some(fraction) {
     return Reading { value: Percentage { fraction }, meaning: :as_fraction }
   }

@@ -28,14 +28,14 @@ pub fn interpret(phrase: Phrase, compares: Comparison) -> Reading<Ratio> fails R
     }
   }
 
-  claim if succeeds and phrase is :quantity(quantity) {
+  claim if succeeds and phrase is :quantity(quantity, _) {
     result.value.split.parts is [first, _] and quantity.is_worth(first)
   }
 
   match phrase {
     // A bare 0.5 may be 1:1 or 1:2.
-    :quantity(quantity) if quantity.unit is none => fail :missing_unit
-    :quantity(quantity) => shares.of_quantity(quantity).map(share => share.ratio())
+    :quantity(quantity, _) if quantity.unit is none => fail :missing_unit
+    :quantity(quantity, _) => shares.of_quantity(quantity).map(share => share.ratio())
     :terms(terms) => of_terms(terms, options(terms, compares))
   }
 }

@@ -11,19 +11,25 @@ pub fn interpret(phrase: Phrase) -> Reading<Scale> fails Refusal {
   claim if succeeds {
     match phrase {
       :terms(terms) => terms.is_pair() and result.value.factor.equals(terms.first(), terms.second())
-      :quantity(quantity) => quantity.is_worth(result.value.factor)
+      :quantity(quantity, _) => quantity.is_worth(result.value.factor)
     }
   }
 
   claim if phrase is :terms(terms) and terms.first() > 0 and terms.second() > 0 {
-    if terms.wording == :says(:scale) or terms.wording == :silent and terms.joiner == :colon {
-      succeeds
-    }
+    is_plain = terms.wording == :silent and terms.joiner == :colon and not terms.is_risk_or_mix
+    if terms.wording == :says(:scale) or is_plain { succeeds }
+  }
+
+  // A risk or a mix is never a scale, unless it's called one.
+  claim if phrase is :quantity(_, true) { fails }
+  claim if succeeds and phrase is :terms(terms) and terms.is_risk_or_mix {
+    terms.wording == :says(:scale)
   }
 
   (model, real) = sizes(phrase)
   value = Scale.of(model, real) else fail :out_of_range
-  prove if phrase is :quantity(_) { value.factor == model } by {
+  if is_another_kind(phrase) { fail :wrong_kind }
+  prove if phrase is :quantity(_, _) { value.factor == model } by {
     equal_by_value(value.factor, model)
   }
 
@@ -33,7 +39,7 @@ pub fn interpret(phrase: Phrase) -> Reading<Scale> fails Refusal {
 fn sizes(phrase: Phrase) -> (Fraction, Fraction) fails Refusal {
   match phrase {
     // A bare 50 may be 1:50, 50:1 or 50%, so it needs its unit.
-    :quantity(quantity) => (quantity.fraction(), Fraction(1))
+    :quantity(quantity, _) => (quantity.fraction(), Fraction(1))
     :terms(terms) => {
       [model, real] = terms.numbers else fail :wrong_kind
       if not can_be_scale(terms) { fail :wrong_kind }
@@ -47,5 +53,13 @@ fn can_be_scale(terms: Terms) -> Bool {
     :says(meaning) => meaning == :scale or terms.joiner == :out_of
     :odds | :risk | :doubtful => false
     :silent => terms.joiner != :dash
+  }
+}
+
+// "20% mix" and "a one in four chance" have a scale's numbers, but not its words.
+fn is_another_kind(phrase: Phrase) -> Bool {
+  match phrase {
+    :quantity(_, is_risk_or_mix) => is_risk_or_mix
+    :terms(terms) => terms.is_risk_or_mix and terms.wording != :says(:scale)
   }
 }

@@ -30,18 +30,18 @@ pub fn interpret(phrase: Phrase, compares: Comparison?) -> Reading<Share> fails 
   }
 
   // A bare number is a fraction of one.
-  claim if succeeds and phrase is :quantity(quantity) {
+  claim if succeeds and phrase is :quantity(quantity, _) {
     (quantity.unit else Unit.wholes).makes(quantity.number, result.value.fraction)
   }
 
   // Any amount from nothing to the whole is accepted, unless it's in points.
-  claim if phrase is :quantity(Quantity { number, unit: some(unit) })
+  claim if phrase is :quantity(Quantity { number, unit: some(unit) }, _)
       and unit != :percentage_points {
     succeeds == (0 <= number.top() <= unit.per_whole * number.bottom())
   }
 
   match phrase {
-    :quantity(quantity) => of_quantity(quantity)
+    :quantity(quantity, _) => of_quantity(quantity)
     :terms(terms) => choose(terms, options(terms, compares))
   }
 }

@@ -19,6 +19,7 @@ pub type Cue =
   | scale
   | ratio
   | neutral
+  | risk_or_mix  // It says no more than that, as the words inside "1 chance in 4" do.
 
 // A spelling comes before any that it starts with.
 const spellings: List<(Text, Cue)> = [
@@ -72,7 +73,9 @@ pub spec fn has_telling_words(tokens: [Token]) -> Bool {
 
 // Says that each of the cues is used of both part-to-part and part-to-whole terms.
 pub spec fn are_used_both_ways(cues: [Cue]) -> Bool {
-  every cue in cues { cue is :dilution | :chance | :risk | :ratio | :neutral }
+  every cue in cues {
+    cue is :dilution | :chance | :risk | :ratio | :neutral | :risk_or_mix
+  }
 }
 
 // Reads the start of "a 1 in 5 chance" or "the ratio is 3:2".

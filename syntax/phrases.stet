@@ -9,9 +9,12 @@ import ./numbers { Slash, is_numeral, read_number }
 import ./quantities { Quantity, read_quantity }
 import ./recipes
 import ./tokens { Tokens }
-import ./wording { Joiner, Wording, check_lone_number, could_divide, looks_like_split, wording_of }
+import ./wording {
+  Joiner, Wording, check_lone_number, could_divide, looks_like_split, speaks_of_risk_or_mix,
+  wording_of,
+}
 
-pub type Phrase = quantity(Quantity) | terms(Terms)
+pub type Phrase = quantity(Quantity, is_risk_or_mix: Bool) | terms(Terms)
 
 // Two or more numbers that are compared, as in "3:2", "one to four" and "one in five".
 pub data Terms {
@@ -20,6 +23,7 @@ pub data Terms {
   wording: Wording,
   names: List<Text> = [],
   may_be_fraction: Bool = false,  // As "2/3 in favor" may, despite its wording.
+  is_risk_or_mix: Bool = false,   // A word says so, even if it settles nothing.
 }
 
 pub fn parse(text: Str) -> Phrase fails Refusal {
@@ -58,7 +62,7 @@ fn parse_with(take tokens: Tokens, slash: Slash) -> Phrase fails Refusal {
 
   tokens.finish()
   check_lone_number(cues, has_unit: quantity.unit is not none)
-  :quantity(quantity)
+  :quantity(quantity, speaks_of_risk_or_mix(cues))
 }
 
 // Reads whatever follows the numbers, and weighs it with the cues that were already found.
@@ -77,10 +81,12 @@ pub fn finish_terms(
   cues += read_closing(edit tokens)
   tokens.finish()
   refuse_dotted_thousands(tokens)
+  if joiner == :out_of and tokens.has_any_pair(chance_joiners) { cues.push(:risk_or_mix) }
 
   wording = wording_of(numbers, joiner, cues)
   may_be_fraction = could_divide(numbers, joiner, cues)
-  :terms(Terms { numbers, joiner, wording, names, may_be_fraction })
+  is_risk_or_mix = speaks_of_risk_or_mix(cues)
+  :terms(Terms { numbers, joiner, wording, names, may_be_fraction, is_risk_or_mix })
 }
 
 // Returns the joiner that follows the first number, or none if that stands alone.
@@ -109,12 +115,14 @@ fn read_terms(edit tokens: Tokens, joiner: Joiner, slash: Slash) -> List<Fractio
   numbers
 }
 
+const chance_joiners = ["chance in", "chances in"]
+
 pub fn accept_joiner(edit tokens: Tokens) -> Joiner? {
   if tokens.accept(":") { return :colon }
   if tokens.accept("/") { return :slash }
   if tokens.accept("-") { return :dash }
   if tokens.accept_any(["to every", "to", "for every", "for each"]) { return :to }
-  if tokens.accept_any(["chance in", "chances in"]) { return :out_of }
+  if tokens.accept_any(chance_joiners) { return :out_of }
   if tokens.accept_any(["in every", "in", "out of every", "out of", "of every", "per"]) {
     return :out_of
   }

@@ -46,9 +46,13 @@ pub fn read_to_end(edit tokens: Tokens, take cues: List<Cue>) -> Phrase fails Re
       // Like a dilution, this is left to the caller even if it's called a mix.
       joiner = :colon
       cues.push(:dilution)
-    } else if may_name_the_whole(name, link) {
+    } else if may_name_the_whole(name) {
       joiner = :colon
-    } else if link != :out_of {
+    } else if link == :out_of {
+      // "1 part bleach in 10 parts water" is a mix, but may be ten parts in all or eleven.
+      if not name.is_empty() { joiner = :colon }
+      cues.push(:risk_or_mix)
+    } else {
       cues.push(:part_to_part)
     }
   }
@@ -124,9 +128,8 @@ fn mentions_the_whole(ingredient: Ingredient) -> Bool {
   ingredient.is_of_the_whole or names_the_whole(name) or name.words().any(is_word_for_all)
 }
 
-// "1 part stock to 10 parts solution" may be ten parts in all or eleven, and so may "1 part bleach
-// in 10 parts water". Neither says more than 1:10 does.
-fn may_name_the_whole(name: Str, link: Joiner) -> Bool {
+// "1 part stock to 10 parts solution" may be ten parts in all or eleven, and says no more than
+// 1:10.
+fn may_name_the_whole(name: Str) -> Bool {
   name.words().last() is some(word) and is_bulk_noun(word)
-    or link == :out_of and not name.is_empty()
 }

@@ -126,6 +126,18 @@ pub spec fn has_words(tokens: [Token], spelling: Str) -> Bool {
   }
 }
 
+// Says whether one of these spellings, of two words each, is anywhere in the text.
+pub fn Tokens.has_any_pair(self, spellings: [Str]) -> Bool {
+  for spelling in spellings {
+    (first, second) = spelling.cut(' ')
+    for at in 1..@all.size {
+      if @all[at - 1].text == first and second == @all[at].text { return true }
+    }
+  }
+
+  false
+}
+
 // Skips these tokens if they come next.
 pub fn Tokens.accept(edit self, spelling: Str) -> Bool {
   if not @is_at(spelling) { return false }

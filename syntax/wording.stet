@@ -82,7 +82,7 @@ table stated_by(cue: Cue) -> Meaning? {
   :in_favor      => :odds_in_favor
   :on            => :odds_on
   :scale         => :scale
-  :mix or :dilution or :odds or :chance or :risk or :ratio or :neutral => none
+  :mix or :dilution or :odds or :chance or :risk or :ratio or :neutral or :risk_or_mix => none
 }
 
 // Weighs the hints in a text that doesn't state its meaning.
@@ -112,6 +112,11 @@ pub fn could_divide(numbers: [Fraction], joiner: Joiner, cues: [Cue]) -> Bool {
     and not looks_like_split(numbers)
     and cues.any(cue => cue is :mix | :against | :in_favor)
     and not cues.any(cue => cue is :odds | :ratio | :part_to_part | :part_to_whole | :of_the_whole)
+}
+
+// Says whether a word speaks of a risk, a bet, a mix or a part of a whole, and so not of a scale.
+pub fn speaks_of_risk_or_mix(cues: [Cue]) -> Bool {
+  cues.any(cue => cue is not :scale | :ratio | :neutral)
 }
 
 // Says whether these are two numbers that total 100, as in 60/40 and fifty-fifty.
