@@ -1,4 +1,4 @@
-import proportions { Comparison, Fraction, read_percentage, read_share }
+import proportions { Comparison, Fraction, read_percentage, read_ratio, read_share }
 import ./helpers { summary }
 
 fn share(text: Str, compares: Comparison? = none) -> Text { summary(read_share(text, compares)) }
@@ -195,4 +195,17 @@ test "no preposition settles a colon, or overrides the caller" {
 
 test "with no other words, \"to\" isn't a range" {
   expect share("0.1 to 0.2") == "1 in 3, or 2 in 3 (odds against)"
+}
+
+test "5 for every 100 may be 5 in 100" {
+  expect share("5 for every 100")
+    == "1 in 21, or 20 in 21 (odds against), or 1 in 20 (part to whole)"
+  expect summary(read_ratio("5 for every 100", :part_to_part)) == "1:20, or 1:19 (part to whole)"
+}
+
+test "that's no rival if a word rules it out, or it's no share" {
+  expect share("Mix 5 for every 100") == "1 in 21"
+  expect share("5 parts salt for every 100 parts water") == "1 in 21"
+  expect share("200 for every 100") == "2 in 3, or 1 in 3 (odds against)"
+  expect share("5 to 100") == "1 in 21, or 20 in 21 (odds against)"
 }
