@@ -209,3 +209,28 @@ test "that's no rival if a word rules it out, or it's no share" {
   expect share("200 for every 100") == "2 in 3, or 1 in 3 (odds against)"
   expect share("5 to 100") == "1 in 21, or 20 in 21 (odds against)"
 }
+
+// The rivals that are part to whole, as a share, as a percentage and as a ratio.
+fn rivals_of_the_whole(text: Str, compares: Comparison) -> List<List<Fraction>> {
+  [
+    read_share(text, compares).map(share => share.fraction),
+    read_percentage(text, compares).map(rate => rate.fraction),
+    read_ratio(text, compares).map(ratio => ratio.split.parts[0]),
+  ].map(reading => {
+    reading.rivals.filter(rival => rival.meaning == :part_to_whole).map(rival => rival.value)
+  })
+}
+
+test "so many for every so many has the part of the whole as a rival, if that's another share" {
+  link = each("for every", "for each", "to every", "parts for every")
+  place = each("#", "a ratio of #", "# by weight")
+  compares = each(Comparison.all)
+  for second in 1..=6 {
+    for first in 0..=7 {
+      text = place.replace("#", "{first} {link} {second}")
+      expected: List<Fraction> = if 0 < first <= second { [Fraction(first, second)] } else { [] }
+      expect rivals_of_the_whole(text, compares) == [expected, expected, expected]
+      expect read_share(text, compares).value.fraction == Fraction(first, first + second)
+    }
+  }
+}
