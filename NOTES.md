@@ -1,7 +1,6 @@
 # Notes
 
 ## Open questions
-- Is "5 for every 100" part to part? We take it to be, so it's 5 in 105, and 5 in 100 isn't among its rivals.
 - Should "33/34 and the rest" be refused? It has one fraction, of 97%, and no rival.
 
 ## Rules that must always hold
@@ -20,6 +19,7 @@
 - The whole text has to be one proportion, so "about 5%", "5% or more", "10-20%" and "0.1 to 0.2 of the total" are refused. Case and a final full stop are ignored.
 - These words say what a colon compares: "mix" and its forms, "blend", "split", "parts", "part to part", "part to whole", "part to total", "of the whole", "of the total", "against", "on", "for" and "in favor". "Odds" counts too, but settles only even odds, and "scale" and "aspect" say that it's no share. `telling_words` in syntax/cues.stet has the exact list. "Ratio", "risk", "chance" and "dilution" are used both ways, so even "a 50:50 chance" is refused unless the caller says.
 - "To" with no other words is part to part, and is never taken for a range, so "0.1 to 0.2" is a third.
+- "5 for every 100" is 5 in 105. In a share, a percentage or a ratio, two terms joined by "for every", "for each" or "to every" have the part-to-whole reading as a rival, if it's a different share and no other word says what they compare.
 - Commas and spaces group thousands. "12,5" is refused, and so is "1:25.000", where the point may group thousands.
 - "1 in 1.234" has a decimal, "1 250/5000" is a mixed number, and "a hundred and twenty-five thousandths" is 100.025.
 - 33.33% is 3333/10000, and not a third.

@@ -68,6 +68,10 @@ fn options(terms: Terms, compares: Comparison) -> Options {
   match (terms.wording, terms.joiner) {
     (:says(meaning), _) => Options.as_worded(meaning, terms)
     (:silent, :slash) => Options.up_to_caller(compares)
+    (:silent, :to) if terms.may_be_rate => Options {
+      picked: :part_to_part,
+      possible: [:part_to_whole],
+    }
     (:silent, :to) => Options { picked: :part_to_part }
     else => shares.options(terms, compares)
   }

@@ -86,6 +86,10 @@ pub fn options(terms: Terms, compares: Comparison?) -> Options {
     :doubtful => Options.up_to_caller(compares)
     :silent => match terms.joiner {
       :colon => Options.up_to_caller(compares)
+      :to if terms.may_be_rate => Options {
+        picked: :part_to_part,
+        possible: [:odds_against, :part_to_whole],
+      }
       :to => Options { picked: :part_to_part, possible: [:odds_against] }
       // 40/60 is as likely to be a split as a fraction.
       :slash if looks_like_split(terms.numbers) => Options.up_to_caller(compares)

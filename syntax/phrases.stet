@@ -24,6 +24,7 @@ pub data Terms {
   names: List<Text> = [],
   may_be_fraction: Bool = false,  // As "2/3 in favor" may, despite its wording.
   is_risk_or_mix: Bool = false,   // A word says so, even if it settles nothing.
+  may_be_rate: Bool = false,      // As "5 for every 100" may, though it's joined like "5 to 100".
 }
 
 pub fn parse(text: Str) -> Phrase fails Refusal {
@@ -86,7 +87,8 @@ pub fn finish_terms(
   wording = wording_of(numbers, joiner, cues)
   may_be_fraction = could_divide(numbers, joiner, cues)
   is_risk_or_mix = speaks_of_risk_or_mix(cues)
-  :terms(Terms { numbers, joiner, wording, names, may_be_fraction, is_risk_or_mix })
+  may_be_rate = joiner == :to and tokens.has_any_pair(rate_joiners)
+  :terms(Terms { numbers, joiner, wording, names, may_be_fraction, is_risk_or_mix, may_be_rate })
 }
 
 // Returns the joiner that follows the first number, or none if that stands alone.
@@ -115,13 +117,14 @@ fn read_terms(edit tokens: Tokens, joiner: Joiner, slash: Slash) -> List<Fractio
   numbers
 }
 
+const rate_joiners = ["to every", "for every", "for each"]
 const chance_joiners = ["chance in", "chances in"]
 
 pub fn accept_joiner(edit tokens: Tokens) -> Joiner? {
   if tokens.accept(":") { return :colon }
   if tokens.accept("/") { return :slash }
   if tokens.accept("-") { return :dash }
-  if tokens.accept_any(["to every", "to", "for every", "for each"]) { return :to }
+  if tokens.accept_any(rate_joiners) or tokens.accept("to") { return :to }
   if tokens.accept_any(chance_joiners) { return :out_of }
   if tokens.accept_any(["in every", "in", "out of every", "out of", "of every", "per"]) {
     return :out_of
