@@ -162,3 +162,21 @@ test "weights can't have a remainder, so numbers beside one are in percent" {
   expect split("2:1:1") == "50%, 25%, 25%"
   expect split("2:1:rest") == "2%, 1%, 97%"
 }
+
+test "33/34 and the rest may be three parts" {
+  expect split("33/34 and the rest") == "97 1/17%, 2 16/17%, or 33%, 34%, 33% (in percent)"
+  expect split("Rest, 13/20") == "35%, 65%, or 67%, 13%, 20% (in percent)"
+}
+
+test "a fraction that can't be two percentages has no rival" {
+  text = each(
+    "49/60 and the rest",
+    "1/3 and the rest",
+    "13/20% and the rest",
+    "13/20 of a percent, rest",
+    "thirteen twentieths and the rest",
+    "13/20, a tenth and the rest",
+    "11/25, 13/25, rest",
+  )
+  expect read_split(text).rivals.is_empty()
+}
