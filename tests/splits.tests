@@ -180,3 +180,23 @@ test "a fraction that can't be two percentages has no rival" {
   )
   expect read_split(text).rivals.is_empty()
 }
+
+test "a lone fraction's numbers are a rival exactly when they're two-digit percentages that fit" {
+  (place, at) = each(("# and the rest", 1), ("# / rest", 1), ("rest, #", 0))
+  top = each(1, 9, 10, 11, 33, 47, 49, 50, 98)
+  for bottom in top + 1..=101 {
+    if top.gcd(bottom) != 1 { continue }
+    reading = read_split(place.replace("#", "{top}/{bottom}"))
+    expect reading.value.parts[1 - at] == Fraction(top, bottom)
+
+    var percentages: List<Text> = ["{top}%", "{bottom}%"]
+    percentages.insert(2 * at, "{100 - top - bottom}%")
+    expected: List<Text> = if top >= 10 and top + bottom <= 100 {
+      [percentages.join(", ")]
+    } else {
+      []
+    }
+
+    expect reading.rivals.map(rival => "{rival.value}") == expected
+  }
+}
