@@ -1,7 +1,6 @@
 # Notes
 
 ## Open questions
-- Should "33/34 and the rest" be refused? It has one fraction, of 97%, and no rival.
 
 ## Rules that must always hold
 1. What I write is what I get, exactly: no number is rounded, however long it is.
@@ -44,6 +43,7 @@
 - In a split, bare numbers are in percent, unless they're all below one. There's at most one remainder, which may stand anywhere and may be nothing.
 - A split with no remainder that falls short, such as 33/33/33, is refused as underfull. With colons, as in 1:1:1, the numbers are weights, and asking for a split counts as saying that they're parts.
 - A split keeps to one separator, apart from a closing "and the rest". Slashes separate parts where they can, so 1/4/rest is 1%, 4% and 95%, with a quarter as its rival.
+- Where a split is just a remainder and one fraction with no unit, whose numbers both have two digits, those two percentages are a rival if they fit in the whole. So "33/34 and the rest" may be 33%, 34% and 33%.
 - "Up 5%" is relative when nobody says, with 5 points as its rival. "Up 2 ppm" is in points in any field, with the relative change as its rival. "Relative" or "absolute" settles either, and leaves no rival.
 - A change with no sign is a rise. "Down -5%" is a fall, and "down +5%" is refused. "Up a quarter" is relative, and is refused in a field where percent means points.
 - A change from one rate to another is given in the field's measure, with the other as its rival. From zero or below, it's only given in points. "From 4 to 5%" starts at 4%, but "from 1/4 to 1/2%" and "from 1/2% to 1/4" are refused, since their 1/4 may be 25%.

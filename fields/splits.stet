@@ -55,7 +55,8 @@ pub fn interpret(listing: Listing) -> Reading<Split> fails Refusal {
   if bare.is_empty() {
     prove every part in listing.stated { part.unit is not none }
     prove usual_unit(listing) == :wholes
-    return Reading { value: split_of(listing, :wholes), meaning: :in_its_unit }
+    value = split_of(listing, :wholes)
+    return Reading { value, meaning: :in_its_unit, rivals: rivals_as_pair(listing) }
   }
 
   // Nobody who writes 0.6/0.3/rest is likely to mean 0.6%.
@@ -82,6 +83,15 @@ fn rivals_in(bare_unit: Unit, listing: Listing, value: Split) -> List<Rival<Spli
   other = split_of(listing, bare_unit) catch _ { return [] }
   if other == value { return [] }
   [Rival { value: other, meaning: if bare_unit == :wholes { :as_fraction } else { :as_percent } }]
+}
+
+// Returns the split that "33/34 and the rest" makes as 33% and 34%, if those fit in the whole.
+fn rivals_as_pair(listing: Listing) -> List<Rival<Split>> {
+  pair = listing.as_pair else return []
+  at = listing.remainder_at else return []
+  stated = pair.map(number => Unit.percent.times(number))
+  value = Split.with_remainder(stated, if at == 0 { 0 } else { stated.size }) catch _ { return [] }
+  [Rival { value, meaning: :as_percent }]
 }
 
 fn split_of(listing: Listing, bare_unit: Unit) -> Split fails Refusal {

@@ -1,6 +1,7 @@
 // Parses the list of parts in a split, such as "60/30/rest" or "a half, a third and the rest".
 
 import ../refusal { Refusal }
+import ../values/fraction { Fraction }
 import ./cues { read_closing, read_opening }
 import ./numbers { Slash, is_numeral, proper_fraction }
 import ./phrases { refuse_dotted_thousands }
@@ -11,6 +12,9 @@ pub data Listing {
   stated: List<Quantity>,
   remainder_at: Size?,  // How many stated parts come before the remainder.
   is_ratio: Bool,       // The parts are joined by colons, or by "to".
+
+  // The 33 and 34 of "33/34 and the rest", whose only stated part may be two percentages.
+  as_pair: List<Fraction>? = none,
 } where (remainder_at else 0) <= stated.size
 
 type Separator = comma | tight_slash | spaced_slash | dash | colon
@@ -46,7 +50,16 @@ pub fn parse(text: Str, slash: Slash) -> Listing fails Refusal {
 
   cues = opening + read_closing(edit tokens)
   tokens.finish()
-  if slash == :divides { refuse_doubtful_fraction(tokens) }
+  if slash == :divides and only_fraction(tokens) is some((top, bottom)) {
+    // In "30/60 and the rest", the slash probably separates two percentages. So a split's only
+    // fraction has to be written as fractions usually are, below one and in its lowest terms.
+    if usual_form(top, bottom) != "{top}/{bottom}" { fail :unclear_number("{top}/{bottom}") }
+    if top.size == 2 and bottom.size == 2 and listing.stated is [part] and part.unit == :wholes {
+      numbers = [part.number.numerator, part.number.denominator]
+      listing.as_pair = numbers.map(number => Fraction.from_integer(number))
+    }
+  }
+
   if cues.any(cue => cue is not :mix | :part_to_part | :ratio | :neutral) { fail :wrong_kind }
 
   listing.is_ratio = separators.has(:colon)
@@ -79,9 +92,8 @@ fn accept_separator(edit tokens: Tokens) -> Separator? {
   none
 }
 
-// In "30/60 and the rest", the slash probably separates two percentages. So a split's only fraction
-// has to be written as fractions usually are, below one and in its lowest terms.
-fn refuse_doubtful_fraction(tokens: Tokens) fails Refusal {
+// Returns the two numerals of a fraction such as 1/3, if the text has just one.
+fn only_fraction(tokens: Tokens) -> (Str, Str)? {
   var pairs = List<(Str, Str)>()
   for at in 2..tokens.all.size {
     [top, bar, bottom] = tokens.all[at - 2..=at] else panic("that's three tokens")
@@ -91,9 +103,7 @@ fn refuse_doubtful_fraction(tokens: Tokens) fails Refusal {
     }
   }
 
-  if pairs is [(top, bottom)] and usual_form(top, bottom) != "{top}/{bottom}" {
-    fail :unclear_number("{top}/{bottom}")
-  }
+  if pairs is [pair] { pair } else { none }
 }
 
 fn usual_form(top: Str, bottom: Str) -> Text? { "{try proper_fraction(top, bottom)}" }
