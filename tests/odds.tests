@@ -122,3 +122,12 @@ test "a risk that's worded as a bet is read as one" {
   text = each("odds of {terms}", "{terms} odds", "{terms} against", "{terms} on")
   expect read_odds(text, :against).value.chance.fraction == Fraction(250, 251)
 }
+
+test "a risk isn't turned around when a part's name takes the word" {
+  word = each("risk", "probability", "lifetime risk")
+  link = each("to", "in", "per", "for every", ":", "/", "-")
+  for text in ["a 1 part {link} 250 parts {word}", "1 part {word} {link} 250"] {
+    reading = read_odds(text, :against) catch :ambiguous(_) { continue }
+    expect reading.value.chance.fraction.compare(Fraction(1, 250)) <= 0
+  }
+}
