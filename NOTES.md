@@ -33,7 +33,7 @@
 - A mix's last part is the whole if its name says only that, as "total", "final volume" and "whole batch" do. "Finished compost", "finished drink" and any other name that starts with "of the whole" are left to the caller, unless they follow "in". Any of these is refused before the last part. "Whole milk" and "of whole milk" are ingredients.
 - In a mix of three or more, each amount needs its "part" or "parts", unless colons or slashes join them. So "1 part cement to 2 to 3 parts sand" is refused.
 - Odds need a direction unless they're even. That includes a bare "1 to 4" in an odds field, and "a million to one chance" in a share.
-- Where odds run against, uneven terms with "risk" or "probability" are refused as ambiguous if they're joined by "to", a dash, "for every" or the like. "Odds" or a word for a direction settles them. "A 4-7 chance" is a bet, and where odds run in favor "a 1 to 250 risk" is 1 in 251.
+- Where odds run against, uneven terms with "risk" or "probability" are refused as ambiguous if they're joined by "to", a dash, "for every" or the like, or if the word is in a part's name and nothing else settles them. "Odds" or a word for a direction settles them. "A 4-7 chance" is a bet, and where odds run in favor "a 1 to 250 risk" is 1 in 251.
 - Before the numbers, "for" and "on" only count after "odds" or as a label, as in "for: 2:1". So "risk for 1:4" is refused, and so is a dilution with any word for a direction.
 - "On" marks a favorite, so "2 to 1 on" and "1/2 on" are the same. Decimal and moneyline odds aren't read, and nor are odds ratios and risk ratios.
 - The slashes of a ratio all have spaces beside them, or none does, so "1/3 / 2/3" is refused.

@@ -62,8 +62,8 @@ spec fn way_they_run(terms: Terms, direction: Direction?) -> Direction? {
   match terms.wording {
     :says(:odds_against) => :against
     :says(:odds_in_favor) => :in_favor
-    :silent | :odds => direction
-    :risk if direction == :in_favor or terms.is_even() => direction
+    :silent | :risk if terms.is_risk() and direction == :against and not terms.is_even() => none
+    :silent | :odds | :risk => direction
     else => none
   }
 }
@@ -77,7 +77,7 @@ fn options(terms: Terms, direction: Direction?) -> Options {
   if terms.joiner is :colon | :slash { possible.push(:part_to_whole) }
 
   // Whoever writes "a 1 to 250 risk" means a small one, even where bets run against.
-  usual = if terms.wording == :risk and direction == :against { none } else { direction }
+  usual = if direction == :against and terms.is_risk() { none } else { direction }
   picked = usual else if terms.is_even() { some(Direction.against) } else { none }
   Options { picked: picked?.meaning, possible }
 }

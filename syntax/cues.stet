@@ -58,6 +58,10 @@ const spellings: List<(Text, Cue)> = [
   ("by weight", :neutral),
 ]
 
+pub fn is_word_for_risk(word: Str) -> Bool {
+  spellings.any(((spelling, cue)) => cue == :risk and spelling == word)
+}
+
 // The only words that may say what a colon compares, as NOTES.md lists them. This is kept apart
 // from `spellings`, so that a slip there breaks a proof.
 const telling_words: List<Text> = [

@@ -3,7 +3,9 @@
 
 import ../refusal { Refusal }
 import ../values/fraction { Fraction }
-import ./cues { Cue, are_used_both_ways, has_telling_words, read_closing, read_opening }
+import ./cues {
+  Cue, are_used_both_ways, has_telling_words, is_word_for_risk, read_closing, read_opening,
+}
 import ./lengths
 import ./numbers { Slash, is_numeral, read_number }
 import ./quantities { Quantity, read_quantity }
@@ -156,6 +158,13 @@ pub fn Terms.plain_fraction(self) -> Fraction? {
   if @joiner != :slash or @wording != :silent or looks_like_split(@numbers) { return none }
   [top, bottom] = @numbers else return none
   top.div(bottom)
+}
+
+// Says whether it's a risk with no other wording. In "1 part in 250 parts risk", a name has the
+// word.
+pub fn Terms.is_risk(self) -> Bool {
+  @wording == :risk
+    or @wording == :silent and @names.any(name => name.words().any(is_word_for_risk))
 }
 
 // Even odds are the same whichever way they run.
