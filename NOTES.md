@@ -1,6 +1,11 @@
 # Notes
 
 ## Open questions
+- Should a change be read in "parts per million" or "per thousand"? We took "however it's spelled" to mean the spellings that a change already had: ppm, ppb, ‰, per mille, permille and per mil. So "up 2 parts per million" is refused.
+- Should a field whose odds run in favor refuse "a million to one risk"? It's a near certainty there, with the small risk as its rival, though its writer probably meant that one.
+- Should a scale field refuse "1 part stock in 10 parts solution" and "scale 1 in 4 risk"? It reads them, as it does the same words around a colon.
+- Does "of the whole" count in the middle of a name? We only look at the start, so "zest of the whole lemon" is an ingredient, and so is "volume of the whole drink".
+- Should the refusal of "a risk of 5 for every 100" offer 5 in 100? We take "risk" to make them odds, so it offers only 5 in 105 and 100 in 105.
 
 ## Rules that must always hold
 1. What I write is what I get, exactly: no number is rounded, however long it is.

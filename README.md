@@ -54,7 +54,7 @@ To try your own texts, build the demo. With no arguments, it shows some samples.
 
 The second argument says what the field means when the wording doesn't. Wording always comes first.
 - `compares` is `:part_to_part` or `:part_to_whole`. Without it, a bare `1:4` is refused.
-- `direction` is `:against`, as bookmakers quote odds, or `:in_favor`. Without it, a bare `3/1` is refused.
+- `direction` is `:against`, as bookmakers quote odds, or `:in_favor`. Without it, a bare `3/1` is refused. A risk isn't a bet, so `:against` doesn't settle `a 1 to 250 risk`.
 - `percent_means` is `:relative`, unless you pass `:points`. It doesn't apply to an amount in ppm, ppb or per mille, so `up 2 ppm` takes 420 ppm to 422 ppm.
 
 Each returns a `Reading`, with the `value`, the `meaning` that was used, any `rivals` that the writer could have meant instead, and the `names` of a mix's parts. Or it fails with a [`Refusal`](refusal.stet). `:ambiguous` holds the shares to choose from, which are none for a scale, and `:overfull` holds the excess.
@@ -101,12 +101,12 @@ Finding them in the text is only tested. So is the code in each reader that pass
 - **Shares.** A plain *a* to *b* and *a* in *a + b* are accepted, and both give exactly *a* / (*a* + *b*), unless both numbers are zero. A bare colon is refused, or has the reading that the caller gave. A number with a unit other than points keeps its worth, and is accepted exactly when it's from nothing to the whole.
 - **Percentages.** The same holds, a plain *a*/*b* is that fraction unless its numbers total 100, and a bare number is in percent. Percentage points are refused.
 - **Ratios.** Part to part, each part is its term over the sum of the terms. Part to whole, *a*:*b* is *a* / *b* and the rest, and is refused if *a* is the larger.
-- **Odds.** *a* to *b* against is the chance *b* / (*a* + *b*), in favor it's *a* / (*a* + *b*), and "on" gives the larger of the two. The caller's direction applies to plain odds such as `3/1`, and uneven odds are refused if nobody gives one. A chance such as 25% is never turned around.
-- **Scales.** A plain *a*:*b* is accepted if both are above zero, and has the factor *a* / *b*. What's worded as a scale is never read as a share, a percentage, a ratio or odds.
+- **Odds.** *a* to *b* against is the chance *b* / (*a* + *b*), in favor it's *a* / (*a* + *b*), and "on" gives the larger of the two. The caller's direction applies to plain odds such as `3/1`, and uneven odds are refused if nobody gives one. A chance such as 25% is never turned around. Nor is a risk that has no "odds", "against" or "on": if it's read, it's *a* / (*a* + *b*) or *a* / *b*. Refusing it as ambiguous is only tested, and so is a "risk" in a part's name.
+- **Scales.** A plain *a*:*b* is accepted if both are above zero, and has the factor *a* / *b*. What's worded as a scale is never read as a share, a percentage, a ratio or odds. What's worded as a risk or a mix is never read as a scale, unless it's also called one. Which words count for that is only tested.
 - **Splits.** `read_split` gives the parts that were written, in their order, with the rest in its place. With a remainder, it refuses them as overfull if they total more than one, and otherwise accepts them, provided that none is negative or in points, and that no bare number stands beside a unit other than its own. Only weights, such as 2:1:1, are ever scaled to fit.
-- **Changes.** An amount keeps its size and its sign. One in points or basis points is never relative, and one in percent is in points only if the wording or the caller says so. Every reading of "from *a* to *b*" leads from *a* to *b*, and a fraction with no unit is never paired with a rate that has one.
+- **Changes.** An amount keeps its size and its sign. One in points or basis points is never relative, and one in percent is in points only if the wording or the caller says so. One in ppm, ppb or per mille is relative only if the wording says so, and has the relative change as its rival unless it's zero or the wording names a measure. Every reading of "from *a* to *b*" leads from *a* to *b*, and a fraction with no unit is never paired with a rate that has one.
 
 ### Only tested
-The rest of the parsers, including where one number ends and the next begins, which of a scale's two lengths is the model, which part of a mix is its whole, and which words mean a fall. Ratios and shares that are written with a dash or as odds, and shares with a slash. Rivals, apart from the size of a change's. A reading's `meaning` and `names`, what a refusal holds, the written forms and reading them back, and rounding.
+The rest of the parsers, including where one number ends and the next begins, which of a scale's two lengths is the model, which part of a mix is its whole, and which words mean a fall. Ratios and shares that are written with a dash or as odds, and shares with a slash. Refusing a limit in a mix. Rivals, apart from what's said above of a change's. A reading's `meaning` and `names`, what a refusal holds, the written forms and reading them back, and rounding.
 
 One thing is checked on every call: that a parser doesn't step past the end of its text.
