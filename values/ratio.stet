@@ -1,4 +1,5 @@
 import big { Integer }
+import ../refusal { Refusal }
 import ./divisors { combine, divides, multiples_stay_divisible }
 import ./fraction { Fraction, divide_exactly, reduced }
 import ./share { Share }
@@ -69,6 +70,14 @@ pub fn Ratio.shares(self) -> List<Share> {
   claim result.map(share => share.fraction) == @split.parts
 
   @split.shares()
+}
+
+// Divides an amount, as `Split.share_out` does.
+pub fn Ratio.share_out(self, amount: Fraction) -> List<Fraction> { @split.share_out(amount) }
+
+// Returns every part's exact amount, given that of the part at position `at`, counted from 0.
+pub fn Ratio.amounts_given(self, at: Int, amount: Fraction) -> List<Fraction> fails Refusal {
+  @split.amounts_given(at, amount)
 }
 
 pub Ratio is Shown {

@@ -145,6 +145,18 @@ pub fn Split.shares(self) -> List<Share> {
   @parts.map(part => Share.of(part) else panic("no part is more than the whole"))
 }
 
+// Divides an amount, and returns each part's amount, in order.
+pub fn Split.share_out(self, amount: Fraction) -> List<Fraction> {
+  @parts.map(part => part.mul(amount))
+}
+
+// Returns every part's exact amount, given that of the part at position `at`, counted from 0.
+pub fn Split.amounts_given(self, at: Int, amount: Fraction) -> List<Fraction> fails Refusal {
+  known = @parts.get(at) else fail :out_of_range
+  whole = amount.div(known) else fail :out_of_range
+  @share_out(whole)
+}
+
 pub Split is Shown {
   fn text(self) -> Text { @shares().map(share => "{share.percentage()}").join(", ") }
 }
