@@ -1,4 +1,5 @@
-// Why a text wasn't read. Each message is meant for the person who wrote the text.
+// Why a text wasn't read, or an amount wasn't shared out. Each message is meant for the person who
+// wrote it.
 
 import ./reading { Rival }
 import ./values/fraction { Fraction }
@@ -19,6 +20,7 @@ pub type Refusal =
   | overfull(excess: Fraction)
   | underfull(missing: Fraction)
   | several_remainders
+  | not_whole_steps(amount: Fraction, step: Fraction)
 
 pub Refusal is Shown {
   fn text(self) -> Text {
@@ -40,6 +42,8 @@ pub Refusal is Shown {
       :overfull(excess) => "the parts are {Percentage { fraction: excess }} more than the whole"
       :underfull(missing) => "the parts leave {Percentage { fraction: missing }} of the whole over"
       :several_remainders => "only one part can be the rest"
+      :not_whole_steps(amount, step) =>
+        "{amount.to_plain()} isn't a whole number of steps of {step.to_plain()}"
     }
   }
 }

@@ -2,6 +2,7 @@ import ../refusal { Refusal }
 import ./fraction { Fraction }
 import ./ratio { Ratio }
 import ./share { Share }
+import ./steps { apportion }
 
 part split_lemmas
 
@@ -145,16 +146,35 @@ pub fn Split.shares(self) -> List<Share> {
   @parts.map(part => Share.of(part) else panic("no part is more than the whole"))
 }
 
-// Divides an amount, and returns each part's amount, in order.
-pub fn Split.share_out(self, amount: Fraction) -> List<Fraction> {
+// Divides an amount, and returns each part's amount, in order. They're exact, unless there's a
+// `step`, such as a cent. Then each is rounded down to whole steps, and the steps left over go to
+// the parts that lost most by that, or to the earlier ones in a tie.
+pub fn Split.share_out(self, amount: Fraction, step: Fraction? = none) -> List<Fraction>
+    fails Refusal {
+  if step is some(size) { @in_steps(amount, size) } else { @exact_amounts(amount) }
+}
+
+fn Split.exact_amounts(self, amount: Fraction) -> List<Fraction> {
   @parts.map(part => part.mul(amount))
+}
+
+fn Split.in_steps(self, amount: Fraction, step: Fraction) -> List<Fraction> fails Refusal {
+  if step.sign() <= 0 { fail :out_of_range }
+
+  // A refund is counted in negative steps, so that it mirrors the payment.
+  signed_step = if amount.sign() < 0 { step.neg() } else { copy step }
+  count = amount.div(signed_step) else panic("the step isn't zero")
+  if not count.is_whole() { fail :not_whole_steps(amount, step) }
+
+  counts = apportion(count.numerator, @ratio().terms())
+  counts.map(steps => Fraction.from_integer(steps).mul(signed_step))
 }
 
 // Returns every part's exact amount, given that of the part at position `at`, counted from 0.
 pub fn Split.amounts_given(self, at: Int, amount: Fraction) -> List<Fraction> fails Refusal {
   known = @parts.get(at) else fail :out_of_range
   whole = amount.div(known) else fail :out_of_range
-  @share_out(whole)
+  @exact_amounts(whole)
 }
 
 pub Split is Shown {
