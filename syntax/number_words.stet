@@ -69,6 +69,14 @@ pub fn is_multiplier(word: Str) -> Bool {
   word == "hundred" or Multiplier.from_name(word) is not none
 }
 
+// Says whether a number in words comes next.
+pub fn is_next(edit tokens: Tokens) -> Bool {
+  tokens.sees(
+    (edit ahead) => (accept_fraction_words(edit ahead) else accept_whole_words(edit ahead))
+      is not none
+  )
+}
+
 // Reads "five", "a million" or "two thousand and twenty-five".
 pub fn accept_whole_words(edit tokens: Tokens) -> Fraction? {
   var group = try (accept_implied_one(edit tokens) else accept_below_hundred(edit tokens))

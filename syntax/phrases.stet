@@ -7,6 +7,7 @@ import ./cues {
   Cue, are_used_both_ways, has_telling_words, is_word_for_risk, read_closing, read_opening,
 }
 import ./lengths
+import ./names { words_in }
 import ./numbers { Slash, is_numeral, read_number }
 import ./quantities { Quantity, read_quantity }
 import ./recipes
@@ -164,7 +165,7 @@ pub fn Terms.plain_fraction(self) -> Fraction? {
 // word.
 pub fn Terms.is_risk(self) -> Bool {
   @wording == :risk
-    or @wording == :silent and @names.any(name => name.words().any(is_word_for_risk))
+    or @wording == :silent and @names.any(name => words_in(name).any(is_word_for_risk))
 }
 
 // Even odds are the same whichever way they run.

@@ -1,10 +1,9 @@
 // Parses a mixing instruction, such as "1 part cement to 4 parts sand".
 
-import unicode
 import ../refusal { Refusal }
 import ../values/fraction { Fraction }
 import ./cues { Cue, has_telling_words, read_closing }
-import ./number_words as words
+import ./names { read_name, words_in }
 import ./numbers { read_number }
 import ./phrases { Phrase, accept_joiner, finish_terms }
 import ./tokens { Tokens }
@@ -79,30 +78,8 @@ fn read_ingredient(edit tokens: Tokens) -> Ingredient fails Refusal {
   if not tokens.accept_any(["part", "parts"]) { return Ingredient { amount, name: none } }
   if tokens.accept_any(["in total", "in all"]) { return Ingredient { amount, name: "total" } }
 
-  is_of_the_whole = tokens.is_at("of the whole")
-  _ = tokens.accept_any(["of the", "of"])
-  var name = List<Text>()
-  for _ in 0..tokens.all.size {
-    if not can_be_in_name(tokens.peek()) { break }
-    if is_hedge(tokens.peek()) { fail tokens.unexpected() }
-    name.push(tokens.peek())
-    tokens.skip()
-  }
-
-  Ingredient { amount, name: unicode.lower(name.join(" ")), is_of_the_whole }
-}
-
-// These join the ingredients or qualify the amounts, so a name mustn't swallow them.
-const reserved = "to in out per for with and plus or not by at on against part parts"
-
-fn can_be_in_name(token: Str) -> Bool {
-  is_word = not token.is_empty() and token.char_list().all(unicode.is_letter)
-  is_word and not reserved.words().has(token) and not words.is_number_word(token)
-}
-
-// These make an amount a limit or an estimate, as in "4 parts water max".
-fn is_hedge(word: Str) -> Bool {
-  "max maximum min minimum about approx approximately roughly".words().has(word)
+  name = read_name(edit tokens)
+  Ingredient { amount, name: name.text, is_of_the_whole: name.is_of_the_whole }
 }
 
 fn is_word_for_all(word: Str) -> Bool {
@@ -117,7 +94,7 @@ fn is_bulk_noun(word: Str) -> Bool {
 
 // "Final volume" and "whole batch" can only be the whole, but "whole milk" is an ingredient.
 fn names_the_whole(name: Str) -> Bool {
-  others = name.words().filter(word => not is_bulk_noun(word))
+  others = words_in(name).filter(word => not is_bulk_noun(word))
   not others.is_empty() and others.all(word => word == "whole" or is_word_for_all(word))
 }
 
@@ -125,11 +102,11 @@ fn names_the_whole(name: Str) -> Bool {
 // milk" are ingredients.
 fn mentions_the_whole(ingredient: Ingredient) -> Bool {
   name = ingredient.name else return false
-  ingredient.is_of_the_whole or names_the_whole(name) or name.words().any(is_word_for_all)
+  ingredient.is_of_the_whole or names_the_whole(name) or words_in(name).any(is_word_for_all)
 }
 
 // "1 part stock to 10 parts solution" may be ten parts in all or eleven, and says no more than
 // 1:10.
 fn may_name_the_whole(name: Str) -> Bool {
-  name.words().last() is some(word) and is_bulk_noun(word)
+  words_in(name).last() is some(word) and is_bulk_noun(word)
 }

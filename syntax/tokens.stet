@@ -4,7 +4,7 @@ import unicode
 import ../refusal { Refusal }
 
 // `text` has its ASCII letters in lower case, and typographic signs replaced by plain ones.
-pub data Token { text: Text, at: Size, follows_space: Bool }
+pub data Token { text: Text, at: Size, follows_space: Bool, follows_hyphen: Bool }
 
 pub type Tokens { pub readonly all: List<Token>, position: Size = 0 }
 
@@ -26,7 +26,9 @@ pub fn Tokens.new(source: Str) -> Tokens fails Refusal {
 
     var text = ""
     for inner in chars[start..end] { text.push_char(inner) }
-    all.push(Token { text, at: written[start].0, follows_space: chars.get(start - 1) == ' ' })
+    at = written[start].0
+    follows_space = chars.get(start - 1) == ' '
+    all.push(Token { text, at, follows_space, follows_hyphen: source.get(at - 1) == '-' })
   }
 
   if all.last()?.text == "." { _ = all.pop() }
@@ -95,6 +97,9 @@ pub fn Tokens.previous(self, behind: Size = 0) -> Str {
 
 // Says whether there's a space before the next token.
 pub fn Tokens.follows_space(self) -> Bool { @all.get(@position)?.follows_space == true }
+
+// Says whether a hyphen was written before the next token, even one that counts as a space.
+pub fn Tokens.follows_hyphen(self) -> Bool { @all.get(@position)?.follows_hyphen == true }
 
 // Says whether a token touches the ones on both sides, as the slash of "1/3" does.
 pub fn Tokens.is_tight(self, ahead: Size = 0) -> Bool {
@@ -167,6 +172,14 @@ pub fn Tokens.accept_if(edit self, reader: fn(edit Tokens) -> Bool) -> Bool {
   start = @position
   is_found = reader(edit self)
   if not is_found { @position = start }
+  is_found
+}
+
+// Says whether `reader` finds what it wants, and goes back to where it started either way.
+pub fn Tokens.sees(edit self, reader: fn(edit Tokens) -> Bool) -> Bool {
+  start = @position
+  is_found = reader(edit self)
+  @position = start
   is_found
 }
 

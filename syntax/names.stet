@@ -1,0 +1,100 @@
+// Reads the name of a part, such as "sharp sand" or "Mary-Jane O'Brien".
+
+import unicode
+import ../refusal { Refusal }
+import ./number_words as words
+import ./tokens { Tokens }
+
+// `text` is in lower case, and leaves out an opening "of" or "of the".
+pub data Name { text: Text, is_of_the_whole: Bool = false }
+
+// The name is empty if there's none.
+pub fn read_name(edit tokens: Tokens) -> Name fails Refusal {
+  var written = List<Text>()
+  for _ in 0..tokens.all.size {
+    word = accept_word(edit tokens) else break
+    written.push(word)
+  }
+
+  kept = match written {
+    ["of", "the", ..] => written[2..]
+    ["of", ..] => written[1..]
+    else => written[..]
+  }
+
+  Name {
+    text: unicode.lower(kept.join(" ")),
+    is_of_the_whole: written is ["of", "the", "whole", ..],
+  }
+}
+
+// Returns a name's words, of which "total-volume" has two.
+pub fn words_in(name: Str) -> List<Str> { name.split_in(word_breaks).list() }
+
+const word_breaks = ascii_set(" -'")
+
+// Reads "sand", "o'brien" or "part-time".
+fn accept_word(edit tokens: Tokens) -> Text? fails Refusal {
+  if not is_at_word(edit tokens) { return none }
+
+  var word = ""
+  for _ in 0..tokens.all.size {
+    if is_hedge(tokens.peek()) { fail tokens.unexpected() }
+    word.add(tokens.peek())
+    tokens.skip()
+    mark = accept_mark(edit tokens) else break
+    word.add(mark)
+  }
+
+  word
+}
+
+fn is_at_word(edit tokens: Tokens) -> Bool {
+  if not can_be_in_name(tokens.peek()) { return false }
+  not is_reserved(tokens.peek()) or tokens.sees((edit ahead) => {
+    ahead.skip()
+    accept_mark(edit ahead) is not none
+  })
+}
+
+// Reads a hyphen or an apostrophe that the word goes on after. Before a number, as in "1 part
+// oil-four parts water", a hyphen separates two parts.
+fn accept_mark(edit tokens: Tokens) -> Text? {
+  tokens.attempt((edit ahead) => {
+    mark: Text = match ahead.peek() {
+      "-" | "'" | "’" if ahead.is_tight() => {
+        ahead.skip()
+        if ahead.previous() == "-" { "-" } else { "'" }
+      }
+      else => try accept_hyphenated_link(edit ahead)
+    }
+
+    if can_be_in_name(ahead.peek()) and not words.is_next(edit ahead) { some(mark) } else { none }
+  })
+}
+
+// Reads the middle of "mother-in-law", whose hyphens aren't tokens. It leaves "part-to-whole",
+// "in-favor" and "in-every", which say what the numbers mean.
+fn accept_hyphenated_link(edit tokens: Tokens) -> Text? {
+  if not tokens.follows_hyphen() or is_reserved(tokens.previous()) { return none }
+  link = try ["in", "to", "out of"].first_where(each => tokens.is_at(each))
+  _ = tokens.accept(link)
+  if not tokens.follows_hyphen() or tokens.peek() is "every" | "favor" | "favour" { return none }
+  "-{link.replace(" ", "-")}-"
+}
+
+fn can_be_in_name(token: Str) -> Bool {
+  not token.is_empty()
+    and token.char_list().all(unicode.is_letter)
+    and not words.is_number_word(token)
+}
+
+// These join the parts or qualify the amounts, so a name mustn't swallow one that stands alone.
+fn is_reserved(word: Str) -> Bool {
+  "to in out per for with and plus or not by at on against part parts".words().has(word)
+}
+
+// These make an amount a limit or an estimate, as in "4 parts water max".
+fn is_hedge(word: Str) -> Bool {
+  "max maximum min minimum about approx approximately roughly".words().has(word)
+}

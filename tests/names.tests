@@ -1,0 +1,58 @@
+// What a part's name may be.
+
+import proportions { Comparison, read_odds, read_ratio, read_share }
+import ./helpers { summary }
+
+fn mix(text: Str, compares: Comparison = :part_to_part) -> Text {
+  reading = read_ratio(text, compares)
+  "{summary(reading)} for {reading.names.join("|")}"
+}
+
+const joined_names: List<Text> = [
+  "semi-skimmed milk", "baker's flour", "mary-jane o'brien", "crème-brûlée", "vitamin-a",
+  "part-time staff", "add-on", "salt-and-pepper", "mother-in-law", "ready-to-use paint",
+  "left-out-of-town", "of-age",
+]
+
+test "a name may have a hyphen or an apostrophe between two letters" {
+  name = each(joined_names)
+  expect mix("1 part {name} to 4 parts water") == "1:4 for {name}|water"
+  expect mix("1 part water-4 parts of {name.upper_ascii()}") == "1:4 for water|{name}"
+}
+
+test "typographic signs in a name come back plain" {
+  expect mix("1 part O’Brien : 4 parts Mary‑Jane") == "1:4 for o'brien|mary-jane"
+}
+
+test "a hyphen or an apostrophe anywhere else is refused" {
+  name = each("'tis", "bakers'", "bakers' flour", "o' brien", "o''brien", "-ish", "a--b", "a - b")
+  expect mix("1 part oil to 4 parts {name}") fails _
+}
+
+test "a hyphen before a number still separates two parts" {
+  link = each("-", "-to-")
+  expect mix("1 part oil{link}four parts water") == "1:4 for oil|water"
+  expect mix("1 part oil{link}{each("half", "a half", "a-half")} part water") == "2:1 for oil|water"
+  expect mix("1 part oil{link}{each("", "a ")}hundred parts water") == "1:100 for oil|water"
+}
+
+test "hyphenated wording isn't taken into a name" {
+  expect mix("1 part oil-in-every four parts") == "1:3 for oil|"
+  expect mix("1 part oil to 4 parts water part-to-part") == "1:4 for oil|water"
+  expect mix("1 part oil to 4 parts water part-to-whole") fails :contradictory
+  expect mix("1 part oil : 4 parts solution-in-favor") == "1:4 for oil|solution"
+  expect mix("1 part low melting-point wax to 4 parts oil") == "1:4 for low melting point wax|oil"
+}
+
+test "the words on each side of a hyphen count" {
+  expect mix("1 part dye to 5 parts total-volume") == "1:4 for dye|total-volume"
+  expect mix("1 part dye to 5 parts of the whole-wheat flour") == "1:5 for dye|whole-wheat flour"
+  expect read_share(
+    "1 part dye to 5 parts {each("stock-solution", "semi-finished drink")}"
+  ) fails :ambiguous(_)
+  expect mix("1 part oil to 4 parts {each("water-max", "max-water", "Max's")}") fails :unexpected(
+    "max",
+    _,
+  )
+  expect read_odds("1 part in 250 parts cancer-risk", :against) fails :ambiguous(_)
+}
