@@ -22,8 +22,8 @@ pub data Reading<T: Owned> {
   // What else the writer could have meant. None of these equals `value`.
   rivals: List<Rival<T>> = [],
 
-  // The name after each number of "1 part cement to 4 parts sand", in lower case, or "" where
-  // there's none. The list is empty for a text that isn't given in parts.
+  // The name of each part, in order and in lower case. In a mix, such as "1 part cement to 4
+  // parts", it's "" where there's none. For any other text with no names, the list is empty.
   names: List<Text> = [],
 }
 

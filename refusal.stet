@@ -20,6 +20,7 @@ pub type Refusal =
   | overfull(excess: Fraction)
   | underfull(missing: Fraction)
   | several_remainders
+  | unmatched_names
   | not_whole_steps(amount: Fraction, step: Fraction)
 
 pub Refusal is Shown {
@@ -42,6 +43,7 @@ pub Refusal is Shown {
       :overfull(excess) => "the parts are {Percentage { fraction: excess }} more than the whole"
       :underfull(missing) => "the parts leave {Percentage { fraction: missing }} of the whole over"
       :several_remainders => "only one part can be the rest"
+      :unmatched_names => "it needs one name for each part, or no names"
       :not_whole_steps(amount, step) =>
         "{amount.to_plain()} isn't a whole number of steps of {step.to_plain()}"
     }

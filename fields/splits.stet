@@ -3,6 +3,7 @@
 import ../reading { Reading, Rival }
 import ../refusal { Refusal }
 import ../syntax/listings { Listing }
+import ../syntax/named_listings { NamedListing }
 import ../syntax/quantities { Unit }
 import ../values/fraction { Fraction }
 import ../values/split { Split, are_in_proportion, none_negative, total }
@@ -11,7 +12,12 @@ import ../values/split { Split, are_in_proportion, none_negative, total }
 // "1/2, 1/3, rest". If they could do either, as in "1/3/rest", the fraction is a rival.
 pub fn read(text: Str) -> Reading<Split> fails Refusal {
   separated = listings.parse(text, :separates) catch _ {
-    return interpret(listings.parse(text, :divides))
+    // Names are looked for last, so that they change nothing for a text that has none.
+    listing = listings.parse(text, :divides) catch refusal {
+      return interpret_named(named_listings.parse(text) else fail refusal)
+    }
+
+    return interpret(listing)
   }
 
   var reading = interpret(separated)
@@ -20,6 +26,16 @@ pub fn read(text: Str) -> Reading<Split> fails Refusal {
 
   other = interpret(divided) catch _ { return reading }
   reading.rivals.push(Rival { value: other.value, meaning: :as_fraction })
+  reading
+}
+
+pub fn interpret_named(named: NamedListing) -> Reading<Split> fails Refusal {
+  var reading = interpret(named.listing)
+  count = reading.value.parts.size
+  if named.names.size != count { fail :unmatched_names }
+  if Set.of(named.names).size != count { fail :contradictory }
+  reading.rivals.retain(rival => rival.value.parts.size == count)
+  reading.names = named.names
   reading
 }
 

@@ -109,6 +109,21 @@ pub fn read_closing(edit tokens: Tokens) -> List<Cue> {
   if aside is some(more) { cues + more } else { cues }
 }
 
+// Says whether nothing is left but such words, if any.
+pub fn is_at_closing(edit tokens: Tokens) -> Bool {
+  tokens.sees((edit ahead) => {
+    _ = read_closing(edit ahead)
+    ahead.is_done()
+  })
+}
+
+// Says whether the cues that were just read describe the proportion, though a name comes next. Most
+// would belong to that name, as in "mixed nuts" and "share capital".
+pub fn ends_heading(tokens: Tokens) -> Bool {
+  tokens.previous() is "split" | "mix" | "ratio" | "volume" | "weight"
+    or tokens.previous() is "of" | "at" | "is" | "are" | ":" | "="
+}
+
 // Skips an article, unless it's part of a number, as in "a third" and "a million".
 pub fn skip_article(edit tokens: Tokens) {
   var ahead = copy tokens

@@ -2,7 +2,7 @@
 
 import ../refusal { Refusal }
 import ../values/fraction { Fraction }
-import ./cues { read_closing, read_opening }
+import ./cues { Cue, read_closing, read_opening }
 import ./numbers { Slash, is_numeral, proper_fraction }
 import ./phrases { refuse_dotted_thousands }
 import ./quantities { Quantity, read_quantity }
@@ -17,20 +17,28 @@ pub data Listing {
   as_pair: List<Fraction>? = none,
 } where (remainder_at else 0) <= stated.size
 
-type Separator = comma | tight_slash | spaced_slash | dash | colon
+pub type Separator = comma | tight_slash | spaced_slash | dash | colon
+
+pub fn Listing.new() -> Listing { Listing { stated: [], remainder_at: none, is_ratio: false } }
+
+// Returns the number of parts, counting the remainder.
+pub fn Listing.size(self) -> Int {
+  @stated.size + if @remainder_at is none { 0 } else { 1 }
+}
 
 pub fn parse(text: Str, slash: Slash) -> Listing fails Refusal {
   var tokens = Tokens(text)
   opening = read_opening(edit tokens)
+  var listing = read_parts(edit tokens, slash)
+  listing.finish(edit tokens, slash, opening)
+  listing
+}
 
-  var listing = Listing { stated: [], remainder_at: none, is_ratio: false }
+fn read_parts(edit tokens: Tokens, slash: Slash) -> Listing fails Refusal {
+  var listing = Listing()
   var separators = List<Separator>()
   for _ in 0..tokens.all.size {
-    if tokens.accept_any(remainder_words) {
-      listing.add_remainder()
-    } else {
-      listing.stated.push(read_quantity(edit tokens, slash))
-    }
+    _ = listing.read_part(edit tokens, slash)
 
     // A list may end with "and the rest", unless the two numbers before that may be one part, as in
     // "1/3", "1:4" and "10-20%".
@@ -48,26 +56,45 @@ pub fn parse(text: Str, slash: Slash) -> Listing fails Refusal {
     if separators.size > 1 { fail before_separator }
   }
 
+  listing.is_ratio = separators.has(:colon)
+  listing
+}
+
+// Reads an amount or the remainder, and says whether it was a bare number.
+pub fn Listing.read_part(edit self, edit tokens: Tokens, slash: Slash) -> Bool fails Refusal {
+  if tokens.accept_any(remainder_words) {
+    @add_remainder()
+    return false
+  }
+
+  part = read_quantity(edit tokens, slash)
+  @stated.push(part)
+  part.unit is none
+}
+
+// Reads whatever follows the parts, and checks the text as a whole.
+pub fn Listing.finish(edit self, edit tokens: Tokens, slash: Slash, opening: [Cue]) fails Refusal {
   cues = opening + read_closing(edit tokens)
   tokens.finish()
   if slash == :divides and only_fraction(tokens) is some((top, bottom)) {
     // In "30/60 and the rest", the slash probably separates two percentages. So a split's only
     // fraction has to be written as fractions usually are, below one and in its lowest terms.
     if usual_form(top, bottom) != "{top}/{bottom}" { fail :unclear_number("{top}/{bottom}") }
-    if top.size == 2 and bottom.size == 2 and listing.stated is [part] and part.unit == :wholes {
+    if top.size == 2 and bottom.size == 2 and @stated is [part] and part.unit == :wholes {
       numbers = [part.number.numerator, part.number.denominator]
-      listing.as_pair = numbers.map(number => Fraction.from_integer(number))
+      @as_pair = numbers.map(number => Fraction.from_integer(number))
     }
   }
 
   if cues.any(cue => cue is not :mix | :part_to_part | :ratio | :neutral) { fail :wrong_kind }
-
-  listing.is_ratio = separators.has(:colon)
-  if listing.is_ratio { refuse_dotted_thousands(tokens) }
-  listing
+  if @is_ratio { refuse_dotted_thousands(tokens) }
 }
 
 const remainder_words = ["the rest", "rest", "the remainder", "remainder", "the balance", "balance"]
+
+pub fn is_word_for_remainder(word: Str) -> Bool { remainder_words.has(word) }
+
+pub fn is_at_remainder(tokens: Tokens) -> Bool { remainder_words.any(words => tokens.is_at(words)) }
 
 fn Listing.add_remainder(edit self) fails Refusal {
   if @remainder_at is not none { fail :several_remainders }
@@ -80,7 +107,7 @@ fn accept_closing_remainder(edit tokens: Tokens) -> Bool {
   })
 }
 
-fn accept_separator(edit tokens: Tokens) -> Separator? {
+pub fn accept_separator(edit tokens: Tokens) -> Separator? {
   is_tight = tokens.is_tight()
   if tokens.accept("/") {
     return if is_tight { :tight_slash } else { :spaced_slash }

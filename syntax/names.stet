@@ -6,12 +6,18 @@ import ./number_words as words
 import ./tokens { Tokens }
 
 // `text` is in lower case, and leaves out an opening "of" or "of the".
-pub data Name { text: Text, is_of_the_whole: Bool = false }
+pub data Name { text: Text, is_of_the_whole: Bool }
 
 // The name is empty if there's none.
 pub fn read_name(edit tokens: Tokens) -> Name fails Refusal {
+  read_name_until(edit tokens, (edit _) => false)
+}
+
+pub fn read_name_until(edit tokens: Tokens, is_at_end: fn(edit Tokens) -> Bool) -> Name
+    fails Refusal {
   var written = List<Text>()
   for _ in 0..tokens.all.size {
+    if is_at_end(edit tokens) { break }
     word = accept_word(edit tokens) else break
     written.push(word)
   }
@@ -49,7 +55,7 @@ fn accept_word(edit tokens: Tokens) -> Text? fails Refusal {
   word
 }
 
-fn is_at_word(edit tokens: Tokens) -> Bool {
+pub fn is_at_word(edit tokens: Tokens) -> Bool {
   if not can_be_in_name(tokens.peek()) { return false }
   not is_reserved(tokens.peek()) or tokens.sees((edit ahead) => {
     ahead.skip()

@@ -6,7 +6,7 @@ import ../refusal { Refusal }
 // `text` has its ASCII letters in lower case, and typographic signs replaced by plain ones.
 pub data Token { text: Text, at: Size, follows_space: Bool, follows_hyphen: Bool }
 
-pub type Tokens { pub readonly all: List<Token>, position: Size = 0 }
+pub type Tokens { pub readonly all: List<Token>, pub readonly position: Size = 0 }
 
 // Hyphens that only join words, as in "1-in-5". Any other may be a minus sign or a separator.
 const hyphenated: List<Text> = [
@@ -93,6 +93,12 @@ pub fn Tokens.peek(self, ahead: Size = 0) -> Str {
 // start, that's "".
 pub fn Tokens.previous(self, behind: Size = 0) -> Str {
   if @all.get(@position - 1 - behind) is some(token) { token.text } else { "" }
+}
+
+// Returns the tokens that were read since `position` was `start`.
+pub fn Tokens.since(self, start: Size) -> [Token] {
+  if not (start <= @position <= @all.size) { panic("that position was passed") }
+  @all[start..@position]
 }
 
 // Says whether there's a space before the next token.

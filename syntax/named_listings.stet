@@ -1,0 +1,105 @@
+// Parses a split whose parts have names, such as "Ann 60%, Bob 30%, rest to Cy". The amounts are
+// left to listings.stet, which never sees a name.
+
+import ../refusal { Refusal }
+import ./cues { Cue, ends_heading, is_at_closing, read_opening }
+import ./listings { Listing, accept_separator, is_at_remainder, is_word_for_remainder }
+import ./names { Name, is_at_word, read_name, read_name_until }
+import ./number_words as words
+import ./numbers { is_numeral }
+import ./tokens { Token, Tokens }
+
+// `names` leaves out a part that has none.
+pub data NamedListing { listing: Listing, names: List<Text> }
+
+// Returns none unless the text is clearly meant to name its parts. "Around 60%, rest" isn't, and is
+// better refused for its "around" than for a missing name.
+pub fn parse(text: Str) -> NamedListing? fails Refusal {
+  tokens = Tokens(text)
+
+  // What looks like an opening may be the first name, as in "A 60%, B 40%".
+  after_opening(tokens) else accept_named_parts(tokens, [])
+}
+
+fn after_opening(take tokens: Tokens) -> NamedListing? fails Refusal {
+  opening = read_opening(edit tokens)
+  if opening.is_empty() { return none }
+  if is_at_word(edit tokens) and not is_at_amount(edit tokens) and not ends_heading(tokens) {
+    return none
+  }
+
+  accept_named_parts(tokens, opening)
+}
+
+fn accept_named_parts(take tokens: Tokens, opening: [Cue]) -> NamedListing? fails Refusal {
+  var listing = Listing.new(), names = List<Text>()
+  for _ in 0..tokens.all.size {
+    var name = accept_name_before(edit tokens)
+    has_amount = is_at_amount(edit tokens)
+    is_bare = listing.read_part(edit tokens, :divides) catch refusal {
+      if names.size > 1 or has_amount and (name is not none or names.size == 1) { fail refusal }
+      return none
+    }
+
+    // "100% risk" is another kind of proportion, and not a part that's called "risk".
+    if name is none and not (names.is_empty() and is_at_closing(edit tokens)) {
+      name = accept_name_after(edit tokens, is_bare)
+    }
+
+    if name is some(found) { names.push(found) } else if names.is_empty() { return none }
+    if is_at_closing(edit tokens) { break }
+    if not tokens.accept_if((edit ahead) => accept_separator(edit ahead) == :comma) { break }
+  }
+
+  if names.size == 1 and not (is_one_part(listing, tokens) and is_at_closing(edit tokens)) {
+    return none
+  }
+
+  listing.finish(edit tokens, :divides, opening)
+  NamedListing { listing, names }
+}
+
+// The slash of "around 60/40" separates two parts.
+fn is_one_part(listing: Listing, tokens: Tokens) -> Bool {
+  is_fraction = listing.stated is [part] and part.unit == :wholes
+  listing.size() == 1 and not (is_fraction and tokens.all.any(token => token.text == "/"))
+}
+
+fn is_at_amount(edit tokens: Tokens) -> Bool {
+  sign = if tokens.peek() is "-" | "+" { 1 } else { 0 }
+  is_numeral(tokens.peek(sign)) or is_at_remainder(tokens) or words.is_next(edit tokens)
+}
+
+fn accept_name_before(edit tokens: Tokens) -> Text? fails Refusal {
+  start = tokens.position
+  name = read_name_until(edit tokens, is_at_amount)
+  if name.text.is_empty() { return none }
+  check_names([name], tokens.since(start))
+  _ = tokens.accept(":")
+  name.text
+}
+
+fn accept_name_after(edit tokens: Tokens, is_bare: Bool) -> Text? fails Refusal {
+  start = tokens.position
+  has_to = not is_at_word(edit tokens) and tokens.accept("to")
+  name = read_name(edit tokens)
+  if name.text.is_empty() { return none }
+  check_names([name], tokens.since(start))
+
+  // The 20 of "20 kg cement" isn't in percent.
+  if is_bare and not has_to { fail :missing_unit }
+  name.text
+}
+
+fn check_names(names: [Name], written: [Token]) fails Refusal {
+  if written.first_where(token => changes_an_amount(token.text)) is some(token) {
+    fail :unexpected(token.text, token.at)
+  }
+
+  if names.any(name => name.is_of_the_whole) { fail :wrong_kind }
+}
+
+// As in "half of the rest", "total 50%", "30% each" and "under 60%".
+fn changes_an_amount(word: Str) -> Bool {
+  is_word_for_remainder(word) or word is "total" | "each" | "than" | "under" | "over"
+}

@@ -1,0 +1,127 @@
+// Splits whose parts have names.
+
+import proportions { read_split }
+import ./helpers { summary }
+
+fn split(text: Str) -> Text {
+  reading = read_split(text)
+  "{summary(reading)} for {reading.names.join("|")}"
+}
+
+fn answer(text: Str) -> Text {
+  summary(read_split(text)) catch refusal { "{refusal}" }
+}
+
+test "a name may come before its amount or after it" {
+  text = each(
+    "Ann 60%, Bob 30%, rest to Cy",
+    "60% to Ann, 30% to Bob and the rest to Cy",
+    "Ann: 60, Bob: 30, Cy: the rest",
+    "Ann three fifths; 30% Bob & Cy the balance.",
+    "60 to Ann + Bob 30 plus Cy 10",
+  )
+  expect split(text) == "60%, 30%, 10% for ann|bob|cy"
+  expect split("Rest cash, 1/3 Mary-Jane O'Brien") == "66 2/3%, 33 1/3% for cash|mary-jane o'brien"
+  expect split(each("Ann 100%", "the rest to Ann")) == "100% for ann"
+}
+
+test "a name leaves the words of its amount alone" {
+  expect split("Ann a third, Bob two thirds") == "33 1/3%, 66 2/3% for ann|bob"
+  expect split("Ann a hundred and Bob zero") == "100%, 0% for ann|bob"
+  expect split("60% of the shares, 40 per cent to-do") == "60%, 40% for shares|to-do"
+}
+
+test "named parts have to fit the whole" {
+  expect answer("Ann 60%, Bob 50%, Cy rest") == "the parts are 10% more than the whole"
+  expect answer("Ann 60%, Bob 30%") == "the parts leave 10% of the whole over"
+}
+
+test "every part has one name, or none has" {
+  expect answer(each("Ann 60%, 30%, rest to Cy", "Ann 60%, Bob 30% and the rest"))
+    == "it needs one name for each part, or no names"
+  expect split("60%, Bob 30%, rest to Cy") fails :unexpected("bob", 5)
+  expect split("Ann 60%, Bob 30%, Cy 10% cash") fails :unexpected("cash", 25)
+  expect split(each("Ann 60% cash, Bob 40%", "Ann and Bob 60%, Cy 40%")) fails :unexpected(_, _)
+}
+
+test "named parts are only separated by what counts as a comma" {
+  expect split("Ann 60%{each("/", " / ", " - ", ": ", " to ", " ")}Bob 40%") fails :unexpected(_, _)
+}
+
+test "a stray word is refused as it was before there were names" {
+  expect split(each("around 60%, rest", "around 60/40", "around")) fails :unexpected("around", 0)
+  expect split("60/40 please") fails :unexpected("please", 6)
+  expect split(each("100% risk", "100% of the whole")) fails :wrong_kind
+}
+
+test "a name that would change what its amount means is refused" {
+  expect split("Ann 60%, half of the rest to Bob, rest to Cy") fails :unexpected("rest", 21)
+  expect split("Ann 30%, Bob 20%, total 50%") fails :unexpected("total", 18)
+  expect split("under 60%, rest cash") fails :unexpected("under", 0)
+  expect split("Max 60%, Bob 40%") fails :unexpected("max", 0)
+  expect split("60% of the whole, rest to Bob") fails :wrong_kind
+}
+
+test "no name in a split has a word that's ruled out, wherever it stands" {
+  word = each("rest remainder balance total each than under over max about".words().list())
+  name = each("{word}", "{word} fund", "cash {word}", "sub-{word}", "{word}'s")
+  text = each("# 60%, Bob 40%", "Ann 60%, #: 40%", "60% #, 40% Bob", "Ann 60%, 40% to #")
+  expect split(text.replace("#", name)) fails _
+}
+
+test "a bare number straight before its name needs a unit" {
+  text = each("20 kg cement, rest sand", "Ann 60, 40 Bob", "0.6 Ann, rest Bob", "100 grams")
+  expect split(text) fails :missing_unit
+}
+
+test "the same name twice is contradictory" {
+  text = each("Ann 60%, ann 40%", "A 60%, a 40%", "Zoë 1/3, Bob 1/3, rest to ZOË")
+  expect split(text) fails :contradictory
+}
+
+test "a named reading keeps the rivals that have as many parts" {
+  expect split("33/34 to Ann, rest to Bob") == "97 1/17%, 2 16/17% for ann|bob"
+  expect split("0.6 to Ann, rest to Bob") == "60%, 40%, or 0.6%, 99.4% (in percent) for ann|bob"
+}
+
+test "the words around a split aren't taken into its names" {
+  text = each(
+    "Split Ann 60%, Bob 40%",
+    "Blend: Ann 60%, Bob 40%",
+    "a mix of 60% Ann and 40% Bob, by volume",
+    "share 60% to Ann, 40% to Bob (by weight)",
+  )
+  expect split(text) == "60%, 40% for ann|bob"
+  expect split("Odds: Ann 60%, Bob 40%") fails :wrong_kind
+}
+
+test "a name may look like those words" {
+  name = each("a", "the smiths", "share", "mix", "risk", "mixed nuts", "share capital", "risk-free")
+  colon = each("", ":")
+  expect split("{name}{colon} 60%, Bob 40%") == "60%, 40% for {name}|bob"
+  expect split("Bob 60%, {name}{colon} 40%") == "60%, 40% for bob|{name}"
+  expect split("60% {name}, 40% to Bob") == "60%, 40% for {name}|bob"
+}
+
+const amounts: List<Text> = [
+  "rest", "the balance", "0", "0.5", "30", "70", "30%", "-5%", "1/2", "2/4", "13/20", "a third",
+  "half a percent", "33 and 1/3%", "40 bp", "5 points", "12,5%", "60/40%", "1/0", "33-1/3%",
+]
+
+test "amounts are read or refused as they are without their names" {
+  (first, second) = (each(amounts), each(amounts))
+  for (ending, more) in [("", ""), (", rest", ", rest to Cy")] {
+    for text in ["Ann {first}, {second} to Bob{more}", "{first} to Ann and Bob: {second}{more}"] {
+      plain = read_split("{first}, {second}{ending}") catch refusal {
+        expect answer(text) == "{refusal}"
+        continue
+      }
+
+      named = read_split(text)
+      expect named.value == plain.value and named.meaning == plain.meaning
+      expect named.names.join(" ") == if more.is_empty() { "ann bob" } else { "ann bob cy" }
+      expect named.rivals
+        == plain.rivals.filter(rival => rival.value.parts.size == named.names.size)
+    }
+  }
+}
