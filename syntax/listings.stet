@@ -3,6 +3,7 @@
 import ../refusal { Refusal }
 import ../values/fraction { Fraction }
 import ./cues { Cue, read_closing, read_opening }
+import ./names { is_at_word }
 import ./numbers { Slash, is_numeral, proper_fraction }
 import ./phrases { refuse_dotted_thousands }
 import ./quantities { Quantity, read_quantity }
@@ -34,7 +35,8 @@ pub fn parse(text: Str, slash: Slash) -> Listing fails Refusal {
   listing
 }
 
-fn read_parts(edit tokens: Tokens, slash: Slash) -> Listing fails Refusal {
+pub fn read_parts(edit tokens: Tokens, slash: Slash, are_names_next: Bool = false) -> Listing
+    fails Refusal {
   var listing = Listing()
   var separators = List<Separator>()
   for _ in 0..tokens.all.size {
@@ -44,7 +46,7 @@ fn read_parts(edit tokens: Tokens, slash: Slash) -> Listing fails Refusal {
     // "1/3", "1:4" and "10-20%".
     may_be_one_part =
       listing.stated.size == 2 and (slash == :separates or separators is [:colon | :dash])
-    if not may_be_one_part and accept_closing_remainder(edit tokens) {
+    if not may_be_one_part and accept_closing_remainder(edit tokens, are_names_next) {
       listing.add_remainder()
       break
     }
@@ -101,9 +103,11 @@ fn Listing.add_remainder(edit self) fails Refusal {
   @remainder_at = @stated.size
 }
 
-fn accept_closing_remainder(edit tokens: Tokens) -> Bool {
+fn accept_closing_remainder(edit tokens: Tokens, are_names_next: Bool) -> Bool {
   tokens.accept_if((edit ahead) => {
-    accept_separator(edit ahead) == :comma and ahead.accept_any(remainder_words) and ahead.is_done()
+    accept_separator(edit ahead) == :comma
+      and ahead.accept_any(remainder_words)
+      and if are_names_next { is_at_word(edit ahead) } else { ahead.is_done() }
   })
 }
 

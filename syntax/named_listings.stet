@@ -1,12 +1,13 @@
-// Parses a split whose parts have names, such as "Ann 60%, Bob 30%, rest to Cy". The amounts are
-// left to listings.stet, which never sees a name.
+// Parses a split whose parts have names, such as "Ann 60%, Bob 30%, rest to Cy" or "60/30/rest
+// stocks/bonds/cash". The amounts are left to listings.stet, which never reads a name.
 
 import ../refusal { Refusal }
 import ./cues { Cue, ends_heading, is_at_closing, read_opening }
-import ./listings { Listing, accept_separator, is_at_remainder, is_word_for_remainder }
+import ./listings { Listing, accept_separator, is_at_remainder, is_word_for_remainder, read_parts }
+import ./name_lists { accept_name_list }
 import ./names { Name, is_at_word, read_name, read_name_until }
 import ./number_words as words
-import ./numbers { is_numeral }
+import ./numbers { Slash, is_numeral }
 import ./tokens { Token, Tokens }
 
 // `names` leaves out a part that has none.
@@ -18,7 +19,20 @@ pub fn parse(text: Str) -> NamedListing? fails Refusal {
   tokens = Tokens(text)
 
   // What looks like an opening may be the first name, as in "A 60%, B 40%".
-  after_opening(tokens) else accept_named_parts(tokens, [])
+  after_opening(tokens)
+    else accept_named_parts(tokens, [])
+    else accept_closing_names(tokens, :separates)
+    else accept_closing_names(tokens, :divides)
+}
+
+fn accept_closing_names(take tokens: Tokens, slash: Slash) -> NamedListing? fails Refusal {
+  opening = read_opening(edit tokens)
+  var listing = read_parts(edit tokens, slash, are_names_next: true) catch _ { return none }
+  start = tokens.position
+  list = try accept_name_list(edit tokens, listing.size())
+  check_names(list.names, tokens.since(start))
+  listing.finish(edit tokens, slash, opening + list.cues)
+  NamedListing { listing, names: list.names.map(name => name.text) }
 }
 
 fn after_opening(take tokens: Tokens) -> NamedListing? fails Refusal {
@@ -41,8 +55,7 @@ fn accept_named_parts(take tokens: Tokens, opening: [Cue]) -> NamedListing? fail
       return none
     }
 
-    // "100% risk" is another kind of proportion, and not a part that's called "risk".
-    if name is none and not (names.is_empty() and is_at_closing(edit tokens)) {
+    if name is none and not (names.is_empty() and goes_on_unnamed(edit tokens)) {
       name = accept_name_after(edit tokens, is_bare)
     }
 
@@ -57,6 +70,12 @@ fn accept_named_parts(take tokens: Tokens, opening: [Cue]) -> NamedListing? fail
 
   listing.finish(edit tokens, :divides, opening)
   NamedListing { listing, names }
+}
+
+// The first parts of "100% risk" and "60 to the rest Ann/Bob" aren't called "risk" and "the rest".
+fn goes_on_unnamed(edit tokens: Tokens) -> Bool {
+  is_at_closing(edit tokens)
+    or tokens.sees((edit ahead) => ahead.accept("to") and is_at_remainder(ahead))
 }
 
 // The slash of "around 60/40" separates two parts.

@@ -96,7 +96,7 @@ fn can_be_in_name(token: Str) -> Bool {
 }
 
 // These join the parts or qualify the amounts, so a name mustn't swallow one that stands alone.
-fn is_reserved(word: Str) -> Bool {
+pub fn is_reserved(word: Str) -> Bool {
   "to in out per for with and plus or not by at on against part parts".words().has(word)
 }
 

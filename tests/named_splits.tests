@@ -125,3 +125,63 @@ test "amounts are read or refused as they are without their names" {
     }
   }
 }
+
+test "a split may end with a name for each part" {
+  expect split("60/30/rest stocks/bonds/cash") == "60%, 30%, 10% for stocks|bonds|cash"
+  expect split("2:1:1 Ann, Bob and Cy") == "50%, 25%, 25% for ann|bob|cy"
+  expect split("60, 30 and the rest Ann, Bob, and Cy") == "60%, 30%, 10% for ann|bob|cy"
+  expect split("40/60 Ann{each(" to ", "-to-", "/", " / ", ":", ", ", " and ")}Bob")
+    == "40%, 60% for ann|bob"
+}
+
+test "a closing list has as many names as there are parts" {
+  text = each("60/40 stocks/bonds/cash", "60/30/10 stocks/bonds", "100% Ann and Bob")
+  expect split(text) fails :unmatched_names
+  expect split(each("Ann 60%, 40% Bob/Cy", "60/40 Ann & Bob", "60/30/10 Ann/Bob/")) fails _
+}
+
+test "the count of names never picks a reading" {
+  expect split("1/4/rest Ann, Bob and Cy") == "1%, 4%, 95% for ann|bob|cy"
+  expect split("1/4/rest Ann and Bob") fails :unmatched_names
+  expect split("33/34 and the rest Ann and Bob") == "97 1/17%, 2 16/17% for ann|bob"
+  expect split("33/34 and the rest Ann, Bob and Cy") fails :unmatched_names
+}
+
+test "a closing list's names follow the rules for a split's" {
+  word = each("rest", "total", "each", "than", "under", "over", "max")
+  expect split("60/40 stocks/{word}") fails :unexpected(found, 13) and found == word
+  expect split("60/40 Ann/ANN") fails :contradictory
+}
+
+test "the words around a closing list aren't taken into its names" {
+  text = each(
+    "split 60/40 stocks/bonds",
+    "a 60/40 split stocks/bonds",
+    "a 60/40 blend of stocks and bonds",
+    "60/40 stocks, bonds, by weight",
+  )
+  expect split(text) == "60%, 40% for stocks|bonds"
+  expect split("60/40 mixed nuts, mix") == "60%, 40% for mixed nuts|mix"
+  expect split("60/40 chance of rain/sun") fails :wrong_kind
+}
+
+test "a split is read or refused as it is without its closing list" {
+  (first, link) = (each(amounts), each("/", " / ", ":", " to ", "-", ", ", " and "))
+  for second in amounts {
+    for ending in ["", "{link}rest", "{link}5% and the rest"] {
+      text = "{first}{link}{second}{ending}"
+      plain = read_split(text) catch _ {
+        for names in ["Ann/Bob", "Ann/Bob/Cy", "Ann/Bob/Cy/Di"] {
+          expect read_split("{text} {names}") fails _
+        }
+
+        continue
+      }
+
+      names = List.filled_by(plain.value.parts.size, at => "x".repeat(at + 1))
+      named = read_split("{text} {names.join(", ")}")
+      expect named.value == plain.value and named.meaning == plain.meaning and named.names == names
+      expect named.rivals == plain.rivals.filter(rival => rival.value.parts.size == names.size)
+    }
+  }
+}
