@@ -21,6 +21,7 @@ import ./reading
 import ./refusal
 import ./syntax/movements
 import ./syntax/phrases
+import ./syntax/recipes
 import ./values/change
 import ./values/forms
 import ./values/fraction
@@ -68,12 +69,17 @@ pub fn read_odds(text: Str, direction: Direction? = none) -> Reading<Odds> fails
 }
 
 // Reads the parts of one whole, such as "60/30/rest", "a half, a third and the rest" or "2:1:1".
+// They may have names, as in "Ann 60%, rest to Bob" and "60/40 stocks/bonds".
 pub fn read_split(text: Str) -> Reading<Split> fails Refusal { splits.read(text) }
 
-// Reads parts that make up a whole, such as "3:2" or "1:2:3". The result is always part to part:
-// where `compares` is `:part_to_whole`, "1:10" is one part to nine.
+// Reads parts that make up a whole, such as "3:2", "1:2:3" or "2:1 resin to hardener". The result
+// is always part to part: where `compares` is `:part_to_whole`, "1:10" is one part to nine.
 pub fn read_ratio(text: Str, compares: Comparison) -> Reading<Ratio> fails Refusal {
-  ratios.interpret(phrases.parse(text), compares)
+  phrase = phrases.parse(text) catch refusal {
+    recipes.parse_with_closing_names(text) else fail refusal
+  }
+
+  ratios.interpret(phrase, compares)
 }
 
 // Reads the scale of a map or a model, such as "1:25,000" or "4 cm to 1 km", or another ratio that

@@ -94,6 +94,16 @@ pub fn finish_terms(
   :terms(Terms { numbers, joiner, wording, names, may_be_fraction, is_risk_or_mix, may_be_rate })
 }
 
+// Reads terms that are joined by colons, slashes or a plain "to".
+pub fn accept_ratio_terms(edit tokens: Tokens, slash: Slash) -> List<Fraction>? fails Refusal {
+  joiner = try first_joiner(tokens, slash)
+  if joiner is :dash | :out_of or joiner == :to and tokens.has_any_pair(rate_joiners) {
+    return none
+  }
+
+  read_terms(edit tokens, joiner, if joiner == :slash { :separates } else { slash })
+}
+
 // Returns the joiner that follows the first number, or none if that stands alone.
 fn first_joiner(tokens: Tokens, slash: Slash) -> Joiner? fails Refusal {
   var ahead = copy tokens

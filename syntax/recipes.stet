@@ -1,16 +1,21 @@
-// Parses a mixing instruction, such as "1 part cement to 4 parts sand".
+// Parses a mixing instruction, such as "1 part cement to 4 parts sand" or "1:4 cement to sand".
 
 import ../refusal { Refusal }
 import ../values/fraction { Fraction }
-import ./cues { Cue, has_telling_words, read_closing }
-import ./names { read_name, words_in }
-import ./numbers { read_number }
-import ./phrases { Phrase, accept_joiner, finish_terms }
+import ./cues { Cue, has_telling_words, read_closing, read_opening }
+import ./name_lists { accept_name_list }
+import ./names { Name, read_name, words_in }
+import ./numbers { Slash, read_number }
+import ./phrases { Phrase, accept_joiner, accept_ratio_terms, finish_terms }
 import ./tokens { Tokens }
 import ./wording { Joiner }
 
 // `name` is none for a bare number, and empty for a plain "4 parts".
 data Ingredient { amount: Fraction, name: Text?, is_of_the_whole: Bool = false }
+
+fn Ingredient.new(amount: Fraction, name: Name) -> Ingredient {
+  Ingredient { amount, name: name.text, is_of_the_whole: name.is_of_the_whole }
+}
 
 pub fn is_next(tokens: Tokens) -> Bool {
   claim if result { has_telling_words(tokens.all) }
@@ -28,6 +33,32 @@ pub fn read_to_end(edit tokens: Tokens, take cues: List<Cue>) -> Phrase fails Re
     if link == :out_of or not accept_another(edit tokens, link) { break }
   }
 
+  finish_mix(edit tokens, ingredients, link, cues)
+}
+
+// Reads "2:1 resin to hardener" as "2 parts resin to 1 part hardener". Returns none unless the text
+// is some terms and a list of names.
+pub fn parse_with_closing_names(text: Str) -> Phrase? fails Refusal {
+  tokens = Tokens(text)
+  accept_closing_names(tokens, :separates) else accept_closing_names(tokens, :divides)
+}
+
+fn accept_closing_names(take tokens: Tokens, slash: Slash) -> Phrase? fails Refusal {
+  opening = read_opening(edit tokens)
+  amounts = try (accept_ratio_terms(edit tokens, slash) catch _ { return none })
+  list = try accept_name_list(edit tokens, amounts.size)
+  if list.names.size != amounts.size { fail :unmatched_names }
+
+  ingredients = List.filled_by(amounts.size, at => Ingredient(amounts[at], list.names[at]))
+  finish_mix(edit tokens, ingredients, :to, opening + list.cues)
+}
+
+fn finish_mix(
+  edit tokens: Tokens,
+  ingredients: [Ingredient],
+  link: Joiner,
+  take cues: List<Cue>,
+) -> Phrase fails Refusal {
   // The 2 of "1 part cement to 2 to 3 parts sand" starts a range, and isn't an ingredient.
   has_bare_number = ingredients.any(ingredient => ingredient.name is none)
   if has_bare_number and ingredients.size > 2 and link is :to | :dash { fail :wrong_kind }
@@ -78,8 +109,7 @@ fn read_ingredient(edit tokens: Tokens) -> Ingredient fails Refusal {
   if not tokens.accept_any(["part", "parts"]) { return Ingredient { amount, name: none } }
   if tokens.accept_any(["in total", "in all"]) { return Ingredient { amount, name: "total" } }
 
-  name = read_name(edit tokens)
-  Ingredient { amount, name: name.text, is_of_the_whole: name.is_of_the_whole }
+  Ingredient(amount, read_name(edit tokens))
 }
 
 fn is_word_for_all(word: Str) -> Bool {

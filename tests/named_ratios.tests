@@ -1,0 +1,71 @@
+// Ratios that end with a list of names.
+
+import proportions { Comparison, read_ratio }
+import ./helpers { summary }
+
+fn ratio(text: Str, compares: Comparison = :part_to_part) -> Text {
+  reading = read_ratio(text, compares)
+  "{summary(reading)} for {reading.names.join("|")}"
+}
+
+test "a list of names says what a ratio compares" {
+  compares = each(Comparison.all)
+  text = each(
+    "2:1 resin to hardener",
+    "2/1 resin/hardener",
+    "two to one resin-to-hardener",
+    "1/2 : 1/4 Resin : Hardener",
+    "mix 2:1 resin and hardener, by volume",
+    "a 2:1 ratio of resin to hardener",
+  )
+  expect ratio(text, compares) == "2:1 for resin|hardener"
+  expect ratio("1:2:4 cement, sand and gravel", compares) == "1:2:4 for cement|sand|gravel"
+  expect ratio("1:5 syrup to total", compares) == "1:4 for syrup|total"
+}
+
+test "a last name that may be the whole is left to the caller" {
+  expect ratio("1:10 stock to solution", :part_to_whole)
+    == "1:9, or 1:10 (part to part) for stock|solution"
+}
+
+test "a ratio has as many names as terms" {
+  expect ratio(each("2:1 resin/hardener/dye", "1:2:4 cement to sand")) fails :unmatched_names
+  expect ratio("2:1 resin") fails :unexpected("resin", 4)
+}
+
+test "only terms that are joined by colons, slashes or \"to\" may have a list" {
+  link = each("-", " in ", " per ", " for every ", " to every ", " ")
+  expect ratio("1{link}4 cement to sand") fails :unexpected(_, _)
+  expect ratio(each("Ann 60%, Bob 40%", "1/3 / 2/3 a/b/c/d")) fails :unexpected(_, _)
+}
+
+test "no other field accepts names that way" {
+  text = each("1:4 cement to sand", "Ann 60%, rest to Bob")
+  expect proportions.read_share(text, each(Comparison.all)) fails :unexpected(_, _)
+  expect proportions.read_percentage(text, :part_to_part) fails :unexpected(_, _)
+  expect proportions.read_odds(text, :against) fails :unexpected(_, _)
+  expect proportions.read_scale(text) fails :unexpected(_, _)
+  expect proportions.read_change(text) fails :unexpected(_, _)
+}
+
+const names: List<Text> = [
+  "water", "mixed nuts", "ready-to-use paint", "total", "final volume", "solution", "rest",
+  "finished drink", "of the whole drink", "whole milk", "water max", "risk",
+]
+
+fn answer(text: Str, compares: Comparison) -> Text {
+  ratio(text, compares) catch refusal { "{refusal}" }
+}
+
+test "a ratio with a list is read as the same mix in parts" {
+  (first, last, compares) = (each(names), each(names), each(Comparison.all))
+  for start in ["", "dilute ", "odds ", "scale "] {
+    for (a, b) in [("1", "5"), ("3", "2"), ("0", "0"), ("1", "25.000")] {
+      expect answer("{start}{a}:{b} {first} to {last}", compares)
+        == answer("{start}{a} parts {first} to {b} parts {last}", compares)
+    }
+
+    expect answer("{start}1/2/9 oil, {first} and {last}", compares)
+      == answer("{start}1 part oil to 2 parts {first} to 9 parts {last}", compares)
+  }
+}
