@@ -14,6 +14,8 @@ pub fn read(text: Str) -> Reading<Split> fails Refusal {
   separated = listings.parse(text, :separates) catch _ {
     // Names are looked for last, so that they change nothing for a text that has none.
     listing = listings.parse(text, :divides) catch refusal {
+      // The "risk" of "a risk of 100%" isn't a name.
+      if refusal == :wrong_kind { fail refusal }
       return interpret_named(named_listings.parse(text) else fail refusal)
     }
 

@@ -55,7 +55,7 @@ fn accept_named_parts(take tokens: Tokens, opening: [Cue]) -> NamedListing? fail
       return none
     }
 
-    if name is none and not (names.is_empty() and goes_on_unnamed(edit tokens)) {
+    if name is none and not (names.is_empty() and is_at_link_to_remainder(edit tokens)) {
       name = accept_name_after(edit tokens, is_bare)
     }
 
@@ -72,10 +72,9 @@ fn accept_named_parts(take tokens: Tokens, opening: [Cue]) -> NamedListing? fail
   NamedListing { listing, names }
 }
 
-// The first parts of "100% risk" and "60 to the rest Ann/Bob" aren't called "risk" and "the rest".
-fn goes_on_unnamed(edit tokens: Tokens) -> Bool {
-  is_at_closing(edit tokens)
-    or tokens.sees((edit ahead) => ahead.accept("to") and is_at_remainder(ahead))
+// The first part of "60 to the rest Ann/Bob" isn't called "the rest".
+fn is_at_link_to_remainder(edit tokens: Tokens) -> Bool {
+  tokens.sees((edit ahead) => ahead.accept("to") and is_at_remainder(ahead))
 }
 
 // The slash of "around 60/40" separates two parts.

@@ -44,6 +44,21 @@ test "no text causes a panic" (
   }
 }
 
+const name_pieces: List<Text> = [
+  "Ann", "a", "of", "the", "mix", "rest", "60%", "1/3", "2:1", "half", " ", " ", " ", ", ", " to ",
+  "-", "-in-", "-to-", "'", "/", ":", "1 part ",
+]
+
+test "no text with names causes a panic, or has a part without one" (choices: List<u8>) {
+  text = choices.map(choice => pick(name_pieces, choice)).join("")
+  for start in ["", "Ann 60%, ", "2:1 ", "1 part oil to 4 parts "] {
+    read_every_way("{start}{text}", :part_to_whole, none, :relative)
+    reading = proportions.read_split("{start}{text}") catch _ { continue }
+    expect reading.names.is_empty() or reading.names.size == reading.value.parts.size
+    expect not reading.names.has("")
+  }
+}
+
 test "no text with a colon is a share without words that say what it compares" {
   text = "{each(edges)}{each("1", "1/3", "two")}:{each("0", "4", "a third")}{each(edges)}"
   _ = proportions.read_share(text) catch _ { return }

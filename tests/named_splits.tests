@@ -51,7 +51,9 @@ test "named parts are only separated by what counts as a comma" {
 test "a stray word is refused as it was before there were names" {
   expect split(each("around 60%, rest", "around 60/40", "around")) fails :unexpected("around", 0)
   expect split("60/40 please") fails :unexpected("please", 6)
-  expect split(each("100% risk", "100% of the whole")) fails :wrong_kind
+  expect split(
+    each("100% risk", "100% of the whole", "a risk of 100%", "odds 60%")
+  ) fails :wrong_kind
 }
 
 test "a name that would change what its amount means is refused" {
