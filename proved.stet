@@ -7,7 +7,7 @@ import ./fields/percentages
 import ./fields/ratios
 import ./fields/shares { Comparison }
 import ./fields/splits { has_clear_units, has_rest_at, usual_unit, worth_of }
-import ./proportions { read_percentage, read_share, read_split }
+import ./proportions { read_percentage, read_ratio, read_share, read_split }
 import ./syntax/cues { Cue, has_telling_words }
 import ./syntax/listings { Listing }
 import ./syntax/phrases { Terms }
@@ -76,6 +76,19 @@ pub proof fn a_split_keeps_its_parts_or_is_overfull(text: Str) {
       (if read_split(text) returns _ { not is_overfull })
         and if read_split(text) fails refusal { is_overfull and refusal is :overfull(_) }
     }
+  }
+}
+
+// Looking for names changes nothing for a text that can be read without them.
+pub proof fn a_text_with_no_names_keeps_its_value(text: Str, compares: Comparison) {
+  claim if parts_in(text) returns listing and splits.interpret(listing) returns plain {
+    (if read_split(text) returns reading { reading.value == plain.value })
+      and not (read_split(text) fails _)
+  }
+
+  claim if phrases.parse(text) returns phrase and ratios.interpret(phrase, compares) returns plain {
+    (if read_ratio(text, compares) returns reading { reading.value == plain.value })
+      and not (read_ratio(text, compares) fails _)
   }
 }
 

@@ -32,6 +32,26 @@ pub fn read(text: Str) -> Reading<Split> fails Refusal {
 }
 
 pub fn interpret_named(named: NamedListing) -> Reading<Split> fails Refusal {
+  // The names change no number, and each part has one of its own, in the order they were written.
+  claim if succeeds {
+    interpret(named.listing) returns plain and result.value == plain.value
+  }
+
+  claim if succeeds {
+    result.names == named.names and result.names.size == result.value.parts.size
+  }
+
+  claim if succeeds { result.names.all_distinct(name => name) }
+  claim if succeeds {
+    every rival in result.rivals { rival.value.parts.size == result.names.size }
+  }
+
+  claim if interpret(named.listing) returns plain
+      and named.names.size == plain.value.parts.size
+      and named.names.all_distinct(name => name) {
+    succeeds
+  }
+
   var reading = interpret(named.listing)
   count = reading.value.parts.size
   if named.names.size != count { fail :unmatched_names }

@@ -75,11 +75,23 @@ pub fn Ratio.shares(self) -> List<Share> {
 // Divides an amount, as `Split.share_out` does.
 pub fn Ratio.share_out(self, amount: Fraction, step: Fraction? = none) -> List<Fraction>
     fails Refusal {
+  claim if @split.share_out(amount, step) returns amounts {
+    succeeds and result == amounts
+  } else {
+    fails
+  }
+
   @split.share_out(amount, step)
 }
 
 // Returns every part's exact amount, given that of the part at position `at`, counted from 0.
 pub fn Ratio.amounts_given(self, at: Int, amount: Fraction) -> List<Fraction> fails Refusal {
+  claim if @split.amounts_given(at, amount) returns amounts {
+    succeeds and result == amounts
+  } else {
+    fails
+  }
+
   @split.amounts_given(at, amount)
 }
 
