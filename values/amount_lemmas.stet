@@ -75,10 +75,7 @@ proof fn an_even_quotient_is_whole(quotient: Fraction, top: Int, bottom: Int, ti
   require bottom != 0, quotient.equals(top, bottom)
   claim if top == times * bottom { quotient.bottom() == 1 }
 
-  if top == times * bottom {
-    prove (quotient.top() - times * quotient.bottom()) * bottom == 0
-    no_bottom_is_smaller(quotient, times, 1)
-  }
+  if top == times * bottom { no_bottom_is_smaller(quotient, times, 1) }
 }
 
 proof fn steps_add_up(amounts: [Fraction], counts: [Integer], step: Fraction) {

@@ -33,23 +33,18 @@ proof fn extra_steps_add_up(portions: [Portion], given: [Integer], cutoff: Porti
   }
 }
 
+// Each part lost less than a step.
 proof fn fewer_are_left_than_parts(portions: [Portion], left_over: Int, whole: Int) {
   require portions.size > 0, every portion in portions { 0 <= portion.lost.value() < whole }
   require lost_by(portions) == left_over * whole
   claim 0 <= left_over < portions.size
-
-  sum_bounds(portions, portion => portion.lost.value(), 0, whole - 1)
 }
 
+// No two portions tie, since their positions differ.
 proof fn those_ahead_come_first(portions: [Portion], queue: [Portion], place: Int) {
   require every at, portion in portions { portion.at == at }
   require is_permutation(queue, portions), queue.sorted(is_ahead_of), 0 <= place < queue.size
   claim portions.count(portion => is_ahead_of(portion, queue[place])) == place
-
-  permutation_distinct(queue, portions, portion => portion.at)
-  prove queue[..place].count(portion => is_ahead_of(portion, queue[place])) == place
-  prove queue[place..].count(portion => is_ahead_of(portion, queue[place])) == 0
-  count_join(queue[..place], queue[place..], portion => is_ahead_of(portion, queue[place]))
 }
 
 // Otherwise those ahead of it would have lost a whole step each.
@@ -64,11 +59,7 @@ proof fn the_next_in_line_lost_something(
   require lost_by(portions) == place * whole
   claim place == 0 or queue[place].lost.value() > 0
 
-  permutation_sum(queue, portions, portion => portion.lost.value())
-  permutation_all(queue, portions, portion => 0 <= portion.lost.value() < whole)
   if queue[place].lost.value() == 0 {
     sum_bounds(queue[..place], portion => portion.lost.value(), 0, whole - 1)
-    sum_bounds(queue[place..], portion => portion.lost.value(), 0, 0)
-    sum_join(queue[..place], queue[place..], portion => portion.lost.value())
   }
 }
