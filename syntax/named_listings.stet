@@ -19,20 +19,28 @@ pub fn parse(text: Str) -> NamedListing? fails Refusal {
   tokens = Tokens(text)
 
   // What looks like an opening may be the first name, as in "A 60%, B 40%".
-  after_opening(tokens)
-    else accept_named_parts(tokens, [])
-    else accept_closing_names(tokens, :separates)
-    else accept_closing_names(tokens, :divides)
+  after_opening(tokens) else accept_named_parts(tokens, []) else accept_closing_names(tokens)
 }
 
-fn accept_closing_names(take tokens: Tokens, slash: Slash) -> NamedListing? fails Refusal {
+fn accept_closing_names(take tokens: Tokens) -> NamedListing? fails Refusal {
   opening = read_opening(edit tokens)
+  slash = slash_before_names(tokens)
   var listing = read_parts(edit tokens, slash, are_names_next: true) catch _ { return none }
   start = tokens.position
   list = try accept_name_list(edit tokens, listing.size())
   check_names(list.names, tokens.since(start))
   listing.finish(edit tokens, slash, opening + list.cues)
   NamedListing { listing, names: list.names.map(name => name.text) }
+}
+
+// Slashes separate where they can, but not if that leaves the end of "1/2 a percent" for a name.
+fn slash_before_names(tokens: Tokens) -> Slash {
+  var separated = copy tokens, divided = copy tokens
+  _ = read_parts(edit separated, :separates, are_names_next: true) catch _ { return :divides }
+
+  // All that matters is how far this gets.
+  _ = read_parts(edit divided, :divides, are_names_next: true) catch _ {}
+  if divided.position > separated.position { :divides } else { :separates }
 }
 
 fn after_opening(take tokens: Tokens) -> NamedListing? fails Refusal {
@@ -51,6 +59,7 @@ fn accept_named_parts(take tokens: Tokens, opening: [Cue]) -> NamedListing? fail
     var name = accept_name_before(edit tokens)
     has_amount = is_at_amount(edit tokens)
     is_bare = listing.read_part(edit tokens, :divides) catch refusal {
+      // With fewer than two names, it takes a name and an amount to show that this form was meant.
       if names.size > 1 or has_amount and (name is not none or names.size == 1) { fail refusal }
       return none
     }
@@ -91,7 +100,10 @@ fn is_at_amount(edit tokens: Tokens) -> Bool {
 fn accept_name_before(edit tokens: Tokens) -> Text? fails Refusal {
   start = tokens.position
   name = read_name_until(edit tokens, is_at_amount)
-  if name.text.is_empty() { return none }
+  first = try tokens.since(start).first()
+
+  // A lone "of" is no name.
+  if name.text.is_empty() { fail :unexpected(first.text, first.at) }
   check_names([name], tokens.since(start))
   _ = tokens.accept(":")
   name.text

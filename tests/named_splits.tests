@@ -50,6 +50,7 @@ test "named parts are only separated by what counts as a comma" {
 
 test "a stray word is refused as it was before there were names" {
   expect split(each("around 60%, rest", "around 60/40", "around")) fails :unexpected("around", 0)
+  expect split("Ann 60%, of 40% Bob") fails :unexpected("of", 9)
   expect split("60/40 please") fails :unexpected("please", 6)
   expect split(
     each("100% risk", "100% of the whole", "a risk of 100%", "odds 60%")
@@ -107,7 +108,8 @@ test "a name may look like those words" {
 
 const amounts: List<Text> = [
   "rest", "the balance", "0", "0.5", "30", "70", "30%", "-5%", "1/2", "2/4", "13/20", "a third",
-  "half a percent", "33 and 1/3%", "40 bp", "5 points", "12,5%", "60/40%", "1/0", "33-1/3%",
+  "half a percent", "1/2 of a percent", "33 and 1/3%", "40 bp", "5 points", "12,5%", "60/40%",
+  "1/0", "33-1/3%",
 ]
 
 test "amounts are read or refused as they are without their names" {
