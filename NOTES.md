@@ -3,6 +3,7 @@
 ## Open questions
 - What should the second part of "1:5 syrup to total" be called? It's read as the same mix in parts, so it's 1:4 with the names "syrup" and "total", though the 4 is what's left after the syrup. A caller who shares it out shouldn't label that amount "total".
 - Should a split's names leave out more words? We took the ticket's list to be complete, so that "midterm 40%, final 60%" is read. But then "overall" is a part in "Ann 30%, Bob 20%, overall 50%", so is "whole" in the split "1:5 syrup to whole", and "Ann minus 5%" gives 5% to "ann minus".
+- Should "1/2 BP shares, rest cash" be refused? We read "BP" as the unit, as in "1/2 bp fees", so it gives half a basis point to "shares". "1/2 to BP shares" is a half.
 - Is "split" a heading or part of a name in "Split peas 60%, rice 40%"? We take it for a heading, as in "Split Ann 60%, Bob 40%", so the name is "peas".
 
 ## Rules that must always hold
@@ -63,7 +64,7 @@
 - Names come back in lower case, without an opening "of" or "of the". README.md lists the words that they can't contain. A split's name can't start with "of the whole", and the same name twice in a split is contradictory.
 - A name may have a hyphen or an apostrophe between two letters, and a curly apostrophe comes back straight. A hyphen before a number still separates, as in "1 part oil-four parts water". One before "point", "percent", "per-cent" or "basis", or after "odds", comes back as a space.
 - The words on each side of a hyphen or an apostrophe count, so "total-volume" is a mix's whole, and "sub-total" is refused in a split. A closing list that would be just one name is divided at "-to-", as in "2:1 resin-to-hardener".
-- Straight before the first name, "split", "mix", "ratio", "by volume" and "by weight" describe the proportion, and so does a word such as "blend" in "blend of" or "blend:". Otherwise such a word or an article belongs to the name, as in "Mixed nuts 60%, raisins 40%" and "A 60%, B 40%".
+- Straight before the first name, "split", "mix", "ratio", "by volume" and "by weight" describe the proportion, and so does a word such as "blend" in "blend of", or in an opening "blend:". Otherwise such a word or an article belongs to the name, as in "Mixed nuts 60%, raisins 40%" and "A 60%, B 40%".
 
 ### Sharing out
 - A split or a ratio gives one amount for each part, in order. They're exact unless the caller gives a step.

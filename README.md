@@ -29,6 +29,12 @@ fn main() {
     Console.print("{split.value}")  // 60%, 30%, 10%
   }
 
+  // Shared out to the cent, the amounts still total 10.05. Rounding each would give 10.06.
+  heirs = proportions.read_split("Ann 60%, Bob 30%, rest to Cy")
+  for at, amount in heirs.value.share_out(Fraction(1005, 100), step: Fraction(1, 100)) {
+    Console.print("{heirs.names[at]} {amount.to_fixed(2)}")  // ann 6.03, bob 3.02, cy 1.00
+  }
+
   rate = proportions.read_percentage("20%").value
   Console.print("{proportions.read_change("up 5%").value.apply(rate)}")        // 21%
   Console.print("{proportions.read_change("up 5 points").value.apply(rate)}")  // 25%
@@ -46,24 +52,46 @@ To try your own texts, build the demo. With no arguments, it shows some samples.
 |-|-|-|
 | `read_share(text, compares?)` | `one in five`, `one to four`, `20%`, `two thirds`, `3 per 1,000`, `mix 1:4` | a `Share`, from 0 to 1 |
 | `read_percentage(text, compares?)` | `150%`, `-40 bp`, `33 1/3%`, `5‰`, `400 ppm`, or a share | a `Percentage` of any sign and size |
-| `read_ratio(text, compares)` | `3:2`, `1:2:3`, `1 part cement to 4 parts sand` | a `Ratio`, always part to part |
+| `read_ratio(text, compares)` | `3:2`, `1:2:3`, `1 part cement to 4 parts sand`, `2:1 resin to hardener` | a `Ratio`, always part to part |
 | `read_odds(text, direction?)` | `3 to 1 against`, `2/1 on`, `evens`, `one in four` | `Odds` |
 | `read_scale(text)` | `1:25,000`, `4 cm to 1 km`, `4 miles to the inch`, `half scale`, `16:9` | a `Scale`, which has no whole |
-| `read_split(text)` | `60/30/rest`, `half, a third and the rest`, `2:1:1` | a `Split` that totals one |
+| `read_split(text)` | `60/30/rest`, `half, a third and the rest`, `2:1:1`, `Ann 60%, rest to Bob`, `60/40 stocks/bonds` | a `Split` that totals one |
 | `read_change(text, percent_means?)` | `up 5%`, `-2pp`, `a 25-basis-point cut`, `from 4% to 5%` | a `Change`, `:relative(_)` or `:points(_)` |
 
 The second argument says what the field means when the wording doesn't. Wording always comes first.
 - `compares` is `:part_to_part` or `:part_to_whole`. Without it, a bare `1:4` is refused.
-- `direction` is `:against`, as bookmakers quote odds, or `:in_favor`. Without it, a bare `3/1` is refused. A risk isn't a bet, so `:against` doesn't settle `a 1 to 250 risk`.
+- `direction` is `:against`, as bookmakers quote odds, or `:in_favor`. Without it, a bare `3/1` is refused. A risk isn't a bet, so `:against` doesn't settle `a 1 to 250 risk`. **Where odds run in favor, `a million to one risk` is a near certainty,** and the small risk that its writer probably meant is only a rival.
 - `percent_means` is `:relative`, unless you pass `:points`. It doesn't apply to an amount in ppm, ppb or per mille, so `up 2 ppm` takes 420 ppm to 422 ppm.
 
-Each returns a `Reading`, with the `value`, the `meaning` that was used, any `rivals` that the writer could have meant instead, and the `names` of a mix's parts. Or it fails with a [`Refusal`](refusal.stet). `:ambiguous` holds the shares to choose from, which are none for a scale, and `:overfull` holds the excess.
-
-A mix is exact, so it's refused if a name has the word `max`, `maximum`, `min`, `minimum`, `about`, `approx`, `approximately` or `roughly`. Other words become part of a name, unless they're numbers or join the parts, so `4 parts water tops` is exactly four parts of "water tops".
+Each returns a `Reading`, with the `value`, the `meaning` that was used, any `rivals` that the writer could have meant instead, and the `names` of the parts. Or it fails with a [`Refusal`](refusal.stet). `:ambiguous` holds the shares to choose from, which are none for a scale, and `:overfull` holds the excess.
 
 Weights can't have a remainder, so the split `2:1:1` is a half and two quarters, but `2:1:rest` is in percent: 2%, 1% and 97%.
 
 It reads English, with a decimal point. Numbers may be any length, so limit the size of untrusted text. A usual field takes about 7 µs, and the slowest that we found, a ratio of unlike fractions, took 0.3 s at 10 KB and 45 s at 100 KB.
+
+## Names
+
+A split's parts may each have a name, before the amount or after it: `Ann: 60, 30% Bob and the rest to Cy`. A bare number straight before its name, as in `20 kg cement`, is refused as needing a unit. Or a split or a ratio may end with one name for each part: `2:1:1 Ann, Bob and Cy`. Such a ratio is read as the same mix in parts, so `1:5 syrup to total` is 1:4. Its names are still "syrup" and "total", though the second part is what's left after the syrup.
+
+Names come back in lower case. They're made of letters, and may have a hyphen or an apostrophe between two of them. No name can contain these words, so `Max 60%, Bob 40%` is refused:
+
+| Where | Words |
+|-|-|
+| In any name, since amounts are exact | `max`, `maximum`, `min`, `minimum`, `about`, `approx`, `approximately`, `roughly` |
+| In any name, since they're numbers | `zero` to `nineteen`, `twenty` to `ninety`, `half`, `quarter`, and `third`, `fourth` and so on to `billionth` |
+| In any name, unless they're hyphenated, as in `mother-in-law` | `to`, `in`, `out`, `per`, `for`, `with`, `and`, `plus`, `or`, `not`, `by`, `at`, `on`, `against`, `part`, `parts` |
+| In a split's names | `rest`, `remainder`, `balance`, `total`, `each`, `than`, `under`, `over` |
+
+Other words become part of a name, so `4 parts water tops` is exactly four parts of "water tops". But an amount takes every word that it can, so `1/2 BP shares` is half a basis point, and `Million Fund 60%` is refused.
+
+## Sharing out
+
+A `Split` and a `Ratio` both have these. Each returns a `Fraction` for each part, in order, or fails with a `Refusal`.
+
+- `share_out(amount, step?)` divides an amount. With no step, the answers are exact. With one, such as a cent, a seat or 5 grams, each part is rounded down to whole steps. The steps left over go to the parts that lost most by that, and ties go to the earlier part. A negative amount gives the same answers with their signs turned. A step of zero or less is `:out_of_range`, and an amount that would have to be rounded is `:not_whole_steps`.
+- `amounts_given(at, amount)` starts from the amount of the part at position `at`, counted from 0. For 1:2:4, 25 kg of part 0 gives 25, 50 and 100. A part that's nothing, or that doesn't exist, is `:out_of_range`.
+
+For an amount too large for an `Int`, use `Fraction.from_integer`.
 
 ## Conversions
 
@@ -89,6 +117,8 @@ The proofs cover the calls that return. That each call ends, and doesn't panic, 
 - Adding, subtracting, multiplying, dividing and comparing fractions is exact. A fraction is always in its lowest terms, so two are `==` exactly when they have the same value.
 - A share is the same proportion as a percentage, odds or a ratio, and so is a split as a ratio or a list of shares. `percent()`, `basis_points()` and `decimal_odds()` are exact.
 - `Split.by_weights` gives each weight its exact part of their total, and refuses only a negative weight or a total of zero. A ratio's `terms()` are in the ratio of its parts. That they're the smallest such numbers is only tested.
+- The amounts from `share_out` total exactly the amount given. With no step, each is exactly its part. With one, each is a whole number of steps, and less than one step from its exact part. It refuses just a step of zero or less, and an amount that isn't a whole number of steps. Which parts get the steps left over, and that a refund mirrors the payment, are only tested, against a slow model.
+- `amounts_given` gives the known part its amount, and the others theirs in exact proportion. It refuses just a part that's nothing or doesn't exist.
 - A scale's factor is the model over the real thing. `to_model` multiplies by it, and `to_real` divides.
 - A change in points is added to a rate, and a relative change multiplies it by one plus its amount. `Change.between` leads from the one rate to the other, and `to_points` and `to_relative` keep a change's effect on its base.
 
@@ -96,7 +126,7 @@ The proofs cover the calls that return. That each call ends, and doesn't panic, 
 - If a text is parsed as a colon form and the caller doesn't say what it compares, `read_share` and `read_percentage` refuse it unless it has one of the words that NOTES.md lists, whatever its numbers are. Finding the colon, and what each of those words means, are only tested. So are the texts that have such a word and are still refused, such as `1 part : 10`.
 
 ### From the numbers, units and wording that the parser found
-Finding them in the text is only tested. So is the code in each reader that passes them on, apart from `read_split` on a text with a remainder.
+Finding them in the text is only tested. So is the code in each reader that passes them on, apart from `read_split` on a text with a remainder and no names.
 - **Numbers.** Once a decimal's digits and its point are found, its value is exact, however long it is.
 - **Shares.** A plain *a* to *b* and *a* in *a + b* are accepted, and both give exactly *a* / (*a* + *b*), unless both numbers are zero. A bare colon is refused, or has the reading that the caller gave. A number with a unit other than points keeps its worth, and is accepted exactly when it's from nothing to the whole.
 - **Percentages.** The same holds, a plain *a*/*b* is that fraction unless its numbers total 100, and a bare number is in percent. Percentage points are refused.
@@ -104,9 +134,10 @@ Finding them in the text is only tested. So is the code in each reader that pass
 - **Odds.** *a* to *b* against is the chance *b* / (*a* + *b*), in favor it's *a* / (*a* + *b*), and "on" gives the larger of the two. The caller's direction applies to plain odds such as `3/1`, and uneven odds are refused if nobody gives one. A chance such as 25% is never turned around. Nor is a risk that has no "odds", "against" or "on": if it's read, it's *a* / (*a* + *b*) or *a* / *b*. Refusing it as ambiguous is only tested, and so is a "risk" in a part's name.
 - **Scales.** A plain *a*:*b* is accepted if both are above zero, and has the factor *a* / *b*. What's worded as a scale is never read as a share, a percentage, a ratio or odds. What's worded as a risk or a mix is never read as a scale, unless it's also called one. Which words count for that is only tested.
 - **Splits.** `read_split` gives the parts that were written, in their order, with the rest in its place. With a remainder, it refuses them as overfull if they total more than one, and otherwise accepts them, provided that none is negative or in points, and that no bare number stands beside a unit other than its own. Only weights, such as 2:1:1, are ever scaled to fit.
+- **Names.** A named split has the value that its amounts have without the names. It has one name for each part, in the order found, with no two alike, and each rival has as many parts. Looking for names never changes the value of a split or a ratio that can be read without them. Telling a name from an amount, and so pairing them, is only tested, and so is reading a ratio's list as a mix.
 - **Changes.** An amount keeps its size and its sign. One in points or basis points is never relative, and one in percent is in points only if the wording or the caller says so. One in ppm, ppb or per mille is relative only if the wording says so, and has the relative change as its rival unless it's zero or the wording names a measure. Every reading of "from *a* to *b*" leads from *a* to *b*, and a fraction with no unit is never paired with a rate that has one.
 
 ### Only tested
-The rest of the parsers, including where one number ends and the next begins, which of a scale's two lengths is the model, which part of a mix is its whole, and which words mean a fall. Ratios and shares that are written with a dash or as odds, and shares with a slash. Refusing a limit in a mix. Rivals, apart from what's said above of a change's. A reading's `meaning` and `names`, what a refusal holds, the written forms and reading them back, and rounding.
+The rest of the parsers, including where one number ends and the next begins, which of a scale's two lengths is the model, which part of a mix is its whole, and which words mean a fall. Ratios and shares that are written with a dash or as odds, and shares with a slash. Which words a name may have, and its hyphens. Rivals, apart from what's said above. A reading's `meaning`, a mix's `names`, what a refusal holds, the written forms and reading them back, and the rounding in `to_fixed` and `to_float`.
 
-One thing is checked on every call: that a parser doesn't step past the end of its text.
+One thing is checked on every call: that a parser doesn't step outside its text.
