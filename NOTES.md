@@ -1,10 +1,7 @@
 # Notes
 
 ## Open questions
-- What should the second part of "1:5 syrup to total" be called? It's read as the same mix in parts, so it's 1:4 with the names "syrup" and "total", though the 4 is what's left after the syrup. A caller who shares it out shouldn't label that amount "total".
-- Should a split's names leave out more words? We took the ticket's list to be complete, so that "midterm 40%, final 60%" is read. But then "overall" is a part in "Ann 30%, Bob 20%, overall 50%", so is "whole" in the split "1:5 syrup to whole", and "Ann minus 5%" gives 5% to "ann minus".
-- Should "1/2 BP shares, rest cash" be refused? We read "BP" as the unit, as in "1/2 bp fees", so it gives half a basis point to "shares". "1/2 to BP shares" is a half.
-- Is "split" a heading or part of a name in "Split peas 60%, rice 40%"? We take it for a heading, as in "Split Ann 60%, Bob 40%", so the name is "peas".
+- When no part may be left out, may another end up a whole step or more short of its exact amount? The ticket's method would share 10 by 98/1/1 as 8, 1, 1, where the first part is due 9.8, and by 90/5/5 as 8, 1, 1, where it's due 9. That breaks rule 11, which the ticket doesn't lift, so we refuse just those requests. A caller with one large group and several tiny ones will meet this refusal often.
 
 ## Rules that must always hold
 1. What I write is what I get, exactly: no number is rounded, however long it is.
@@ -20,6 +17,8 @@
 11. The amounts shared out total exactly the amount that I gave, and each is less than one step from its exact part.
 12. A name stays with the part that I wrote it for, and never changes a split's numbers.
 13. A text that was accepted before names could be given to a split's parts, or have hyphens, gets the same answer.
+14. When I ask that no part be left out and get amounts back, every part that's due something has at least one step.
+15. When I don't ask for that, an amount is shared out as it was before I could ask.
 
 ## Other rules
 - The whole text has to be one proportion, so "about 5%", "5% or more", "10-20%" and "0.1 to 0.2 of the total" are refused. Case and a final full stop are ignored.
@@ -58,17 +57,22 @@
 
 ### Names
 - A split's part may have a name before its amount, with an optional colon, or after it, with an optional "to". Every part has one name, or none has. Named parts are separated by commas, "and", "&", ";", "+" or "plus".
-- The amounts are read or refused as they would be without the names, but a bare number straight before its name, as in "20 kg cement", needs a unit. An amount takes every word that it can, so "Plan A half" gives a half to "plan".
+- The amounts are read or refused as they would be without the names, but a bare number straight before its name, as in "20 kg cement", needs a unit. An amount takes every word that it can, so "Plan A half" gives a half to "plan", and "1/2 BP shares, rest cash" gives half a basis point to "shares". "1/2 to BP shares" is a half.
 - A split with no other names may end with one name for each part, joined by "to", slashes, colons, commas or "and". So may a ratio whose terms are joined by colons, slashes or "to", which is then read as the same mix in parts. No other field accepts either form.
+- A mix keeps the names that were written. So the ratio "1:5 syrup to total" is 1:4 with the names "syrup" and "total", though the 4 is what's left after the syrup.
 - The count of names never picks a reading, so "1/4/rest Ann, Bob" is refused. A named reading keeps only the rivals that have as many parts as it has.
 - Names come back in lower case, without an opening "of" or "of the". README.md lists the words that they can't contain. A split's name can't start with "of the whole", and the same name twice in a split is contradictory.
+- No other word is kept out of a split's names. So "final" is a part in "midterm 40%, final 60%", "overall" is one in "Ann 30%, Bob 20%, overall 50%", so is "whole" in the split "1:5 syrup to whole", and "Ann minus 5%, rest to Bob" gives 5% to "ann minus".
 - A name may have a hyphen or an apostrophe between two letters, and a curly apostrophe comes back straight. A hyphen before a number still separates, as in "1 part oil-four parts water". One before "point", "percent", "per-cent" or "basis", or after "odds", comes back as a space.
 - The words on each side of a hyphen or an apostrophe count, so "total-volume" is a mix's whole, and "sub-total" is refused in a split. A closing list that would be just one name is divided at "-to-", as in "2:1 resin-to-hardener".
-- Straight before the first name, "split", "mix", "ratio", "by volume" and "by weight" describe the proportion, and so does a word such as "blend" in "blend of", or in an opening "blend:". Otherwise such a word or an article belongs to the name, as in "Mixed nuts 60%, raisins 40%" and "A 60%, B 40%".
+- Straight before the first name, "split", "mix", "ratio", "by volume" and "by weight" describe the proportion, and so does a word such as "blend" in "blend of", or in an opening "blend:". So the first name in "Split peas 60%, rice 40%" is "peas". Otherwise such a word or an article belongs to the name, as in "Mixed nuts 60%, raisins 40%" and "A 60%, B 40%".
 
 ### Sharing out
 - A split or a ratio gives one amount for each part, in order. They're exact unless the caller gives a step.
 - With a step, each part gets its exact amount rounded down to whole steps. The steps left over go one each to the parts that lost most by that, and ties go to the earlier part. The remainder is a part like any other.
+- A caller may ask that no part be left out. Then each part that was rounded down to nothing gets one step, unless its exact amount is nothing. With no step, asking changes nothing.
+- Each such step comes from the part with two steps or more whose amount, less its exact amount, is greatest. In a tie it comes from the later part.
+- That request is refused if there are fewer steps than parts that are due something, or if the part that gave a step would be left a whole step or more short of its exact amount. The message says which. A bad step or amount is refused first.
 - A negative amount gives the positive amount's answer with every sign turned.
 - A step of zero or less is out of range. An amount that isn't a whole number of steps is refused, and never rounded.
 - One part's amount and its position, counted from 0, give the exact amounts of all the parts. A part that's nothing, or that doesn't exist, is out of range.
