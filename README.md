@@ -84,6 +84,8 @@ Names come back in lower case. They're made of letters, and may have a hyphen or
 
 Other words become part of a name, so `4 parts water tops` is exactly four parts of "water tops". But an amount takes every word that it can, so `1/2 BP shares` is half a basis point, and `Million Fund 60%` is refused.
 
+**An opening "split" is a heading, and isn't taken as part of the name.** So `Split peas 60%, rice 40%` has the names "peas" and "rice". To keep the word, put the amount first: `60% split peas, 40% rice`.
+
 ## Sharing out
 
 A `Split` and a `Ratio` both have these. Each returns a `Fraction` for each part, in order, or fails with a `Refusal`.

@@ -106,6 +106,22 @@ test "a name may look like those words" {
   expect split("60% {name}, 40% to Bob") == "60%, 40% for {name}|bob"
 }
 
+test "an opening \"split\" is a heading, even where it could be part of the name" {
+  expect split("Split peas 60%, rice 40%") == "60%, 40% for peas|rice"
+  expect split("60% split peas, 40% rice") == "60%, 40% for split peas|rice"
+}
+
+test "a word that isn't ruled out is a name, even if it suggests a total or a sum" {
+  expect split("Ann 30%, Bob 20%, overall 50%") == "30%, 20%, 50% for ann|bob|overall"
+  expect split("1:5 syrup to whole") == "16 2/3%, 83 1/3% for syrup|whole"
+  expect split("Ann minus 5%, rest to Bob") == "5%, 95% for ann minus|bob"
+}
+
+test "a word that could be a unit or start a name is the unit" {
+  expect split("1/2 BP shares, rest cash") == "0.005%, 99.995% for shares|cash"
+  expect split("1/2 to BP shares, rest cash") == "50%, 50% for bp shares|cash"
+}
+
 const amounts: List<Text> = [
   "rest", "the balance", "0", "0.5", "30", "70", "30%", "-5%", "1/2", "2/4", "13/20", "a third",
   "half a percent", "1/2 of a percent", "33 and 1/3%", "40 bp", "5 points", "12,5%", "60/40%",
