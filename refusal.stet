@@ -22,6 +22,8 @@ pub type Refusal =
   | several_remainders
   | unmatched_names
   | not_whole_steps(amount: Fraction, step: Fraction)
+  | too_few_steps
+  | no_step_to_spare
 
 pub Refusal is Shown {
   fn text(self) -> Text {
@@ -46,6 +48,9 @@ pub Refusal is Shown {
       :unmatched_names => "it needs one name for each part, or no names"
       :not_whole_steps(amount, step) =>
         "{amount.to_plain()} isn't a whole number of steps of {step.to_plain()}"
+      :too_few_steps => "there are fewer steps than parts that are due something"
+      :no_step_to_spare =>
+        "giving a step to every part that's due something would leave one a step or more short"
     }
   }
 }

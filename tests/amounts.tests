@@ -1,7 +1,7 @@
 // Sharing out an amount among the parts of a split or a ratio.
 
 import big { Integer }
-import proportions { Fraction, Ratio, Split, read_ratio, read_split }
+import proportions { Fraction, Ratio, Refusal, Split, read_ratio, read_split }
 
 type Weight = Int where 0 <= it <= 12
 
@@ -92,4 +92,118 @@ test "sharing out in steps matches a slow model" (drawn: List<Weight>, count: i1
     expect parts.share_out(step.mul(Fraction(count)), step)
       == expected.map(steps => step.mul(Fraction(steps)))
   }
+}
+
+// Asks that no part be left out, and writes the amounts or the refusal.
+fn for_all(parts: Split, amount: Fraction, step: Fraction? = Fraction(1)) -> Text {
+  plain(parts.share_out(amount, step, no_part_left_out: true)) catch refusal { "{refusal}" }
+}
+
+test "a part that was rounded down to nothing gets a step, if the caller asks" {
+  seats = split("66/30/4")
+  expect for_all(seats, Fraction(10)) == "6, 3, 1"
+  expect plain(seats.share_out(Fraction(10), Fraction(1))) == "7, 3, 0"
+  expect for_all(seats, Fraction(1, 10), cent) == "0.06, 0.03, 0.01"
+  expect for_all(seats, Fraction(50), Fraction(5)) == "30, 15, 5"
+}
+
+test "the step comes from the part that can best spare it" {
+  heirs = split("Ann 49%, Bob 28%, Cy 21%, rest to Di")
+  expect for_all(heirs, Fraction(20)) == "10, 5, 4, 1"
+  expect plain(heirs.share_out(Fraction(20), Fraction(1))) == "10, 6, 4, 0"
+}
+
+test "in a tie the step comes from the later part, and a refund mirrors that" {
+  mix = ratio("12:12:1")
+  expect plain(mix.share_out(Fraction(10), Fraction(1), no_part_left_out: true)) == "5, 4, 1"
+  expect plain(mix.share_out(Fraction(-10), Fraction(1), no_part_left_out: true)) == "-5, -4, -1"
+  expect plain(mix.share_out(Fraction(10), Fraction(1))) == "5, 5, 0"
+}
+
+test "a part keeps its only step" {
+  expect for_all(split("89/7/4"), Fraction(10)) == "8, 1, 1"
+  expect plain(split("89/7/4").share_out(Fraction(10), Fraction(1))) == "9, 1, 0"
+}
+
+test "a part that's due nothing still gets nothing" {
+  expect for_all(ratio("0:47:48:3:2").split, Fraction(10)) == "0, 4, 4, 1, 1"
+  expect for_all(ratio("0:47:48:3:2").split, Fraction(0)) == "0, 0, 0, 0, 0"
+}
+
+test "asking changes nothing where no part would be left out" {
+  expect for_all(ratio("1:1:1").split, Fraction(100), cent) == "33.34, 33.33, 33.33"
+  expect for_all(split("66/30/4"), Fraction(10), none) == "6.6, 3, 0.4"
+}
+
+test "asking doesn't change how a bad step or amount is refused" {
+  seats = split("66/30/4")
+  expect seats.share_out(Fraction(10), Fraction(0), no_part_left_out: true) fails :out_of_range
+  expect seats.share_out(
+    Fraction(each(21, 1), 2),
+    Fraction(1),
+    no_part_left_out: true,
+  ) fails :not_whole_steps(_, _)
+}
+
+test "there has to be a step for each part that's due something" {
+  expect for_all(split("66/30/4"), Fraction(each(1, 2, -2)))
+    == "there are fewer steps than parts that are due something"
+  expect for_all(ratio("1:0:2:0").split, Fraction(2)) == "1, 0, 1, 0"
+}
+
+test "no part is left a step or more short, to give another its step" {
+  // Each would be 8, 1, 1, where the first part is due 9.8, or exactly 9.
+  expect for_all(split(each("98/1/1", "90/5/5")), Fraction(each(10, -10)))
+    == "giving a step to every part that's due something would leave one a step or more short"
+  expect for_all(split("89.9/5.1/5"), Fraction(10)) == "8, 1, 1"
+}
+
+// Shares out as usual, and then moves one step at a time to the parts that were left with nothing.
+fn slowly_for_all(count: Int, weights: [Int]) -> List<Int> fails Refusal {
+  whole = weights.sum()
+  var given = slowly(count, weights)
+  for at, weight in weights {
+    if given[at] > 0 or count * weight == 0 { continue }
+    givers = List.filled_by(weights.size, other => other).filter(other => given[other] >= 2)
+    giver = givers.max_by(other => (given[other] * whole - count * weights[other], other))
+      else fail :too_few_steps
+    given[giver] -= 1
+    given[at] += 1
+  }
+
+  for at, weight in weights {
+    if (given[at] * whole - count * weight).abs() >= whole { fail :no_step_to_spare }
+  }
+
+  given
+}
+
+fn expect_the_models_answer(count: Int, weights: [Int], step: Fraction) {
+  if weights.sum() == 0 { return }
+  counts = slowly_for_all(count.abs(), weights) catch refusal {
+    expect answer_for(count, weights, step) == "{refusal}"
+    return
+  }
+
+  expect answer_for(count, weights, step)
+    == plain(counts.map(steps => step.mul(Fraction(steps * count.sign()))))
+}
+
+fn answer_for(count: Int, weights: [Int], step: Fraction) -> Text {
+  parts = Split.by_weights(weights.map(weight => Fraction(weight)))
+  for_all(parts, step.mul(Fraction(count)), step)
+}
+
+// Squaring the weights puts small parts beside large ones.
+test "leaving no part out matches a slow model" (drawn: List<Weight>, count: i8) {
+  for step in [cent, Fraction(5), Fraction(2, 3)] {
+    expect_the_models_answer(count, drawn.map(weight => weight * weight), step)
+  }
+}
+
+const sizes: List<Int> = [0, 1, 2, 7, 12]
+
+test "leaving no part out matches the model in small cases, where ties are common" {
+  weights = [each(sizes), each(sizes), each(sizes), each(sizes)]
+  for count in 0..=16 { expect_the_models_answer(count, weights, Fraction(1)) }
 }

@@ -73,15 +73,19 @@ pub fn Ratio.shares(self) -> List<Share> {
 }
 
 // Divides an amount, as `Split.share_out` does.
-pub fn Ratio.share_out(self, amount: Fraction, step: Fraction? = none) -> List<Fraction>
-    fails Refusal {
-  claim if @split.share_out(amount, step) returns amounts {
+pub fn Ratio.share_out(
+  self,
+  amount: Fraction,
+  step: Fraction? = none,
+  no_part_left_out: Bool = false,
+) -> List<Fraction> fails Refusal {
+  claim if @split.share_out(amount, step, no_part_left_out) returns amounts {
     succeeds and result == amounts
   } else {
     fails
   }
 
-  @split.share_out(amount, step)
+  @split.share_out(amount, step, no_part_left_out)
 }
 
 // Returns every part's exact amount, given that of the part at position `at`, counted from 0.

@@ -174,8 +174,16 @@ pub spec fn is_within_a_step(
 // Divides an amount, and returns each part's amount, in order. They're exact, unless there's a
 // `step`, such as a cent. Then each is rounded down to whole steps, and the steps left over go to
 // the parts that lost most by that, or to the earlier ones in a tie.
-pub fn Split.share_out(self, amount: Fraction, step: Fraction? = none) -> List<Fraction>
-    fails Refusal {
+//
+// With `no_part_left_out`, a part that's due something and would get nothing is given one step, by
+// the part that can best spare it. That's refused if there are too few steps, or if the giver would
+// be left a step or more short of its exact amount.
+pub fn Split.share_out(
+  self,
+  amount: Fraction,
+  step: Fraction? = none,
+  no_part_left_out: Bool = false,
+) -> List<Fraction> fails Refusal {
   // Nothing is lost or made up.
   claim if succeeds {
     result.size == @parts.size and amount.equals(total(result).top, total(result).bottom)
@@ -187,6 +195,8 @@ pub fn Split.share_out(self, amount: Fraction, step: Fraction? = none) -> List<F
       fails :out_of_range
     } else if not is_multiple(amount, size) {
       fails :not_whole_steps(_, _)
+    } else if no_part_left_out and fails {
+      fails :too_few_steps | :no_step_to_spare
     } else {
       succeeds and every at, part in @parts {
         is_multiple(result[at], size) and is_within_a_step(result[at], part, amount, size)
@@ -194,7 +204,11 @@ pub fn Split.share_out(self, amount: Fraction, step: Fraction? = none) -> List<F
     }
   }
 
-  if step is some(size) { @in_steps(amount, size) } else { @exact_amounts(amount) }
+  if step is some(size) {
+    @in_steps(amount, size, no_part_left_out)
+  } else {
+    @exact_amounts(amount)
+  }
 }
 
 fn Split.exact_amounts(self, amount: Fraction) -> List<Fraction> {
@@ -206,11 +220,14 @@ fn Split.exact_amounts(self, amount: Fraction) -> List<Fraction> {
   amounts
 }
 
-fn Split.in_steps(self, amount: Fraction, step: Fraction) -> List<Fraction> fails Refusal {
+fn Split.in_steps(self, amount: Fraction, step: Fraction, no_part_left_out: Bool) -> List<Fraction>
+    fails Refusal {
   claim if step.top() <= 0 {
     fails :out_of_range
   } else if not is_multiple(amount, step) {
     fails :not_whole_steps(_, _)
+  } else if no_part_left_out and fails {
+    fails :too_few_steps | :no_step_to_spare
   } else {
     succeeds
   }
@@ -234,7 +251,7 @@ fn Split.in_steps(self, amount: Fraction, step: Fraction) -> List<Fraction> fail
   if not count.is_whole() { fail :not_whole_steps(amount, step) }
 
   terms = @ratio().terms()
-  counts = apportion(count.numerator, terms)
+  counts = apportion(count.numerator, terms, no_part_left_out)
   amounts = counts.map(each => Fraction.from_integer(each).mul(signed_step))
   proof steps_add_up(amounts, counts, signed_step)
   proof equal_counts_are_equal_amounts(amount, total(amounts), count.top(), signed_step)

@@ -1,32 +1,52 @@
 // Divides a whole number of steps among some parts, by the largest remainder method.
 
 import big { Integer }
+import ../refusal { Refusal }
 
 part steps_lemmas
 
 // A part's exact amount, rounded down to `steps`. What it `lost` by that is over the terms' sum.
-data Portion { at: Size, steps: Integer, lost: Integer }
+// It `needs_a_step` if that left it with nothing, and the caller asked that no part be left out.
+data Portion { at: Size, steps: Integer, lost: Integer, needs_a_step: Bool }
 
 pub spec fn sum(numbers: [Integer]) -> Int { numbers.sum(number => number.value()) }
 
 // Returns how many of `count` steps each of the terms gets.
-pub fn apportion(count: Integer, terms: [Integer]) -> List<Integer> {
+//
+// A part that needs a step goes to the front of the queue for those that are left over. That pushes
+// out the last part that would have had one, which is the part that can best spare it. Any other
+// giver would end up a step or more short, so if too few are left over, the request is refused.
+pub fn apportion(count: Integer, terms: [Integer], no_part_left_out: Bool) -> List<Integer>
+    fails Refusal {
   proved require sum(terms) > 0
-  claim result.size == terms.size and sum(result) == count.value()
+  claim if fails {
+    no_part_left_out and fails :too_few_steps | :no_step_to_spare
+  }
+
+  claim if succeeds { result.size == terms.size and sum(result) == count.value() }
 
   // Each is less than one step from its exact part.
-  claim every at, term in terms {
-    -sum(terms) < result[at].value() * sum(terms) - count.value() * term.value() < sum(terms)
+  claim if succeeds {
+    every at, term in terms {
+      -sum(terms) < result[at].value() * sum(terms) - count.value() * term.value() < sum(terms)
+    }
   }
 
   whole = sum_of(terms)
   portions = List.filled_by(terms.size, at => {
     division = count.mul(terms[at]).div_rem_floor(whole) else panic("the terms aren't all zero")
-    Portion { at, steps: division.quotient, lost: division.remainder }
+    (steps, lost) = (division.quotient, division.remainder)
+    needs_a_step = no_part_left_out and steps.is_zero() and not lost.is_zero()
+    Portion { at, steps, lost, needs_a_step }
   })
 
   left_over = count.sub(sum_of(portions.map(portion => portion.steps)))
   proof losses_make_whole_steps(portions, terms, count.value(), whole.value())
+  if is_less(left_over, portions.count(portion => portion.needs_a_step)) {
+    if is_less(count, terms.count(term => not term.is_zero())) { fail :too_few_steps }
+    fail :no_step_to_spare
+  }
+
   first_without = first_to_miss_out(portions, left_over, whole)
   given = portions.map(portion => {
     portion.steps.add_int(if is_ahead_of(portion, first_without) { 1 } else { 0 })
@@ -59,11 +79,15 @@ fn first_to_miss_out(portions: [Portion], left_over: Integer, whole: Integer) ->
   queue[place]
 }
 
-// The steps left over go to the parts that lost most, and ties go to the earlier part.
+// The steps left over go to the parts that need one, and then to those that lost most. Ties go to
+// the earlier part.
 fn is_ahead_of(portion: Portion, other: Portion) -> Bool {
+  if portion.needs_a_step != other.needs_a_step { return portion.needs_a_step }
   order = portion.lost.compare(other.lost)
   order > 0 or order == 0 and portion.at < other.at
 }
+
+fn is_less(steps: Integer, parts: Size) -> Bool { steps.compare(Integer.from_int(parts)) < 0 }
 
 fn sum_of(numbers: [Integer]) -> Integer {
   claim result.value() == sum(numbers)
