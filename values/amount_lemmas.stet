@@ -138,3 +138,57 @@ proof fn scaling_keeps_a_bound(scaled: Int, number: Int, bound: Int, scaled_boun
   require -bound < number < bound, scaled_bound > 0, scaled * bound == number * scaled_bound
   claim -scaled_bound < scaled < scaled_bound
 }
+
+proof fn the_count_is_the_steps(whole: Fraction, step: Fraction, signed: Fraction, count: Int) {
+  require is_signed(step, signed), (signed.top() < 0) == (whole.top() < 0)
+  require is_counted(whole, count, signed)
+  claim count == steps_in(whole, step) and count >= 0 and (count == 0) == (whole.top() == 0)
+
+  prove whole.top().abs() * step.bottom() == count * (whole.bottom() * step.top())
+}
+
+proof fn a_count_of_one_is_a_step(
+  given: Fraction,
+  count: Int,
+  whole: Fraction,
+  step: Fraction,
+  signed: Fraction,
+) {
+  require is_signed(step, signed), (signed.top() < 0) == (whole.top() < 0)
+  require is_counted(given, count, signed)
+  claim if count >= 1 { has_a_step(given, whole, step) }
+}
+
+proof fn terms_need_as_many_as_parts(parts: [Fraction], terms: [Integer], whole: Int, count: Int) {
+  require parts.size == terms.size, whole > 0
+  require every at, part in parts { part.equals(terms[at].value(), whole) }
+  claim parts.sum(part => fewest_steps(count * part.top(), part.bottom()))
+    == fewest_for_all(count, terms, whole)
+
+  if parts.size > 0 {
+    last = parts.size - 1
+    terms_need_as_many_as_parts(parts[..last], terms[..last], whole, count)
+    prove parts[last].equals(terms[last].value(), whole)
+    equal_dues_need_as_many(
+      count * parts[last].top(),
+      parts[last].bottom(),
+      count * terms[last].value(),
+      whole,
+    )
+  }
+}
+
+proof fn equal_dues_need_as_many(top: Int, bottom: Int, other_top: Int, other_bottom: Int) {
+  require bottom > 0, other_bottom > 0, top * other_bottom == other_top * bottom
+  claim fewest_steps(top, bottom) == fewest_steps(other_top, other_bottom)
+
+  prove (top > 0) == (other_top > 0)
+
+  if top > 0 {
+    floor = top / bottom
+    prove floor * bottom <= top < (floor + 1) * bottom
+    prove floor * other_bottom <= other_top
+    prove other_top < (floor + 1) * other_bottom
+    prove other_top / other_bottom == floor
+  }
+}

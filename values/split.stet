@@ -4,7 +4,7 @@ import ./divisors { Weights, combine, divides }
 import ./fraction { Fraction, multiplying_undoes_dividing, no_bottom_is_smaller }
 import ./ratio { Ratio }
 import ./share { Share }
-import ./steps { apportion }
+import ./steps { apportion, fewest_for_all, fewest_steps }
 
 part amount_lemmas, split_lemmas
 
@@ -171,6 +171,23 @@ pub spec fn is_within_a_step(
   -step.top() * bottom < gap * step.bottom() < step.top() * bottom
 }
 
+// Says that `given` is a step or more, in the direction of the whole.
+pub spec fn has_a_step(given: Fraction, whole: Fraction, step: Fraction) -> Bool {
+  top = if whole.top() < 0 { -given.top() } else { given.top() }
+  top * step.bottom() >= step.top() * given.bottom()
+}
+
+// Says that the whole has enough steps for each part to get the fewest that it may.
+pub spec fn can_go_around(parts: [Fraction], whole: Fraction, step: Fraction) -> Bool {
+  count = steps_in(whole, step)
+  parts.sum(part => fewest_steps(count * part.top(), part.bottom())) <= count
+}
+
+pub spec fn steps_in(whole: Fraction, step: Fraction) -> Int {
+  if step.top() <= 0 { return 0 }
+  (whole.top().abs() * step.bottom()) / (whole.bottom() * step.top())
+}
+
 // Divides an amount, and returns each part's amount, in order. They're exact, unless there's a
 // `step`, such as a cent. Then each is rounded down to whole steps, and the steps left over go to
 // the parts that lost most by that, or to the earlier ones in a tie.
@@ -195,12 +212,19 @@ pub fn Split.share_out(
       fails :out_of_range
     } else if not is_multiple(amount, size) {
       fails :not_whole_steps(_, _)
-    } else if no_part_left_out and fails {
+    } else if no_part_left_out and not can_go_around(@parts, amount, size) {
       fails :too_few_steps | :no_step_to_spare
     } else {
       succeeds and every at, part in @parts {
         is_multiple(result[at], size) and is_within_a_step(result[at], part, amount, size)
       }
+    }
+  }
+
+  // Nobody who's due something goes without.
+  claim if succeeds and no_part_left_out and amount.top() != 0 and step is some(size) {
+    every at, part in @parts {
+      if part.top() > 0 { has_a_step(result[at], amount, size) }
     }
   }
 
@@ -226,7 +250,7 @@ fn Split.in_steps(self, amount: Fraction, step: Fraction, no_part_left_out: Bool
     fails :out_of_range
   } else if not is_multiple(amount, step) {
     fails :not_whole_steps(_, _)
-  } else if no_part_left_out and fails {
+  } else if no_part_left_out and not can_go_around(@parts, amount, step) {
     fails :too_few_steps | :no_step_to_spare
   } else {
     succeeds
@@ -242,6 +266,12 @@ fn Split.in_steps(self, amount: Fraction, step: Fraction, no_part_left_out: Bool
     }
   }
 
+  claim if succeeds and no_part_left_out and amount.top() != 0 {
+    every at, part in @parts {
+      if part.top() > 0 { has_a_step(result[at], amount, step) }
+    }
+  }
+
   if step.sign() <= 0 { fail :out_of_range }
 
   // A refund is counted in negative steps, so that it mirrors the payment.
@@ -251,6 +281,12 @@ fn Split.in_steps(self, amount: Fraction, step: Fraction, no_part_left_out: Bool
   if not count.is_whole() { fail :not_whole_steps(amount, step) }
 
   terms = @ratio().terms()
+  proof the_count_is_the_steps(amount, step, signed_step, count.top())
+  prove every at, part in @parts {
+    terms[at].value() >= 0 and (terms[at].value() > 0) == (part.top() > 0)
+  }
+
+  proof terms_need_as_many_as_parts(@parts, terms, steps.sum(terms), count.top())
   counts = apportion(count.numerator, terms, no_part_left_out)
   amounts = counts.map(each => Fraction.from_integer(each).mul(signed_step))
   proof steps_add_up(amounts, counts, signed_step)
@@ -270,6 +306,12 @@ fn Split.in_steps(self, amount: Fraction, step: Fraction, no_part_left_out: Bool
       terms[at].value(),
       steps.sum(terms),
     )
+  }
+
+  prove every at in 0..counts.size {
+    if counts[at].value() >= 1 { has_a_step(amounts[at], amount, step) }
+  } by {
+    a_count_of_one_is_a_step(amounts[at], counts[at].value(), amount, step, signed_step)
   }
 
   amounts

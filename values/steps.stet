@@ -11,6 +11,16 @@ data Portion { at: Size, steps: Integer, lost: Integer, needs_a_step: Bool }
 
 pub spec fn sum(numbers: [Integer]) -> Int { numbers.sum(number => number.value()) }
 
+// The fewest whole steps that are less than one step short of `due` over `whole`, and that aren't
+// nothing if something is due.
+pub spec fn fewest_steps(due: Int, whole: Int) -> Int {
+  if due <= 0 or whole <= 0 { 0 } else { max(due / whole, 1) }
+}
+
+pub spec fn fewest_for_all(count: Int, terms: [Integer], whole: Int) -> Int {
+  terms.sum(term => fewest_steps(count * term.value(), whole))
+}
+
 // Returns how many of `count` steps each of the terms gets.
 //
 // A part that needs a step goes to the front of the queue for those that are left over. That pushes
@@ -18,9 +28,12 @@ pub spec fn sum(numbers: [Integer]) -> Int { numbers.sum(number => number.value(
 // giver would end up a step or more short, so if too few are left over, the request is refused.
 pub fn apportion(count: Integer, terms: [Integer], no_part_left_out: Bool) -> List<Integer>
     fails Refusal {
-  proved require sum(terms) > 0
-  claim if fails {
-    no_part_left_out and fails :too_few_steps | :no_step_to_spare
+  proved require count.value() >= 0 and sum(terms) > 0
+  proved require every term in terms { term.value() >= 0 }
+  claim if no_part_left_out and fewest_for_all(count.value(), terms, sum(terms)) > count.value() {
+    fails :too_few_steps | :no_step_to_spare
+  } else {
+    succeeds
   }
 
   claim if succeeds { result.size == terms.size and sum(result) == count.value() }
@@ -29,6 +42,12 @@ pub fn apportion(count: Integer, terms: [Integer], no_part_left_out: Bool) -> Li
   claim if succeeds {
     every at, term in terms {
       -sum(terms) < result[at].value() * sum(terms) - count.value() * term.value() < sum(terms)
+    }
+  }
+
+  claim if succeeds and no_part_left_out and count.value() > 0 {
+    every at, term in terms {
+      if term.value() > 0 { result[at].value() >= 1 }
     }
   }
 
@@ -42,6 +61,18 @@ pub fn apportion(count: Integer, terms: [Integer], no_part_left_out: Bool) -> Li
 
   left_over = count.sub(sum_of(portions.map(portion => portion.steps)))
   proof losses_make_whole_steps(portions, terms, count.value(), whole.value())
+  proof fewer_are_left_than_parts(portions, left_over.value(), whole.value())
+  prove if no_part_left_out {
+    fewest_for_all(count.value(), terms, whole.value()) + left_over.value()
+      == count.value() + portions.count(portion => portion.needs_a_step)
+  } by {
+    needs_make_up_the_fewest(portions, terms, count.value(), whole.value())
+  }
+
+  prove if not no_part_left_out { portions.count(portion => portion.needs_a_step) == 0 } by {
+    count_range(portions, portion => portion.needs_a_step)
+  }
+
   if is_less(left_over, portions.count(portion => portion.needs_a_step)) {
     if is_less(count, terms.count(term => not term.is_zero())) { fail :too_few_steps }
     fail :no_step_to_spare
@@ -63,6 +94,11 @@ fn first_to_miss_out(portions: [Portion], left_over: Integer, whole: Integer) ->
   }
 
   proved require lost_by(portions) == left_over.value() * whole.value()
+  proved require every portion in portions {
+    if portion.needs_a_step { portion.lost.value() > 0 }
+  }
+
+  proved require portions.count(portion => portion.needs_a_step) <= left_over.value()
   claim portions.count(portion => is_ahead_of(portion, result)) == left_over.value()
 
   // A part whose exact amount is whole never gets more.
@@ -70,11 +106,16 @@ fn first_to_miss_out(portions: [Portion], left_over: Integer, whole: Integer) ->
     if is_ahead_of(portion, result) { portion.lost.value() > 0 }
   }
 
+  claim every portion in portions {
+    if portion.needs_a_step { is_ahead_of(portion, result) }
+  }
+
   var queue = copy portions
   queue.sort_with(is_ahead_of)
   place = left_over.to_int() else panic("fewer steps are left than there are parts")
   proof fewer_are_left_than_parts(portions, place, whole.value())
   proof those_ahead_come_first(portions, queue, place)
+  proof the_next_in_line_needs_nothing(portions, queue, place)
   proof the_next_in_line_lost_something(portions, queue, place, whole.value())
   queue[place]
 }
