@@ -143,8 +143,6 @@ proof fn the_count_is_the_steps(whole: Fraction, step: Fraction, signed: Fractio
   require is_signed(step, signed), (signed.top() < 0) == (whole.top() < 0)
   require is_counted(whole, count, signed)
   claim count == steps_in(whole, step) and count >= 0 and (count == 0) == (whole.top() == 0)
-
-  prove whole.top().abs() * step.bottom() == count * (whole.bottom() * step.top())
 }
 
 proof fn a_count_of_one_is_a_step(
@@ -168,7 +166,6 @@ proof fn terms_need_as_many_as_parts(parts: [Fraction], terms: [Integer], whole:
   if parts.size > 0 {
     last = parts.size - 1
     terms_need_as_many_as_parts(parts[..last], terms[..last], whole, count)
-    prove parts[last].equals(terms[last].value(), whole)
     equal_dues_need_as_many(
       count * parts[last].top(),
       parts[last].bottom(),
@@ -187,8 +184,9 @@ proof fn equal_dues_need_as_many(top: Int, bottom: Int, other_top: Int, other_bo
   if top > 0 {
     floor = top / bottom
     prove floor * bottom <= top < (floor + 1) * bottom
+
+    // The other fraction lies between the same two whole numbers.
     prove floor * other_bottom <= other_top
     prove other_top < (floor + 1) * other_bottom
-    prove other_top / other_bottom == floor
   }
 }

@@ -113,7 +113,6 @@ fn first_to_miss_out(portions: [Portion], left_over: Integer, whole: Integer) ->
   var queue = copy portions
   queue.sort_with(is_ahead_of)
   place = left_over.to_int() else panic("fewer steps are left than there are parts")
-  proof fewer_are_left_than_parts(portions, place, whole.value())
   proof those_ahead_come_first(portions, queue, place)
   proof the_next_in_line_needs_nothing(portions, queue, place)
   proof the_next_in_line_lost_something(portions, queue, place, whole.value())

@@ -83,7 +83,6 @@ proof fn the_next_in_line_needs_nothing(portions: [Portion], queue: [Portion], p
 
   if queue[place].needs_a_step {
     prove queue[..place + 1].count(portion => portion.needs_a_step) == place + 1
-    count_join(queue[..place + 1], queue[place + 1..], portion => portion.needs_a_step)
   }
 }
 
