@@ -91,6 +91,7 @@ Other words become part of a name, so `4 parts water tops` is exactly four parts
 A `Split` and a `Ratio` both have these. Each returns a `Fraction` for each part, in order, or fails with a `Refusal`.
 
 - `share_out(amount, step?)` divides an amount. With no step, the answers are exact. With one, such as a cent, a seat or 5 grams, each part is rounded down to whole steps. The steps left over go to the parts that lost most by that, and ties go to the earlier part. A negative amount gives the same answers with their signs turned. A step of zero or less is `:out_of_range`, and an amount that would have to be rounded is `:not_whole_steps`.
+- `share_out(amount, step, no_part_left_out: true)` then gives one step to each part that's due something and got nothing, from the part that can best spare it. So 10 seats by 66/30/4 are 6, 3 and 1, and not 7, 3 and 0. It's refused as `:too_few_steps` if there are fewer steps than parts that are due something, and as `:no_step_to_spare` if the giver would be left a step or more short of its exact amount, as in 10 seats by 98/1/1.
 - `amounts_given(at, amount)` starts from the amount of the part at position `at`, counted from 0. For 1:2:4, 25 kg of part 0 gives 25, 50 and 100. A part that's nothing, or that doesn't exist, is `:out_of_range`.
 
 For an amount too large for an `Int`, use `Fraction.from_integer`.
@@ -119,7 +120,8 @@ The proofs cover the calls that return. That each call ends, and doesn't panic, 
 - Adding, subtracting, multiplying, dividing and comparing fractions is exact. A fraction is always in its lowest terms, so two are `==` exactly when they have the same value.
 - A share is the same proportion as a percentage, odds or a ratio, and so is a split as a ratio or a list of shares. `percent()`, `basis_points()` and `decimal_odds()` are exact.
 - `Split.by_weights` gives each weight its exact part of their total, and refuses only a negative weight or a total of zero. A ratio's `terms()` are in the ratio of its parts. That they're the smallest such numbers is only tested.
-- The amounts from `share_out` total exactly the amount given. With no step, each is exactly its part. With one, each is a whole number of steps, and less than one step from its exact part. It refuses just a step of zero or less, and an amount that isn't a whole number of steps. Which parts get the steps left over, and that a refund mirrors the payment, are only tested, against a slow model.
+- The amounts from `share_out` total exactly the amount given. With no step, each is exactly its part. With one, each is a whole number of steps, and less than one step from its exact part. Without `no_part_left_out`, it refuses just a step of zero or less, and an amount that isn't a whole number of steps. Which parts get the steps left over, and that a refund mirrors the payment, are only tested, against a slow model.
+- With `no_part_left_out` and a step, every part that's due something gets at least one step, and the amounts still keep those rules. It's also refused exactly when there aren't enough steps for each such part to have its exact amount rounded down, and at least one. Which part gives up a step, and which of the two reasons a refusal gives, are only tested, against a slow model.
 - `amounts_given` gives the known part its amount, and the others theirs in exact proportion. It refuses just a part that's nothing or doesn't exist.
 - A scale's factor is the model over the real thing. `to_model` multiplies by it, and `to_real` divides.
 - A change in points is added to a rate, and a relative change multiplies it by one plus its amount. `Change.between` leads from the one rate to the other, and `to_points` and `to_relative` keep a change's effect on its base.
