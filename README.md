@@ -120,8 +120,8 @@ The proofs cover the calls that return. That each call ends, and doesn't panic, 
 - Adding, subtracting, multiplying, dividing and comparing fractions is exact. A fraction is always in its lowest terms, so two are `==` exactly when they have the same value.
 - A share is the same proportion as a percentage, odds or a ratio, and so is a split as a ratio or a list of shares. `percent()`, `basis_points()` and `decimal_odds()` are exact.
 - `Split.by_weights` gives each weight its exact part of their total, and refuses only a negative weight or a total of zero. A ratio's `terms()` are in the ratio of its parts. That they're the smallest such numbers is only tested.
-- The amounts from `share_out` total exactly the amount given. With no step, each is exactly its part. With one, each is a whole number of steps, and less than one step from its exact part. Without `no_part_left_out`, it refuses just a step of zero or less, and an amount that isn't a whole number of steps. Which parts get the steps left over, and that a refund mirrors the payment, are only tested, against a slow model.
-- With `no_part_left_out` and a step, every part that's due something gets at least one step, and the amounts still keep those rules. It's also refused exactly when there aren't enough steps for each such part to have its exact amount rounded down, and at least one. Which part gives up a step, and which of the two reasons a refusal gives, are only tested, against a slow model.
+- The amounts from `share_out` total exactly the amount given. With no step, each is exactly its part. With one, each is a whole number of steps, and less than one step from its exact part. Without `no_part_left_out`, it refuses just a step of zero or less, and an amount that isn't a whole number of steps.
+- With `no_part_left_out` and a step, every part that's due something gets at least one step, and the amounts still keep those rules. A good step and amount are refused only if no answer could do both, as with 10 seats by 98/1/1.
 - `amounts_given` gives the known part its amount, and the others theirs in exact proportion. It refuses just a part that's nothing or doesn't exist.
 - A scale's factor is the model over the real thing. `to_model` multiplies by it, and `to_real` divides.
 - A change in points is added to a rate, and a relative change multiplies it by one plus its amount. `Change.between` leads from the one rate to the other, and `to_points` and `to_relative` keep a change's effect on its base.
@@ -130,18 +130,23 @@ The proofs cover the calls that return. That each call ends, and doesn't panic, 
 - If a text is parsed as a colon form and the caller doesn't say what it compares, `read_share` and `read_percentage` refuse it unless it has one of the words that NOTES.md lists, whatever its numbers are. Finding the colon, and what each of those words means, are only tested. So are the texts that have such a word and are still refused, such as `1 part : 10`.
 
 ### From the numbers, units and wording that the parser found
-Finding them in the text is only tested. So is the code in each reader that passes them on, apart from `read_split` on a text with a remainder and no names.
+These rules start from what the parser found, so they don't rule out a misread text, and [REVIEWS.md](REVIEWS.md) lists some. The parser is only tested. So is the code in each reader that passes on what it found, apart from `read_split` on a text with a remainder and no names.
 - **Numbers.** Once a decimal's digits and its point are found, its value is exact, however long it is.
 - **Shares.** A plain *a* to *b* and *a* in *a + b* are accepted, and both give exactly *a* / (*a* + *b*), unless both numbers are zero. A bare colon is refused, or has the reading that the caller gave. A number with a unit other than points keeps its worth, and is accepted exactly when it's from nothing to the whole.
-- **Percentages.** The same holds, a plain *a*/*b* is that fraction unless its numbers total 100, and a bare number is in percent. Percentage points are refused.
-- **Ratios.** Part to part, each part is its term over the sum of the terms. Part to whole, *a*:*b* is *a* / *b* and the rest, and is refused if *a* is the larger.
-- **Odds.** *a* to *b* against is the chance *b* / (*a* + *b*), in favor it's *a* / (*a* + *b*), and "on" gives the larger of the two. The caller's direction applies to plain odds such as `3/1`, and uneven odds are refused if nobody gives one. A chance such as 25% is never turned around. Nor is a risk that has no "odds", "against" or "on": if it's read, it's *a* / (*a* + *b*) or *a* / *b*. Refusing it as ambiguous is only tested, and so is a "risk" in a part's name.
+- **Percentages.** *a* to *b*, *a* in *b* and a bare colon are read as they are in a share. A number with a unit keeps its worth, and may be negative or above 100%, but percentage points are refused. A bare number is in percent, and a plain *a*/*b* is that fraction unless its numbers total 100.
+- **Ratios.** Part to part, each part is its term over the sum of the terms. Part to whole, *a*:*b* is *a* / *b* and the rest, and is refused if *a* is the larger. The caller's `compares` applies to a bare colon or slash, but a plain "to" is always part to part, and wording comes first.
+- **Odds.** *a* to *b* against is the chance *b* / (*a* + *b*), in favor it's *a* / (*a* + *b*), and "on" gives the larger of the two. The caller's direction applies to plain odds such as `3/1`, and uneven odds are refused if nobody gives one. A chance such as 25% is never turned around. In a risk with no "odds", "against" or "on", the first number always counts the times that it happens, even in `a million to one risk`. Which risks are refused as ambiguous is only tested, and so is a "risk" in a part's name.
 - **Scales.** A plain *a*:*b* is accepted if both are above zero, and has the factor *a* / *b*. What's worded as a scale is never read as a share, a percentage, a ratio or odds. What's worded as a risk or a mix is never read as a scale, unless it's also called one. Which words count for that is only tested.
-- **Splits.** `read_split` gives the parts that were written, in their order, with the rest in its place. With a remainder, it refuses them as overfull if they total more than one, and otherwise accepts them, provided that none is negative or in points, and that no bare number stands beside a unit other than its own. Only weights, such as 2:1:1, are ever scaled to fit.
-- **Names.** A named split has the value that its amounts have without the names. It has one name for each part, in the order found, with no two alike, and each rival has as many parts. Looking for names never changes the value of a split or a ratio that can be read without them. Telling a name from an amount, and so pairing them, is only tested, and so is reading a ratio's list as a mix.
+- **Splits.** `read_split` gives the parts that were written, in their order, with the rest in its place. With a remainder, it refuses them as overfull if they total more than one, and otherwise accepts them. That doesn't cover a text with a part that's negative, is in points or has no clear unit, such as the 30 of `1/2, 30, rest`. Only weights, such as 2:1:1, are ever scaled to fit.
+- **Names.** Once a split's names have been told from its amounts, they change none of its numbers. It has one name for each part, in the order found, with no two alike, and each rival has as many parts. The search for names never changes the value of a text that's complete without any, such as `60/30/rest`. **Adding names to a ratio can change its value,** since they count as wording: with `:part_to_whole`, `1:10` is 1:9, but `1:10 bleach to water` is 1:10.
 - **Changes.** An amount keeps its size and its sign. One in points or basis points is never relative, and one in percent is in points only if the wording or the caller says so. One in ppm, ppb or per mille is relative only if the wording says so, and has the relative change as its rival unless it's zero or the wording names a measure. Every reading of "from *a* to *b*" leads from *a* to *b*, and a fraction with no unit is never paired with a rate that has one.
 
 ### Only tested
-The rest of the parsers, including where one number ends and the next begins, which of a scale's two lengths is the model, which part of a mix is its whole, and which words mean a fall. Ratios and shares that are written with a dash or as odds, and shares with a slash. Which words a name may have, and its hyphens. Rivals, apart from what's said above. A reading's `meaning`, a mix's `names`, what a refusal holds, the written forms and reading them back, and the rounding in `to_fixed` and `to_float`.
+- The rest of the parsers, including where one number ends and the next begins, which of a scale's two lengths is the model, which part of a mix is its whole, and which words mean a fall.
+- Telling a name from an amount or a passing remark, pairing names with parts, which words and hyphens a name may have, and reading a ratio with names as a mix.
+- Ratios and shares that are written with a dash or as odds, and shares with a slash.
+- In `share_out`, which parts get the steps left over, which part gives one up, that a refund mirrors the payment, and whether a refusal is `:too_few_steps` or `:no_step_to_spare`. These are tested against a slow model.
+- Rivals, apart from what's said above, a reading's `meaning`, a mix's `names` and what a refusal holds.
+- The written forms and reading them back, and the rounding in `to_fixed` and `to_float`.
 
 One thing is checked on every call: that a parser doesn't step outside its text.
