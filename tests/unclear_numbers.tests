@@ -1,8 +1,8 @@
 // Numbers such as 25.000, whose point may group thousands.
 
 import proportions {
-  Comparison, Fraction, read_change, read_odds, read_percentage, read_ratio, read_scale, read_share,
-  read_split,
+  Comparison, Fraction, Refusal, read_change, read_odds, read_percentage, read_ratio, read_scale,
+  read_share, read_split,
 }
 import ./helpers { summary }
 
@@ -26,4 +26,66 @@ test "such a point is a decimal in an amount that's no fraction" {
   expect summary(read_change("from 1/2% to 5.000%", :points)).starts_with("+4.5 percentage points")
   expect summary(read_split("1/2, 5.000%, rest")) == "50%, 5%, 45%"
   expect summary(read_split(each("62.500/37.500", "mix 62.500/37.500 Ann/Bob"))) == "62.5%, 37.5%"
+}
+
+// Why each field refuses the text, or none where it's read.
+fn refusals(text: Str) -> List<Refusal?> {
+  [
+    refusal_of(() => { _ = read_share(text, :part_to_whole) }),
+    refusal_of(() => { _ = read_percentage(text) }),
+    refusal_of(() => { _ = read_ratio(text, :part_to_part) }),
+    refusal_of(() => { _ = read_odds(text, :against) }),
+    refusal_of(() => { _ = read_scale(text) }),
+    refusal_of(() => { _ = read_split(text) }),
+    refusal_of(() => { _ = read_change(text) }),
+  ]
+}
+
+fn refusal_of(reader: fn() fails Refusal) -> Refusal? {
+  reader() catch refusal { return refusal }
+  none
+}
+
+const places_for_a_fraction: List<Text> = [
+  "#",
+  "+#",
+  "a # risk",
+  "# dilution",
+  "# of the total",
+  "# scale",
+  "odds of #",
+  "# in favor",
+  "# of a percent",
+  "#:2",
+  "2 to #",
+  "# cm to 1 km",
+  "1 part oil to # parts water",
+  "#:2 oil to water",
+  "up #",
+  "from # to 1/2",
+  "from 1/2 to #",
+  "#, 1/2, rest",
+  "Ann 1/2, Bob #, rest to Cy",
+  "1/2, #, rest Ann/Bob/Cy",
+]
+
+test "a fraction's numbers are unclear just where they are beside a colon, in every field" {
+  top = each("1", "2.500", "1.5", "1.618", "1,5")
+  bottom = each("7", "25.000", "100.250", "7.125", "1000.000", "25,000", "12,5", "1.000.000")
+  is_unclear = refusal_of(() => { _ = read_scale("{top}:{bottom}") }) is some(:unclear_number(_))
+  for place in places_for_a_fraction {
+    usual = refusals(place.replace("#", "1/7"))
+    for field, refusal in refusals(place.replace("#", "{top}/{bottom}")) {
+      if is_unclear {
+        expect refusal is not none
+      } else if usual[field] is none {
+        expect refusal is none
+      }
+    }
+  }
+}
+
+test "so is the count of a fraction in words" {
+  expect read_share("2.500 millionths") fails :unclear_number("2.500")
+  expect read_share("2.5 millionths").value.fraction == Fraction(1, 400_000)
 }
