@@ -16,16 +16,17 @@
 10. A difference in ppm, ppb or per mille is never taken for a relative change unless the wording says so.
 11. The amounts shared out total exactly the amount that I gave, and each is less than one step from its exact part.
 12. A name stays with the part that I wrote it for, and never changes a split's numbers.
-13. A text that was accepted before names could be given to a split's parts, or have hyphens, gets the same answer.
+13. Letting a split's parts have names, and names have hyphens, changes no answer for a text that can be read without that.
 14. When I ask that no part be left out and get amounts back, every part that's due something has at least one step.
 15. When I don't ask for that, an amount is shared out as it was before I could ask.
+16. A number that's refused as unclear beside a colon is never accepted in a fraction.
 
 ## Other rules
 - The whole text has to be one proportion, so "about 5%", "5% or more", "10-20%" and "0.1 to 0.2 of the total" are refused. Case and a final full stop are ignored.
 - These words say what a colon compares: "mix" and its forms, "blend", "split", "parts", "part to part", "part to whole", "part to total", "of the whole", "of the total", "against", "on", "for" and "in favor". "Odds" counts too, but settles only even odds, and "scale" and "aspect" say that it's no share. `telling_words` in syntax/cues.stet has the exact list. "Ratio", "risk", "chance" and "dilution" are used both ways, so even "a 50:50 chance" is refused unless the caller says.
 - "To" with no other words is part to part, and is never taken for a range, so "0.1 to 0.2" is a third.
 - "5 for every 100" is 5 in 105. In a share, a percentage or a ratio, two terms joined by "for every", "for each" or "to every" have the part-to-whole reading as a rival, if it's a different share and no other word says what they compare. "Risk" makes them odds, so the refusal of "a risk of 5 for every 100" offers only 5 in 105 and 100 in 105.
-- Commas and spaces group thousands. "12,5" is refused, and so is "1:25.000", where the point may group thousands.
+- Commas and spaces group thousands. "12,5" is refused, and so are "1:25.000", "1/25.000" and "2.500 millionths", where the point may group thousands. It's a decimal point in an amount that's no fraction, such as "5.000%", and wherever the text has a clear decimal too, as "1.000/1.618" has.
 - "1 in 1.234" has a decimal, "1 250/5000" is a mixed number, and "a hundred and twenty-five thousandths" is 100.025.
 - 33.33% is 3333/10000, and not a third.
 - "A million and a half" is refused, and "one and a half million" is read. So that no word is counted on the wrong side of a fraction, "fifty one-hundredths" and "two hundred-thousandths" are refused.

@@ -35,7 +35,7 @@ pub fn interpret(phrase: Phrase, compares: Comparison?) -> Reading<Share> fails 
   }
 
   // Any amount from nothing to the whole is accepted, unless it's in points.
-  claim if phrase is :quantity(Quantity { number, unit: some(unit) }, _)
+  claim if phrase is :quantity(Quantity { number, unit: some(unit), .. }, _)
       and unit != :percentage_points {
     succeeds == (0 <= number.top() <= unit.per_whole * number.bottom())
   }

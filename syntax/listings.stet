@@ -89,7 +89,9 @@ pub fn Listing.finish(edit self, edit tokens: Tokens, slash: Slash, opening: [Cu
   }
 
   if cues.any(cue => cue is not :mix | :part_to_part | :ratio | :neutral) { fail :wrong_kind }
-  if @is_ratio { refuse_dotted_thousands(tokens) }
+  if @is_ratio or @stated.any(part => part.has_point_in_fraction) {
+    refuse_dotted_thousands(tokens)
+  }
 }
 
 const remainder_words = ["the rest", "rest", "the remainder", "remainder", "the balance", "balance"]

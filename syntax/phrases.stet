@@ -65,6 +65,7 @@ fn parse_with(take tokens: Tokens, slash: Slash) -> Phrase fails Refusal {
   }
 
   tokens.finish()
+  if quantity.has_point_in_fraction { refuse_dotted_thousands(tokens) }
   check_lone_number(cues, has_unit: quantity.unit is not none)
   :quantity(quantity, speaks_of_risk_or_mix(cues))
 }

@@ -16,8 +16,11 @@ pub table Unit      | per_whole: Int {
   per_billion       | 1_000_000_000
 }
 
-// A bare number, such as 0.2, has no unit.
-pub data Quantity { number: Fraction, unit: Unit? }
+pub data Quantity {
+  number: Fraction,
+  unit: Unit?,                          // A bare number, such as 0.2, has none.
+  has_point_in_fraction: Bool = false,  // As 1/25.000 has, where it may group thousands.
+}
 
 // Says that `number` of this unit is exactly `value`. It doesn't use the table, which it checks.
 pub spec fn Unit.makes(self, number: Fraction, value: Fraction) -> Bool {
@@ -55,9 +58,16 @@ pub fn Quantity.fraction(self) -> Fraction fails Refusal {
 pub fn read_quantity(edit tokens: Tokens, slash: Slash = :divides) -> Quantity fails Refusal {
   is_negative = tokens.peek() == "-"
   _ = tokens.accept_any(["-", "+"])
+  start = tokens.position
   number = read_number(edit tokens, slash)
+  has_point_in_fraction =
+    number.is_fraction and tokens.since(start).any(token => token.text.has('.'))
   unit = unit_of(edit tokens, number)
-  Quantity { number: if is_negative { number.value.neg() } else { number.value }, unit }
+  Quantity {
+    number: if is_negative { number.value.neg() } else { number.value },
+    unit,
+    has_point_in_fraction,
+  }
 }
 
 fn unit_of(edit tokens: Tokens, number: Number) -> Unit? fails Refusal {

@@ -56,11 +56,11 @@ const places_for_a_fraction: List<Text> = [
   "odds of #",
   "# in favor",
   "# of a percent",
-  "#:2",
-  "2 to #",
+  "#:1/2",
+  "1/2 to #",
   "# cm to 1 km",
   "1 part oil to # parts water",
-  "#:2 oil to water",
+  "#:1/2 oil to water",
   "up #",
   "from # to 1/2",
   "from 1/2 to #",
