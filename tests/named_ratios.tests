@@ -69,3 +69,21 @@ test "a ratio with a list is read as the same mix in parts" {
       == answer("{start}1 part oil to 2 parts {first} to 9 parts {last}", compares)
   }
 }
+
+test "a fraction and the rest aren't two terms" {
+  text = each(
+    "2/3 oil and the rest vinegar",
+    "2/3 oil and the rest",
+    "1/4 oil, balance water",
+    "1/2 percent salt, rest water",
+  )
+  expect ratio(text, each(Comparison.all)) fails :wrong_kind
+  expect summary(proportions.read_split("2/3 oil and the rest vinegar")) == "66 2/3%, 33 1/3%"
+}
+
+test "anywhere else, the rest is a name" {
+  expect ratio("20/10 work/rest") == "2:1 for work|rest"
+  expect ratio("1{each(":2 work to", "/2 work to", ":2 work and")} rest") == "1:2 for work|rest"
+  expect ratio("2/3 rest, work") == "2:3 for rest|work"
+  expect ratio("2/3 shops and restaurants") == "2:3 for shops|restaurants"
+}
