@@ -87,3 +87,28 @@ test "anywhere else, the rest is a name" {
   expect ratio("2/3 rest, work") == "2:3 for rest|work"
   expect ratio("2/3 shops and restaurants") == "2:3 for shops|restaurants"
 }
+
+test "what a split reads as a fraction and its remainder is never a ratio's terms" {
+  link = each(", ", " and ", ", and ")
+  remainder = "{each("", "the ")}{each("rest", "Remainder", "balance")}"
+  for (top, bottom) in [(1, 2), (2, 3), (1, 99), (13, 20)] {
+    for name in ["oil", "of the oil", "percent salt"] {
+      for ending in [" water", " of water", " water, by volume", " to water"] {
+        text = "{top}/{bottom} {name}{link}{remainder}{ending}"
+        expect proportions.read_split(text) succeeds
+        for compares in Comparison.all { expect ratio(text, compares) fails _ }
+      }
+    }
+  }
+}
+
+test "a remainder is refused after any slash, wherever it's listed" {
+  text = each(
+    "1 / 4 oil, rest water",
+    "1/3 to 1/2 oil, rest water",
+    "1/2/3 oil, rest and water",
+    "1/2/3 oil/salt and the balance water",
+    "mix 1/4 oil, rest-of-mix",
+  )
+  expect ratio(text) fails :wrong_kind
+}
