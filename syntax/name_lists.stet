@@ -2,11 +2,15 @@
 
 import ../refusal { Refusal }
 import ./cues { Cue, ends_heading, is_at_closing, read_closing }
-import ./names { Name, is_at_word, is_reserved, read_name }
+import ./listings { is_word_for_remainder }
+import ./names { Name, is_at_word, is_reserved, read_name, words_in }
 import ./tokens { Tokens }
 
-// `cues` stand before the names, as in "a 2:1 mix of resin and hardener".
-pub data NameList { cues: List<Cue>, names: List<Name> }
+pub data NameList {
+  cues: List<Cue>,  // These stand before the names, as in "a 2:1 mix of resin and hardener".
+  names: List<Name>,
+  has_remainder: Bool,  // True of "oil and the rest vinegar", and false of "work to rest".
+}
 
 // Reads the names that follow `count` parts. One name is no list, so that "60/40 please" is still
 // refused for its "please".
@@ -14,14 +18,16 @@ pub fn accept_name_list(edit tokens: Tokens, count: Int) -> NameList? fails Refu
   if is_at_closing(edit tokens) { return none }
   cues = accept_heading(edit tokens) else []
 
-  var names = List<Name>()
+  var names = List<Name>(), has_remainder = false
   for _ in 0..tokens.all.size {
+    is_listed = tokens.previous() is "," | "and"
     name = read_name(edit tokens)
     if name.text.is_empty() {
       if names.size < 2 { return none }
       fail tokens.unexpected()
     }
 
+    if is_listed and starts_with_remainder(name) { has_remainder = true }
     names.push(name)
 
     // A comma may also lead to an aside, as in "2:1 resin to hardener, by volume".
@@ -30,7 +36,11 @@ pub fn accept_name_list(edit tokens: Tokens, count: Int) -> NameList? fails Refu
   }
 
   if names is [only] { names = try divided_at_to(only) }
-  NameList { cues, names }
+  NameList { cues, names, has_remainder }
+}
+
+fn starts_with_remainder(name: Name) -> Bool {
+  words_in(name.text.trim_prefix("the ")).first() is some(word) and is_word_for_remainder(word)
 }
 
 fn accept_heading(edit tokens: Tokens) -> List<Cue>? {

@@ -45,9 +45,14 @@ pub fn parse_with_closing_names(text: Str) -> Phrase? fails Refusal {
 
 fn accept_closing_names(take tokens: Tokens, slash: Slash) -> Phrase? fails Refusal {
   opening = read_opening(edit tokens)
+  start = tokens.position
   amounts = try (accept_ratio_terms(edit tokens, slash) catch _ { return none })
+  has_slash = tokens.since(start).any(token => token.text == "/")
   list = try accept_name_list(edit tokens, amounts.size)
   if list.names.size != amounts.size { fail :unmatched_names }
+
+  // "2/3 oil and the rest vinegar" is a split, with two thirds oil.
+  if has_slash and list.has_remainder { fail :wrong_kind }
 
   ingredients = List.filled_by(amounts.size, at => Ingredient(amounts[at], list.names[at]))
   finish_mix(edit tokens, ingredients, :to, opening + list.cues)

@@ -65,8 +65,15 @@ test "a ratio with a list is read as the same mix in parts" {
         == answer("{start}{a} parts {first} to {b} parts {last}", compares)
     }
 
-    expect answer("{start}1/2/9 oil, {first} and {last}", compares)
-      == answer("{start}1 part oil to 2 parts {first} to 9 parts {last}", compares)
+    in_parts = answer("{start}1 part oil to 2 parts {first} to 9 parts {last}", compares)
+    expect answer("{start}1:2:9 oil, {first} and {last}", compares) == in_parts
+
+    slashed = "{start}1/2/9 oil, {first} and {last}"
+    if [first, last].has("rest") and not [first, last].has("water max") {
+      expect ratio(slashed, compares) fails :wrong_kind
+    } else {
+      expect answer(slashed, compares) == in_parts
+    }
   }
 }
 
@@ -92,7 +99,7 @@ test "what a split reads as a fraction and its remainder is never a ratio's term
   link = each(", ", " and ", ", and ")
   remainder = "{each("", "the ")}{each("rest", "Remainder", "balance")}"
   for (top, bottom) in [(1, 2), (2, 3), (1, 99), (13, 20)] {
-    for name in ["oil", "of the oil", "percent salt"] {
+    for name in ["oil", "of the oil", "of a percent salt"] {
       for ending in [" water", " of water", " water, by volume", " to water"] {
         text = "{top}/{bottom} {name}{link}{remainder}{ending}"
         expect proportions.read_split(text) succeeds
