@@ -42,3 +42,63 @@ test "no other field reads v/v" {
   expect proportions.read_share("1:10 v/v", :part_to_whole) fails :unexpected("v", 5)
   expect proportions.read_percentage("5% w/w") fails :unexpected("w", 3)
 }
+
+// What a ratio in each kind of field and a split make of the text, or none where it's refused.
+fn readings(text: Str) -> List<Text?> {
+  [
+    some(ratio(text, :part_to_part)) catch _ { none },
+    some(ratio(text, :part_to_whole)) catch _ { none },
+    some(split(text)) catch _ { none },
+  ]
+}
+
+const starts: List<Text> = [
+  "1:10",
+  "70/30",
+  "1 to 10",
+  "1 in 10",
+  "5%",
+  "1:2:7",
+  "60/30/rest",
+  "mix 1:10",
+  "1:10 dilution",
+  "1:10 ethanol",
+  "70:30 methanol/water",
+  "1:2:7 oil, salt and water",
+  "1:5 syrup to total",
+  "1 part ethanol to 9 parts water",
+  "ethanol 70%, water 30%",
+  "70% ethanol, rest water",
+]
+
+test "a closing v/v is \"by volume\" and w/w is \"by weight\", and w/v is refused" {
+  text = "{each(starts)}{each(" #", " (#)", ", #", " #.", " # dilution", " # (part to whole)")}"
+  for (short, long) in [("v/v", "by volume"), ("V / V", "by volume"), ("w/w", "by weight")] {
+    expect readings(text.replace("#", short)) == readings(text.replace("#", long))
+  }
+
+  expect readings(text.replace("#", "w/v")) == [none, none, none]
+}
+
+test "their letters are never names, wherever they stand" {
+  place = each("# 1:10", "1:10 # ethanol", "1:2:7 # oil/water", "1:2:7 #/v", "70:30 # mix of a/b")
+  expect readings(place.replace("#", each("v/v", "w/w", "w/v"))) == [none, none, none]
+}
+
+test "no closing list repeats a name" {
+  (name, link) = (each("vol", "Wt", "dry sand"), each("/", " to ", "-to-", ":", ", ", " and "))
+  for text in ["1:10 {name}{link}{name.lower_ascii()}", "1:2:7 {name}{link}oil{link}{name}"] {
+    expect readings(text) == [none, none, none]
+  }
+}
+
+test "a word for a kind of proportion, and a comma, never open a list" {
+  word = each("dilution", "Risk", "chance", "scale")
+  for numbers in ["1:10", "40/60", "1 to 10", "a 1:10"] {
+    for remark in [", freshly made", ", and printed", ", lifetime, by weight"] {
+      expect readings("{numbers} {word}{remark}") == [none, none, none]
+    }
+  }
+
+  expect readings("1:2:7 {word}, fresh, cold") == [none, none, none]
+}
