@@ -61,6 +61,8 @@
 - The amounts are read or refused as they would be without the names, but a bare number straight before its name, as in "20 kg cement", needs a unit. An amount takes every word that it can, so "Plan A half" gives a half to "plan", and "1/2 BP shares, rest cash" gives half a basis point to "shares". "1/2 to BP shares" is a half.
 - A split with no other names may end with one name for each part, joined by "to", slashes, colons, commas or "and". So may a ratio whose terms are joined by colons, slashes or "to", which is then read as the same mix in parts. No other field accepts either form.
 - A ratio with a slash anywhere in its terms is refused as another kind if a name after a comma or "and" starts with the word "rest", "remainder" or "balance", with or without "the". So "2/3 oil and the rest vinegar" is only a split, but "20/10 work/rest" and "1:2 work and rest" are ratios.
+- In a ratio or a split, a closing "v/v" is "by volume" and "w/w" is "by weight", even in brackets or before other closing words, as in "1:10 v/v dilution". Anywhere else they're refused, as in "1:10 v/v ethanol", and "w/v" always is. No other field reads them.
+- A closing list that repeats a name is contradictory, but a mix in parts may repeat one. A list whose first name is just "dilution", "risk", "chance" or "scale", with a comma after it, is refused.
 - A mix keeps the names that were written. So the ratio "1:5 syrup to total" is 1:4 with the names "syrup" and "total", though the 4 is what's left after the syrup.
 - The count of names never picks a reading, so "1/4/rest Ann, Bob" is refused. A named reading keeps only the rivals that have as many parts as it has.
 - Names come back in lower case, without an opening "of" or "of the". README.md lists the words that they can't contain. A split's name can't start with "of the whole", and the same name twice in a split is contradictory.

@@ -19,6 +19,7 @@ import ./fields/shares
 import ./fields/splits
 import ./reading
 import ./refusal
+import ./syntax/bases { tokens_with_basis }
 import ./syntax/movements
 import ./syntax/phrases
 import ./syntax/recipes
@@ -75,8 +76,9 @@ pub fn read_split(text: Str) -> Reading<Split> fails Refusal { splits.read(text)
 // Reads parts that make up a whole, such as "3:2", "1:2:3" or "2:1 resin to hardener". The result
 // is always part to part: where `compares` is `:part_to_whole`, "1:10" is one part to nine.
 pub fn read_ratio(text: Str, compares: Comparison) -> Reading<Ratio> fails Refusal {
-  phrase = phrases.parse(text) catch refusal {
-    recipes.parse_with_closing_names(text) else fail refusal
+  tokens = tokens_with_basis(text)
+  phrase = phrases.parse_tokens(tokens) catch refusal {
+    recipes.parse_with_closing_names(tokens) else fail refusal
   }
 
   ratios.interpret(phrase, compares)

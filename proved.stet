@@ -8,6 +8,7 @@ import ./fields/ratios
 import ./fields/shares { Comparison }
 import ./fields/splits { has_clear_units, has_rest_at, usual_unit, worth_of }
 import ./proportions { read_percentage, read_ratio, read_share, read_split }
+import ./syntax/bases { tokens_with_basis }
 import ./syntax/cues { Cue, has_telling_words }
 import ./syntax/listings { Listing }
 import ./syntax/phrases { Terms }
@@ -86,7 +87,9 @@ pub proof fn a_text_with_no_names_keeps_its_value(text: Str, compares: Compariso
       and not (read_split(text) fails _)
   }
 
-  claim if phrases.parse(text) returns phrase and ratios.interpret(phrase, compares) returns plain {
+  claim if tokens_with_basis(text) returns tokens
+      and phrases.parse_tokens(tokens) returns phrase
+      and ratios.interpret(phrase, compares) returns plain {
     (if read_ratio(text, compares) returns reading { reading.value == plain.value })
       and not (read_ratio(text, compares) fails _)
   }

@@ -56,6 +56,8 @@ const spellings: List<(Text, Cue)> = [
   ("proportion", :neutral),
   ("by volume", :neutral),
   ("by weight", :neutral),
+  ("v/v", :neutral),  // Only a ratio or a split has these two tokens. See bases.stet.
+  ("w/w", :neutral),
 ]
 
 pub fn is_word_for_risk(word: Str) -> Bool {

@@ -2,6 +2,7 @@
 
 import ../refusal { Refusal }
 import ../values/fraction { Fraction }
+import ./bases { tokens_with_basis }
 import ./cues { Cue, read_closing, read_opening }
 import ./names { is_at_word }
 import ./numbers { Slash, is_numeral, proper_fraction }
@@ -28,7 +29,7 @@ pub fn Listing.size(self) -> Int {
 }
 
 pub fn parse(text: Str, slash: Slash) -> Listing fails Refusal {
-  var tokens = Tokens(text)
+  var tokens = tokens_with_basis(text)
   opening = read_opening(edit tokens)
   var listing = read_parts(edit tokens, slash)
   listing.finish(edit tokens, slash, opening)

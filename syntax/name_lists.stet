@@ -27,6 +27,9 @@ pub fn accept_name_list(edit tokens: Tokens, count: Int) -> NameList? fails Refu
       fail tokens.unexpected()
     }
 
+    // "1:10 dilution, freshly made" is a ratio and a remark.
+    if names.is_empty() and is_kind_of_proportion(name) and tokens.peek() == "," { return none }
+
     if is_listed and starts_with_remainder(name) { has_remainder = true }
     names.push(name)
 
@@ -37,6 +40,10 @@ pub fn accept_name_list(edit tokens: Tokens, count: Int) -> NameList? fails Refu
 
   if names is [only] { names = try divided_at_to(only) }
   NameList { cues, names, has_remainder }
+}
+
+fn is_kind_of_proportion(name: Name) -> Bool {
+  name.text is "dilution" | "risk" | "chance" | "scale"
 }
 
 fn starts_with_remainder(name: Name) -> Bool {

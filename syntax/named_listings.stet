@@ -2,6 +2,7 @@
 // stocks/bonds/cash". The amounts are left to listings.stet, which never reads a name.
 
 import ../refusal { Refusal }
+import ./bases { tokens_with_basis }
 import ./cues { Cue, ends_heading, is_at_closing, read_opening }
 import ./listings { Listing, accept_separator, is_at_remainder, is_word_for_remainder, read_parts }
 import ./name_lists { accept_name_list }
@@ -16,7 +17,7 @@ pub data NamedListing { listing: Listing, names: List<Text> }
 // Returns none unless the text is clearly meant to name its parts. "Around 60%, rest" isn't, and is
 // better refused for its "around" than for a missing name.
 pub fn parse(text: Str) -> NamedListing? fails Refusal {
-  tokens = Tokens(text)
+  tokens = tokens_with_basis(text)
 
   // What looks like an opening may be the first name, as in "A 60%, B 40%".
   after_opening(tokens) else accept_named_parts(tokens, []) else accept_closing_names(tokens)

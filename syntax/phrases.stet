@@ -33,7 +33,11 @@ pub data Terms {
 pub fn parse(text: Str) -> Phrase fails Refusal {
   claim if succeeds and result.is_settled_colon() { has_telling_words(Tokens(text).all) }
 
-  tokens = Tokens(text)
+  parse_tokens(Tokens(text))
+}
+
+pub fn parse_tokens(tokens: Tokens) -> Phrase fails Refusal {
+  claim if succeeds and result.is_settled_colon() { has_telling_words(tokens.all) }
 
   // Slashes separate terms where they can, as in "3/1". Otherwise they divide, as in "1/2 : 3".
   parse_with(tokens, :separates) catch _ { parse_with(tokens, :divides) }

@@ -38,8 +38,7 @@ pub fn read_to_end(edit tokens: Tokens, take cues: List<Cue>) -> Phrase fails Re
 
 // Reads "2:1 resin to hardener" as "2 parts resin to 1 part hardener". Returns none unless the text
 // is some terms and a list of names.
-pub fn parse_with_closing_names(text: Str) -> Phrase? fails Refusal {
-  tokens = Tokens(text)
+pub fn parse_with_closing_names(tokens: Tokens) -> Phrase? fails Refusal {
   accept_closing_names(tokens, :separates) else accept_closing_names(tokens, :divides)
 }
 
@@ -53,6 +52,9 @@ fn accept_closing_names(take tokens: Tokens, slash: Slash) -> Phrase? fails Refu
 
   // "2/3 oil and the rest vinegar" is a split, with two thirds oil.
   if has_slash and list.has_remainder { fail :wrong_kind }
+
+  // The "vol/vol" of "1:10 vol/vol" is a remark, and doesn't say that the terms are two parts.
+  if Set.of(list.names.map(name => name.text)).size != amounts.size { fail :contradictory }
 
   ingredients = List.filled_by(amounts.size, at => Ingredient(amounts[at], list.names[at]))
   finish_mix(edit tokens, ingredients, :to, opening + list.cues)

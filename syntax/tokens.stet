@@ -82,6 +82,14 @@ fn is_in_numeral(chars: [Char], at: Size) -> Bool {
 
 fn is_digit_at(chars: [Char], at: Int) -> Bool { chars.get(at) is some('0'..='9') }
 
+// Makes one token of the `count` that start at `start`.
+pub fn Tokens.join(edit self, start: Size, count: Size) {
+  if count == 0 or start + count > @all.size { panic("only tokens that were seen are joined") }
+  text = @all[start..start + count].map(token => token.text).join("")
+  @all[start].text = text
+  @all.remove_range(start + 1, start + count)
+}
+
 pub fn Tokens.is_done(self) -> Bool { @position >= @all.size }
 
 // Returns the text of the next token, or of one that many places later. Past the end, that's "".

@@ -59,6 +59,11 @@ fn answer(text: Str, compares: Comparison) -> Text {
 
 test "a ratio with a list is read as the same mix in parts" {
   (first, last, compares) = (each(names), each(names), each(Comparison.all))
+  if first == last {
+    expect ratio(each("1:5 {first} to {last}", "1/2/9 oil, {first} and {last}"), compares) fails _
+    return
+  }
+
   for start in ["", "dilute ", "odds ", "scale "] {
     for (a, b) in [("1", "5"), ("3", "2"), ("0", "0"), ("1", "25.000")] {
       expect answer("{start}{a}:{b} {first} to {last}", compares)
