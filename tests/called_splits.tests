@@ -1,8 +1,6 @@
 // Terms that are called a split, which are parts whatever else is said of them.
 
-import proportions {
-  Comparison, Fraction, read_odds, read_percentage, read_ratio, read_share, read_split,
-}
+import proportions { Comparison, read_odds, read_percentage, read_ratio, read_share, read_split }
 import ./helpers { summary }
 
 test "a split of the total is still part to part" {
@@ -25,4 +23,61 @@ test "those words keep their meaning with a fraction, or without \"split\"" {
   expect summary(read_share("a 1:4 split, part to whole")) == "1 in 4"
   text = each("a 1 to 4 split of the total", "a 1/3 split of the total", "1:4 of the total")
   expect read_split(text) fails :wrong_kind
+}
+
+// What each field makes of the text, or why it's refused. A split's reason is left out, since it
+// may be about the fraction that a slash could make.
+fn answers(text: Str, compares: Comparison) -> List<Text> {
+  [
+    summary(read_share(text)) catch refusal { "{refusal}" },
+    summary(read_share(text, compares)) catch refusal { "{refusal}" },
+    summary(read_percentage(text, compares)) catch refusal { "{refusal}" },
+    summary(read_ratio(text, compares)) catch refusal { "{refusal}" },
+    summary(read_odds(text, :against)) catch refusal { "{refusal}" },
+    summary(read_split(text)) catch _ { "refused" },
+  ]
+}
+
+type Percent = Int where 0 <= it <= 100
+
+test "\"of the total\" changes nothing in a split, in any field" (
+  first: Percent,
+  second: Percent,
+  compares: Comparison,
+) {
+  rest = 100 - first
+  for terms in [
+    "{first}:{second}",
+    "{first}:{second}:7",
+    "{first}/{rest}",
+    "{first} / {rest} / 0",
+  ] {
+    for place in ["a {terms} split#", "split {terms}#", "{terms} split by weight#"] {
+      expected = answers(place.replace("#", ""), compares)
+      for words in [" of the total", " (of the whole)"] {
+        expect answers(place.replace("#", words), compares) == expected
+      }
+    }
+  }
+}
+
+test "nor does it after names, or units" {
+  text = each("split 2:1 resin to hardener", "split 60/40 Ann/Bob")
+  expect summary(read_ratio("{text}, of the total", :part_to_whole))
+    == summary(read_ratio(text, :part_to_whole))
+  expect summary(read_split("{text}, of the total")) == summary(read_split(text))
+  expect summary(read_split("a 60%/40% split of the total")) == "60%, 40%"
+}
+
+test "a split with a slash is read or refused as it is with a colon" (first: Percent) {
+  words = ["", "in favor", "for", "against", "on", "of the total", "part to whole", "odds"]
+  for place in ["a # split", "split #"] {
+    for one in words {
+      for another in words {
+        text = "{place} {one} {another}"
+        expect answers(text.replace("#", "{first}/{100 - first}"), :part_to_part)
+          == answers(text.replace("#", "{first}:{100 - first}"), :part_to_part)
+      }
+    }
+  }
 }
