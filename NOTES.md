@@ -24,6 +24,7 @@
 ## Other rules
 - The whole text has to be one proportion, so "about 5%", "5% or more", "10-20%" and "0.1 to 0.2 of the total" are refused. Case and a final full stop are ignored.
 - These words say what a colon compares: "mix" and its forms, "blend", "split", "parts", "part to part", "part to whole", "part to total", "of the whole", "of the total", "against", "on", "for" and "in favor". "Odds" counts too, but settles only even odds, and "scale" and "aspect" say that it's no share. `telling_words` in syntax/cues.stet has the exact list. "Ratio", "risk", "chance" and "dilution" are used both ways, so even "a 50:50 chance" is refused unless the caller says.
+- If a colon form, or a slash whose numbers total 100, has the word "split", then "of the total" and "of the whole" change nothing in any field, unless they're part of a name. With a word for a direction it's contradictory. "A 1/3 split of the total" is a third.
 - "To" with no other words is part to part, and is never taken for a range, so "0.1 to 0.2" is a third.
 - "5 for every 100" is 5 in 105. In a share, a percentage or a ratio, two terms joined by "for every", "for each" or "to every" have the part-to-whole reading as a rival, if it's a different share and no other word says what they compare. "Risk" makes them odds, so the refusal of "a risk of 5 for every 100" offers only 5 in 105 and 100 in 105.
 - Commas and spaces group thousands. "12,5" is refused, and so are "1:25.000", "1/25.000" and "2.500 millionths", where the point may group thousands. It's a decimal point in an amount that's no fraction, such as "5.000%", and wherever the text has a clear decimal too, as "1.000/1.618" has.

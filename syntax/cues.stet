@@ -9,6 +9,7 @@ pub type Cue =
   | part_to_whole
   | of_the_whole
   | mix
+  | split
   | dilution
   | odds
   | against
@@ -35,7 +36,7 @@ const spellings: List<(Text, Cue)> = [
   ("mixing", :mix),
   ("mixture", :mix),
   ("blend", :mix),
-  ("split", :mix),
+  ("split", :split),
   ("dilution", :dilution),
   ("dilute", :dilution),
   ("diluted", :dilution),

@@ -9,11 +9,13 @@ import ./numbers { Slash, is_numeral, proper_fraction }
 import ./phrases { refuse_dotted_thousands }
 import ./quantities { Quantity, read_quantity }
 import ./tokens { Tokens }
+import ./wording { Joiner, cues_that_count }
 
 pub data Listing {
   stated: List<Quantity>,
-  remainder_at: Size?,  // How many stated parts come before the remainder.
-  is_ratio: Bool,       // The parts are joined by colons, or by "to".
+  remainder_at: Size?,     // How many stated parts come before the remainder.
+  is_ratio: Bool,          // The parts are joined by colons, or by "to".
+  joiner: Joiner? = none,  // None unless they're joined by colons alone, or by slashes.
 
   // The 33 and 34 of "33/34 and the rest", whose only stated part may be two percentages.
   as_pair: List<Fraction>? = none,
@@ -40,6 +42,7 @@ pub fn read_parts(edit tokens: Tokens, slash: Slash, are_names_next: Bool = fals
     fails Refusal {
   var listing = Listing()
   var separators = List<Separator>()
+  start = tokens.position
   for _ in 0..tokens.all.size {
     _ = listing.read_part(edit tokens, slash)
 
@@ -60,6 +63,12 @@ pub fn read_parts(edit tokens: Tokens, slash: Slash, are_names_next: Bool = fals
   }
 
   listing.is_ratio = separators.has(:colon)
+  listing.joiner = match separators {
+    [:colon] if tokens.since(start).all(token => token.text != "to") => :colon
+    [:tight_slash | :spaced_slash] => :slash
+    else => none
+  }
+
   listing
 }
 
@@ -77,7 +86,8 @@ pub fn Listing.read_part(edit self, edit tokens: Tokens, slash: Slash) -> Bool f
 
 // Reads whatever follows the parts, and checks the text as a whole.
 pub fn Listing.finish(edit self, edit tokens: Tokens, slash: Slash, opening: [Cue]) fails Refusal {
-  cues = opening + read_closing(edit tokens)
+  written = @stated.map(part => part.number)
+  cues = cues_that_count(written, @joiner, opening + read_closing(edit tokens))
   tokens.finish()
   if slash == :divides and only_fraction(tokens) is some((top, bottom)) {
     // In "30/60 and the rest", the slash probably separates two percentages. So a split's only
@@ -89,7 +99,10 @@ pub fn Listing.finish(edit self, edit tokens: Tokens, slash: Slash, opening: [Cu
     }
   }
 
-  if cues.any(cue => cue is not :mix | :part_to_part | :ratio | :neutral) { fail :wrong_kind }
+  if cues.any(cue => cue is not :mix | :split | :part_to_part | :ratio | :neutral) {
+    fail :wrong_kind
+  }
+
   if @is_ratio or @stated.any(part => part.has_point_in_fraction) {
     refuse_dotted_thousands(tokens)
   }

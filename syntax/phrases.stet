@@ -13,8 +13,8 @@ import ./quantities { Quantity, read_quantity }
 import ./recipes
 import ./tokens { Tokens }
 import ./wording {
-  Joiner, Wording, check_lone_number, could_divide, looks_like_split, speaks_of_risk_or_mix,
-  wording_of,
+  Joiner, Wording, check_lone_number, could_divide, cues_that_count, is_clearly_a_split,
+  looks_like_split, speaks_of_risk_or_mix, wording_of,
 }
 
 pub type Phrase = quantity(Quantity, is_risk_or_mix: Bool) | terms(Terms)
@@ -40,7 +40,18 @@ pub fn parse_tokens(tokens: Tokens) -> Phrase fails Refusal {
   claim if succeeds and result.is_settled_colon() { has_telling_words(tokens.all) }
 
   // Slashes separate terms where they can, as in "3/1". Otherwise they divide, as in "1/2 : 3".
-  parse_with(tokens, :separates) catch _ { parse_with(tokens, :divides) }
+  parse_with(tokens, :separates) catch refusal {
+    // "A 60/40 split in favor" contradicts itself, and isn't 150%.
+    if refusal == :contradictory and has_terms_of_a_split(tokens) { fail refusal }
+    parse_with(tokens, :divides)
+  }
+}
+
+fn has_terms_of_a_split(take tokens: Tokens) -> Bool {
+  opening = read_opening(edit tokens)
+  terms = accept_ratio_terms(edit tokens, :separates) catch _ { none }
+  (numbers, joiner) = terms else return false
+  is_clearly_a_split(numbers, joiner, opening + read_closing(edit tokens))
 }
 
 fn parse_with(take tokens: Tokens, slash: Slash) -> Phrase fails Refusal {
@@ -74,20 +85,22 @@ fn parse_with(take tokens: Tokens, slash: Slash) -> Phrase fails Refusal {
   :quantity(quantity, speaks_of_risk_or_mix(cues))
 }
 
-// Reads whatever follows the numbers, and weighs it with the cues that were already found.
+// Reads whatever follows the numbers, and weighs it with the cues that were already found. A mix
+// isn't always read with the joiner that was `written`.
 pub fn finish_terms(
   edit tokens: Tokens,
   take numbers: List<Fraction>,
   joiner: Joiner,
   take cues: List<Cue>,
   take names: List<Text> = [],
+  written: Joiner? = none,
 ) -> Phrase fails Refusal {
   claim if succeeds { result is :terms(terms) and terms.joiner == joiner }
   claim if succeeds and result.is_settled_colon() and are_used_both_ways(old cues) {
     has_telling_words(old tokens.all)
   }
 
-  cues += read_closing(edit tokens)
+  cues = cues_that_count(numbers, written else joiner, cues + read_closing(edit tokens))
   tokens.finish()
   refuse_dotted_thousands(tokens)
   if joiner == :out_of and tokens.has_any_pair(chance_joiners) { cues.push(:risk_or_mix) }
@@ -100,13 +113,14 @@ pub fn finish_terms(
 }
 
 // Reads terms that are joined by colons, slashes or a plain "to".
-pub fn accept_ratio_terms(edit tokens: Tokens, slash: Slash) -> List<Fraction>? fails Refusal {
+pub fn accept_ratio_terms(edit tokens: Tokens, slash: Slash) -> (List<Fraction>, Joiner)?
+    fails Refusal {
   joiner = try first_joiner(tokens, slash)
   if joiner is :dash | :out_of or joiner == :to and tokens.has_any_pair(rate_joiners) {
     return none
   }
 
-  read_terms(edit tokens, joiner, if joiner == :slash { :separates } else { slash })
+  (read_terms(edit tokens, joiner, if joiner == :slash { :separates } else { slash }), joiner)
 }
 
 // Returns the joiner that follows the first number, or none if that stands alone.

@@ -33,7 +33,7 @@ pub fn read_to_end(edit tokens: Tokens, take cues: List<Cue>) -> Phrase fails Re
     if link == :out_of or not accept_another(edit tokens, link) { break }
   }
 
-  finish_mix(edit tokens, ingredients, link, cues)
+  finish_mix(edit tokens, ingredients, link, cues, written: link)
 }
 
 // Reads "2:1 resin to hardener" as "2 parts resin to 1 part hardener". Returns none unless the text
@@ -45,7 +45,7 @@ pub fn parse_with_closing_names(tokens: Tokens) -> Phrase? fails Refusal {
 fn accept_closing_names(take tokens: Tokens, slash: Slash) -> Phrase? fails Refusal {
   opening = read_opening(edit tokens)
   start = tokens.position
-  amounts = try (accept_ratio_terms(edit tokens, slash) catch _ { return none })
+  (amounts, written) = try (accept_ratio_terms(edit tokens, slash) catch _ { return none })
   has_slash = tokens.since(start).any(token => token.text == "/")
   list = try accept_name_list(edit tokens, amounts.size)
   if list.names.size != amounts.size { fail :unmatched_names }
@@ -57,7 +57,7 @@ fn accept_closing_names(take tokens: Tokens, slash: Slash) -> Phrase? fails Refu
   if Set.of(list.names.map(name => name.text)).size != amounts.size { fail :contradictory }
 
   ingredients = List.filled_by(amounts.size, at => Ingredient(amounts[at], list.names[at]))
-  finish_mix(edit tokens, ingredients, :to, opening + list.cues)
+  finish_mix(edit tokens, ingredients, :to, opening + list.cues, written)
 }
 
 fn finish_mix(
@@ -65,6 +65,7 @@ fn finish_mix(
   ingredients: [Ingredient],
   link: Joiner,
   take cues: List<Cue>,
+  written: Joiner,
 ) -> Phrase fails Refusal {
   // The 2 of "1 part cement to 2 to 3 parts sand" starts a range, and isn't an ingredient.
   has_bare_number = ingredients.any(ingredient => ingredient.name is none)
@@ -96,7 +97,7 @@ fn finish_mix(
 
   numbers = ingredients.map(ingredient => ingredient.amount)
   names = ingredients.map(ingredient => copy (ingredient.name else ""))
-  finish_terms(edit tokens, numbers, joiner, cues, names)
+  finish_terms(edit tokens, numbers, joiner, cues, names, written)
 }
 
 // A comma may also lead to an aside, as in "3 parts gravel, by volume".

@@ -58,7 +58,9 @@ pub fn wording_of(numbers: [Fraction], joiner: Joiner, cues: [Cue]) -> Wording f
   if joiner == :out_of and not cues.has(:scale) { stated.push_unique(:part_to_whole) }
 
   // A mix lists its ingredients, unless it's "mixed 1 in 5" or a dilution.
-  if cues.has(:mix) and not cues.has(:dilution) and not stated.has(:part_to_whole) {
+  if cues.any(cue => cue is :mix | :split)
+      and not cues.has(:dilution)
+      and not stated.has(:part_to_whole) {
     stated.push_unique(:part_to_part)
   }
 
@@ -67,6 +69,27 @@ pub fn wording_of(numbers: [Fraction], joiner: Joiner, cues: [Cue]) -> Wording f
     [meaning] => :says(meaning)
     else => fail :contradictory
   }
+}
+
+// Returns the cues that bear on some terms. Any split is of a whole, so "a 1:4 split of the total"
+// says no more than "a 1:4 split".
+pub fn cues_that_count(numbers: [Fraction], joiner: Joiner?, take cues: List<Cue>) -> List<Cue> {
+  if cues.has(:of_the_whole) and is_clearly_a_split(numbers, joiner, cues) {
+    cues.retain(cue => cue != :of_the_whole)
+  }
+
+  cues
+}
+
+// True of "a 1:4 split" and "a 60/40 split", and false of "a 1/3 split", which may be a fraction.
+pub fn is_clearly_a_split(numbers: [Fraction], joiner: Joiner?, cues: [Cue]) -> Bool {
+  cues.has(:split) and (joiner == :colon or joiner == :slash and total_a_hundred(numbers))
+}
+
+fn total_a_hundred(numbers: [Fraction]) -> Bool {
+  var total = Fraction(0)
+  for number in numbers { total = total.add(number) }
+  total == Fraction(100)
 }
 
 // An odds ratio or a risk ratio compares two groups, and is no share of anything.
@@ -82,7 +105,8 @@ table stated_by(cue: Cue) -> Meaning? {
   :in_favor      => :odds_in_favor
   :on            => :odds_on
   :scale         => :scale
-  :mix or :dilution or :odds or :chance or :risk or :ratio or :neutral or :risk_or_mix => none
+  :mix or :split => none
+  :dilution or :odds or :chance or :risk or :ratio or :neutral or :risk_or_mix => none
 }
 
 // Weighs the hints in a text that doesn't state its meaning.
@@ -110,7 +134,7 @@ pub fn could_divide(numbers: [Fraction], joiner: Joiner, cues: [Cue]) -> Bool {
   joiner == :slash
     and top.compare(bottom) < 0
     and not looks_like_split(numbers)
-    and cues.any(cue => cue is :mix | :against | :in_favor)
+    and cues.any(cue => cue is :mix | :split | :against | :in_favor)
     and not cues.any(cue => cue is :odds | :ratio | :part_to_part | :part_to_whole | :of_the_whole)
 }
 

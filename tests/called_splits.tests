@@ -71,7 +71,7 @@ test "nor does it after names, or units" {
 
 test "a split with a slash is read or refused as it is with a colon" (first: Percent) {
   words = ["", "in favor", "for", "against", "on", "of the total", "part to whole", "odds"]
-  for place in ["a # split", "split #"] {
+  for place in ["a # split", "split # by weight"] {
     for one in words {
       for another in words {
         text = "{place} {one} {another}"
