@@ -1,6 +1,6 @@
 // What a part's name may be.
 
-import proportions { Comparison, read_odds, read_ratio, read_share }
+import proportions { Comparison, read_odds, read_ratio, read_share, read_split }
 import ./helpers { summary }
 
 fn mix(text: Str, compares: Comparison = :part_to_part) -> Text {
@@ -55,4 +55,26 @@ test "the words on each side of a hyphen count" {
     _,
   )
   expect read_odds("1 part in 250 parts cancer-risk", :against) fails :ambiguous(_)
+}
+
+fn split(text: Str) -> Text {
+  reading = read_split(text)
+  "{summary(reading)} for {reading.names.join("|")}"
+}
+
+test "the end of a number isn't the start of a name" {
+  (text, ending) =
+    each(("1:10k doctors to patients", "k"), ("1:3 hundred doctors to patients", "hundred"))
+  expect mix(text) fails :unexpected(found, 4) and found == ending
+  expect split(text) fails :unexpected(found, 4) and found == ending
+  expect split("1/3rd Ann, 2/3rds Bob") fails :unexpected("rd", 3)
+}
+
+test "a word that's read as a number, a unit or a heading is no such name" {
+  expect mix("1:3 thousand doctors to patients") == "1:3000 for doctors|patients"
+  expect mix("1:2 K/Na") == "1:2 for k|na"
+  expect split("25bps fee, rest fund") == "0.25%, 99.75% for fee|fund"
+  expect split(each("60%Ann, 40%Bob", "60/40split Ann/Bob")) == "60%, 40% for ann|bob"
+  expect split("60% hundred club, 40% to hundred acres")
+    == "60%, 40% for hundred club|hundred acres"
 }
