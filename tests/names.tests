@@ -78,3 +78,39 @@ test "a word that's read as a number, a unit or a heading is no such name" {
   expect split("60% hundred club, 40% to hundred acres")
     == "60%, 40% for hundred club|hundred acres"
 }
+
+// The names that a ratio and a split find in the text.
+fn names_in(text: Str) -> List<Text> {
+  (read_ratio(text, :part_to_part).names catch _ { [] }) + (read_split(text).names catch _ { [] })
+}
+
+const places_after_a_number: List<Text> = [
+  "1:# cats to dogs",
+  "1 to # cats-to-dogs",
+  "1/2/# cats, dogs and mice",
+  "1:#/dogs",
+  "1/# cats, rest dogs",
+  "rest to Ann, 1/4 Bob and 1/# cats",
+  "#% cats, rest dogs",
+  "1 part oil to # parts water",
+]
+
+type Letter = u8 where 'a' <= it <= 'z'
+
+test "letters that touch a number's figures never come back in a name" (letters: List<Letter>) {
+  drawn = "q{letters.map(letter => "{Char(letter)}").join("")}"
+  for ending in [drawn, "k", "M", "rd", "bps", "mix", "é", "k-strong", "in-law"] {
+    for number in ["3", "2.5", "1,000", "1½", "2 1/3"] {
+      for place in places_after_a_number {
+        names = names_in(place.replace("#", number + ending))
+        expect not names.any(name => name.starts_with(ending.lower_ascii()))
+      }
+    }
+  }
+}
+
+test "nor does a \"hundred\" straight after a number" {
+  number = each("3", "2.5", "1½", "three", "half", "two thirds", "3 thousand", "two hundred")
+  names = names_in(each(places_after_a_number).replace("#", "{number} Hundred"))
+  expect not names.any(name => name.starts_with("hundred"))
+}
