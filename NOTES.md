@@ -20,6 +20,7 @@
 14. When I ask that no part be left out and get amounts back, every part that's due something has at least one step.
 15. When I don't ask for that, an amount is shared out as it was before I could ask.
 16. A number that's refused as unclear beside a colon is never accepted in a fraction.
+17. Letters that touch the end of a number's figures never come back in a name.
 
 ## Other rules
 - The whole text has to be one proportion, so "about 5%", "5% or more", "10-20%" and "0.1 to 0.2 of the total" are refused. Case and a final full stop are ignored.
@@ -67,6 +68,7 @@
 - A mix keeps the names that were written. So the ratio "1:5 syrup to total" is 1:4 with the names "syrup" and "total", though the 4 is what's left after the syrup.
 - The count of names never picks a reading, so "1/4/rest Ann, Bob" is refused. A named reading keeps only the rivals that have as many parts as it has.
 - Names come back in lower case, without an opening "of" or "of the". README.md lists the words that they can't contain. A split's name can't start with "of the whole", and the same name twice in a split is contradictory.
+- A name can't start with letters that touch a number's last figure, as in "10k doctors", "½k" and "1/3rd Ann", or with "hundred" straight after a number. The refusal points to that word. A unit or a heading may touch the number, as in "25bps fee", and a name may touch a "%".
 - No other word is kept out of a split's names. So "final" is a part in "midterm 40%, final 60%", "overall" is one in "Ann 30%, Bob 20%, overall 50%", so is "whole" in the split "1:5 syrup to whole", and "Ann minus 5%, rest to Bob" gives 5% to "ann minus".
 - A name may have a hyphen or an apostrophe between two letters, and a curly apostrophe comes back straight. A hyphen before a number still separates, as in "1 part oil-four parts water". One before "point", "percent", "per-cent" or "basis", or after "odds", comes back as a space.
 - The words on each side of a hyphen or an apostrophe count, so "total-volume" is a mix's whole, and "sub-total" is refused in a split. A closing list that would be just one name is divided at "-to-", as in "2:1 resin-to-hardener".

@@ -3,7 +3,7 @@
 import ../refusal { Refusal }
 import ./cues { Cue, ends_heading, is_at_closing, read_closing }
 import ./listings { is_word_for_remainder }
-import ./names { Name, is_at_word, is_reserved, read_name, words_in }
+import ./names { Name, is_at_word, is_reserved, read_name, refuse_ends_of_numbers, words_in }
 import ./tokens { Tokens }
 
 pub data NameList {
@@ -39,6 +39,7 @@ pub fn accept_name_list(edit tokens: Tokens, count: Int) -> NameList? fails Refu
   }
 
   if names is [only] { names = try divided_at_to(only) }
+  refuse_ends_of_numbers(names)
   NameList { cues, names, has_remainder }
 }
 
@@ -63,6 +64,10 @@ fn divided_at_to(name: Name) -> List<Name>? {
   pieces = name.text.split_text("-to-").list()
   if pieces.size < 2 or pieces.any(piece => piece.words().any(is_reserved)) { return none }
   List.filled_by(pieces.size, at => {
-    Name { text: pieces[at], is_of_the_whole: at == 0 and name.is_of_the_whole }
+    if at == 0 {
+      Name { ..name, text: pieces[at] }
+    } else {
+      Name { text: pieces[at], is_of_the_whole: false }
+    }
   })
 }

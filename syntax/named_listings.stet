@@ -6,7 +6,7 @@ import ./bases { tokens_with_basis }
 import ./cues { Cue, ends_heading, is_at_closing, read_opening }
 import ./listings { Listing, accept_separator, is_at_remainder, is_word_for_remainder, read_parts }
 import ./name_lists { accept_name_list }
-import ./names { Name, is_at_word, read_name, read_name_until }
+import ./names { Name, is_at_word, read_name, read_name_until, refuse_ends_of_numbers }
 import ./number_words as words
 import ./numbers { Slash, is_numeral }
 import ./tokens { Token, Tokens }
@@ -55,7 +55,7 @@ fn after_opening(take tokens: Tokens) -> NamedListing? fails Refusal {
 }
 
 fn accept_named_parts(take tokens: Tokens, opening: [Cue]) -> NamedListing? fails Refusal {
-  var listing = Listing.new(), names = List<Text>()
+  var listing = Listing.new(), names = List<Name>()
   for _ in 0..tokens.all.size {
     var name = accept_name_before(edit tokens)
     has_amount = is_at_amount(edit tokens)
@@ -79,7 +79,8 @@ fn accept_named_parts(take tokens: Tokens, opening: [Cue]) -> NamedListing? fail
   }
 
   listing.finish(edit tokens, :divides, opening)
-  NamedListing { listing, names }
+  refuse_ends_of_numbers(names)
+  NamedListing { listing, names: names.map(name => name.text) }
 }
 
 // The first part of "60 to the rest Ann/Bob" isn't called "the rest".
@@ -98,7 +99,7 @@ fn is_at_amount(edit tokens: Tokens) -> Bool {
   is_numeral(tokens.peek(sign)) or is_at_remainder(tokens) or words.is_next(edit tokens)
 }
 
-fn accept_name_before(edit tokens: Tokens) -> Text? fails Refusal {
+fn accept_name_before(edit tokens: Tokens) -> Name? fails Refusal {
   start = tokens.position
   name = read_name_until(edit tokens, is_at_amount)
   first = try tokens.since(start).first()
@@ -107,10 +108,10 @@ fn accept_name_before(edit tokens: Tokens) -> Text? fails Refusal {
   if name.text.is_empty() { fail :unexpected(first.text, first.at) }
   check_names([name], tokens.since(start))
   _ = tokens.accept(":")
-  name.text
+  name
 }
 
-fn accept_name_after(edit tokens: Tokens, is_bare: Bool) -> Text? fails Refusal {
+fn accept_name_after(edit tokens: Tokens, is_bare: Bool) -> Name? fails Refusal {
   start = tokens.position
   has_to = not is_at_word(edit tokens) and tokens.accept("to")
   name = read_name(edit tokens)
@@ -119,7 +120,7 @@ fn accept_name_after(edit tokens: Tokens, is_bare: Bool) -> Text? fails Refusal 
 
   // The 20 of "20 kg cement" isn't in percent.
   if is_bare and not has_to { fail :missing_unit }
-  name.text
+  name
 }
 
 fn check_names(names: [Name], written: [Token]) fails Refusal {

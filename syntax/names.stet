@@ -3,10 +3,16 @@
 import unicode
 import ../refusal { Refusal }
 import ./number_words as words
+import ./numbers { ends_in_figure }
 import ./tokens { Tokens }
 
-// `text` is in lower case, and leaves out an opening "of" or "of the".
-pub data Name { text: Text, is_of_the_whole: Bool }
+pub data Name {
+  text: Text,  // In lower case, and without an opening "of" or "of the".
+  is_of_the_whole: Bool,
+
+  // Its first word, if that belongs to the number before it, as in "10k doctors".
+  end_of_number: Refusal? = none,
+}
 
 // The name is empty if there's none.
 pub fn read_name(edit tokens: Tokens) -> Name fails Refusal {
@@ -15,6 +21,7 @@ pub fn read_name(edit tokens: Tokens) -> Name fails Refusal {
 
 pub fn read_name_until(edit tokens: Tokens, is_at_end: fn(edit Tokens) -> Bool) -> Name
     fails Refusal {
+  end_of_number = if is_at_end_of_number(tokens) { some(tokens.unexpected()) } else { none }
   var written = List<Text>()
   for _ in 0..tokens.all.size {
     if is_at_end(edit tokens) { break }
@@ -31,6 +38,24 @@ pub fn read_name_until(edit tokens: Tokens, is_at_end: fn(edit Tokens) -> Bool) 
   Name {
     text: unicode.lower(kept.join(" ")),
     is_of_the_whole: written is ["of", "the", "whole", ..],
+    end_of_number: if kept.size == written.size { end_of_number } else { none },
+  }
+}
+
+// Says whether the next word would go on with a number, as in "10k", "1/3rd" and "3 hundred".
+fn is_at_end_of_number(tokens: Tokens) -> Bool {
+  if tokens.peek() == "hundred" {
+    ends_in_figure(tokens.previous()) or words.ends_number(tokens.previous())
+  } else {
+    not tokens.follows_space() and ends_in_figure(tokens.previous())
+  }
+}
+
+// Call this once the words are known to be names. Until then, they may be a heading, as in
+// "60/40split Ann/Bob".
+pub fn refuse_ends_of_numbers(names: [Name]) fails Refusal {
+  for name in names {
+    if name.end_of_number is some(refusal) { fail refusal }
   }
 }
 

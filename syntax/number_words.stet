@@ -69,6 +69,11 @@ pub fn is_multiplier(word: Str) -> Bool {
   word == "hundred" or Multiplier.from_name(word) is not none
 }
 
+// Says whether a number may end with this word, as with "three", "thousand" and "thirds".
+pub fn ends_number(word: Str) -> Bool {
+  is_multiplier(word) or word == "halves" or is_number_word(word.trim_suffix("s"))
+}
+
 // Says whether a number in words comes next.
 pub fn is_next(edit tokens: Tokens) -> Bool {
   tokens.sees(

@@ -97,6 +97,9 @@ fn with_multiplier(edit tokens: Tokens, count: Fraction) -> Fraction {
 
 pub fn is_numeral(token: Str) -> Bool { token.bytes.last() is some('0'..='9') }
 
+// True of a numeral, and of a character such as ½.
+pub fn ends_in_figure(token: Str) -> Bool { is_numeral(token) or fraction_sign(token) is not none }
+
 fn read_numeral(edit tokens: Tokens) -> Fraction fails Refusal {
   if not is_numeral(tokens.peek()) { fail tokens.unexpected() }
   value = numeral_value(tokens.peek()) else fail :unclear_number(tokens.peek())
@@ -134,11 +137,15 @@ fn without_grouping(digits: Str) -> Text? {
 
 // Reads a character such as ½.
 fn accept_fraction_sign(edit tokens: Tokens) -> Fraction? {
-  spelled_out = unicode.nfkd(tokens.peek())
-  (top, bottom) = spelled_out.cut_text("\u{2044}")
-  value = try proper_fraction(top, try bottom)
+  value = try fraction_sign(tokens.peek())
   tokens.skip()
   value
+}
+
+fn fraction_sign(token: Str) -> Fraction? {
+  spelled_out = unicode.nfkd(token)
+  (top, bottom) = spelled_out.cut_text("\u{2044}")
+  proper_fraction(top, try bottom)
 }
 
 // Reads the end of "33⅓", "33 1/3", "two and a half" or "two point five".

@@ -96,8 +96,9 @@ const places_after_a_number: List<Text> = [
 ]
 
 type Letter = u8 where 'a' <= it <= 'z'
+type Letters = List<Letter> where it.size <= 12
 
-test "letters that touch a number's figures never come back in a name" (letters: List<Letter>) {
+test "letters that touch a number's figures never come back in a name" (letters: Letters) {
   drawn = "q{letters.map(letter => "{Char(letter)}").join("")}"
   for ending in [drawn, "k", "M", "rd", "bps", "mix", "é", "k-strong", "in-law"] {
     for number in ["3", "2.5", "1,000", "1½", "2 1/3"] {
