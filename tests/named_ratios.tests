@@ -124,3 +124,15 @@ test "a remainder is refused after any slash, wherever it's listed" {
   )
   expect ratio(text) fails :wrong_kind
 }
+
+test "a last name that's just \"final\" is left to the caller" {
+  expect ratio("40:60 midterm to final") == "2:3, or 2:1 (part to whole) for midterm|final"
+  expect ratio("60:40 midterm to final") == "3:2 for midterm|final"
+  expect ratio("1:5 syrup to final", :part_to_whole) == "1:4, or 1:5 (part to part) for syrup|final"
+}
+
+test "it's the whole after \"in\", or with a word for an amount" {
+  compares = each(Comparison.all)
+  expect ratio("1:5 syrup to final volume", compares) == "1:4 for syrup|final volume"
+  expect ratio("1 part stock in 5 parts final", compares) == "1:4 for stock|final"
+}
