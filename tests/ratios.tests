@@ -201,3 +201,22 @@ test "a name after \"of the whole\" is treated as a finished drink is, wherever 
     expect answers(place.replace("#", "of the whole {name}"), compares) == expected
   }
 }
+
+test "a part that's just \"final\" is treated as finished compost is, wherever it stands" {
+  link = each("to", "in", "out of", "for every", "and", ",", ":", "/")
+  place = each(
+    "2 parts midterm {link} 3 parts #",
+    "mix 3 parts midterm {link} 2 parts #",
+    "2 parts midterm {link} 3 parts # (part to part)",
+    "3 parts # {link} 2 parts midterm",
+    "1 part quiz {link} 2 parts midterm {link} 9 parts #",
+    "40:60 midterm {link} #",
+    "10/30/60 quiz {link} midterm {link} #",
+  )
+  for compares in Comparison.all {
+    expected = answers(place.replace("#", "finished compost"), compares)
+    for name in ["final", "Final", "of final", "of the final"] {
+      expect answers(place.replace("#", name), compares) == expected
+    }
+  }
+}
