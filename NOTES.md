@@ -39,7 +39,7 @@
 - A fraction just before a unit has to be below one and in its lowest terms, and its numbers mustn't total 100. So "60/40%" and "25/50 bps" are refused, while "3/8%" and "25/100 of 1%" are read. That's why 33/67 of a percent is written "0 33/67%".
 - A dash with no words around it is part to part if its numbers total 100 or the caller says so, and is never part to whole.
 - "1 to 10 dilution", "1 part bleach in 10 parts water" and "1 part stock to 10 parts solution" are treated like a bare colon, though a scale field refuses the first two.
-- A mix's last part is the whole if its name says only that, as "total", "final volume" and "whole batch" do. "Finished compost", "finished drink" and any other name that starts with "of the whole" are left to the caller, unless they follow "in". Any of these is refused before the last part. "Whole milk" and "of whole milk" are ingredients. "Of the whole" only counts at the start of a name, so "zest of the whole lemon" and "volume of the whole drink" are ingredients too.
+- A mix's last part is the whole if its name says only that, as "total", "final volume" and "whole batch" do. "Final" alone, "finished compost", "finished drink" and any other name that starts with "of the whole" are left to the caller, unless they follow "in". Any of these is refused before the last part. "Whole milk" and "of whole milk" are ingredients. "Of the whole" only counts at the start of a name, so "zest of the whole lemon" and "volume of the whole drink" are ingredients too.
 - In a mix of three or more, each amount needs its "part" or "parts", unless colons or slashes join them. So "1 part cement to 2 to 3 parts sand" is refused.
 - Odds need a direction unless they're even. That includes a bare "1 to 4" in an odds field, and "a million to one chance" in a share.
 - Where odds run against, uneven terms with "risk" or "probability" are refused as ambiguous if they're joined by "to", a dash, "for every" or the like, or if the word is in a part's name and nothing else settles them. "Odds" or a word for a direction settles them. "A 4-7 chance" is a bet, and where odds run in favor "a 1 to 250 risk" is 1 in 251. There, "a million to one risk" is a near certainty, with the small risk as its rival.

@@ -130,8 +130,10 @@ fn is_bulk_noun(word: Str) -> Bool {
   amounts.words().has(word) or "blend dilution solution mixture mix product".words().has(word)
 }
 
-// "Final volume" and "whole batch" can only be the whole, but "whole milk" is an ingredient.
+// "Final volume" and "whole batch" can only be the whole, but "whole milk" is an ingredient, and
+// "final" alone may be an exam.
 fn names_the_whole(name: Str) -> Bool {
+  if name == "final" { return false }
   others = words_in(name).filter(word => not is_bulk_noun(word))
   not others.is_empty() and others.all(word => word == "whole" or is_word_for_all(word))
 }

@@ -112,11 +112,11 @@ test "each word that settles a colon gives its own reading" {
 }
 
 test "each name for the whole of a mix is known" {
-  for name in "whole total overall altogether final finished".words() {
+  for name in "whole total overall altogether finished".words() {
     expect percentage("1 part dye : 4 parts {name}") == Fraction(1, 4)
   }
 
-  for name in "solution mixture mix product".words() {
+  for name in "final solution mixture mix product".words() {
     expect percentage("1 part dye : 4 parts {name}") fails :ambiguous([_, _])
   }
 }
