@@ -205,3 +205,15 @@ test "a split is read or refused as it is without its closing list" {
     }
   }
 }
+
+test "the \"&\" of a name doesn't separate two parts" {
+  expect split("40% bonds, rest S&P 50") fails :unexpected("&", 17)
+  expect answer("60% S&P 500, 40% bonds") == "didn't expect \"&\""
+}
+
+test "any other \"&\" still does" {
+  expect split("60% Ann{each(" & ", "& ", " &", "&")}40% Bob") == "60%, 40% for ann|bob"
+  expect split("Ann 60%&Bob 40%") == "60%, 40% for ann|bob"
+  expect split("half&half") == "50%, 50% for "
+  expect split("half&half milk and cream") == "50%, 50% for milk|cream"
+}
