@@ -217,3 +217,41 @@ test "any other \"&\" still does" {
   expect split("half&half") == "50%, 50% for "
   expect split("half&half milk and cream") == "50%, 50% for milk|cream"
 }
+
+test "where each part has a name, the refusal points to any \"&\" between two letters" {
+  name = each(
+    "S&P",
+    "S&P 50",
+    "AT&T",
+    "big AT&T shares",
+    "Johnson&Johnson",
+    "é&ü",
+    "X&half",
+    "half&half",
+  )
+  for place in [
+    "# 60%, bonds 40%",
+    "#: 60, bonds: 40",
+    "60% #, 40% bonds",
+    "1/3 to #, rest to Bob",
+    "bonds 40%, # 60%",
+    "40% bonds, rest #",
+    "a mix of 10% cash, 30% # and the rest bonds, by weight",
+    "100% #",
+  ] {
+    text = place.replace("#", name)
+    expect split(text) fails :unexpected("&", at) and text.find('&') == at
+  }
+}
+
+test "a text whose parts don't each have a name is refused for what's wrong with it" {
+  expect split("half&half please") fails :unexpected("please", 10)
+  expect split("half&half Ann/Bob/Cy") fails :unmatched_names
+  expect split("rest&rest") fails :several_remainders
+}
+
+test "an \"&\" between two letters is refused even where it could separate named parts" {
+  expect split(
+    each("Ann half&Bob half", "Ann half&half Bob", "Mix half&half Bob")
+  ) fails :unexpected("&", 8)
+}
