@@ -59,7 +59,7 @@
 - A change from one rate to another is given in the field's measure, with the other as its rival. From zero or below, it's only given in points. "From 4 to 5%" starts at 4%, but "from 1/4 to 1/2%" and "from 1/2% to 1/4" are refused, since their 1/4 may be 25%.
 
 ### Names
-- A split's part may have a name before its amount, with an optional colon, or after it, with an optional "to". Every part has one name, or none has. Named parts are separated by commas, "and", "&", ";", "+" or "plus".
+- A split's part may have a name before its amount, with an optional colon, or after it, with an optional "to". Every part has one name, or none has. Named parts are separated by commas, "and", "&", ";", "+" or "plus". There, an "&" that touches a letter on both sides is refused, as in "S&P" and "Ann half&Bob half". "Half&half" is two halves, with or without a closing list.
 - The amounts are read or refused as they would be without the names, but a bare number straight before its name, as in "20 kg cement", needs a unit. An amount takes every word that it can, so "Plan A half" gives a half to "plan", and "1/2 BP shares, rest cash" gives half a basis point to "shares". "1/2 to BP shares" is a half.
 - A split with no other names may end with one name for each part, joined by "to", slashes, colons, commas or "and". So may a ratio whose terms are joined by colons, slashes or "to", which is then read as the same mix in parts. No other field accepts either form.
 - A ratio with a slash anywhere in its terms is refused as another kind if a name after a comma or "and" starts with the word "rest", "remainder" or "balance", with or without "the". So "2/3 oil and the rest vinegar" is only a split, but "20/10 work/rest" and "1:2 work and rest" are ratios.

@@ -6,9 +6,9 @@ import ./bases { tokens_with_basis }
 import ./cues { Cue, ends_heading, is_at_closing, read_opening }
 import ./listings { Listing, accept_separator, is_at_remainder, is_word_for_remainder, read_parts }
 import ./name_lists { accept_name_list }
-import ./names { Name, is_at_word, read_name, read_name_until, refuse_ends_of_numbers }
+import ./names { Name, is_at_word, is_letters, read_name, read_name_until, refuse_ends_of_numbers }
 import ./number_words as words
-import ./numbers { Slash, is_numeral }
+import ./numbers { Slash, ends_in_figure, is_numeral }
 import ./tokens { Token, Tokens }
 
 // `names` leaves out a part that has none.
@@ -19,8 +19,35 @@ pub data NamedListing { listing: Listing, names: List<Text> }
 pub fn parse(text: Str) -> NamedListing? fails Refusal {
   tokens = tokens_with_basis(text)
 
+  // This comes first, since a name that's cut at its "&" may make the text look like anything.
+  if ampersand_in_word(tokens) is some(refusal) and has_names_among_parts(tokens) { fail refusal }
+
   // What looks like an opening may be the first name, as in "A 60%, B 40%".
   after_opening(tokens) else accept_named_parts(tokens, []) else accept_closing_names(tokens)
+}
+
+// Returns the refusal for the first "&" that touches a letter on both sides, as in "S&P".
+fn ampersand_in_word(tokens: Tokens) -> Refusal? {
+  for at in 2..tokens.all.size {
+    [before, sign, after] = tokens.all[at - 2..=at] else panic("that's three tokens")
+    if sign.text != "&" or sign.follows_space or after.follows_space { continue }
+    if is_letters(before.text) and is_letters(after.text) { return :unexpected(sign.text, sign.at) }
+  }
+
+  none
+}
+
+// Says whether the text is laid out with a name for each part, and not with a closing list, even if
+// it can't be read.
+fn has_names_among_parts(take tokens: Tokens) -> Bool {
+  _ = read_opening(edit tokens)
+  slash = slash_before_names(tokens)
+  count = read_parts(edit tokens, slash, are_names_next: true).size() catch _ { 0 }
+  count == 1 or tokens.unread().any(token => is_only_in_amounts(token.text))
+}
+
+fn is_only_in_amounts(token: Str) -> Bool {
+  ends_in_figure(token) or words.is_number_word(token) or is_word_for_remainder(token)
 }
 
 fn accept_closing_names(take tokens: Tokens) -> NamedListing? fails Refusal {
@@ -80,6 +107,7 @@ fn accept_named_parts(take tokens: Tokens, opening: [Cue]) -> NamedListing? fail
 
   listing.finish(edit tokens, :divides, opening)
   refuse_ends_of_numbers(names)
+  if ampersand_in_word(tokens) is some(refusal) { fail refusal }
   NamedListing { listing, names: names.map(name => name.text) }
 }
 

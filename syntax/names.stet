@@ -114,10 +114,10 @@ fn accept_hyphenated_link(edit tokens: Tokens) -> Text? {
   "-{link.replace(" ", "-")}-"
 }
 
-fn can_be_in_name(token: Str) -> Bool {
-  not token.is_empty()
-    and token.char_list().all(unicode.is_letter)
-    and not words.is_number_word(token)
+fn can_be_in_name(token: Str) -> Bool { is_letters(token) and not words.is_number_word(token) }
+
+pub fn is_letters(token: Str) -> Bool {
+  not token.is_empty() and token.char_list().all(unicode.is_letter)
 }
 
 // These join the parts or qualify the amounts, so a name mustn't swallow one that stands alone.

@@ -109,6 +109,12 @@ pub fn Tokens.since(self, start: Size) -> [Token] {
   @all[start..@position]
 }
 
+// Returns the tokens that haven't been read yet.
+pub fn Tokens.unread(self) -> [Token] {
+  if @position > @all.size { panic("only tokens that were seen are skipped") }
+  @all[@position..]
+}
+
 // Says whether there's a space before the next token.
 pub fn Tokens.follows_space(self) -> Bool { @all.get(@position)?.follows_space == true }
 
