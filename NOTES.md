@@ -1,7 +1,8 @@
 # Notes
 
 ## Open questions
-- When no part may be left out, may another end up a whole step or more short of its exact amount? The ticket's method would share 10 by 98/1/1 as 8, 1, 1, where the first part is due 9.8, and by 90/5/5 as 8, 1, 1, where it's due 9. That breaks rule 11, which the ticket doesn't lift, so we refuse just those requests. A caller with one large group and several tiny ones will meet this refusal often.
+- Should "mix" and "blend" count as "split" does beside "of the total" or a direction? The ticket names only "split", and keeps every other answer. So the shares "a 50/50 blend of the total" and "a 50/50 mix in favor" are 100%, with no rival.
+- Should "m/v", "v/w" and "wt/vol" be refused, as "w/v" is? They're taken for two names, so "1:10 m/v" is 1:10 even in a part-to-whole field.
 
 ## Rules that must always hold
 1. What I write is what I get, exactly: no number is rounded, however long it is.
@@ -79,7 +80,7 @@
 - With a step, each part gets its exact amount rounded down to whole steps. The steps left over go one each to the parts that lost most by that, and ties go to the earlier part. The remainder is a part like any other.
 - A caller may ask that no part be left out. Then each part that was rounded down to nothing gets one step, unless its exact amount is nothing. With no step, asking changes nothing.
 - Each such step comes from the part with two steps or more whose amount, less its exact amount, is greatest. In a tie it comes from the later part.
-- That request is refused if there are fewer steps than parts that are due something, or if the part that gave a step would be left a whole step or more short of its exact amount. The message says which. A bad step or amount is refused first.
+- That request is refused if there are fewer steps than parts that are due something, or if the part that gave a step would be left a whole step or more short of its exact amount, as in 10 by 98/1/1. The message says which. A bad step or amount is refused first.
 - A negative amount gives the positive amount's answer with every sign turned.
 - A step of zero or less is out of range. An amount that isn't a whole number of steps is refused, and never rounded.
 - One part's amount and its position, counted from 0, give the exact amounts of all the parts. A part that's nothing, or that doesn't exist, is out of range.

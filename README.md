@@ -65,13 +65,15 @@ The second argument says what the field means when the wording doesn't. Wording 
 
 Each returns a `Reading`, with the `value`, the `meaning` that was used, any `rivals` that the writer could have meant instead, and the `names` of the parts. Or it fails with a [`Refusal`](refusal.stet). `:ambiguous` holds the shares to choose from, which are none for a scale, and `:overfull` holds the excess.
 
+A ratio or a split may close with `v/v` or `w/w`, which mean "by volume" and "by weight", and don't say what a colon compares. `w/v` is refused.
+
 Weights can't have a remainder, so the split `2:1:1` is a half and two quarters, but `2:1:rest` is in percent: 2%, 1% and 97%.
 
-It reads English, with a decimal point. Numbers may be any length, so limit the size of untrusted text. A usual field takes about 7 µs, and the slowest that we found, a ratio of unlike fractions, took 0.3 s at 10 KB and 45 s at 100 KB.
+It reads English, with a decimal point, and refuses `1:25.000` and `1/25.000`, where the point may group thousands. Numbers may be any length, so limit the size of untrusted text. A usual field takes about 7 µs, and the slowest that we found, a ratio of unlike fractions, took 0.3 s at 10 KB and 45 s at 100 KB.
 
 ## Names
 
-A split's parts may each have a name, before the amount or after it: `Ann: 60, 30% Bob and the rest to Cy`. A bare number straight before its name, as in `20 kg cement`, is refused as needing a unit. Or a split or a ratio may end with one name for each part: `2:1:1 Ann, Bob and Cy`. Such a ratio is read as the same mix in parts, so `1:5 syrup to total` is 1:4. Its names are still "syrup" and "total", though the second part is what's left after the syrup.
+A split's parts may each have a name, before the amount or after it: `Ann: 60, 30% Bob and the rest to Cy`. A bare number straight before its name, as in `20 kg cement`, is refused as needing a unit. Or a split or a ratio may end with one name for each part: `2:1:1 Ann, Bob and Cy`. Such a ratio is read as the same mix in parts, so `1:5 syrup to total` is 1:4. Its names are still "syrup" and "total", though the second part is what's left after the syrup. A last name that's just "final", as in `40:60 midterm to final`, may be a part or the whole, and is left to `compares`.
 
 Names come back in lower case. They're made of letters, and may have a hyphen or an apostrophe between two of them. No name can contain these words, so `Max 60%, Bob 40%` is refused:
 
@@ -83,6 +85,14 @@ Names come back in lower case. They're made of letters, and may have a hyphen or
 | In a split's names | `rest`, `remainder`, `balance`, `total`, `each`, `than`, `under`, `over` |
 
 Other words become part of a name, so `4 parts water tops` is exactly four parts of "water tops". But an amount takes every word that it can, so `1/2 BP shares` is half a basis point, and `Million Fund 60%` is refused.
+
+These are refused too, since they may not be names:
+- Letters that touch a number's figures, and a `hundred` straight after a number: `1:10k doctors to patients`, `1/3rd Ann, 2/3rds Bob`.
+- A remainder after a comma or "and", in a ratio that has a slash: `2/3 oil and the rest vinegar`. Read that as a split.
+- A closing list that repeats a name, or opens with just `dilution`, `risk`, `chance` or `scale` and a comma: `1:10 vol/vol`, `1:10 dilution, freshly made`.
+- An `&` between two letters, where each part has its own name: `60% S&P 500, 40% bonds`.
+
+**Other remarks can't be told from names, and names overrule `compares`.** So `1:10 bleach, freshly made` is one part "bleach" to ten parts "freshly made", with no rival, even in a part-to-whole field. Show the writer the `names` that were read.
 
 **An opening "split" is a heading, and isn't taken as part of the name.** So `Split peas 60%, rice 40%` has the names "peas" and "rice". To keep the word, put the amount first: `60% split peas, 40% rice`.
 
@@ -111,6 +121,12 @@ For an amount too large for an `Int`, use `Fraction.from_integer`.
 
 A `?` marks a result that may be none.
 
+## Limits
+
+- The ratio `1:5 syrup to the whole` is 1:5, with "the whole" as an ingredient. Write `1:5 syrup to total` for 1:4.
+- `12/12 in favor` is even odds, and not a unanimous vote.
+- Applying thousands of changes in turn can take minutes, since the exact fraction keeps growing. 10,000 small ones took 210 s.
+
 ## What's proved
 
 The proofs cover the calls that return. That each call ends, and doesn't panic, is only tested.
@@ -130,7 +146,7 @@ The proofs cover the calls that return. That each call ends, and doesn't panic, 
 - If a text is parsed as a colon form and the caller doesn't say what it compares, `read_share` and `read_percentage` refuse it unless it has one of the words that NOTES.md lists, whatever its numbers are. Finding the colon, and what each of those words means, are only tested. So are the texts that have such a word and are still refused, such as `1 part : 10`.
 
 ### From the numbers, units and wording that the parser found
-These rules start from what the parser found, so they don't rule out a misread text, and [REVIEWS.md](REVIEWS.md) lists some. The parser is only tested. So is the code in each reader that passes on what it found, apart from `read_split` on a text with a remainder and no names.
+These rules start from what the parser found, so they don't rule out a misread text, such as those under [Limits](#limits) and in the open questions of [NOTES.md](NOTES.md). The parser is only tested. So is the code in each reader that passes on what it found, apart from `read_split` on a text with a remainder and no names.
 - **Numbers.** Once a decimal's digits and its point are found, its value is exact, however long it is.
 - **Shares.** A plain *a* to *b* and *a* in *a + b* are accepted, and both give exactly *a* / (*a* + *b*), unless both numbers are zero. A bare colon is refused, or has the reading that the caller gave. A number with a unit other than points keeps its worth, and is accepted exactly when it's from nothing to the whole.
 - **Percentages.** *a* to *b*, *a* in *b* and a bare colon are read as they are in a share. A number with a unit keeps its worth, and may be negative or above 100%, but percentage points are refused. A bare number is in percent, and a plain *a*/*b* is that fraction unless its numbers total 100.
@@ -144,6 +160,8 @@ These rules start from what the parser found, so they don't rule out a misread t
 ### Only tested
 - The rest of the parsers, including where one number ends and the next begins, which of a scale's two lengths is the model, which part of a mix is its whole, and which words mean a fall.
 - Telling a name from an amount or a passing remark, pairing names with parts, which words and hyphens a name may have, and reading a ratio with names as a mix.
+- That a number which is unclear beside a colon is refused in a fraction, and that letters which touch a number never start a name.
+- Reading `v/v` and `w/w`, and that "of the total" changes nothing in `a 50/50 split of the total`.
 - Ratios and shares that are written with a dash or as odds, and shares with a slash.
 - In `share_out`, which parts get the steps left over, which part gives one up, that a refund mirrors the payment, and whether a refusal is `:too_few_steps` or `:no_step_to_spare`. These are tested against a slow model.
 - Rivals, apart from what's said above, a reading's `meaning`, a mix's `names` and what a refusal holds.

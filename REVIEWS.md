@@ -1,5 +1,7 @@
 # Reviews
 
+The bugs in the two reviews of 2027-01-08 are fixed, apart from the three that README.md gives under "Limits". The owner settled their questions as the program answered them then.
+
 ## 2027-01-08, at 401918e
 
 ### What was tried

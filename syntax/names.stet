@@ -10,7 +10,7 @@ pub data Name {
   text: Text,  // In lower case, and without an opening "of" or "of the".
   is_of_the_whole: Bool,
 
-  // Its first word, if that belongs to the number before it, as in "10k doctors".
+  // The refusal for its first word, if that belongs to the number before it, as in "10k doctors".
   end_of_number: Refusal? = none,
 }
 
