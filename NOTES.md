@@ -1,9 +1,5 @@
 # Notes
 
-## Open questions
-- Should "mix" and "blend" count as "split" does beside "of the total" or a direction? The ticket names only "split", and keeps every other answer. So the shares "a 50/50 blend of the total" and "a 50/50 mix in favor" are 100%, with no rival.
-- Should "m/v", "v/w" and "wt/vol" be refused, as "w/v" is? They're taken for two names, so "1:10 m/v" is 1:10 even in a part-to-whole field.
-
 ## Rules that must always hold
 1. What I write is what I get, exactly: no number is rounded, however long it is.
 2. One in five and one to four are the same share, and so is every other such pair.

@@ -124,6 +124,8 @@ A `?` marks a result that may be none.
 ## Limits
 
 - The ratio `1:5 syrup to the whole` is 1:5, with "the whole" as an ingredient. Write `1:5 syrup to total` for 1:4.
+- The shares `a 50/50 blend of the total` and `a 50/50 mix in favor` are 100%, with no rival. Write `a 50/50 split` for a half.
+- `m/v`, `v/w` and `wt/vol` are taken for two names, so `1:10 m/v` is 1:10 even in a part-to-whole field.
 - `12/12 in favor` is even odds, and not a unanimous vote.
 - Applying thousands of changes in turn can take minutes, since the exact fraction keeps growing. 10,000 small ones took 210 s.
 
@@ -146,7 +148,7 @@ The proofs cover the calls that return. That each call ends, and doesn't panic, 
 - If a text is parsed as a colon form and the caller doesn't say what it compares, `read_share` and `read_percentage` refuse it unless it has one of the words that NOTES.md lists, whatever its numbers are. Finding the colon, and what each of those words means, are only tested. So are the texts that have such a word and are still refused, such as `1 part : 10`.
 
 ### From the numbers, units and wording that the parser found
-These rules start from what the parser found, so they don't rule out a misread text, such as those under [Limits](#limits) and in the open questions of [NOTES.md](NOTES.md). The parser is only tested. So is the code in each reader that passes on what it found, apart from `read_split` on a text with a remainder and no names.
+These rules start from what the parser found, so they don't rule out a misread text, such as those under [Limits](#limits). The parser is only tested. So is the code in each reader that passes on what it found, apart from `read_split` on a text with a remainder and no names.
 - **Numbers.** Once a decimal's digits and its point are found, its value is exact, however long it is.
 - **Shares.** A plain *a* to *b* and *a* in *a + b* are accepted, and both give exactly *a* / (*a* + *b*), unless both numbers are zero. A bare colon is refused, or has the reading that the caller gave. A number with a unit other than points keeps its worth, and is accepted exactly when it's from nothing to the whole.
 - **Percentages.** *a* to *b*, *a* in *b* and a bare colon are read as they are in a share. A number with a unit keeps its worth, and may be negative or above 100%, but percentage points are refused. A bare number is in percent, and a plain *a*/*b* is that fraction unless its numbers total 100.
