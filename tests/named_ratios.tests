@@ -33,6 +33,15 @@ test "a ratio has as many names as terms" {
   expect ratio("2:1 resin") fails :unexpected("resin", 4)
 }
 
+test "a list that would be one name is divided at each \"-to-\"" {
+  expect ratio("1:2:3 cement-to-sand-to-gravel") == "1:2:3 for cement|sand|gravel"
+  expect ratio("2:1 oil-to-parts") fails :unexpected("oil", 4)
+}
+
+test "a list can't start with the whole, even if it's hyphenated" {
+  expect ratio("1:4 of the whole drink{each("-to-", " to ")}syrup") fails :wrong_kind
+}
+
 test "only terms that are joined by colons, slashes or \"to\" may have a list" {
   link = each("-", " in ", " per ", " for every ", " to every ", " ")
   expect ratio("1{link}4 cement to sand") fails :unexpected(_, _)

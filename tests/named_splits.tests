@@ -44,6 +44,11 @@ test "every part has one name, or none has" {
   expect split(each("Ann 60% cash, Bob 40%", "Ann and Bob 60%, Cy 40%")) fails :unexpected(_, _)
 }
 
+test "after two named parts, a part with no amount is refused where the amount should be" {
+  expect split(each("Ann 60%, Bob 30%,", "Ann 60%, Bob 30%, Cy")) fails :incomplete
+  expect split("Ann 60%, Bob 30%, Cy ?") fails :unexpected("?", 21)
+}
+
 test "named parts are only separated by what counts as a comma" {
   expect split("Ann 60%{each("/", " / ", " - ", ": ", " to ", " ")}Bob 40%") fails :unexpected(_, _)
 }

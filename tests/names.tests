@@ -115,3 +115,14 @@ test "nor does a \"hundred\" straight after a number" {
   names = names_in(each(places_after_a_number).replace("#", "{number} Hundred"))
   expect not names.any(name => name.starts_with("hundred"))
 }
+
+test "an \"of\" that touches a number is no part of a name" {
+  expect mix("2:1of resin to hardener") == "2:1 for resin|hardener"
+  expect split("1/3of the oil, rest water") == "33 1/3%, 66 2/3% for oil|water"
+}
+
+test "a wrong count of names is refused before a repeated name is" {
+  text = each("60/40 Ann/Bob/Ann", "60/30/10 Ann/Ann")
+  expect mix(text) fails :unmatched_names
+  expect split(text) fails :unmatched_names
+}

@@ -112,6 +112,11 @@ test "a slash that could divide or separate" {
   expect split("30/60 and the rest") fails :unclear_number("30/60")
 }
 
+test "a split's only fraction has to be in plain digits" {
+  fraction = each("1/03", "01/3", "1.0/2", "1/1,000")
+  expect split("{fraction} and the rest") fails :unclear_number(found) and found == fraction
+}
+
 test "a ratio or a range before the rest isn't taken for two parts" {
   expect split(each("1:4, rest", "10-20% and the rest", "10 to 20, rest")) fails :unexpected(_, _)
 }
@@ -163,6 +168,20 @@ test "weights can't have a remainder, so numbers beside one are in percent" {
   expect split("2:1:rest") == "2%, 1%, 97%"
 }
 
+test "dashes don't make weights" {
+  expect complaint("60-30") == "the parts leave 10% of the whole over"
+  expect complaint("2-1-1") == "the parts leave 96% of the whole over"
+  expect split("60-40") == "60%, 40%"
+}
+
+test "colons and \"to\" may join the same weights" {
+  expect split(each("2:1 to 1", "2 to 1:1")) == "50%, 25%, 25%"
+  expect split("a 2:1:1 split of the total") == "50%, 25%, 25%"
+  expect split(
+    each("a 2:1 to 1 split of the total", "a 2 to 1:1 split of the total")
+  ) fails :wrong_kind
+}
+
 test "33/34 and the rest may be three parts" {
   expect split("33/34 and the rest") == "97 1/17%, 2 16/17%, or 33%, 34%, 33% (in percent)"
   expect split("Rest, 13/20") == "35%, 65%, or 67%, 13%, 20% (in percent)"
@@ -175,6 +194,7 @@ test "a fraction that can't be two percentages has no rival" {
     "13/20% and the rest",
     "13/20 of a percent, rest",
     "thirteen twentieths and the rest",
+    "thirteen/20 and the rest",
     "13/20, a tenth and the rest",
     "11/25, 13/25, rest",
   )

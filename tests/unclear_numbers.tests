@@ -89,3 +89,14 @@ test "so is the count of a fraction in words" {
   expect read_share("2.500 millionths") fails :unclear_number("2.500")
   expect read_share("2.5 millionths").value.fraction == Fraction(1, 400_000)
 }
+
+test "a point that may group thousands is refused in a split's weights" {
+  expect read_split(each("1:25.000", "1:25.000 Ann/Bob")) fails :unclear_number("25.000")
+  expect read_split("1 to 2.500") fails :unclear_number("2.500")
+  expect read_split("1:25,000").value.parts == [Fraction(1, 25_001), Fraction(25_000, 25_001)]
+}
+
+test "a number that starts with \"0.\" is a clear decimal" {
+  expect summary(read_scale(each("1:0.250", "1/0.250"))) == "4:1"
+  expect summary(read_share("0.250/2")) == "1 in 8"
+}
