@@ -3,12 +3,12 @@
 import ../refusal { Refusal }
 import ./cues { Cue, ends_heading, is_at_closing, read_closing }
 import ./listings { is_word_for_remainder }
-import ./names { Name, is_at_word, is_reserved, read_name, refuse_ends_of_numbers, words_in }
+import ./names { Name, Names, is_at_word, is_reserved, read_name, words_in }
 import ./tokens { Tokens }
 
 pub data NameList {
   cues: List<Cue>,  // These stand before the names, as in "a 2:1 mix of resin and hardener".
-  names: List<Name>,
+  names: Names,
   has_remainder: Bool,  // True of "oil and the rest vinegar", and false of "work to rest".
 }
 
@@ -39,8 +39,7 @@ pub fn accept_name_list(edit tokens: Tokens, count: Int) -> NameList? fails Refu
   }
 
   if names is [only] { names = try divided_at_to(only) }
-  refuse_ends_of_numbers(names)
-  NameList { cues, names, has_remainder }
+  NameList { cues, names: Names(names, tokens), has_remainder }
 }
 
 fn is_kind_of_proportion(name: Name) -> Bool {
@@ -64,10 +63,6 @@ fn divided_at_to(name: Name) -> List<Name>? {
   pieces = name.text.split_text("-to-").list()
   if pieces.size < 2 or pieces.any(piece => piece.words().any(is_reserved)) { return none }
   List.filled_by(pieces.size, at => {
-    if at == 0 {
-      Name { ..name, text: pieces[at] }
-    } else {
-      Name { text: pieces[at], is_of_the_whole: false }
-    }
+    Name { text: pieces[at], start: name.start, is_of_the_whole: at == 0 and name.is_of_the_whole }
   })
 }

@@ -6,13 +6,17 @@ import ./bases { tokens_with_basis }
 import ./cues { Cue, ends_heading, is_at_closing, read_opening }
 import ./listings { Listing, accept_separator, is_at_remainder, is_word_for_remainder, read_parts }
 import ./name_lists { accept_name_list }
-import ./names { Name, is_at_word, is_letters, read_name, read_name_until, refuse_ends_of_numbers }
+import ./names { Name, Names, check_for_split, is_at_word, is_letters, read_name_until }
 import ./number_words as words
 import ./numbers { Slash, ends_in_figure, is_numeral }
-import ./tokens { Token, Tokens }
+import ./tokens { Tokens }
 
 // `names` leaves out a part that has none.
-pub data NamedListing { listing: Listing, names: List<Text> }
+pub type NamedListing { pub readonly listing: Listing, pub readonly names: List<Text> }
+
+fn NamedListing.new(take listing: Listing, names: Names) -> NamedListing {
+  NamedListing { listing, names: names.texts() }
+}
 
 // Returns none unless the text is clearly meant to name its parts. "Around 60%, rest" isn't, and is
 // better refused for its "around" than for a missing name.
@@ -31,7 +35,7 @@ fn ampersand_in_word(tokens: Tokens) -> Refusal? {
   for at in 2..tokens.all.size {
     [before, sign, after] = tokens.all[at - 2..=at] else panic("that's three tokens")
     if sign.text != "&" or sign.follows_space or after.follows_space { continue }
-    if is_letters(before.text) and is_letters(after.text) { return :unexpected(sign.text, sign.at) }
+    if is_letters(before.text) and is_letters(after.text) { return sign.unexpected() }
   }
 
   none
@@ -56,9 +60,9 @@ fn accept_closing_names(take tokens: Tokens) -> NamedListing? fails Refusal {
   var listing = read_parts(edit tokens, slash, are_names_next: true) catch _ { return none }
   start = tokens.position
   list = try accept_name_list(edit tokens, listing.size())
-  check_names(list.names, tokens.since(start))
+  check_for_split(list.names.all, tokens.since(start))
   listing.finish(edit tokens, slash, opening + list.cues)
-  NamedListing { listing, names: list.names.map(name => name.text) }
+  NamedListing(listing, list.names)
 }
 
 // Slashes separate where they can, but not if that leaves the end of "1/2 a percent" for a name.
@@ -106,9 +110,9 @@ fn accept_named_parts(take tokens: Tokens, opening: [Cue]) -> NamedListing? fail
   }
 
   listing.finish(edit tokens, :divides, opening)
-  refuse_ends_of_numbers(names)
+  named = NamedListing(listing, Names(names, tokens))
   if ampersand_in_word(tokens) is some(refusal) { fail refusal }
-  NamedListing { listing, names: names.map(name => name.text) }
+  named
 }
 
 // The first part of "60 to the rest Ann/Bob" isn't called "the rest".
@@ -129,37 +133,29 @@ fn is_at_amount(edit tokens: Tokens) -> Bool {
 
 fn accept_name_before(edit tokens: Tokens) -> Name? fails Refusal {
   start = tokens.position
-  name = read_name_until(edit tokens, is_at_amount)
-  first = try tokens.since(start).first()
+  name = accept_name(edit tokens, is_at_amount) else {
+    // A lone "of" is no name.
+    if tokens.since(start) is [first, ..] { fail first.unexpected() }
+    return none
+  }
 
-  // A lone "of" is no name.
-  if name.text.is_empty() { fail :unexpected(first.text, first.at) }
-  check_names([name], tokens.since(start))
   _ = tokens.accept(":")
   name
 }
 
 fn accept_name_after(edit tokens: Tokens, is_bare: Bool) -> Name? fails Refusal {
-  start = tokens.position
   has_to = not is_at_word(edit tokens) and tokens.accept("to")
-  name = read_name(edit tokens)
-  if name.text.is_empty() { return none }
-  check_names([name], tokens.since(start))
+  name = try accept_name(edit tokens, (edit _) => false)
 
   // The 20 of "20 kg cement" isn't in percent.
   if is_bare and not has_to { fail :missing_unit }
   name
 }
 
-fn check_names(names: [Name], written: [Token]) fails Refusal {
-  if written.first_where(token => changes_an_amount(token.text)) is some(token) {
-    fail :unexpected(token.text, token.at)
-  }
-
-  if names.any(name => name.is_of_the_whole) { fail :wrong_kind }
-}
-
-// As in "half of the rest", "total 50%", "30% each" and "under 60%".
-fn changes_an_amount(word: Str) -> Bool {
-  is_word_for_remainder(word) or word is "total" | "each" | "than" | "under" | "over"
+fn accept_name(edit tokens: Tokens, is_at_end: fn(edit Tokens) -> Bool) -> Name? fails Refusal {
+  start = tokens.position
+  name = read_name_until(edit tokens, is_at_end)
+  if name.text.is_empty() { return none }
+  check_for_split([name], tokens.since(start))
+  name
 }

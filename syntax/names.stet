@@ -1,17 +1,56 @@
-// Reads the name of a part, such as "sharp sand" or "Mary-Jane O'Brien".
+// Reads the name of a part, such as "sharp sand" or "Mary-Jane O'Brien", and has the rules for what
+// a name may be.
 
 import unicode
 import ../refusal { Refusal }
+import ./listings { is_word_for_remainder }
 import ./number_words as words
 import ./numbers { ends_in_figure }
-import ./tokens { Tokens }
+import ./tokens { Token, Tokens }
 
 pub data Name {
-  text: Text,  // In lower case, and without an opening "of" or "of the".
+  text: Text,   // In lower case, and without an opening "of" or "of the".
+  start: Size,  // The position of that text's first token.
   is_of_the_whole: Bool,
+}
 
-  // The refusal for its first word, if that belongs to the number before it, as in "10k doctors".
-  end_of_number: Refusal? = none,
+// The names of a text that's known to have names. Until that's known, words that break a rule for
+// names may be something else, as the heading of "60/40split Ann/Bob" is.
+pub type Names { pub readonly all: List<Name> }
+
+pub fn Names.new(take all: List<Name>, tokens: Tokens) -> Names fails Refusal {
+  for name in all {
+    if name.start == 0 { continue }
+    first = tokens.all.get(name.start) else panic("a name has a token")
+    if is_end_of_number(first, tokens.all[name.start - 1].text) { fail first.unexpected() }
+  }
+
+  Names { all }
+}
+
+pub fn Names.texts(self) -> List<Text> { @all.map(name => name.text) }
+
+// Says whether a word goes on with the number before it, as in "10k", "1/3rd" and "3 hundred".
+fn is_end_of_number(word: Token, previous: Str) -> Bool {
+  if word.text == "hundred" {
+    ends_in_figure(previous) or words.ends_number(previous)
+  } else {
+    not word.follows_space and ends_in_figure(previous)
+  }
+}
+
+// In a split, a name mustn't change what its amount means. The names were read from `written`.
+pub fn check_for_split(names: [Name], written: [Token]) fails Refusal {
+  if written.first_where(token => changes_an_amount(token.text)) is some(token) {
+    fail token.unexpected()
+  }
+
+  if names.any(name => name.is_of_the_whole) { fail :wrong_kind }
+}
+
+// As in "half of the rest", "total 50%", "30% each" and "under 60%".
+fn changes_an_amount(word: Str) -> Bool {
+  is_word_for_remainder(word) or word is "total" | "each" | "than" | "under" | "over"
 }
 
 // The name is empty if there's none.
@@ -21,7 +60,7 @@ pub fn read_name(edit tokens: Tokens) -> Name fails Refusal {
 
 pub fn read_name_until(edit tokens: Tokens, is_at_end: fn(edit Tokens) -> Bool) -> Name
     fails Refusal {
-  end_of_number = if is_at_end_of_number(tokens) { some(tokens.unexpected()) } else { none }
+  start = tokens.position
   var written = List<Text>()
   for _ in 0..tokens.all.size {
     if is_at_end(edit tokens) { break }
@@ -29,33 +68,16 @@ pub fn read_name_until(edit tokens: Tokens, is_at_end: fn(edit Tokens) -> Bool) 
     written.push(word)
   }
 
-  kept = match written {
-    ["of", "the", ..] => written[2..]
-    ["of", ..] => written[1..]
-    else => written[..]
+  skipped = match written {
+    ["of", "the", ..] => 2
+    ["of", ..] => 1
+    else => 0
   }
 
   Name {
-    text: unicode.lower(kept.join(" ")),
+    text: unicode.lower(written[skipped..].join(" ")),
+    start: start + skipped,
     is_of_the_whole: written is ["of", "the", "whole", ..],
-    end_of_number: if kept.size == written.size { end_of_number } else { none },
-  }
-}
-
-// Says whether the next word would go on with a number, as in "10k", "1/3rd" and "3 hundred".
-fn is_at_end_of_number(tokens: Tokens) -> Bool {
-  if tokens.peek() == "hundred" {
-    ends_in_figure(tokens.previous()) or words.ends_number(tokens.previous())
-  } else {
-    not tokens.follows_space() and ends_in_figure(tokens.previous())
-  }
-}
-
-// Call this once the words are known to be names. Until then, they may be a heading, as in
-// "60/40split Ann/Bob".
-pub fn refuse_ends_of_numbers(names: [Name]) fails Refusal {
-  for name in names {
-    if name.end_of_number is some(refusal) { fail refusal }
   }
 }
 

@@ -48,15 +48,16 @@ fn accept_closing_names(take tokens: Tokens, slash: Slash) -> Phrase? fails Refu
   (amounts, written) = try (accept_ratio_terms(edit tokens, slash) catch _ { return none })
   has_slash = tokens.since(start).any(token => token.text == "/")
   list = try accept_name_list(edit tokens, amounts.size)
-  if list.names.size != amounts.size { fail :unmatched_names }
+  names = list.names.all
+  if names.size != amounts.size { fail :unmatched_names }
 
   // "2/3 oil and the rest vinegar" is a split, with two thirds oil.
   if has_slash and list.has_remainder { fail :wrong_kind }
 
   // The "vol/vol" of "1:10 vol/vol" is a remark, and doesn't say that the terms are two parts.
-  if Set.of(list.names.map(name => name.text)).size != amounts.size { fail :contradictory }
+  if Set.of(list.names.texts()).size != amounts.size { fail :contradictory }
 
-  ingredients = List.filled_by(amounts.size, at => Ingredient(amounts[at], list.names[at]))
+  ingredients = List.filled_by(amounts.size, at => Ingredient(amounts[at], names[at]))
   finish_mix(edit tokens, ingredients, :to, opening + list.cues, written)
 }
 

@@ -6,6 +6,9 @@ import ../refusal { Refusal }
 // `text` has its ASCII letters in lower case, and typographic signs replaced by plain ones.
 pub data Token { text: Text, at: Size, follows_space: Bool, follows_hyphen: Bool }
 
+// The refusal for a token that has no place where it stands.
+pub fn Token.unexpected(self) -> Refusal { :unexpected(@text, @at) }
+
 pub type Tokens { pub readonly all: List<Token>, pub readonly position: Size = 0 }
 
 // Hyphens that only join words, as in "1-in-5". Any other may be a minus sign or a separator.
@@ -206,7 +209,7 @@ pub fn Tokens.sees(edit self, reader: fn(edit Tokens) -> Bool) -> Bool {
 // The refusal for a next token that has no place there.
 pub fn Tokens.unexpected(self) -> Refusal {
   token = @all.get(@position) else return :incomplete
-  :unexpected(token.text, token.at)
+  token.unexpected()
 }
 
 // Words that are left over could change the meaning, as in "5% or more", so they're refused.
