@@ -26,7 +26,7 @@ pub proof fn a_bare_colon_is_never_a_share(terms: Terms) {
 
 // This goes by the words of the text, and not by what the parser took them to say.
 pub proof fn only_the_listed_words_settle_a_colon(text: Str) {
-  claim if phrases.parse(text) returns :terms(terms) and terms.joiner == :colon {
+  claim if phrases.parse(text) returns :terms(terms) and terms.is_colon_form() {
     if read_share(text) returns _ or read_percentage(text) returns _ {
       has_telling_words(Tokens(text).all)
     }

@@ -74,7 +74,7 @@ fn options(terms: Terms, direction: Direction?) -> Options {
 
   // Lotteries print "odds 1:4" for a chance of one in four.
   var possible: List<Meaning> = [:odds_against, :odds_in_favor]
-  if terms.joiner is :colon | :slash { possible.push(:part_to_whole) }
+  if terms.joiner is :colon | :overruled | :slash { possible.push(:part_to_whole) }
 
   // Whoever writes "a 1 to 250 risk" means a small one, even where bets run against.
   usual = if direction == :against and terms.is_risk() { none } else { direction }

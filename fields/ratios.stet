@@ -44,7 +44,7 @@ spec fn comparison(terms: Terms, compares: Comparison) -> Comparison? {
   match (terms.wording, terms.joiner) {
     (:says(:part_to_part), _) | (:silent, :to) => :part_to_part
     (:says(:part_to_whole), _) => :part_to_whole
-    (:doubtful, _) | (:silent, :colon | :slash) => compares
+    (:doubtful, _) | (:silent, :colon | :overruled | :slash) => compares
     else => none
   }
 }

@@ -16,7 +16,7 @@ pub fn interpret(phrase: Phrase) -> Reading<Scale> fails Refusal {
   }
 
   claim if phrase is :terms(terms) and terms.first() > 0 and terms.second() > 0 {
-    is_plain = terms.wording == :silent and terms.joiner == :colon and not terms.is_risk_or_mix
+    is_plain = terms.wording == :silent and terms.is_colon_form() and not terms.is_risk_or_mix
     if terms.wording == :says(:scale) or is_plain { succeeds }
   }
 

@@ -85,7 +85,7 @@ pub fn options(terms: Terms, compares: Comparison?) -> Options {
     }
     :doubtful => Options.up_to_caller(compares)
     :silent => match terms.joiner {
-      :colon => Options.up_to_caller(compares)
+      :colon | :overruled => Options.up_to_caller(compares)
       :to if terms.may_be_rate => Options {
         picked: :part_to_part,
         possible: [:odds_against, :part_to_whole],

@@ -20,7 +20,8 @@ pub type Cue =
   | scale
   | ratio
   | neutral
-  | risk_or_mix  // It says no more than that, as the words inside "1 chance in 4" do.
+  | risk_or_mix        // It says no more than that, as the words inside "1 chance in 4" do.
+  | hint_of_the_whole  // A mix's last name has it, as "finished drink" does.
 
 // A spelling comes before any that it starts with.
 const spellings: List<(Text, Cue)> = [
@@ -81,7 +82,7 @@ pub spec fn has_telling_words(tokens: [Token]) -> Bool {
 // Says that each of the cues is used of both part-to-part and part-to-whole terms.
 pub spec fn are_used_both_ways(cues: [Cue]) -> Bool {
   every cue in cues {
-    cue is :dilution | :chance | :risk | :ratio | :neutral | :risk_or_mix
+    cue is :dilution | :chance | :risk | :ratio | :neutral | :risk_or_mix | :hint_of_the_whole
   }
 }
 

@@ -3,13 +3,13 @@
 import ../refusal { Refusal }
 import ../values/fraction { Fraction }
 import ./bases { tokens_with_basis }
-import ./cues { Cue, read_closing, read_opening }
+import ./cues { Cue, read_opening }
 import ./names { is_at_word }
 import ./numbers { Slash, is_numeral, proper_fraction }
 import ./phrases { refuse_dotted_thousands }
 import ./quantities { Quantity, read_quantity }
 import ./tokens { Tokens }
-import ./wording { Joiner, cues_that_count }
+import ./wording { Joiner, read_ending }
 
 pub data Listing {
   stated: List<Quantity>,
@@ -87,8 +87,7 @@ pub fn Listing.read_part(edit self, edit tokens: Tokens, slash: Slash) -> Bool f
 // Reads whatever follows the parts, and checks the text as a whole.
 pub fn Listing.finish(edit self, edit tokens: Tokens, slash: Slash, opening: [Cue]) fails Refusal {
   written = @stated.map(part => part.number)
-  cues = cues_that_count(written, @joiner, opening + read_closing(edit tokens))
-  tokens.finish()
+  cues = read_ending(edit tokens, opening, written, @joiner)
   if slash == :divides and only_fraction(tokens) is some((top, bottom)) {
     // In "30/60 and the rest", the slash probably separates two percentages. So a split's only
     // fraction has to be written as fractions usually are, below one and in its lowest terms.

@@ -13,8 +13,8 @@ import ./quantities { Quantity, read_quantity }
 import ./recipes
 import ./tokens { Tokens }
 import ./wording {
-  Joiner, Wording, check_lone_number, could_divide, cues_that_count, is_clearly_a_split,
-  looks_like_split, speaks_of_risk_or_mix, wording_of,
+  Joiner, Wording, check_lone_number, could_divide, is_clearly_a_split, looks_like_split,
+  read_ending, speaks_of_risk_or_mix, wording_of,
 }
 
 pub type Phrase = quantity(Quantity, is_risk_or_mix: Bool) | terms(Terms)
@@ -85,23 +85,30 @@ fn parse_with(take tokens: Tokens, slash: Slash) -> Phrase fails Refusal {
   :quantity(quantity, speaks_of_risk_or_mix(cues))
 }
 
-// Reads whatever follows the numbers, and weighs it with the cues that were already found. A mix
-// isn't always read with the joiner that was `written`.
-pub fn finish_terms(
+// Reads whatever follows the numbers, and weighs it with the cues that were already found.
+fn finish_terms(
   edit tokens: Tokens,
+  take numbers: List<Fraction>,
+  joiner: Joiner,
+  opening: [Cue],
+) -> Phrase fails Refusal {
+  claim if succeeds { result is :terms(terms) and terms.joiner == joiner }
+  claim if succeeds and result.is_settled_colon() and are_used_both_ways(opening) {
+    has_telling_words(old tokens.all)
+  }
+
+  cues = read_ending(edit tokens, opening, numbers, joiner)
+  :terms(Terms(tokens, numbers, joiner, cues))
+}
+
+// Weighs the wording of a text that has been read to its end.
+pub fn Terms.new(
+  tokens: Tokens,
   take numbers: List<Fraction>,
   joiner: Joiner,
   take cues: List<Cue>,
   take names: List<Text> = [],
-  written: Joiner? = none,
-) -> Phrase fails Refusal {
-  claim if succeeds { result is :terms(terms) and terms.joiner == joiner }
-  claim if succeeds and result.is_settled_colon() and are_used_both_ways(old cues) {
-    has_telling_words(old tokens.all)
-  }
-
-  cues = cues_that_count(numbers, written else joiner, cues + read_closing(edit tokens))
-  tokens.finish()
+) -> Terms fails Refusal {
   refuse_dotted_thousands(tokens)
   if joiner == :out_of and tokens.has_any_pair(chance_joiners) { cues.push(:risk_or_mix) }
 
@@ -109,7 +116,7 @@ pub fn finish_terms(
   may_be_fraction = could_divide(numbers, joiner, cues)
   is_risk_or_mix = speaks_of_risk_or_mix(cues)
   may_be_rate = joiner == :to and tokens.has_any_pair(rate_joiners)
-  :terms(Terms { numbers, joiner, wording, names, may_be_fraction, is_risk_or_mix, may_be_rate })
+  Terms { numbers, joiner, wording, names, may_be_fraction, is_risk_or_mix, may_be_rate }
 }
 
 // Reads terms that are joined by colons, slashes or a plain "to".
@@ -200,12 +207,15 @@ pub fn Terms.is_risk(self) -> Bool {
 // Even odds are the same whichever way they run.
 pub fn Terms.is_even(self) -> Bool { @numbers is [first, second] and first == second }
 
+// Says that they're joined by a colon, or are a mix that says no more than one.
+pub spec fn Terms.is_colon_form(self) -> Bool { @joiner is :colon | :overruled }
+
 pub spec fn Terms.is_bare_colon(self) -> Bool {
-  @joiner == :colon and @wording is :silent | :doubtful
+  @is_colon_form() and @wording is :silent | :doubtful
 }
 
 pub spec fn Phrase.is_settled_colon(self) -> Bool {
-  self is :terms(terms) and terms.joiner == :colon and not terms.is_bare_colon()
+  self is :terms(terms) and terms.is_colon_form() and not terms.is_bare_colon()
 }
 
 // Says that there are two numbers, neither negative and not both zero.

@@ -6,9 +6,9 @@ import ./cues { Cue, has_telling_words, read_closing, read_opening }
 import ./name_lists { accept_name_list }
 import ./names { Name, read_name, words_in }
 import ./numbers { Slash, read_number }
-import ./phrases { Phrase, accept_joiner, accept_ratio_terms, finish_terms }
+import ./phrases { Phrase, Terms, accept_joiner, accept_ratio_terms }
 import ./tokens { Tokens }
-import ./wording { Joiner }
+import ./wording { Joiner, read_ending }
 
 // `name` is none for a bare number, and empty for a plain "4 parts".
 data Ingredient { amount: Fraction, name: Text?, is_of_the_whole: Bool = false }
@@ -16,6 +16,8 @@ data Ingredient { amount: Fraction, name: Text?, is_of_the_whole: Bool = false }
 fn Ingredient.new(amount: Fraction, name: Name) -> Ingredient {
   Ingredient { amount, name: name.text, is_of_the_whole: name.is_of_the_whole }
 }
+
+type Mix { ingredients: List<Ingredient>, link: Joiner }
 
 pub fn is_next(tokens: Tokens) -> Bool {
   claim if result { has_telling_words(tokens.all) }
@@ -25,7 +27,7 @@ pub fn is_next(tokens: Tokens) -> Bool {
   ahead.is_at("part") or ahead.is_at("parts")
 }
 
-pub fn read_to_end(edit tokens: Tokens, take cues: List<Cue>) -> Phrase fails Refusal {
+pub fn read_to_end(edit tokens: Tokens, opening: [Cue]) -> Phrase fails Refusal {
   var ingredients: List<Ingredient> = [read_ingredient(edit tokens)]
   link = accept_link(edit tokens) else fail tokens.unexpected()
   for _ in 0..tokens.all.size {
@@ -33,7 +35,9 @@ pub fn read_to_end(edit tokens: Tokens, take cues: List<Cue>) -> Phrase fails Re
     if link == :out_of or not accept_another(edit tokens, link) { break }
   }
 
-  finish_mix(edit tokens, ingredients, link, cues, written: link)
+  mix = Mix(ingredients, link)
+  cues = read_ending(edit tokens, opening, mix.amounts(), link)
+  mix.phrase(tokens, cues)
 }
 
 // Reads "2:1 resin to hardener" as "2 parts resin to 1 part hardener". Returns none unless the text
@@ -45,7 +49,7 @@ pub fn parse_with_closing_names(tokens: Tokens) -> Phrase? fails Refusal {
 fn accept_closing_names(take tokens: Tokens, slash: Slash) -> Phrase? fails Refusal {
   opening = read_opening(edit tokens)
   start = tokens.position
-  (amounts, written) = try (accept_ratio_terms(edit tokens, slash) catch _ { return none })
+  (amounts, joiner) = try (accept_ratio_terms(edit tokens, slash) catch _ { return none })
   has_slash = tokens.since(start).any(token => token.text == "/")
   list = try accept_name_list(edit tokens, amounts.size)
   names = list.names.all
@@ -57,17 +61,12 @@ fn accept_closing_names(take tokens: Tokens, slash: Slash) -> Phrase? fails Refu
   // The "vol/vol" of "1:10 vol/vol" is a remark, and doesn't say that the terms are two parts.
   if Set.of(list.names.texts()).size != amounts.size { fail :contradictory }
 
-  ingredients = List.filled_by(amounts.size, at => Ingredient(amounts[at], names[at]))
-  finish_mix(edit tokens, ingredients, :to, opening + list.cues, written)
+  mix = Mix(List.filled_by(amounts.size, at => Ingredient(amounts[at], names[at])), link: :to)
+  cues = read_ending(edit tokens, opening + list.cues, amounts, joiner)
+  mix.phrase(tokens, cues)
 }
 
-fn finish_mix(
-  edit tokens: Tokens,
-  ingredients: [Ingredient],
-  link: Joiner,
-  take cues: List<Cue>,
-  written: Joiner,
-) -> Phrase fails Refusal {
+fn Mix.new(take ingredients: List<Ingredient>, link: Joiner) -> Mix fails Refusal {
   // The 2 of "1 part cement to 2 to 3 parts sand" starts a range, and isn't an ingredient.
   has_bare_number = ingredients.any(ingredient => ingredient.name is none)
   if has_bare_number and ingredients.size > 2 and link is :to | :dash { fail :wrong_kind }
@@ -77,28 +76,48 @@ fn finish_mix(
     fail :wrong_kind
   }
 
-  var joiner = link
-  if ingredients.last() is some(last) and last.name is some(name) {
-    if names_the_whole(name) or mentions_the_whole(last) and link == :out_of {
-      cues.push(:part_to_whole)
-    } else if mentions_the_whole(last) {
-      // Like a dilution, this is left to the caller even if it's called a mix.
-      joiner = :colon
-      cues.push(:dilution)
-    } else if may_name_the_whole(name) {
-      joiner = :colon
-    } else if link == :out_of {
-      // "1 part bleach in 10 parts water" is a mix, but may be ten parts in all or eleven.
-      if not name.is_empty() { joiner = :colon }
-      cues.push(:risk_or_mix)
-    } else {
-      cues.push(:part_to_part)
-    }
-  }
+  Mix { ingredients, link }
+}
 
-  numbers = ingredients.map(ingredient => ingredient.amount)
-  names = ingredients.map(ingredient => copy (ingredient.name else ""))
-  finish_terms(edit tokens, numbers, joiner, cues, names, written)
+fn Mix.amounts(self) -> List<Fraction> { @ingredients.map(ingredient => ingredient.amount) }
+
+// Weighs the name of the last part with the cues that stand around the mix.
+fn Mix.phrase(self, tokens: Tokens, take cues: List<Cue>) -> Phrase fails Refusal {
+  last = @ingredients.last() else panic("a mix has two parts or more")
+  (joiner, cue) = said_by(last.role(), @link)
+  if cue is some(said) { cues.push(said) }
+  names = @ingredients.map(ingredient => copy (ingredient.name else ""))
+  :terms(Terms(tokens, @amounts(), joiner, cues, names))
+}
+
+// What a mix's last part is, going by its name.
+type Role =
+  | bare_number        // "4"
+  | plain_parts        // "4 parts"
+  | ingredient         // "4 parts water"
+  | bulk               // "4 parts solution"
+  | hint_of_the_whole  // "4 parts finished drink"
+  | whole              // "4 parts total"
+
+fn Ingredient.role(self) -> Role {
+  name = @name else return :bare_number
+  if names_the_whole(name) { return :whole }
+  if mentions_the_whole(self) { return :hint_of_the_whole }
+  if ends_in_bulk_noun(name) { return :bulk }
+  if name.is_empty() { :plain_parts } else { :ingredient }
+}
+
+// Returns the joiner that counts, and the cue that the last part adds. "1 part bleach in 10 parts
+// water" and "1 part stock to 10 parts solution" may each be ten parts in all or eleven.
+table said_by(last: Role, link: Joiner) -> (Joiner, Cue?) {
+  :bare_number                | _       => (link, none)
+  :whole                      | _       => (link, :part_to_whole)
+  :hint_of_the_whole          | :out_of => (link, :part_to_whole)
+  :hint_of_the_whole          | _       => (:overruled, :hint_of_the_whole)
+  :bulk                       | _       => (:overruled, none)
+  :ingredient                 | :out_of => (:overruled, :risk_or_mix)
+  :plain_parts                | :out_of => (link, :risk_or_mix)
+  :ingredient or :plain_parts | _       => (link, :part_to_part)
 }
 
 // A comma may also lead to an aside, as in "3 parts gravel, by volume".
@@ -146,8 +165,6 @@ fn mentions_the_whole(ingredient: Ingredient) -> Bool {
   ingredient.is_of_the_whole or names_the_whole(name) or words_in(name).any(is_word_for_all)
 }
 
-// "1 part stock to 10 parts solution" may be ten parts in all or eleven, and says no more than
-// 1:10.
-fn may_name_the_whole(name: Str) -> Bool {
+fn ends_in_bulk_noun(name: Str) -> Bool {
   words_in(name).last() is some(word) and is_bulk_noun(word)
 }

@@ -3,10 +3,13 @@
 import ../reading { Meaning }
 import ../refusal { Refusal }
 import ../values/fraction { Fraction }
-import ./cues { Cue, are_used_both_ways }
+import ./cues { Cue, are_used_both_ways, has_telling_words, read_closing }
+import ./tokens { Tokens }
 
-// What stands between the terms. `out_of` is also "in" and "per".
-pub type Joiner = colon | to | out_of | slash | dash
+// What stands between the terms. `out_of` is also "in" and "per". A mix's joiner is `overruled` if
+// its last part may be the whole, as in "1 part stock to 10 parts solution". Then it says no more
+// than a colon would, whichever was written.
+pub type Joiner = colon | to | out_of | slash | dash | overruled
 
 pub type Wording =
   | says(Meaning)
@@ -17,7 +20,7 @@ pub type Wording =
 
 pub fn wording_of(numbers: [Fraction], joiner: Joiner, cues: [Cue]) -> Wording fails Refusal {
   // Words that are used both ways leave a colon open, whatever its numbers are.
-  claim if succeeds and joiner == :colon and are_used_both_ways(cues) {
+  claim if succeeds and joiner is :colon | :overruled and are_used_both_ways(cues) {
     result is :silent | :doubtful
   }
 
@@ -46,7 +49,7 @@ pub fn wording_of(numbers: [Fraction], joiner: Joiner, cues: [Cue]) -> Wording f
   if cues.has(:of_the_whole) and joiner is :to | :dash { fail :wrong_kind }
 
   // "1:10 for dilution" is no bet.
-  if cues.has(:dilution) and cues.any(cue => cue is :against | :in_favor | :on) {
+  if may_count_the_whole(cues) and cues.any(cue => cue is :against | :in_favor | :on) {
     fail :contradictory
   }
 
@@ -59,7 +62,7 @@ pub fn wording_of(numbers: [Fraction], joiner: Joiner, cues: [Cue]) -> Wording f
 
   // A mix lists its ingredients, unless it's "mixed 1 in 5" or a dilution.
   if cues.any(cue => cue is :mix | :split)
-      and not cues.has(:dilution)
+      and not may_count_the_whole(cues)
       and not stated.has(:part_to_whole) {
     stated.push_unique(:part_to_part)
   }
@@ -71,9 +74,21 @@ pub fn wording_of(numbers: [Fraction], joiner: Joiner, cues: [Cue]) -> Wording f
   }
 }
 
-// Returns the cues that bear on some terms. Any split is of a whole, so "a 1:4 split of the total"
-// says no more than "a 1:4 split".
-pub fn cues_that_count(numbers: [Fraction], joiner: Joiner?, take cues: List<Cue>) -> List<Cue> {
+// Reads the words that end a text, and returns all the cues that bear on its numbers. Any split is
+// of a whole, so "a 1:4 split of the total" says no more than "a 1:4 split".
+pub fn read_ending(
+  edit tokens: Tokens,
+  opening: [Cue],
+  numbers: [Fraction],
+  joiner: Joiner?,
+) -> List<Cue> fails Refusal {
+  claim tokens.all == old tokens.all
+  claim if succeeds and are_used_both_ways(opening) {
+    are_used_both_ways(result) or has_telling_words(tokens.all)
+  }
+
+  var cues = opening + read_closing(edit tokens)
+  tokens.finish()
   if cues.has(:of_the_whole) and is_clearly_a_split(numbers, joiner, cues) {
     cues.retain(cue => cue != :of_the_whole)
   }
@@ -92,30 +107,32 @@ fn total_a_hundred(numbers: [Fraction]) -> Bool {
   total == Fraction(100)
 }
 
+// A "1 to 10 dilution" is a tenth in a laboratory, and an eleventh in a garden. The "10 parts
+// finished drink" of a mix may be taken both ways too.
+fn may_count_the_whole(cues: [Cue]) -> Bool { cues.has(:dilution) or cues.has(:hint_of_the_whole) }
+
 // An odds ratio or a risk ratio compares two groups, and is no share of anything.
 fn compares_groups(cues: [Cue]) -> Bool {
   cues.has(:ratio) and cues.any(cue => cue is :odds | :chance | :risk)
 }
 
 table stated_by(cue: Cue) -> Meaning? {
-  :part_to_part  => :part_to_part
-  :part_to_whole => :part_to_whole
-  :of_the_whole  => :part_to_whole
-  :against       => :odds_against
-  :in_favor      => :odds_in_favor
-  :on            => :odds_on
-  :scale         => :scale
-  :mix or :split => none
-  :dilution or :odds or :chance or :risk or :ratio or :neutral or :risk_or_mix => none
+  :part_to_part                      => :part_to_part
+  :part_to_whole                     => :part_to_whole
+  :of_the_whole                      => :part_to_whole
+  :against                           => :odds_against
+  :in_favor                          => :odds_in_favor
+  :on                                => :odds_on
+  :scale                             => :scale
+  :mix or :split                     => none
+  :dilution or :odds or :chance or :risk or :ratio or :neutral => none
+  :risk_or_mix or :hint_of_the_whole => none
 }
 
 // Weighs the hints in a text that doesn't state its meaning.
 fn hinted_wording(numbers: [Fraction], joiner: Joiner, cues: [Cue]) -> Wording {
   if cues.has(:odds) { return :odds }
-
-  // A "1 to 10 dilution" is a tenth in a laboratory, and an eleventh in a garden.
-  if cues.has(:dilution) { return :doubtful }
-
+  if may_count_the_whole(cues) { return :doubtful }
   if not cues.has(:chance) and not cues.has(:risk) { return :silent }
 
   // A "million to one chance" and a "50/50 chance" are odds. A "1/4 chance" and a "1:4 risk"
