@@ -75,7 +75,7 @@ pub fn interpret(listing: Listing) -> Reading<Split> fails Refusal {
 
   // With no remainder, only weights are ever scaled to fit the whole.
   claim if succeeds and listing.remainder_at is none {
-    if listing.is_ratio and has_plain_numbers(listing) {
+    if listing.separator is some(:colon | :to) and has_plain_numbers(listing) {
       are_in_proportion(result.value.parts, listing.stated.map(part => part.number))
     } else {
       result.value.parts == written
@@ -84,7 +84,7 @@ pub fn interpret(listing: Listing) -> Reading<Split> fails Refusal {
 
   units = listing.stated.filter_map(part => part.unit)
   prove units.all(unit => unit == :wholes) == has_plain_numbers(listing)
-  if listing.is_ratio and listing.remainder_at is none and units.all(unit => unit == :wholes) {
+  if listing.is_ratio() and listing.remainder_at is none and units.all(unit => unit == :wholes) {
     weights = listing.stated.map(part => part.number)
     return Reading { value: Split.by_weights(weights), meaning: :part_to_part }
   }

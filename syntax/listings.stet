@@ -13,17 +13,26 @@ import ./wording { Joiner, read_ending }
 
 pub data Listing {
   stated: List<Quantity>,
-  remainder_at: Size?,     // How many stated parts come before the remainder.
-  is_ratio: Bool,          // The parts are joined by colons, or by "to".
-  joiner: Joiner? = none,  // None unless they're joined by colons alone, or by slashes.
+  remainder_at: Size?,    // How many stated parts come before the remainder.
+  separator: Separator?,  // None if there's only one part before any closing "and the rest".
 
   // The 33 and 34 of "33/34 and the rest", whose only stated part may be two percentages.
   as_pair: List<Fraction>? = none,
 } where (remainder_at else 0) <= stated.size
 
-pub type Separator = comma | tight_slash | spaced_slash | dash | colon
+// What stands between the parts, and the joiner that it is between terms.
+pub table Separator | joiner: Joiner? {
+  comma             | none
+  tight_slash       | :slash
+  spaced_slash      | :slash
+  dash              | :dash
+  colon             | :colon
+  to                | :to
+}
 
-pub fn Listing.new() -> Listing { Listing { stated: [], remainder_at: none, is_ratio: false } }
+pub fn Listing.new() -> Listing { Listing { stated: [], remainder_at: none, separator: none } }
+
+pub fn Listing.is_ratio(self) -> Bool { @separator is some(:colon | :to) }
 
 // Returns the number of parts, counting the remainder.
 pub fn Listing.size(self) -> Int {
@@ -41,35 +50,32 @@ pub fn parse(text: Str, slash: Slash) -> Listing fails Refusal {
 pub fn read_parts(edit tokens: Tokens, slash: Slash, are_names_next: Bool = false) -> Listing
     fails Refusal {
   var listing = Listing()
-  var separators = List<Separator>()
-  start = tokens.position
   for _ in 0..tokens.all.size {
     _ = listing.read_part(edit tokens, slash)
 
     // A list may end with "and the rest", unless the two numbers before that may be one part, as in
     // "1/3", "1:4" and "10-20%".
-    may_be_one_part =
-      listing.stated.size == 2 and (slash == :separates or separators is [:colon | :dash])
+    may_be_one_part = listing.stated.size == 2
+      and (slash == :separates or listing.separator is some(:colon | :to | :dash))
     if not may_be_one_part and accept_closing_remainder(edit tokens, are_names_next) {
       listing.add_remainder()
       break
     }
 
-    // Otherwise it keeps to one separator, or the dash of "10-20%, 30%" would hide a range.
     before_separator = tokens.unexpected()
-    separator = accept_separator(edit tokens) else break
-    separators.push_unique(separator)
-    if separators.size > 1 { fail before_separator }
-  }
-
-  listing.is_ratio = separators.has(:colon)
-  listing.joiner = match separators {
-    [:colon] if tokens.since(start).all(token => token.text != "to") => :colon
-    [:tight_slash | :spaced_slash] => :slash
-    else => none
+    next = accept_separator(edit tokens) else break
+    listing.separator =
+      common_separator(listing.separator else next, next) else fail before_separator
   }
 
   listing
+}
+
+// A list keeps to one separator, or the dash of "10-20%, 30%" would hide a range. But "2:1 to 1" is
+// read as "2 to 1 to 1".
+fn common_separator(earlier: Separator, next: Separator) -> Separator? {
+  if earlier == next { return next }
+  if earlier is :colon | :to and next is :colon | :to { :to } else { none }
 }
 
 // Reads an amount or the remainder, and says whether it was a bare number.
@@ -87,7 +93,7 @@ pub fn Listing.read_part(edit self, edit tokens: Tokens, slash: Slash) -> Bool f
 // Reads whatever follows the parts, and checks the text as a whole.
 pub fn Listing.finish(edit self, edit tokens: Tokens, slash: Slash, opening: [Cue]) fails Refusal {
   written = @stated.map(part => part.number)
-  cues = read_ending(edit tokens, opening, written, @joiner)
+  cues = read_ending(edit tokens, opening, written, @separator?.joiner)
   if slash == :divides and only_fraction(tokens) is some((top, bottom)) {
     // In "30/60 and the rest", the slash probably separates two percentages. So a split's only
     // fraction has to be written as fractions usually are, below one and in its lowest terms.
@@ -102,7 +108,7 @@ pub fn Listing.finish(edit self, edit tokens: Tokens, slash: Slash, opening: [Cu
     fail :wrong_kind
   }
 
-  if @is_ratio or @stated.any(part => part.has_point_in_fraction) {
+  if @is_ratio() or @stated.any(part => part.has_point_in_fraction) {
     refuse_dotted_thousands(tokens)
   }
 }
@@ -133,7 +139,8 @@ pub fn accept_separator(edit tokens: Tokens) -> Separator? {
   }
 
   if tokens.accept("-") { return :dash }
-  if tokens.accept_any([":", "to"]) { return :colon }
+  if tokens.accept(":") { return :colon }
+  if tokens.accept("to") { return :to }
   if tokens.accept_any([", and", ",", "and", "&", ";", "+", "plus"]) { return :comma }
   none
 }
