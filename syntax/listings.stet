@@ -6,9 +6,9 @@ import ./bases { tokens_with_basis }
 import ./cues { Cue, read_opening }
 import ./names { is_at_word }
 import ./numbers { Slash, is_numeral, proper_fraction }
-import ./phrases { refuse_dotted_thousands }
 import ./quantities { Quantity, read_quantity }
 import ./tokens { Tokens }
+import ./unclear_numbers { refuse_dotted_thousands }
 import ./wording { Joiner, read_ending }
 
 pub data Listing {
@@ -108,9 +108,7 @@ pub fn Listing.finish(edit self, edit tokens: Tokens, slash: Slash, opening: [Cu
     fail :wrong_kind
   }
 
-  if @is_ratio() or @stated.any(part => part.has_point_in_fraction) {
-    refuse_dotted_thousands(tokens)
-  }
+  refuse_dotted_thousands(tokens, in_ratio: @is_ratio())
 }
 
 const remainder_words = ["the rest", "rest", "the remainder", "remainder", "the balance", "balance"]

@@ -3,9 +3,9 @@
 import ../refusal { Refusal }
 import ../values/fraction { Fraction }
 import ./cues { skip_article }
-import ./phrases { refuse_dotted_thousands }
 import ./quantities { Quantity, read_quantity }
 import ./tokens { Tokens }
+import ./unclear_numbers { refuse_dotted_thousands }
 
 // How a change is measured: as a proportion of what there was, or in percentage points.
 pub type Measure = relative | points
@@ -40,15 +40,8 @@ pub fn parse(text: Str) -> Movement fails Refusal {
   }
 
   tokens.finish()
-  if movement.has_point_in_fraction() { refuse_dotted_thousands(tokens) }
+  refuse_dotted_thousands(tokens)
   movement
-}
-
-fn Movement.has_point_in_fraction(self) -> Bool {
-  match self {
-    :amount(amount, _) => amount.has_point_in_fraction
-    :endpoints(before, after, _) => before.has_point_in_fraction or after.has_point_in_fraction
-  }
 }
 
 fn read_endpoints(edit tokens: Tokens, trend: Trend?) -> Movement fails Refusal {

@@ -8,10 +8,11 @@ import ./cues {
 }
 import ./lengths
 import ./names { words_in }
-import ./numbers { Slash, is_numeral, read_number }
+import ./numbers { Slash, read_number }
 import ./quantities { Quantity, read_quantity }
 import ./recipes
 import ./tokens { Tokens }
+import ./unclear_numbers { refuse_dotted_thousands }
 import ./wording {
   Joiner, Wording, check_lone_number, could_divide, is_clearly_a_split, looks_like_split,
   read_ending, speaks_of_risk_or_mix, wording_of,
@@ -80,7 +81,7 @@ fn parse_with(take tokens: Tokens, slash: Slash) -> Phrase fails Refusal {
   }
 
   tokens.finish()
-  if quantity.has_point_in_fraction { refuse_dotted_thousands(tokens) }
+  refuse_dotted_thousands(tokens)
   check_lone_number(cues, has_unit: quantity.unit is not none)
   :quantity(quantity, speaks_of_risk_or_mix(cues))
 }
@@ -109,7 +110,7 @@ pub fn Terms.new(
   take cues: List<Cue>,
   take names: List<Text> = [],
 ) -> Terms fails Refusal {
-  refuse_dotted_thousands(tokens)
+  refuse_dotted_thousands(tokens, in_ratio: true)
   if joiner == :out_of and tokens.has_any_pair(chance_joiners) { cues.push(:risk_or_mix) }
 
   wording = wording_of(numbers, joiner, cues)
@@ -170,24 +171,6 @@ pub fn accept_joiner(edit tokens: Tokens) -> Joiner? {
   }
 
   none
-}
-
-// Much of Europe writes 1:25,000 as 1:25.000, which would be read as 1:25. Nobody needs the last
-// zero in a decimal, unless it lines up with another, as in 1.000:1.618.
-pub fn refuse_dotted_thousands(tokens: Tokens) fails Refusal {
-  decimals = tokens.all.filter(token => is_numeral(token.text) and token.text.has('.'))
-  if decimals.first() is some(first) and decimals.all(token => looks_grouped(token.text)) {
-    fail :unclear_number(first.text)
-  }
-}
-
-fn looks_grouped(numeral: Str) -> Bool {
-  (whole, after_point) = numeral.cut('.')
-  decimals = after_point else return false
-  1 <= whole.size <= 3
-    and not whole.starts_with("0")
-    and decimals.size == 3
-    and decimals.ends_with("0")
 }
 
 // Returns the value of terms such as 3/2, which have nothing to show that they aren't a fraction.

@@ -18,8 +18,7 @@ pub table Unit      | per_whole: Int {
 
 pub data Quantity {
   number: Fraction,
-  unit: Unit?,                          // A bare number, such as 0.2, has none.
-  has_point_in_fraction: Bool = false,  // As 1/25.000 has, where it may group thousands.
+  unit: Unit?,  // A bare number, such as 0.2, has none.
 }
 
 // Says that `number` of this unit is exactly `value`. It doesn't use the table, which it checks.
@@ -60,14 +59,9 @@ pub fn read_quantity(edit tokens: Tokens, slash: Slash = :divides) -> Quantity f
   _ = tokens.accept_any(["-", "+"])
   start = tokens.position
   number = read_number(edit tokens, slash)
-  has_point_in_fraction =
-    number.is_fraction and tokens.since(start).any(token => token.text.has('.'))
+  if number.is_fraction { tokens.note_fraction(start) }
   unit = unit_of(edit tokens, number)
-  Quantity {
-    number: if is_negative { number.value.neg() } else { number.value },
-    unit,
-    has_point_in_fraction,
-  }
+  Quantity { number: if is_negative { number.value.neg() } else { number.value }, unit }
 }
 
 fn unit_of(edit tokens: Tokens, number: Number) -> Unit? fails Refusal {

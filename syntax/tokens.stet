@@ -9,7 +9,13 @@ pub data Token { text: Text, at: Size, follows_space: Bool, follows_hyphen: Bool
 // The refusal for a token that has no place where it stands.
 pub fn Token.unexpected(self) -> Refusal { :unexpected(@text, @at) }
 
-pub type Tokens { pub readonly all: List<Token>, pub readonly position: Size = 0 }
+pub type Tokens {
+  pub readonly all: List<Token>,
+  pub readonly position: Size = 0,
+
+  // True once a fraction such as 1/25.000 has been read, for unclear_numbers.stet to judge.
+  pub readonly has_point_in_fraction: Bool = false,
+}
 
 // Hyphens that only join words, as in "1-in-5". Any other may be a minus sign or a separator.
 const hyphenated: List<Text> = [
@@ -112,6 +118,11 @@ pub fn Tokens.since(self, start: Size) -> [Token] {
   @all[start..@position]
 }
 
+// Notes that the tokens since `start` were read as a fraction.
+pub fn Tokens.note_fraction(edit self, start: Size) {
+  if @since(start).any(token => token.text.has('.')) { @has_point_in_fraction = true }
+}
+
 // Returns the tokens that haven't been read yet.
 pub fn Tokens.unread(self) -> [Token] {
   if @position > @all.size { panic("only tokens that were seen are skipped") }
@@ -182,27 +193,38 @@ pub fn Tokens.accept_any(edit self, spellings: [Str]) -> Bool {
   false
 }
 
+data Bookmark { position: Size, has_point_in_fraction: Bool }
+
+fn Tokens.bookmark(self) -> Bookmark {
+  Bookmark { position: @position, has_point_in_fraction: @has_point_in_fraction }
+}
+
+fn Tokens.go_back(edit self, to: Bookmark) {
+  @position = to.position
+  @has_point_in_fraction = to.has_point_in_fraction
+}
+
 // Runs `reader`, and goes back to where it started if that finds nothing.
 pub fn Tokens.attempt<T: Owned>(edit self, reader: fn(edit Tokens) -> T?) -> T? {
-  start = @position
+  start = @bookmark()
   found = reader(edit self)
-  if found is none { @position = start }
+  if found is none { @go_back(start) }
   found
 }
 
 // The same, for a reader that only says whether it found what it wanted.
 pub fn Tokens.accept_if(edit self, reader: fn(edit Tokens) -> Bool) -> Bool {
-  start = @position
+  start = @bookmark()
   is_found = reader(edit self)
-  if not is_found { @position = start }
+  if not is_found { @go_back(start) }
   is_found
 }
 
 // Says whether `reader` finds what it wants, and goes back to where it started either way.
 pub fn Tokens.sees(edit self, reader: fn(edit Tokens) -> Bool) -> Bool {
-  start = @position
+  start = @bookmark()
   is_found = reader(edit self)
-  @position = start
+  @go_back(start)
   is_found
 }
 

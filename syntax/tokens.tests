@@ -16,3 +16,14 @@ test "a refusal points at the token's first byte" {
   expect tokens.accept("½ per cent")
   expect tokens.finish() fails :unexpected("or", 12)
 }
+
+test "going back forgets a fraction that was read on the way" {
+  var tokens = Tokens("1/25.000")
+  expect tokens.sees((edit ahead) => {
+    ahead.skip(3)
+    ahead.note_fraction(0)
+    ahead.has_point_in_fraction
+  })
+
+  expect not tokens.has_point_in_fraction
+}
