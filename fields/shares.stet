@@ -4,7 +4,7 @@ import ../reading { Meaning, Reading, Rival }
 import ../refusal { Refusal }
 import ../syntax/phrases { Phrase, Terms }
 import ../syntax/quantities { Quantity, Unit }
-import ../syntax/wording { looks_like_split }
+import ../syntax/unclear_numbers { looks_like_split }
 import ../values/fraction { Fraction }
 import ../values/share { Share }
 

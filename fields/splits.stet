@@ -94,7 +94,7 @@ pub fn interpret(listing: Listing) -> Reading<Split> fails Refusal {
     prove every part in listing.stated { part.unit is not none }
     prove usual_unit(listing) == :wholes
     value = split_of(listing, :wholes)
-    return Reading { value, meaning: :in_its_unit, rivals: rivals_as_pair(listing) }
+    return Reading { value, meaning: :in_its_unit, rivals: rivals_as_percentages(listing) }
   }
 
   // Nobody who writes 0.6/0.3/rest is likely to mean 0.6%.
@@ -124,10 +124,17 @@ fn rivals_in(bare_unit: Unit, listing: Listing, value: Split) -> List<Rival<Spli
 }
 
 // Returns the split that "33/34 and the rest" makes as 33% and 34%, if those fit in the whole.
-fn rivals_as_pair(listing: Listing) -> List<Rival<Split>> {
-  pair = listing.as_pair else return []
+fn rivals_as_percentages(listing: Listing) -> List<Rival<Split>> {
+  [part] = listing.stated else return []
   at = listing.remainder_at else return []
-  stated = pair.map(number => Unit.percent.times(number))
+  if not part.has_two_numerals or part.unit != :wholes { return [] }
+
+  // A split's only fraction is written in its lowest terms, so these are the two numerals.
+  first = part.number.numerator.to_int() else return []
+  second = part.number.denominator.to_int() else return []
+  if not (10 <= first <= 99 and 10 <= second <= 99) { return [] }
+
+  stated = [Fraction(first, 100), Fraction(second, 100)]
   value = Split.with_remainder(stated, if at == 0 { 0 } else { stated.size }) catch _ { return [] }
   [Rival { value, meaning: :as_percent }]
 }

@@ -1,23 +1,19 @@
 // Parses the list of parts in a split, such as "60/30/rest" or "a half, a third and the rest".
 
 import ../refusal { Refusal }
-import ../values/fraction { Fraction }
 import ./bases { tokens_with_basis }
 import ./cues { Cue, read_opening }
 import ./names { is_at_word }
-import ./numbers { Slash, is_numeral, proper_fraction }
+import ./numbers { Slash }
 import ./quantities { Quantity, read_quantity }
 import ./tokens { Tokens }
-import ./unclear_numbers { refuse_dotted_thousands }
+import ./unclear_numbers { refuse_dotted_thousands, refuse_unusual_lone_fraction }
 import ./wording { Joiner, read_ending }
 
 pub data Listing {
   stated: List<Quantity>,
   remainder_at: Size?,    // How many stated parts come before the remainder.
   separator: Separator?,  // None if there's only one part before any closing "and the rest".
-
-  // The 33 and 34 of "33/34 and the rest", whose only stated part may be two percentages.
-  as_pair: List<Fraction>? = none,
 } where (remainder_at else 0) <= stated.size
 
 // What stands between the parts, and the joiner that it is between terms.
@@ -42,7 +38,7 @@ pub fn Listing.size(self) -> Int {
 pub fn parse(text: Str, slash: Slash) -> Listing fails Refusal {
   var tokens = tokens_with_basis(text)
   opening = read_opening(edit tokens)
-  var listing = read_parts(edit tokens, slash)
+  listing = read_parts(edit tokens, slash)
   listing.finish(edit tokens, slash, opening)
   listing
 }
@@ -90,25 +86,16 @@ pub fn Listing.read_part(edit self, edit tokens: Tokens, slash: Slash) -> Bool f
   part.unit is none
 }
 
-// Reads whatever follows the parts, and checks the text as a whole.
-pub fn Listing.finish(edit self, edit tokens: Tokens, slash: Slash, opening: [Cue]) fails Refusal {
-  written = @stated.map(part => part.number)
-  cues = read_ending(edit tokens, opening, written, @separator?.joiner)
-  if slash == :divides and only_fraction(tokens) is some((top, bottom)) {
-    // In "30/60 and the rest", the slash probably separates two percentages. So a split's only
-    // fraction has to be written as fractions usually are, below one and in its lowest terms.
-    if usual_form(top, bottom) != "{top}/{bottom}" { fail :unclear_number("{top}/{bottom}") }
-    if top.size == 2 and bottom.size == 2 and @stated is [part] and part.unit == :wholes {
-      numbers = [part.number.numerator, part.number.denominator]
-      @as_pair = numbers.map(number => Fraction.from_integer(number))
-    }
-  }
-
-  if cues.any(cue => cue is not :mix | :split | :part_to_part | :ratio | :neutral) {
-    fail :wrong_kind
-  }
-
+// Reads whatever follows the parts, and refuses a text that isn't clearly a split.
+pub fn Listing.finish(self, edit tokens: Tokens, slash: Slash, opening: [Cue]) fails Refusal {
+  cues = read_ending(edit tokens, opening, @stated.map(part => part.number), @separator?.joiner)
+  if slash == :divides { refuse_unusual_lone_fraction(tokens) }
+  if not cues.all(can_describe_a_split) { fail :wrong_kind }
   refuse_dotted_thousands(tokens, in_ratio: @is_ratio())
+}
+
+fn can_describe_a_split(cue: Cue) -> Bool {
+  cue is :mix | :split | :part_to_part | :ratio | :neutral
 }
 
 const remainder_words = ["the rest", "rest", "the remainder", "remainder", "the balance", "balance"]
@@ -142,19 +129,3 @@ pub fn accept_separator(edit tokens: Tokens) -> Separator? {
   if tokens.accept_any([", and", ",", "and", "&", ";", "+", "plus"]) { return :comma }
   none
 }
-
-// Returns the two numerals of a fraction such as 1/3, if the text has just one.
-fn only_fraction(tokens: Tokens) -> (Str, Str)? {
-  var pairs = List<(Str, Str)>()
-  for at in 2..tokens.all.size {
-    [top, bar, bottom] = tokens.all[at - 2..=at] else panic("that's three tokens")
-    is_bar = bar.text == "/" and not bar.follows_space and not bottom.follows_space
-    if is_bar and is_numeral(top.text) and is_numeral(bottom.text) {
-      pairs.push((top.text, bottom.text))
-    }
-  }
-
-  if pairs is [pair] { pair } else { none }
-}
-
-fn usual_form(top: Str, bottom: Str) -> Text? { "{try proper_fraction(top, bottom)}" }

@@ -81,7 +81,8 @@ fn is_only_in_amounts(token: Str) -> Bool {
 }
 
 fn accept_closing_names(take front: Front) -> NamedListing? fails Refusal {
-  var listing = try take front.listing, tokens = take front.tokens
+  listing = try take front.listing
+  var tokens = take front.tokens
   start = tokens.position
   list = try accept_name_list(edit tokens, listing.size())
   check_for_split(list.names.all, tokens.since(start))

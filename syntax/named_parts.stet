@@ -40,7 +40,7 @@ fn accept_heading(edit tokens: Tokens) -> List<Cue>? {
 }
 
 fn accept_parts(take tokens: Tokens, heading: [Cue]) -> NamedListing? fails Refusal {
-  var parts = read_parts(edit tokens)
+  parts = read_parts(edit tokens)
   if not parts.are_clearly_named(edit tokens) { return none }
   if parts.stop is :at_bad_amount(refusal) | :at_no_amount(refusal) { fail refusal }
   parts.listing.finish(edit tokens, :divides, heading)

@@ -7,7 +7,7 @@ import ../refusal { Refusal }
 import ../values/fraction { Fraction, power_of_ten, reduced }
 import ./number_words as words
 import ./tokens { Tokens }
-import ./wording { looks_like_split }
+import ./unclear_numbers { is_usual_fraction, looks_like_split }
 
 pub data Number {
   value: Fraction,
@@ -15,8 +15,11 @@ pub data Number {
   // True of 1/2, which needs no unit to be a proportion, and false of 0.5 and 12 1/2.
   is_fraction: Bool = false,
 
+  // True of 13/20, and false of "thirteen twentieths".
+  has_two_numerals: Bool = false,
+
   // How it's written, if it may be two numbers and not a fraction, as 60/40 and 5/10 may.
-  as_pair: Text? = none,
+  doubtful_fraction: Text? = none,
 }
 
 // What a slash between two numbers does: it divides in "1/2 : 1", and separates in "60/40".
@@ -42,12 +45,7 @@ pub fn read_number(edit tokens: Tokens, slash: Slash = :divides) -> Number fails
       and tokens.peek() == "/"
       and tokens.is_tight()
       and is_numeral(tokens.peek(1)) {
-    written = "{tokens.previous()}/{tokens.peek(1)}"
-    tokens.skip()
-    second = read_numeral(edit tokens)
-    value = first.div(second) else fail :divides_by_zero
-    is_clear = is_usual_fraction(first, second) and not looks_like_split([first, second])
-    return Number { value, is_fraction: true, as_pair: if is_clear { none } else { written } }
+    return read_denominator(edit tokens, first)
   }
 
   if words.accept_denominator(edit tokens, first) is some(value) {
@@ -69,10 +67,18 @@ pub fn read_number(edit tokens: Tokens, slash: Slash = :divides) -> Number fails
   Number { value: with_multiplier(edit tokens, value) }
 }
 
-// Fractions are usually written below one, and in their lowest terms.
-fn is_usual_fraction(top: Fraction, bottom: Fraction) -> Bool {
-  value = top.div(bottom) else return false
-  0 < top.sign() and top.compare(bottom) < 0 and Fraction.from_integer(value.denominator) == bottom
+// Reads the "/20" of "13/20", and returns the whole fraction.
+fn read_denominator(edit tokens: Tokens, top: Fraction) -> Number fails Refusal {
+  tokens.skip()
+  bottom = read_numeral(edit tokens)
+  value = top.div(bottom) else fail :divides_by_zero
+  is_clear = is_usual_fraction(top, bottom) and not looks_like_split([top, bottom])
+  Number {
+    value,
+    is_fraction: true,
+    has_two_numerals: is_numeral(tokens.previous(2)),
+    doubtful_fraction: if is_clear { none } else { "{tokens.previous(2)}/{tokens.previous()}" },
+  }
 }
 
 // The hyphen of "2-½" or "one-hundred" may join one number, so it mustn't be left to separate two.
@@ -176,9 +182,13 @@ fn accept_figures(edit tokens: Tokens) -> Fraction? {
 }
 
 // Returns none unless these are plain digits that make a fraction between zero and one.
-pub fn proper_fraction(top: Str, bottom: Str) -> Fraction? {
+fn proper_fraction(top: Str, bottom: Str) -> Fraction? {
   // In "1 050/3000", the zero shows that the space was meant to group thousands.
-  if top.starts_with("0") { return none }
-  value = try (try decimal_value(top, 0)).div(try decimal_value(bottom, 0))
+  value = try (try plain_count(top)).div(try decimal_value(bottom, 0))
   if value.compare(Fraction(1)) < 0 { value } else { none }
+}
+
+// Returns none unless the numeral is only digits, and doesn't start with a zero.
+pub fn plain_count(numeral: Str) -> Fraction? {
+  if numeral.starts_with("0") { none } else { decimal_value(numeral, 0) }
 }

@@ -12,10 +12,10 @@ import ./numbers { Slash, read_number }
 import ./quantities { Quantity, read_quantity }
 import ./recipes
 import ./tokens { Tokens }
-import ./unclear_numbers { refuse_dotted_thousands }
+import ./unclear_numbers { looks_like_split, refuse_dotted_thousands }
 import ./wording {
-  Joiner, Wording, check_lone_number, could_divide, is_clearly_a_split, looks_like_split,
-  read_ending, speaks_of_risk_or_mix, wording_of,
+  Joiner, Wording, check_lone_number, could_divide, is_clearly_a_split, read_ending,
+  speaks_of_risk_or_mix, wording_of,
 }
 
 pub type Phrase = quantity(Quantity, is_risk_or_mix: Bool) | terms(Terms)

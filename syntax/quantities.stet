@@ -18,7 +18,8 @@ pub table Unit      | per_whole: Int {
 
 pub data Quantity {
   number: Fraction,
-  unit: Unit?,  // A bare number, such as 0.2, has none.
+  unit: Unit?,                     // A bare number, such as 0.2, has none.
+  has_two_numerals: Bool = false,  // As 13/20 has, and "thirteen twentieths" hasn't.
 }
 
 // Says that `number` of this unit is exactly `value`. It doesn't use the table, which it checks.
@@ -61,13 +62,17 @@ pub fn read_quantity(edit tokens: Tokens, slash: Slash = :divides) -> Quantity f
   number = read_number(edit tokens, slash)
   if number.is_fraction { tokens.note_fraction(start) }
   unit = unit_of(edit tokens, number)
-  Quantity { number: if is_negative { number.value.neg() } else { number.value }, unit }
+  Quantity {
+    number: if is_negative { number.value.neg() } else { number.value },
+    unit,
+    has_two_numerals: number.has_two_numerals,
+  }
 }
 
 fn unit_of(edit tokens: Tokens, number: Number) -> Unit? fails Refusal {
   if accept_unit(edit tokens) is some(unit) {
     // The unit may serve for two numbers, so "60/40%" isn't 1.5%.
-    if number.as_pair is some(written) { fail :unclear_number(written) }
+    if number.doubtful_fraction is some(written) { fail :unclear_number(written) }
     return unit
   }
 

@@ -5,6 +5,7 @@ import ../refusal { Refusal }
 import ../values/fraction { Fraction }
 import ./cues { Cue, are_used_both_ways, has_telling_words, read_closing }
 import ./tokens { Tokens }
+import ./unclear_numbers { looks_like_split, total_a_hundred }
 
 // What stands between the terms. `out_of` is also "in" and "per". A mix's joiner is `overruled` if
 // its last part may be the whole, as in "1 part stock to 10 parts solution". Then it says no more
@@ -101,12 +102,6 @@ pub fn is_clearly_a_split(numbers: [Fraction], joiner: Joiner?, cues: [Cue]) -> 
   cues.has(:split) and (joiner == :colon or joiner == :slash and total_a_hundred(numbers))
 }
 
-fn total_a_hundred(numbers: [Fraction]) -> Bool {
-  var total = Fraction(0)
-  for number in numbers { total = total.add(number) }
-  total == Fraction(100)
-}
-
 // A "1 to 10 dilution" is a tenth in a laboratory, and an eleventh in a garden. The "10 parts
 // finished drink" of a mix may be taken both ways too.
 fn may_count_the_whole(cues: [Cue]) -> Bool { cues.has(:dilution) or cues.has(:hint_of_the_whole) }
@@ -158,11 +153,6 @@ pub fn could_divide(numbers: [Fraction], joiner: Joiner, cues: [Cue]) -> Bool {
 // Says whether a word speaks of a risk, a bet, a mix or a part of a whole, and so not of a scale.
 pub fn speaks_of_risk_or_mix(cues: [Cue]) -> Bool {
   cues.any(cue => cue is not :scale | :ratio | :neutral)
-}
-
-// Says whether these are two numbers that total 100, as in 60/40 and fifty-fifty.
-pub fn looks_like_split(numbers: [Fraction]) -> Bool {
-  numbers is [first, second] and first.add(second) == Fraction(100)
 }
 
 // Refuses a lone number whose wording says that it isn't a part of the whole. "20% against" may be
