@@ -12,6 +12,7 @@ must only panic explicitly
 
 import ./fields/chances
 import ./fields/changes
+import ./fields/choices
 import ./fields/percentages
 import ./fields/ratios
 import ./fields/scales
@@ -19,10 +20,7 @@ import ./fields/shares
 import ./fields/splits
 import ./reading
 import ./refusal
-import ./syntax/bases { tokens_with_basis }
 import ./syntax/movements
-import ./syntax/phrases
-import ./syntax/recipes
 import ./values/change
 import ./values/forms
 import ./values/fraction
@@ -40,7 +38,7 @@ pub type Refusal = refusal.Refusal
 pub type Reading<T: Owned> = reading.Reading<T>
 pub type Rival<T: Owned> = reading.Rival<T>
 pub type Meaning = reading.Meaning
-pub type Comparison = shares.Comparison
+pub type Comparison = choices.Comparison
 pub type Odds = odds.Odds
 pub type Direction = chances.Direction
 pub type Split = split.Split
@@ -53,20 +51,20 @@ pub type Forms = forms.Forms
 // Reads a part of a whole, such as "one in five", "one to four", "20%" or "0.2". A colon form is
 // refused as ambiguous, unless `compares` or its own wording says what it compares.
 pub fn read_share(text: Str, compares: Comparison? = none) -> Reading<Share> fails Refusal {
-  shares.interpret(phrases.parse(text), compares)
+  shares.read(text, compares)
 }
 
 // Reads a rate of any sign and size, such as "12.5%", "150 percent" or "-40 basis points", or any
 // share. A bare number is in percent.
 pub fn read_percentage(text: Str, compares: Comparison? = none) -> Reading<Percentage>
     fails Refusal {
-  percentages.interpret(phrases.parse(text), compares)
+  percentages.read(text, compares)
 }
 
 // Reads odds, such as "3 to 1 against", "2/1 on" or "evens", or a chance, such as "one in four". A
 // bare "3 to 1" is refused as ambiguous, unless `direction` says which way it runs.
 pub fn read_odds(text: Str, direction: Direction? = none) -> Reading<Odds> fails Refusal {
-  chances.interpret(phrases.parse(text), direction)
+  chances.read(text, direction)
 }
 
 // Reads the parts of one whole, such as "60/30/rest", "a half, a third and the rest" or "2:1:1".
@@ -76,23 +74,16 @@ pub fn read_split(text: Str) -> Reading<Split> fails Refusal { splits.read(text)
 // Reads parts that make up a whole, such as "3:2", "1:2:3" or "2:1 resin to hardener". The result
 // is always part to part: where `compares` is `:part_to_whole`, "1:10" is one part to nine.
 pub fn read_ratio(text: Str, compares: Comparison) -> Reading<Ratio> fails Refusal {
-  tokens = tokens_with_basis(text)
-  phrase = phrases.parse_tokens(tokens) catch refusal {
-    recipes.parse_with_closing_names(tokens) else fail refusal
-  }
-
-  ratios.interpret(phrase, compares)
+  ratios.read(text, compares)
 }
 
 // Reads the scale of a map or a model, such as "1:25,000" or "4 cm to 1 km", or another ratio that
 // has no whole, such as "16:9".
-pub fn read_scale(text: Str) -> Reading<Scale> fails Refusal {
-  scales.interpret(phrases.parse(text))
-}
+pub fn read_scale(text: Str) -> Reading<Scale> fails Refusal { scales.read(text) }
 
 // Reads a change, such as "up 5%", "down 2 percentage points" or "from 4% to 5%". `percent_means`
 // applies to a change that's written in plain percent, and the other measure is then its rival. An
 // amount in ppm, ppb or per mille is in points, unless its wording says that it's relative.
 pub fn read_change(text: Str, percent_means: Measure = :relative) -> Reading<Change> fails Refusal {
-  changes.interpret(movements.parse(text), percent_means)
+  changes.read(text, percent_means)
 }

@@ -3,9 +3,10 @@
 // import it.
 
 import ./fields/chances { Direction }
+import ./fields/choices { Comparison }
 import ./fields/percentages
 import ./fields/ratios
-import ./fields/shares { Comparison }
+import ./fields/shares
 import ./fields/splits { has_clear_units, has_rest_at, usual_unit, worth_of }
 import ./proportions { read_percentage, read_ratio, read_share, read_split }
 import ./syntax/bases { tokens_with_basis }

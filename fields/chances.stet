@@ -4,12 +4,17 @@ import ../reading { Meaning, Reading }
 import ../refusal { Refusal }
 import ../syntax/phrases { Phrase, Terms }
 import ../values/odds { Odds }
-import ./shares { Options }
+import ./choices { Options, choose }
+import ./shares
 
 // Which way a field's odds run. Bookmakers quote them against, and statisticians in favor.
 pub table Direction | meaning: Meaning {
   against           | :odds_against
   in_favor          | :odds_in_favor
+}
+
+pub fn read(text: Str, direction: Direction?) -> Reading<Odds> fails Refusal {
+  interpret(phrases.parse(text), direction)
 }
 
 pub fn interpret(phrase: Phrase, direction: Direction?) -> Reading<Odds> fails Refusal {
@@ -51,7 +56,7 @@ pub fn interpret(phrase: Phrase, direction: Direction?) -> Reading<Odds> fails R
     // A bare 0.25 may be a probability or odds, and a bare 4 may be decimal odds.
     :quantity(quantity, _) if quantity.unit is none => fail :missing_unit
     :quantity(quantity, _) => shares.of_quantity(quantity)
-    :terms(terms) => shares.choose(terms, options(terms, direction))
+    :terms(terms) => choose(terms, options(terms, direction))
   }
 
   chance.map(share => share.odds())

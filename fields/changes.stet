@@ -7,6 +7,10 @@ import ../syntax/quantities { Quantity }
 import ../values/change { Change }
 import ../values/percentage { Percentage }
 
+pub fn read(text: Str, percent_means: Measure) -> Reading<Change> fails Refusal {
+  interpret(movements.parse(text), percent_means)
+}
+
 pub fn interpret(movement: Movement, usual: Measure) -> Reading<Change> fails Refusal {
   // Points are always points.
   claim if movement is :amount(quantity, stated)

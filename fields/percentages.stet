@@ -6,7 +6,12 @@ import ../syntax/phrases { Phrase }
 import ../syntax/quantities { Quantity, Unit }
 import ../values/fraction { Fraction }
 import ../values/percentage { Percentage }
-import ./shares { Comparison, is_part_to_part, is_part_to_whole }
+import ./choices { Comparison }
+import ./shares { is_part_to_part, is_part_to_whole }
+
+pub fn read(text: Str, compares: Comparison?) -> Reading<Percentage> fails Refusal {
+  interpret(phrases.parse(text), compares)
+}
 
 pub fn interpret(phrase: Phrase, compares: Comparison?) -> Reading<Percentage> fails Refusal {
   // A bare number is in percent, and points are never taken for percent.

@@ -2,10 +2,23 @@
 
 import ../reading { Reading }
 import ../refusal { Refusal }
+import ../syntax/bases { tokens_with_basis }
 import ../syntax/phrases { Phrase, Terms }
+import ../syntax/recipes
 import ../values/ratio { Ratio }
 import ../values/split { Split, are_in_proportion, none_negative, total }
-import ./shares { Comparison, Options }
+import ./choices { Comparison, Options, choose }
+import ./shares
+
+pub fn read(text: Str, compares: Comparison) -> Reading<Ratio> fails Refusal {
+  tokens = tokens_with_basis(text)
+  phrase = phrases.parse_tokens(tokens) catch refusal {
+    // Names are looked for last, so that they change nothing for a text that has none.
+    recipes.parse_with_closing_names(tokens) else fail refusal
+  }
+
+  interpret(phrase, compares)
+}
 
 pub fn interpret(phrase: Phrase, compares: Comparison) -> Reading<Ratio> fails Refusal {
   // Part to part, each part is its term over the sum of the terms, however many there are.
@@ -60,7 +73,7 @@ fn of_terms(terms: Terms, among: Options) -> Reading<Ratio> fails Refusal {
     return Reading { value, meaning: :part_to_part, names: terms.names }
   }
 
-  shares.choose(terms, among).map(share => share.ratio())
+  choose(terms, among).map(share => share.ratio())
 }
 
 // Where a ratio is expected, "3/2" is another way to write 3:2, and "3 to 2" isn't a bet.

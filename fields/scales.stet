@@ -6,6 +6,8 @@ import ../syntax/phrases { Phrase, Terms }
 import ../values/fraction { Fraction, equal_by_value }
 import ../values/scale { Scale }
 
+pub fn read(text: Str) -> Reading<Scale> fails Refusal { interpret(phrases.parse(text)) }
+
 pub fn interpret(phrase: Phrase) -> Reading<Scale> fails Refusal {
   // The model comes first, so 1:25,000 is never 25,000:1.
   claim if succeeds {
