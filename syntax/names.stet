@@ -9,8 +9,8 @@ import ./numbers { ends_in_figure }
 import ./tokens { Token, Tokens }
 
 pub data Name {
-  text: Text,   // In lower case, and without an opening "of" or "of the".
-  start: Size,  // The position of that text's first token.
+  text: Text,  // In lower case, and without an opening "of" or "of the".
+  start: Int,  // The position of that text's first token.
   is_of_the_whole: Bool,
 }
 
@@ -20,9 +20,9 @@ pub type Names { pub readonly all: List<Name> }
 
 pub fn Names.new(take all: List<Name>, tokens: Tokens) -> Names fails Refusal {
   for name in all {
-    if name.start == 0 { continue }
     first = tokens.all.get(name.start) else panic("a name has a token")
-    if is_end_of_number(first, tokens.all[name.start - 1].text) { fail first.unexpected() }
+    previous = tokens.all.get(name.start - 1) else continue
+    if is_end_of_number(first, previous.text) { fail first.unexpected() }
   }
 
   Names { all }

@@ -63,7 +63,22 @@ pub fn looks_like_split(numbers: [Fraction]) -> Bool {
 }
 
 pub fn total_a_hundred(numbers: [Fraction]) -> Bool {
+  claim if result and numbers is [a, b] {
+    a.top() * b.bottom() + b.top() * a.bottom() == 100 * a.bottom() * b.bottom()
+  }
+
   var total = copy (numbers.first() else return false)
-  for number in numbers[1..] { total = total.add(number) }
+  for at in 1..numbers.size {
+    invariant if numbers is [a, b] {
+      if at == 1 {
+        total == a
+      } else {
+        total.equals(a.top() * b.bottom() + b.top() * a.bottom(), a.bottom() * b.bottom())
+      }
+    }
+
+    total = total.add(numbers[at])
+  }
+
   total == Fraction(100)
 }
