@@ -1,7 +1,7 @@
 // Divides a whole number of steps among some parts, by the largest remainder method.
 
 import big { Integer }
-import ../refusal { Refusal }
+import ../../refusal { Refusal }
 
 part steps_lemmas
 
