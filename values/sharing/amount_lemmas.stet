@@ -103,33 +103,102 @@ proof fn equal_counts_are_equal_amounts(
   prove amount.top() * given.bottom * step.bottom() == given.top * amount.bottom() * step.bottom()
 }
 
-proof fn near_counts_are_near_amounts(
-  given: Fraction,
-  part: Fraction,
-  whole: Fraction,
-  step: Fraction,
-  signed: Fraction,
-  steps_given: Int,
+// Says that `given` is less than one from that part of `count`.
+spec fn is_near(given: Int, part: Fraction, count: Int) -> Bool {
+  -part.bottom() < given * part.bottom() - count * part.top() < part.bottom()
+}
+
+spec fn are_fair_counts(counts: [Integer], parts: [Fraction], count: Int) -> Bool {
+  counts.size == parts.size
+    and steps.sum(counts) == count
+    and every at, part in parts { is_near(counts[at].value(), part, count) }
+}
+
+spec fn are_terms_of(terms: [Integer], parts: [Fraction]) -> Bool {
+  terms.size == parts.size
+    and steps.sum(terms) > 0
+    and every at, part in parts { part.equals(terms[at].value(), steps.sum(terms)) }
+}
+
+proof fn terms_stand_for_parts(parts: [Fraction], terms: [Integer], count: Int) {
+  require none_negative(parts), are_terms_of(terms, parts)
+  claim every at, part in parts {
+    terms[at].value() >= 0 and (terms[at].value() > 0) == (part.top() > 0)
+  }
+
+  claim fewest_for_parts(count, parts) == fewest_for_all(count, terms, steps.sum(terms))
+
+  terms_need_as_many_as_parts(parts, terms, steps.sum(terms), count)
+}
+
+proof fn near_terms_are_near_parts(
+  parts: [Fraction],
+  terms: [Integer],
+  counts: [Integer],
   count: Int,
-  term: Int,
-  terms: Int,
 ) {
-  spec off = steps_given * terms - count * term
+  spec whole = steps.sum(terms)
 
-  require is_signed(step, signed),
-    is_counted(given, steps_given, signed),
-    is_counted(whole, count, signed)
-  require part.equals(term, terms), -terms < off < terms
+  require are_terms_of(terms, parts), counts.size == terms.size
+  require every at, term in terms {
+    -whole < counts[at].value() * whole - count * term.value() < whole
+  }
 
-  claim is_within_a_step(given, part, whole, step)
+  claim every at, part in parts { is_near(counts[at].value(), part, count) } by {
+    scaling_keeps_a_bound(
+      counts[at].value() * part.bottom() - count * part.top(),
+      counts[at].value() * whole - count * terms[at].value(),
+      whole,
+      part.bottom(),
+    )
+  }
+}
 
+proof fn fair_counts_are_fair_amounts(
+  tally: Tally,
+  parts: [Fraction],
+  counts: [Integer],
+  amounts: [Fraction],
+) {
+  require are_fair_counts(counts, parts, tally.count.value()), amounts.size == counts.size
+  require every at, amount in amounts { is_counted(amount, counts[at].value(), tally.signed_step) }
+  claim tally.amount.equals(total(amounts).top, total(amounts).bottom)
+  claim every at, part in parts {
+    is_multiple(amounts[at], tally.step)
+      and is_within_a_step(amounts[at], part, tally.amount, tally.step)
+  } by {
+    counted_steps_are_a_multiple(amounts[at], counts[at].value(), tally.step, tally.signed_step)
+    a_near_count_is_a_near_amount(tally, part, counts[at].value(), amounts[at])
+  }
+
+  claim every at in 0..counts.size {
+    if counts[at].value() >= 1 { has_a_step(amounts[at], tally.amount, tally.step) }
+  } by {
+    a_count_of_one_is_a_step(tally, counts[at].value(), amounts[at])
+  }
+
+  steps_add_up(amounts, counts, tally.signed_step)
+  equal_counts_are_equal_amounts(
+    tally.amount,
+    total(amounts),
+    tally.count.value(),
+    tally.signed_step,
+  )
+}
+
+proof fn a_near_count_is_a_near_amount(tally: Tally, part: Fraction, count: Int, given: Fraction) {
+  require is_counted(given, count, tally.signed_step), is_near(count, part, tally.count.value())
+  claim is_within_a_step(given, part, tally.amount, tally.step)
+
+  (whole, step, signed) = (tally.amount, tally.step, tally.signed_step)
+  off = count * part.bottom() - tally.count.value() * part.top()
   bottom = given.bottom() * part.bottom() * whole.bottom()
   gap = given.top() * part.bottom() * whole.bottom() - part.top() * whole.top() * given.bottom()
-  prove gap * step.bottom() * terms == off * signed.top() * bottom
+  prove gap * step.bottom() * part.bottom() == off * signed.top() * bottom
   scaling_keeps_a_bound(
     gap * step.bottom(),
     if signed.top() > 0 { off } else { -off },
-    terms,
+    part.bottom(),
     step.top() * bottom,
   )
 }
@@ -145,23 +214,15 @@ proof fn the_count_is_the_steps(whole: Fraction, step: Fraction, signed: Fractio
   claim count == steps_in(whole, step) and count >= 0 and (count == 0) == (whole.top() == 0)
 }
 
-proof fn a_count_of_one_is_a_step(
-  given: Fraction,
-  count: Int,
-  whole: Fraction,
-  step: Fraction,
-  signed: Fraction,
-) {
-  require is_signed(step, signed), (signed.top() < 0) == (whole.top() < 0)
-  require is_counted(given, count, signed)
-  claim if count >= 1 { has_a_step(given, whole, step) }
+proof fn a_count_of_one_is_a_step(tally: Tally, count: Int, given: Fraction) {
+  require is_counted(given, count, tally.signed_step)
+  claim if count >= 1 { has_a_step(given, tally.amount, tally.step) }
 }
 
 proof fn terms_need_as_many_as_parts(parts: [Fraction], terms: [Integer], whole: Int, count: Int) {
   require parts.size == terms.size, whole > 0
   require every at, part in parts { part.equals(terms[at].value(), whole) }
-  claim parts.sum(part => fewest_steps(count * part.top(), part.bottom()))
-    == fewest_for_all(count, terms, whole)
+  claim fewest_for_parts(count, parts) == fewest_for_all(count, terms, whole)
 
   if parts.size > 0 {
     last = parts.size - 1

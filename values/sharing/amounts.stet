@@ -34,7 +34,11 @@ pub spec fn has_a_step(given: Fraction, whole: Fraction, step: Fraction) -> Bool
 // Says that the whole has enough steps for each part to get the fewest that it may.
 pub spec fn can_go_around(parts: [Fraction], whole: Fraction, step: Fraction) -> Bool {
   count = steps_in(whole, step)
-  parts.sum(part => fewest_steps(count * part.top(), part.bottom())) <= count
+  fewest_for_parts(count, parts) <= count
+}
+
+pub spec fn fewest_for_parts(count: Int, parts: [Fraction]) -> Int {
+  parts.sum(part => fewest_steps(count * part.top(), part.bottom()))
 }
 
 pub spec fn steps_in(whole: Fraction, step: Fraction) -> Int {
@@ -126,49 +130,65 @@ fn Split.in_steps(self, amount: Fraction, step: Fraction, no_part_left_out: Bool
     }
   }
 
-  if step.sign() <= 0 { fail :out_of_range }
+  tally = Tally(amount, step)
+  counts = @apportion_steps(tally.count, no_part_left_out)
+  amounts = counts.map(count => Fraction.from_integer(count).mul(tally.signed_step))
+  proof fair_counts_are_fair_amounts(tally, @parts, counts, amounts)
+  amounts
+}
 
-  // A refund is counted in negative steps, so that it mirrors the payment.
+// An amount, counted in whole steps. A refund is counted in negative steps, so that it mirrors the
+// payment.
+type Tally { amount: read Fraction, step: read Fraction, signed_step: Fraction, count: Integer }
+  claim is_signed(@step, @signed_step) and (@signed_step.top() < 0) == (@amount.top() < 0)
+  claim is_counted(@amount, @count.value(), @signed_step)
+
+fn Tally.new(amount: Fraction, step: Fraction) -> Tally fails Refusal {
+  claim if step.top() <= 0 {
+    fails :out_of_range
+  } else if not is_multiple(amount, step) {
+    fails :not_whole_steps(_, _)
+  } else {
+    succeeds and result.amount == amount and result.step == step
+  }
+
+  claim if succeeds {
+    result.count.value() == steps_in(amount, step) and result.count.value() >= 0
+  }
+
+  claim if succeeds { (result.count.value() == 0) == (amount.top() == 0) }
+
+  if step.sign() <= 0 { fail :out_of_range }
   signed_step = if amount.sign() < 0 { step.neg() } else { copy step }
   count = amount.div(signed_step) else panic("the step isn't zero")
   proof only_a_multiple_divides_evenly(amount, step, signed_step, count)
   if not count.is_whole() { fail :not_whole_steps(amount, step) }
 
-  terms = @ratio().terms()
   proof the_count_is_the_steps(amount, step, signed_step, count.top())
-  prove every at, part in @parts {
-    terms[at].value() >= 0 and (terms[at].value() > 0) == (part.top() > 0)
+  Tally { amount, step, signed_step, count: count.numerator }
+}
+
+// Returns how many of `count` steps each part gets.
+fn Split.apportion_steps(self, count: Integer, no_part_left_out: Bool) -> List<Integer>
+    fails Refusal {
+  proved require count.value() >= 0
+  claim if no_part_left_out and fewest_for_parts(count.value(), @parts) > count.value() {
+    fails :too_few_steps | :no_step_to_spare
+  } else {
+    succeeds and are_fair_counts(result, @parts, count.value())
   }
 
-  proof terms_need_as_many_as_parts(@parts, terms, steps.sum(terms), count.top())
-  counts = apportion(count.numerator, terms, no_part_left_out)
-  amounts = counts.map(each => Fraction.from_integer(each).mul(signed_step))
-  proof steps_add_up(amounts, counts, signed_step)
-  proof equal_counts_are_equal_amounts(amount, total(amounts), count.top(), signed_step)
-  prove every at, part in @parts {
-    is_multiple(amounts[at], step) and is_within_a_step(amounts[at], part, amount, step)
-  } by {
-    counted_steps_are_a_multiple(amounts[at], counts[at].value(), step, signed_step)
-    near_counts_are_near_amounts(
-      amounts[at],
-      part,
-      amount,
-      step,
-      signed_step,
-      counts[at].value(),
-      count.top(),
-      terms[at].value(),
-      steps.sum(terms),
-    )
+  claim if succeeds and no_part_left_out and count.value() > 0 {
+    every at, part in @parts {
+      if part.top() > 0 { result[at].value() >= 1 }
+    }
   }
 
-  prove every at in 0..counts.size {
-    if counts[at].value() >= 1 { has_a_step(amounts[at], amount, step) }
-  } by {
-    a_count_of_one_is_a_step(amounts[at], counts[at].value(), amount, step, signed_step)
-  }
-
-  amounts
+  terms = @ratio().terms()
+  proof terms_stand_for_parts(@parts, terms, count.value())
+  counts = apportion(count, terms, no_part_left_out)
+  proof near_terms_are_near_parts(@parts, terms, counts, count.value())
+  counts
 }
 
 // Returns every part's exact amount, given that of the part at position `at`, counted from 0.
