@@ -1,12 +1,7 @@
 // Ratios that end with a list of names.
 
-import proportions { Comparison, read_ratio }
-import ./helpers { summary }
-
-fn ratio(text: Str, compares: Comparison = :part_to_part) -> Text {
-  reading = read_ratio(text, compares)
-  "{summary(reading)} for {reading.names.join("|")}"
-}
+import proportions { Comparison }
+import ./helpers { named_ratio, summary }
 
 test "a list of names says what a ratio compares" {
   compares = each(Comparison.all)
@@ -18,34 +13,34 @@ test "a list of names says what a ratio compares" {
     "mix 2:1 resin and hardener, by volume",
     "a 2:1 ratio of resin to hardener",
   )
-  expect ratio(text, compares) == "2:1 for resin|hardener"
-  expect ratio("1:2:4 cement, sand and gravel", compares) == "1:2:4 for cement|sand|gravel"
-  expect ratio("1:5 syrup to total", compares) == "1:4 for syrup|total"
+  expect named_ratio(text, compares) == "2:1 for resin|hardener"
+  expect named_ratio("1:2:4 cement, sand and gravel", compares) == "1:2:4 for cement|sand|gravel"
+  expect named_ratio("1:5 syrup to total", compares) == "1:4 for syrup|total"
 }
 
 test "a last name that may be the whole is left to the caller" {
-  expect ratio("1:10 stock to solution", :part_to_whole)
+  expect named_ratio("1:10 stock to solution", :part_to_whole)
     == "1:9, or 1:10 (part to part) for stock|solution"
 }
 
 test "a ratio has as many names as terms" {
-  expect ratio(each("2:1 resin/hardener/dye", "1:2:4 cement to sand")) fails :unmatched_names
-  expect ratio("2:1 resin") fails :unexpected("resin", 4)
+  expect named_ratio(each("2:1 resin/hardener/dye", "1:2:4 cement to sand")) fails :unmatched_names
+  expect named_ratio("2:1 resin") fails :unexpected("resin", 4)
 }
 
 test "a list that would be one name is divided at each \"-to-\"" {
-  expect ratio("1:2:3 cement-to-sand-to-gravel") == "1:2:3 for cement|sand|gravel"
-  expect ratio("2:1 oil-to-parts") fails :unexpected("oil", 4)
+  expect named_ratio("1:2:3 cement-to-sand-to-gravel") == "1:2:3 for cement|sand|gravel"
+  expect named_ratio("2:1 oil-to-parts") fails :unexpected("oil", 4)
 }
 
 test "a list can't start with the whole, even if it's hyphenated" {
-  expect ratio("1:4 of the whole drink{each("-to-", " to ")}syrup") fails :wrong_kind
+  expect named_ratio("1:4 of the whole drink{each("-to-", " to ")}syrup") fails :wrong_kind
 }
 
 test "only terms that are joined by colons, slashes or \"to\" may have a list" {
   link = each("-", " in ", " per ", " for every ", " to every ", " ")
-  expect ratio("1{link}4 cement to sand") fails :unexpected(_, _)
-  expect ratio(each("Ann 60%, Bob 40%", "1/3 / 2/3 a/b/c/d")) fails :unexpected(_, _)
+  expect named_ratio("1{link}4 cement to sand") fails :unexpected(_, _)
+  expect named_ratio(each("Ann 60%, Bob 40%", "1/3 / 2/3 a/b/c/d")) fails :unexpected(_, _)
 }
 
 test "no other field accepts names that way" {
@@ -63,13 +58,16 @@ const names: List<Text> = [
 ]
 
 fn answer(text: Str, compares: Comparison) -> Text {
-  ratio(text, compares) catch refusal { "{refusal}" }
+  named_ratio(text, compares) catch refusal { "{refusal}" }
 }
 
 test "a ratio with a list is read as the same mix in parts" {
   (first, last, compares) = (each(names), each(names), each(Comparison.all))
   if first == last {
-    expect ratio(each("1:5 {first} to {last}", "1/2/9 oil, {first} and {last}"), compares) fails _
+    expect named_ratio(
+      each("1:5 {first} to {last}", "1/2/9 oil, {first} and {last}"),
+      compares,
+    ) fails _
     return
   }
 
@@ -84,7 +82,7 @@ test "a ratio with a list is read as the same mix in parts" {
 
     slashed = "{start}1/2/9 oil, {first} and {last}"
     if [first, last].has("rest") and not [first, last].has("water max") {
-      expect ratio(slashed, compares) fails :wrong_kind
+      expect named_ratio(slashed, compares) fails :wrong_kind
     } else {
       expect answer(slashed, compares) == in_parts
     }
@@ -98,15 +96,16 @@ test "a fraction and the rest aren't two terms" {
     "1/4 oil, balance water",
     "1/2 percent salt, rest water",
   )
-  expect ratio(text, each(Comparison.all)) fails :wrong_kind
+  expect named_ratio(text, each(Comparison.all)) fails :wrong_kind
   expect summary(proportions.read_split("2/3 oil and the rest vinegar")) == "66 2/3%, 33 1/3%"
 }
 
 test "anywhere else, the rest is a name" {
-  expect ratio("20/10 work/rest") == "2:1 for work|rest"
-  expect ratio("1{each(":2 work to", "/2 work to", ":2 work and")} rest") == "1:2 for work|rest"
-  expect ratio("2/3 rest, work") == "2:3 for rest|work"
-  expect ratio("2/3 shops and restaurants") == "2:3 for shops|restaurants"
+  expect named_ratio("20/10 work/rest") == "2:1 for work|rest"
+  expect named_ratio("1{each(":2 work to", "/2 work to", ":2 work and")} rest")
+    == "1:2 for work|rest"
+  expect named_ratio("2/3 rest, work") == "2:3 for rest|work"
+  expect named_ratio("2/3 shops and restaurants") == "2:3 for shops|restaurants"
 }
 
 test "what a split reads as a fraction and its remainder is never a ratio's terms" {
@@ -117,7 +116,7 @@ test "what a split reads as a fraction and its remainder is never a ratio's term
       for ending in [" water", " of water", " water, by volume", " to water"] {
         text = "{top}/{bottom} {name}{link}{remainder}{ending}"
         expect proportions.read_split(text) succeeds
-        for compares in Comparison.all { expect ratio(text, compares) fails _ }
+        for compares in Comparison.all { expect named_ratio(text, compares) fails _ }
       }
     }
   }
@@ -131,17 +130,18 @@ test "a remainder is refused after any slash, wherever it's listed" {
     "1/2/3 oil/salt and the balance water",
     "mix 1/4 oil, rest-of-mix",
   )
-  expect ratio(text) fails :wrong_kind
+  expect named_ratio(text) fails :wrong_kind
 }
 
 test "a last name that's just \"final\" is left to the caller" {
-  expect ratio("40:60 midterm to final") == "2:3, or 2:1 (part to whole) for midterm|final"
-  expect ratio("60:40 midterm to final") == "3:2 for midterm|final"
-  expect ratio("1:5 syrup to final", :part_to_whole) == "1:4, or 1:5 (part to part) for syrup|final"
+  expect named_ratio("40:60 midterm to final") == "2:3, or 2:1 (part to whole) for midterm|final"
+  expect named_ratio("60:40 midterm to final") == "3:2 for midterm|final"
+  expect named_ratio("1:5 syrup to final", :part_to_whole)
+    == "1:4, or 1:5 (part to part) for syrup|final"
 }
 
 test "it's the whole after \"in\", or with a word for an amount" {
   compares = each(Comparison.all)
-  expect ratio("1:5 syrup to final volume", compares) == "1:4 for syrup|final volume"
-  expect ratio("1 part stock in 5 parts final", compares) == "1:4 for stock|final"
+  expect named_ratio("1:5 syrup to final volume", compares) == "1:4 for syrup|final volume"
+  expect named_ratio("1 part stock in 5 parts final", compares) == "1:4 for stock|final"
 }

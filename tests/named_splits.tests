@@ -1,12 +1,7 @@
 // Splits whose parts have names.
 
 import proportions { read_split }
-import ./helpers { summary }
-
-fn split(text: Str) -> Text {
-  reading = read_split(text)
-  "{summary(reading)} for {reading.names.join("|")}"
-}
+import ./helpers { named_split, summary }
 
 fn answer(text: Str) -> Text {
   summary(read_split(text)) catch refusal { "{refusal}" }
@@ -20,15 +15,16 @@ test "a name may come before its amount or after it" {
     "Ann three fifths; 30% Bob & Cy the balance.",
     "60 to Ann + Bob 30 plus Cy 10",
   )
-  expect split(text) == "60%, 30%, 10% for ann|bob|cy"
-  expect split("Rest cash, 1/3 Mary-Jane O'Brien") == "66 2/3%, 33 1/3% for cash|mary-jane o'brien"
-  expect split(each("Ann 100%", "the rest to Ann")) == "100% for ann"
+  expect named_split(text) == "60%, 30%, 10% for ann|bob|cy"
+  expect named_split("Rest cash, 1/3 Mary-Jane O'Brien")
+    == "66 2/3%, 33 1/3% for cash|mary-jane o'brien"
+  expect named_split(each("Ann 100%", "the rest to Ann")) == "100% for ann"
 }
 
 test "a name leaves the words of its amount alone" {
-  expect split("Ann a third, Bob two thirds") == "33 1/3%, 66 2/3% for ann|bob"
-  expect split("Ann a hundred and Bob zero") == "100%, 0% for ann|bob"
-  expect split("60% of the shares, 40 per cent to-do") == "60%, 40% for shares|to-do"
+  expect named_split("Ann a third, Bob two thirds") == "33 1/3%, 66 2/3% for ann|bob"
+  expect named_split("Ann a hundred and Bob zero") == "100%, 0% for ann|bob"
+  expect named_split("60% of the shares, 40 per cent to-do") == "60%, 40% for shares|to-do"
 }
 
 test "named parts have to fit the whole" {
@@ -39,57 +35,65 @@ test "named parts have to fit the whole" {
 test "every part has one name, or none has" {
   expect answer(each("Ann 60%, 30%, rest to Cy", "Ann 60%, Bob 30% and the rest"))
     == "it needs one name for each part, or no names"
-  expect split("60%, Bob 30%, rest to Cy") fails :unexpected("bob", 5)
-  expect split("Ann 60%, Bob 30%, Cy 10% cash") fails :unexpected("cash", 25)
-  expect split(each("Ann 60% cash, Bob 40%", "Ann and Bob 60%, Cy 40%")) fails :unexpected(_, _)
+  expect named_split("60%, Bob 30%, rest to Cy") fails :unexpected("bob", 5)
+  expect named_split("Ann 60%, Bob 30%, Cy 10% cash") fails :unexpected("cash", 25)
+  expect named_split(each("Ann 60% cash, Bob 40%", "Ann and Bob 60%, Cy 40%")) fails :unexpected(
+    _, _,
+  )
 }
 
 test "after two named parts, a part with no amount is refused where the amount should be" {
-  expect split(each("Ann 60%, Bob 30%,", "Ann 60%, Bob 30%, Cy")) fails :incomplete
-  expect split("Ann 60%, Bob 30%, Cy ?") fails :unexpected("?", 21)
+  expect named_split(each("Ann 60%, Bob 30%,", "Ann 60%, Bob 30%, Cy")) fails :incomplete
+  expect named_split("Ann 60%, Bob 30%, Cy ?") fails :unexpected("?", 21)
 }
 
 test "named parts are only separated by what counts as a comma" {
-  expect split("Ann 60%{each("/", " / ", " - ", ": ", " to ", " ")}Bob 40%") fails :unexpected(_, _)
+  expect named_split(
+    "Ann 60%{each("/", " / ", " - ", ": ", " to ", " ")}Bob 40%"
+  ) fails :unexpected(_, _)
 }
 
 test "a stray word is refused as it was before there were names" {
-  expect split(each("around 60%, rest", "around 60/40", "around")) fails :unexpected("around", 0)
-  expect split("Ann 60%, of 40% Bob") fails :unexpected("of", 9)
-  expect split("60/40 please") fails :unexpected("please", 6)
-  expect split(
+  expect named_split(each("around 60%, rest", "around 60/40", "around")) fails :unexpected(
+    "around",
+    0,
+  )
+  expect named_split("Ann 60%, of 40% Bob") fails :unexpected("of", 9)
+  expect named_split("60/40 please") fails :unexpected("please", 6)
+  expect named_split(
     each("100% risk", "100% of the whole", "a risk of 100%", "odds 60%")
   ) fails :wrong_kind
 }
 
 test "a name that would change what its amount means is refused" {
-  expect split("Ann 60%, half of the rest to Bob, rest to Cy") fails :unexpected("rest", 21)
-  expect split("Ann 30%, Bob 20%, total 50%") fails :unexpected("total", 18)
-  expect split("under 60%, rest cash") fails :unexpected("under", 0)
-  expect split("Max 60%, Bob 40%") fails :unexpected("max", 0)
-  expect split("60% of the whole, rest to Bob") fails :wrong_kind
+  expect named_split("Ann 60%, half of the rest to Bob, rest to Cy") fails :unexpected("rest", 21)
+  expect named_split("Ann 30%, Bob 20%, total 50%") fails :unexpected("total", 18)
+  expect named_split("under 60%, rest cash") fails :unexpected("under", 0)
+  expect named_split("Max 60%, Bob 40%") fails :unexpected("max", 0)
+  expect named_split("60% of the whole, rest to Bob") fails :wrong_kind
 }
 
 test "no name in a split has a word that's ruled out, wherever it stands" {
   word = each("rest remainder balance total each than under over max about".words().list())
   name = each("{word}", "{word} fund", "cash {word}", "sub-{word}", "{word}'s")
   text = each("# 60%, Bob 40%", "Ann 60%, #: 40%", "60% #, 40% Bob", "Ann 60%, 40% to #")
-  expect split(text.replace("#", name)) fails _
+  expect named_split(text.replace("#", name)) fails _
 }
 
 test "a bare number straight before its name needs a unit" {
   text = each("20 kg cement, rest sand", "Ann 60, 40 Bob", "0.6 Ann, rest Bob", "100 grams")
-  expect split(text) fails :missing_unit
+  expect named_split(text) fails :missing_unit
 }
 
 test "the same name twice is contradictory" {
   text = each("Ann 60%, ann 40%", "A 60%, a 40%", "Zoë 1/3, Bob 1/3, rest to ZOË")
-  expect split(text) fails :contradictory
+  expect named_split(text) fails :contradictory
 }
 
 test "a named reading keeps the rivals that have as many parts" {
-  expect split("33/34 to Ann, rest to Bob") == "97 1/17%, 2 16/17% for ann|bob"
-  expect split("0.6 to Ann, rest to Bob") == "60%, 40%, or 0.6%, 99.4% (in percent) for ann|bob"
+  expect named_split("33/34 to Ann, rest to Bob") == "97 1/17%, 2 16/17% for ann|bob"
+  expect named_split("0.6 to Ann, rest to Bob")
+    == "60%, 40%, or 0.6%, 99.4% (in percent) for ann|bob"
 }
 
 test "the words around a split aren't taken into its names" {
@@ -99,32 +103,32 @@ test "the words around a split aren't taken into its names" {
     "a mix of 60% Ann and 40% Bob, by volume",
     "share 60% to Ann, 40% to Bob (by weight)",
   )
-  expect split(text) == "60%, 40% for ann|bob"
-  expect split("Odds: Ann 60%, Bob 40%") fails :wrong_kind
+  expect named_split(text) == "60%, 40% for ann|bob"
+  expect named_split("Odds: Ann 60%, Bob 40%") fails :wrong_kind
 }
 
 test "a name may look like those words" {
   name = each("a", "the smiths", "share", "mix", "risk", "mixed nuts", "share capital", "risk-free")
   colon = each("", ":")
-  expect split("{name}{colon} 60%, Bob 40%") == "60%, 40% for {name}|bob"
-  expect split("Bob 60%, {name}{colon} 40%") == "60%, 40% for bob|{name}"
-  expect split("60% {name}, 40% to Bob") == "60%, 40% for {name}|bob"
+  expect named_split("{name}{colon} 60%, Bob 40%") == "60%, 40% for {name}|bob"
+  expect named_split("Bob 60%, {name}{colon} 40%") == "60%, 40% for bob|{name}"
+  expect named_split("60% {name}, 40% to Bob") == "60%, 40% for {name}|bob"
 }
 
 test "an opening \"split\" is a heading, even where it could be part of the name" {
-  expect split("Split peas 60%, rice 40%") == "60%, 40% for peas|rice"
-  expect split("60% split peas, 40% rice") == "60%, 40% for split peas|rice"
+  expect named_split("Split peas 60%, rice 40%") == "60%, 40% for peas|rice"
+  expect named_split("60% split peas, 40% rice") == "60%, 40% for split peas|rice"
 }
 
 test "a word that isn't ruled out is a name, even if it suggests a total or a sum" {
-  expect split("Ann 30%, Bob 20%, overall 50%") == "30%, 20%, 50% for ann|bob|overall"
-  expect split("1:5 syrup to whole") == "16 2/3%, 83 1/3% for syrup|whole"
-  expect split("Ann minus 5%, rest to Bob") == "5%, 95% for ann minus|bob"
+  expect named_split("Ann 30%, Bob 20%, overall 50%") == "30%, 20%, 50% for ann|bob|overall"
+  expect named_split("1:5 syrup to whole") == "16 2/3%, 83 1/3% for syrup|whole"
+  expect named_split("Ann minus 5%, rest to Bob") == "5%, 95% for ann minus|bob"
 }
 
 test "a word that could be a unit or start a name is the unit" {
-  expect split("1/2 BP shares, rest cash") == "0.005%, 99.995% for shares|cash"
-  expect split("1/2 to BP shares, rest cash") == "50%, 50% for bp shares|cash"
+  expect named_split("1/2 BP shares, rest cash") == "0.005%, 99.995% for shares|cash"
+  expect named_split("1/2 to BP shares, rest cash") == "50%, 50% for bp shares|cash"
 }
 
 const amounts: List<Text> = [
@@ -152,30 +156,30 @@ test "amounts are read or refused as they are without their names" {
 }
 
 test "a split may end with a name for each part" {
-  expect split("60/30/rest stocks/bonds/cash") == "60%, 30%, 10% for stocks|bonds|cash"
-  expect split("2:1:1 Ann, Bob and Cy") == "50%, 25%, 25% for ann|bob|cy"
-  expect split("60, 30 and the rest Ann, Bob, and Cy") == "60%, 30%, 10% for ann|bob|cy"
-  expect split("40/60 Ann{each(" to ", "-to-", "/", " / ", ":", ", ", " and ")}Bob")
+  expect named_split("60/30/rest stocks/bonds/cash") == "60%, 30%, 10% for stocks|bonds|cash"
+  expect named_split("2:1:1 Ann, Bob and Cy") == "50%, 25%, 25% for ann|bob|cy"
+  expect named_split("60, 30 and the rest Ann, Bob, and Cy") == "60%, 30%, 10% for ann|bob|cy"
+  expect named_split("40/60 Ann{each(" to ", "-to-", "/", " / ", ":", ", ", " and ")}Bob")
     == "40%, 60% for ann|bob"
 }
 
 test "a closing list has as many names as there are parts" {
   text = each("60/40 stocks/bonds/cash", "60/30/10 stocks/bonds", "100% Ann and Bob")
-  expect split(text) fails :unmatched_names
-  expect split(each("Ann 60%, 40% Bob/Cy", "60/40 Ann & Bob", "60/30/10 Ann/Bob/")) fails _
+  expect named_split(text) fails :unmatched_names
+  expect named_split(each("Ann 60%, 40% Bob/Cy", "60/40 Ann & Bob", "60/30/10 Ann/Bob/")) fails _
 }
 
 test "the count of names never picks a reading" {
-  expect split("1/4/rest Ann, Bob and Cy") == "1%, 4%, 95% for ann|bob|cy"
-  expect split("1/4/rest Ann and Bob") fails :unmatched_names
-  expect split("33/34 and the rest Ann and Bob") == "97 1/17%, 2 16/17% for ann|bob"
-  expect split("33/34 and the rest Ann, Bob and Cy") fails :unmatched_names
+  expect named_split("1/4/rest Ann, Bob and Cy") == "1%, 4%, 95% for ann|bob|cy"
+  expect named_split("1/4/rest Ann and Bob") fails :unmatched_names
+  expect named_split("33/34 and the rest Ann and Bob") == "97 1/17%, 2 16/17% for ann|bob"
+  expect named_split("33/34 and the rest Ann, Bob and Cy") fails :unmatched_names
 }
 
 test "a closing list's names follow the rules for a split's" {
   word = each("rest", "total", "each", "than", "under", "over", "max")
-  expect split("60/40 stocks/{word}") fails :unexpected(found, 13) and found == word
-  expect split("60/40 Ann/ANN") fails :contradictory
+  expect named_split("60/40 stocks/{word}") fails :unexpected(found, 13) and found == word
+  expect named_split("60/40 Ann/ANN") fails :contradictory
 }
 
 test "the words around a closing list aren't taken into its names" {
@@ -185,9 +189,9 @@ test "the words around a closing list aren't taken into its names" {
     "a 60/40 blend of stocks and bonds",
     "60/40 stocks, bonds, by weight",
   )
-  expect split(text) == "60%, 40% for stocks|bonds"
-  expect split("60/40 mixed nuts, mix") == "60%, 40% for mixed nuts|mix"
-  expect split("60/40 chance of rain/sun") fails :wrong_kind
+  expect named_split(text) == "60%, 40% for stocks|bonds"
+  expect named_split("60/40 mixed nuts, mix") == "60%, 40% for mixed nuts|mix"
+  expect named_split("60/40 chance of rain/sun") fails :wrong_kind
 }
 
 test "a split is read or refused as it is without its closing list" {
@@ -212,15 +216,15 @@ test "a split is read or refused as it is without its closing list" {
 }
 
 test "the \"&\" of a name doesn't separate two parts" {
-  expect split("40% bonds, rest S&P 50") fails :unexpected("&", 17)
+  expect named_split("40% bonds, rest S&P 50") fails :unexpected("&", 17)
   expect answer("60% S&P 500, 40% bonds") == "didn't expect \"&\""
 }
 
 test "any other \"&\" still does" {
-  expect split("60% Ann{each(" & ", "& ", " &", "&")}40% Bob") == "60%, 40% for ann|bob"
-  expect split("Ann 60%&Bob 40%") == "60%, 40% for ann|bob"
-  expect split("half&half") == "50%, 50% for "
-  expect split("half&half milk and cream") == "50%, 50% for milk|cream"
+  expect named_split("60% Ann{each(" & ", "& ", " &", "&")}40% Bob") == "60%, 40% for ann|bob"
+  expect named_split("Ann 60%&Bob 40%") == "60%, 40% for ann|bob"
+  expect named_split("half&half") == "50%, 50% for "
+  expect named_split("half&half milk and cream") == "50%, 50% for milk|cream"
 }
 
 test "where each part has a name, the refusal points to any \"&\" between two letters" {
@@ -245,18 +249,18 @@ test "where each part has a name, the refusal points to any \"&\" between two le
     "100% #",
   ] {
     text = place.replace("#", name)
-    expect split(text) fails :unexpected("&", at) and text.find('&') == at
+    expect named_split(text) fails :unexpected("&", at) and text.find('&') == at
   }
 }
 
 test "a text whose parts don't each have a name is refused for what's wrong with it" {
-  expect split("half&half please") fails :unexpected("please", 10)
-  expect split("half&half Ann/Bob/Cy") fails :unmatched_names
-  expect split("rest&rest") fails :several_remainders
+  expect named_split("half&half please") fails :unexpected("please", 10)
+  expect named_split("half&half Ann/Bob/Cy") fails :unmatched_names
+  expect named_split("rest&rest") fails :several_remainders
 }
 
 test "an \"&\" between two letters is refused even where it could separate named parts" {
-  expect split(
+  expect named_split(
     each("Ann half&Bob half", "Ann half&half Bob", "Mix half&half Bob")
   ) fails :unexpected("&", 8)
 }

@@ -1,12 +1,7 @@
 // What a part's name may be.
 
-import proportions { Comparison, read_odds, read_ratio, read_share, read_split }
-import ./helpers { summary }
-
-fn mix(text: Str, compares: Comparison = :part_to_part) -> Text {
-  reading = read_ratio(text, compares)
-  "{summary(reading)} for {reading.names.join("|")}"
-}
+import proportions { read_odds, read_ratio, read_share, read_split }
+import ./helpers { named_ratio, named_split }
 
 const joined_names: List<Text> = [
   "semi-skimmed milk", "baker's flour", "mary-jane o'brien", "crème-brûlée", "vitamin-a",
@@ -16,66 +11,63 @@ const joined_names: List<Text> = [
 
 test "a name may have a hyphen or an apostrophe between two letters" {
   name = each(joined_names)
-  expect mix("1 part {name} to 4 parts water") == "1:4 for {name}|water"
-  expect mix("1 part water-4 parts of {name.upper_ascii()}") == "1:4 for water|{name}"
+  expect named_ratio("1 part {name} to 4 parts water") == "1:4 for {name}|water"
+  expect named_ratio("1 part water-4 parts of {name.upper_ascii()}") == "1:4 for water|{name}"
 }
 
 test "typographic signs in a name come back plain" {
-  expect mix("1 part O’Brien : 4 parts Mary‑Jane") == "1:4 for o'brien|mary-jane"
+  expect named_ratio("1 part O’Brien : 4 parts Mary‑Jane") == "1:4 for o'brien|mary-jane"
 }
 
 test "a hyphen or an apostrophe anywhere else is refused" {
   name = each("'tis", "bakers'", "bakers' flour", "o' brien", "o''brien", "-ish", "a--b", "a - b")
-  expect mix("1 part oil to 4 parts {name}") fails _
+  expect named_ratio("1 part oil to 4 parts {name}") fails _
 }
 
 test "a hyphen before a number still separates two parts" {
   link = each("-", "-to-")
-  expect mix("1 part oil{link}four parts water") == "1:4 for oil|water"
-  expect mix("1 part oil{link}{each("half", "a half", "a-half")} part water") == "2:1 for oil|water"
-  expect mix("1 part oil{link}{each("", "a ")}hundred parts water") == "1:100 for oil|water"
+  expect named_ratio("1 part oil{link}four parts water") == "1:4 for oil|water"
+  expect named_ratio("1 part oil{link}{each("half", "a half", "a-half")} part water")
+    == "2:1 for oil|water"
+  expect named_ratio("1 part oil{link}{each("", "a ")}hundred parts water") == "1:100 for oil|water"
 }
 
 test "hyphenated wording isn't taken into a name" {
-  expect mix("1 part oil-in-every four parts") == "1:3 for oil|"
-  expect mix("1 part oil to 4 parts water part-to-part") == "1:4 for oil|water"
-  expect mix("1 part oil to 4 parts water part-to-whole") fails :contradictory
-  expect mix("1 part oil : 4 parts solution-in-favor") == "1:4 for oil|solution"
-  expect mix("1 part low melting-point wax to 4 parts oil") == "1:4 for low melting point wax|oil"
+  expect named_ratio("1 part oil-in-every four parts") == "1:3 for oil|"
+  expect named_ratio("1 part oil to 4 parts water part-to-part") == "1:4 for oil|water"
+  expect named_ratio("1 part oil to 4 parts water part-to-whole") fails :contradictory
+  expect named_ratio("1 part oil : 4 parts solution-in-favor") == "1:4 for oil|solution"
+  expect named_ratio("1 part low melting-point wax to 4 parts oil")
+    == "1:4 for low melting point wax|oil"
 }
 
 test "the words on each side of a hyphen count" {
-  expect mix("1 part dye to 5 parts total-volume") == "1:4 for dye|total-volume"
-  expect mix("1 part dye to 5 parts of the whole-wheat flour") == "1:5 for dye|whole-wheat flour"
+  expect named_ratio("1 part dye to 5 parts total-volume") == "1:4 for dye|total-volume"
+  expect named_ratio("1 part dye to 5 parts of the whole-wheat flour")
+    == "1:5 for dye|whole-wheat flour"
   expect read_share(
     "1 part dye to 5 parts {each("stock-solution", "semi-finished drink")}"
   ) fails :ambiguous(_)
-  expect mix("1 part oil to 4 parts {each("water-max", "max-water", "Max's")}") fails :unexpected(
-    "max",
-    _,
-  )
+  expect named_ratio(
+    "1 part oil to 4 parts {each("water-max", "max-water", "Max's")}"
+  ) fails :unexpected("max", _)
   expect read_odds("1 part in 250 parts cancer-risk", :against) fails :ambiguous(_)
-}
-
-fn split(text: Str) -> Text {
-  reading = read_split(text)
-  "{summary(reading)} for {reading.names.join("|")}"
 }
 
 test "the end of a number isn't the start of a name" {
   (text, ending) =
     each(("1:10k doctors to patients", "k"), ("1:3 hundred doctors to patients", "hundred"))
-  expect mix(text) fails :unexpected(found, 4) and found == ending
-  expect split(text) fails :unexpected(found, 4) and found == ending
-  expect split("1/3rd Ann, 2/3rds Bob") fails :unexpected("rd", 3)
+  expect named_ratio(text) fails :unexpected(found, 4) and found == ending
+  expect named_split(text) fails :unexpected(found, 4) and found == ending
+  expect named_split("1/3rd Ann, 2/3rds Bob") fails :unexpected("rd", 3)
 }
 
 test "a word that's read as a number, a unit or a heading is no such name" {
-  expect mix("1:3 thousand doctors to patients") == "1:3000 for doctors|patients"
-  expect mix("1:2 K/Na") == "1:2 for k|na"
-  expect split("25bps fee, rest fund") == "0.25%, 99.75% for fee|fund"
-  expect split(each("60%Ann, 40%Bob", "60/40split Ann/Bob")) == "60%, 40% for ann|bob"
-  expect split("60% hundred club, 40% to hundred acres")
+  expect named_ratio("1:3 thousand doctors to patients") == "1:3000 for doctors|patients"
+  expect named_ratio("1:2 K/Na") == "1:2 for k|na"
+  expect named_split("25bps fee, rest fund") == "0.25%, 99.75% for fee|fund"
+  expect named_split(each("60%Ann, 40%Bob", "60/40split Ann/Bob")) == "60%, 40% for ann|bob"
+  expect named_split("60% hundred club, 40% to hundred acres")
     == "60%, 40% for hundred club|hundred acres"
 }
 
@@ -117,12 +109,12 @@ test "nor does a \"hundred\" straight after a number" {
 }
 
 test "an \"of\" that touches a number is no part of a name" {
-  expect mix("2:1of resin to hardener") == "2:1 for resin|hardener"
-  expect split("1/3of the oil, rest water") == "33 1/3%, 66 2/3% for oil|water"
+  expect named_ratio("2:1of resin to hardener") == "2:1 for resin|hardener"
+  expect named_split("1/3of the oil, rest water") == "33 1/3%, 66 2/3% for oil|water"
 }
 
 test "a wrong count of names is refused before a repeated name is" {
   text = each("60/40 Ann/Bob/Ann", "60/30/10 Ann/Ann")
-  expect mix(text) fails :unmatched_names
-  expect split(text) fails :unmatched_names
+  expect named_ratio(text) fails :unmatched_names
+  expect named_split(text) fails :unmatched_names
 }
