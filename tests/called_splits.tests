@@ -1,7 +1,7 @@
 // Terms that are called a split, which are parts whatever else is said of them.
 
-import proportions { Comparison, read_odds, read_percentage, read_ratio, read_share, read_split }
-import ./helpers { summary }
+import proportions { Comparison, read_percentage, read_ratio, read_share, read_split }
+import ./helpers { Field, answers, readings, summary }
 
 test "a split of the total is still part to part" {
   compares = each(none, some(Comparison.part_to_part), some(Comparison.part_to_whole))
@@ -25,17 +25,18 @@ test "those words keep their meaning with a fraction, or without \"split\"" {
   expect read_split(text) fails :wrong_kind
 }
 
-// What each field makes of the text, or why it's refused. A split's reason is left out, since it
-// may be about the fraction that a slash could make.
-fn answers(text: Str, compares: Comparison) -> List<Text> {
-  [
-    summary(read_share(text)) catch refusal { "{refusal}" },
-    summary(read_share(text, compares)) catch refusal { "{refusal}" },
-    summary(read_percentage(text, compares)) catch refusal { "{refusal}" },
-    summary(read_ratio(text, compares)) catch refusal { "{refusal}" },
-    summary(read_odds(text, :against)) catch refusal { "{refusal}" },
-    summary(read_split(text)) catch _ { "refused" },
+// Every field reads the two texts alike, or refuses them for the same reason. A split's reason may
+// differ, since it may be about the fraction that a slash could make.
+fn expect_alike(text: Str, other: Str, compares: Comparison) {
+  fields: List<Field> = [
+    :share(none),
+    :share(compares),
+    :percentage(compares),
+    :ratio(compares),
+    :odds(:against),
   ]
+  expect answers(text, fields) == answers(other, fields)
+  expect readings(text, [:split]) == readings(other, [:split])
 }
 
 type Percent = Int where 0 <= it <= 100
@@ -53,9 +54,8 @@ test "\"of the total\" changes nothing in a split, in any field" (
     "{first} / {rest} / 0",
   ] {
     for place in ["a {terms} split#", "split {terms}#", "{terms} split by weight#"] {
-      expected = answers(place.replace("#", ""), compares)
       for words in [" of the total", " (of the whole)"] {
-        expect answers(place.replace("#", words), compares) == expected
+        expect_alike(place.replace("#", words), place.replace("#", ""), compares)
       }
     }
   }
@@ -75,8 +75,8 @@ test "a split with a slash is read or refused as it is with a colon" (first: Per
     for one in words {
       for another in words {
         text = "{place} {one} {another}"
-        expect answers(text.replace("#", "{first}/{100 - first}"), :part_to_part)
-          == answers(text.replace("#", "{first}:{100 - first}"), :part_to_part)
+        slashed = text.replace("#", "{first}/{100 - first}")
+        expect_alike(slashed, text.replace("#", "{first}:{100 - first}"), :part_to_part)
       }
     }
   }

@@ -1,6 +1,7 @@
 // Texts that are strung together from pieces of the grammar, and so reach far into the parsers.
 
 import proportions { Comparison, Direction, Fraction, Measure }
+import ./helpers { answers }
 
 const numbers: List<Text> = ["0", "1", "4", "50", "0.5", "1/3", "½", "two", "a third", "1,000"]
 
@@ -22,14 +23,19 @@ fn Jumble.written(self) -> Text {
   "{pick(edges, @start)}{pick(numbers, @first)}{middle}{pick(edges, @end)}"
 }
 
-fn read_every_way(text: Str, compares: Comparison, direction: Direction?, measure: Measure) {
-  _ = ("{proportions.read_share(text, compares).value.forms()}") catch refusal { "{refusal}" }
-  _ = ("{proportions.read_percentage(text).value}") catch refusal { "{refusal}" }
-  _ = ("{proportions.read_ratio(text, compares).value}") catch refusal { "{refusal}" }
-  _ = ("{proportions.read_odds(text, direction).value}") catch refusal { "{refusal}" }
-  _ = ("{proportions.read_scale(text).value}") catch refusal { "{refusal}" }
-  _ = ("{proportions.read_split(text).value}") catch refusal { "{refusal}" }
-  _ = ("{proportions.read_change(text, measure).value}") catch refusal { "{refusal}" }
+// Reads the text in every kind of field, and writes out each answer and the forms of a share.
+fn expect_no_panic(text: Str, compares: Comparison, direction: Direction?, measure: Measure) {
+  _ = answers(text, [
+    :share(compares),
+    :percentage(none),
+    :ratio(compares),
+    :odds(direction),
+    :scale,
+    :split,
+    :change(measure),
+  ])
+  share = proportions.read_share(text, compares).value catch _ { return }
+  _ = "{share.forms()}"
 }
 
 test "no text causes a panic" (
@@ -40,7 +46,7 @@ test "no text causes a panic" (
   measure: Measure,
 ) {
   for text in [jumble.written(), noise, jumble.written() + noise] {
-    read_every_way(text, compares, direction, measure)
+    expect_no_panic(text, compares, direction, measure)
   }
 }
 
@@ -52,7 +58,7 @@ const name_pieces: List<Text> = [
 test "no text with names causes a panic, or has a part without one" (choices: List<u8>) {
   text = choices.map(choice => pick(name_pieces, choice)).join("")
   for start in ["", "Ann 60%, ", "2:1 ", "1 part oil to 4 parts "] {
-    read_every_way("{start}{text}", :part_to_whole, none, :relative)
+    expect_no_panic("{start}{text}", :part_to_whole, none, :relative)
     reading = proportions.read_split("{start}{text}") catch _ { continue }
     expect reading.names.is_empty() or reading.names.size == reading.value.parts.size
     expect not reading.names.has("")

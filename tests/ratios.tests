@@ -1,5 +1,5 @@
-import proportions { Comparison, Fraction, read_odds, read_ratio, read_share, read_split }
-import ./helpers { summary }
+import proportions { Comparison, Fraction, read_ratio, read_share, read_split }
+import ./helpers { Field, answers, summary }
 
 fn ratio(text: Str, compares: Comparison = :part_to_part) -> Text {
   summary(read_ratio(text, compares))
@@ -176,14 +176,8 @@ test "the whole drink isn't taken for an ingredient" {
   expect ratio("1 part syrup to 5 parts of whole milk", compares) == "1:5"
 }
 
-// What a ratio, a share and odds make of the text, with their rivals or their refusals.
-fn answers(text: Str, compares: Comparison) -> List<Text> {
-  [
-    ratio(text, compares) catch refusal { "{refusal}" },
-    summary(read_share(text)) catch refusal { "{refusal}" },
-    summary(read_odds(text, :against)) catch refusal { "{refusal}" },
-  ]
-}
+// The fields that read a mix.
+fn fields(compares: Comparison) -> List<Field> { [:ratio(compares), :share(none), :odds(:against)] }
 
 test "a name after \"of the whole\" is treated as a finished drink is, wherever it stands" {
   link = each("to", "in", "out of", "for every", "and", ",", ":", "/", "-")
@@ -196,9 +190,9 @@ test "a name after \"of the whole\" is treated as a finished drink is, wherever 
     "1 part gin {link} 9 parts # {link} 2 parts syrup",
   )
   compares = each(Comparison.all)
-  expected = answers(place.replace("#", "finished drink"), compares)
+  expected = answers(place.replace("#", "finished drink"), fields(compares))
   for name in ["drink", "milk", "fruit punch", "sugar solution"] {
-    expect answers(place.replace("#", "of the whole {name}"), compares) == expected
+    expect answers(place.replace("#", "of the whole {name}"), fields(compares)) == expected
   }
 }
 
@@ -214,9 +208,9 @@ test "a part that's just \"final\" is treated as finished compost is, wherever i
     "10/30/60 quiz {link} midterm {link} #",
   )
   for compares in Comparison.all {
-    expected = answers(place.replace("#", "finished compost"), compares)
+    expected = answers(place.replace("#", "finished compost"), fields(compares))
     for name in ["final", "Final", "of final", "of the final"] {
-      expect answers(place.replace("#", name), compares) == expected
+      expect answers(place.replace("#", name), fields(compares)) == expected
     }
   }
 }

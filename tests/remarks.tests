@@ -1,7 +1,7 @@
 // Remarks after a ratio or a split, such as "v/v", which mustn't be taken for a list of names.
 
 import proportions { Comparison }
-import ./helpers { named_ratio, named_split }
+import ./helpers { Field, named_ratio, named_split, readings }
 
 test "v/v and w/w don't say what a colon compares" {
   text = each("1:10 v/v", "1:10 w/w", "1:10 dilution v/v")
@@ -33,14 +33,7 @@ test "no other field reads v/v" {
   expect proportions.read_percentage("5% w/w") fails :unexpected("w", 3)
 }
 
-// What a ratio in each kind of field and a split make of the text, or none where it's refused.
-fn readings(text: Str) -> List<Text?> {
-  [
-    some(named_ratio(text, :part_to_part)) catch _ { none },
-    some(named_ratio(text, :part_to_whole)) catch _ { none },
-    some(named_split(text)) catch _ { none },
-  ]
-}
+const fields: List<Field> = [:ratio(:part_to_part), :ratio(:part_to_whole), :split]
 
 const starts: List<Text> = [
   "1:10",
@@ -64,21 +57,21 @@ const starts: List<Text> = [
 test "a closing v/v is \"by volume\" and w/w is \"by weight\", and w/v is refused" {
   text = "{each(starts)}{each(" #", " (#)", ", #", " #.", " # dilution", " # (part to whole)")}"
   for (short, long) in [("v/v", "by volume"), ("V / V", "by volume"), ("w/w", "by weight")] {
-    expect readings(text.replace("#", short)) == readings(text.replace("#", long))
+    expect readings(text.replace("#", short), fields) == readings(text.replace("#", long), fields)
   }
 
-  expect readings(text.replace("#", "w/v")) == [none, none, none]
+  expect readings(text.replace("#", "w/v"), fields) == [none, none, none]
 }
 
 test "their letters are never names, wherever they stand" {
   place = each("# 1:10", "1:10 # ethanol", "1:2:7 # oil/water", "1:2:7 #/v", "70:30 # mix of a/b")
-  expect readings(place.replace("#", each("v/v", "w/w", "w/v"))) == [none, none, none]
+  expect readings(place.replace("#", each("v/v", "w/w", "w/v")), fields) == [none, none, none]
 }
 
 test "no closing list repeats a name" {
   (name, link) = (each("vol", "Wt", "dry sand"), each("/", " to ", "-to-", ":", ", ", " and "))
   for text in ["1:10 {name}{link}{name.lower_ascii()}", "1:2:7 {name}{link}oil{link}{name}"] {
-    expect readings(text) == [none, none, none]
+    expect readings(text, fields) == [none, none, none]
   }
 }
 
@@ -86,9 +79,9 @@ test "a word for a kind of proportion, and a comma, never open a list" {
   word = each("dilution", "Risk", "chance", "scale")
   for numbers in ["1:10", "40/60", "1 to 10", "a 1:10"] {
     for remark in [", freshly made", ", and printed", ", lifetime, by weight"] {
-      expect readings("{numbers} {word}{remark}") == [none, none, none]
+      expect readings("{numbers} {word}{remark}", fields) == [none, none, none]
     }
   }
 
-  expect readings("1:2:7 {word}, fresh, cold") == [none, none, none]
+  expect readings("1:2:7 {word}, fresh, cold", fields) == [none, none, none]
 }

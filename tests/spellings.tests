@@ -1,7 +1,7 @@
 // Numbers that are written in several pieces, which mustn't be taken apart or put together wrongly.
 
-import proportions { read_odds, read_percentage, read_ratio, read_scale, read_split }
-import ./helpers { summary }
+import proportions { read_percentage, read_ratio, read_scale, read_split }
+import ./helpers { Field, readings, summary }
 
 test "one number isn't taken for two" {
   expect summary(read_scale("three-quarter scale")) == "3:4"
@@ -11,16 +11,13 @@ test "one number isn't taken for two" {
   expect read_ratio(each("2-½", "one-hundred"), :part_to_part) fails :unexpected("-", _)
 }
 
-// What each field makes of the text, or none where it's refused.
-fn readings(text: Str) -> List<Text?> {
-  [
-    some(summary(read_percentage(text, :part_to_part))) catch _ { none },
-    some(summary(read_ratio(text, :part_to_part))) catch _ { none },
-    some(summary(read_odds(text, :against))) catch _ { none },
-    some(summary(read_scale(text))) catch _ { none },
-    some(summary(read_split(text))) catch _ { none },
-  ]
-}
+const fields: List<Field> = [
+  :percentage(:part_to_part),
+  :ratio(:part_to_part),
+  :odds(:against),
+  :scale,
+  :split,
+]
 
 // Wherever a spelling stands, it's refused or means what its plain form does.
 fn check_spelling(spelling: Str, plain: Str) {
@@ -36,8 +33,8 @@ fn check_spelling(spelling: Str, plain: Str) {
     "#%-rest",
     "1 part oil to # parts water",
   ] {
-    expected = readings(place.replace("#", plain))
-    for field, found in readings(place.replace("#", spelling)) {
+    expected = readings(place.replace("#", plain), fields)
+    for field, found in readings(place.replace("#", spelling), fields) {
       expect found is none or found == expected[field]
     }
   }

@@ -1,10 +1,10 @@
 // Numbers such as 25.000, whose point may group thousands.
 
 import proportions {
-  Comparison, Fraction, Refusal, read_change, read_odds, read_percentage, read_ratio, read_scale,
-  read_share, read_split,
+  Comparison, Fraction, read_change, read_odds, read_percentage, read_ratio, read_scale, read_share,
+  read_split,
 }
-import ./helpers { summary }
+import ./helpers { Field, readings, summary }
 
 test "a point that may group thousands is refused in a fraction" {
   expect read_scale("1/25.000") fails :unclear_number("25.000")
@@ -28,23 +28,15 @@ test "such a point is a decimal in an amount that's no fraction" {
   expect summary(read_split(each("62.500/37.500", "mix 62.500/37.500 Ann/Bob"))) == "62.5%, 37.5%"
 }
 
-// Why each field refuses the text, or none where it's read.
-fn refusals(text: Str) -> List<Refusal?> {
-  [
-    refusal_of(() => { _ = read_share(text, :part_to_whole) }),
-    refusal_of(() => { _ = read_percentage(text) }),
-    refusal_of(() => { _ = read_ratio(text, :part_to_part) }),
-    refusal_of(() => { _ = read_odds(text, :against) }),
-    refusal_of(() => { _ = read_scale(text) }),
-    refusal_of(() => { _ = read_split(text) }),
-    refusal_of(() => { _ = read_change(text) }),
-  ]
-}
-
-fn refusal_of(reader: fn() fails Refusal) -> Refusal? {
-  reader() catch refusal { return refusal }
-  none
-}
+const fields: List<Field> = [
+  :share(:part_to_whole),
+  :percentage(none),
+  :ratio(:part_to_part),
+  :odds(:against),
+  :scale,
+  :split,
+  :change(:relative),
+]
 
 const places_for_a_fraction: List<Text> = [
   "#",
@@ -69,17 +61,22 @@ const places_for_a_fraction: List<Text> = [
   "1/2, #, rest Ann/Bob/Cy",
 ]
 
+fn is_unclear_scale(text: Str) -> Bool {
+  _ = read_scale(text) catch refusal { return refusal is :unclear_number(_) }
+  false
+}
+
 test "a fraction's numbers are unclear just where they are beside a colon, in every field" {
   top = each("1", "2.500", "1.5", "1.618", "1,5")
   bottom = each("7", "25.000", "100.250", "7.125", "1000.000", "25,000", "12,5", "1.000.000")
-  is_unclear = refusal_of(() => { _ = read_scale("{top}:{bottom}") }) is some(:unclear_number(_))
+  is_unclear = is_unclear_scale("{top}:{bottom}")
   for place in places_for_a_fraction {
-    usual = refusals(place.replace("#", "1/7"))
-    for field, refusal in refusals(place.replace("#", "{top}/{bottom}")) {
+    usual = readings(place.replace("#", "1/7"), fields)
+    for field, reading in readings(place.replace("#", "{top}/{bottom}"), fields) {
       if is_unclear {
-        expect refusal is not none
-      } else if usual[field] is none {
-        expect refusal is none
+        expect reading is none
+      } else if usual[field] is not none {
+        expect reading is not none
       }
     }
   }
