@@ -19,6 +19,10 @@ test "typographic signs in a name come back plain" {
   expect named_ratio("1 part O’Brien : 4 parts Mary‑Jane") == "1:4 for o'brien|mary-jane"
 }
 
+test "names are in lower case, in any alphabet" {
+  expect read_share("1 PART CRÈME TO 4 PARTS ВОДА").names == ["crème", "вода"]
+}
+
 test "a hyphen or an apostrophe anywhere else is refused" {
   name = each("'tis", "bakers'", "bakers' flour", "o' brien", "o''brien", "-ish", "a--b", "a - b")
   expect named_ratio("1 part oil to 4 parts {name}") fails _

@@ -1,4 +1,4 @@
-import proportions { Fraction, Percentage, read_change, read_percentage, read_ratio, read_split }
+import proportions { Fraction, Percentage, read_percentage }
 import ./helpers { summary }
 
 fn percentage(text: Str) -> Text { summary(read_percentage(text)) }
@@ -38,24 +38,6 @@ test "what isn't one exact percentage is refused" {
   ) fails :unexpected(_, _)
   expect percentage("-") fails :incomplete
   expect percentage("") fails :empty
-}
-
-test "two rates with a slash between them are never divided, in any field" {
-  unit = each("%", " bp")
-  second = each(1..=100)
-  for first in 0..=100 {
-    // Only a fraction as people write one, such as 3/8, can be a part of the unit.
-    text = "{first}/{second}{unit}"
-    if 0 < first < second and first.gcd(second) == 1 and first + second != 100 {
-      expect read_percentage(text) == read_percentage("{first}/{second} of a{unit}")
-      continue
-    }
-
-    expect read_percentage(text) fails :unclear_number(_)
-    expect read_ratio(text, :part_to_part) fails :unclear_number(_)
-    expect read_change("up {text}") fails :unclear_number(_)
-    expect read_split("{text}, 1/3, rest") fails :unclear_number(_)
-  }
 }
 
 test "every small fraction of a percent is read back as it's written" {

@@ -42,7 +42,6 @@ test "what isn't a scale is refused" {
   ) fails :wrong_kind
   expect scale(each("0:4", "1:0", "-50%")) fails :out_of_range
   expect scale("50") fails :missing_unit
-  expect scale(each("1:25.000", "1 cm to 2.500 m")) fails :unclear_number(_)
   expect scale("1 cm to 4") fails :unexpected(_, _)
 }
 

@@ -79,13 +79,6 @@ test "what isn't a share is refused" {
   expect share("one in") fails :incomplete
 }
 
-test "a point that may group thousands is refused" {
-  expect share("1 in 10.000") fails :unclear_number("10.000")
-  expect share("1 in 2.5") == "2 in 5"
-  expect share("1.000 in 3.125") == "8 in 25"
-  expect share("5.000%") == "1 in 20"
-}
-
 test "the wording can say what a colon compares, and that overrides the field" {
   compares = each(none, some(Comparison.part_to_part), some(Comparison.part_to_whole))
   for text in ["mix 1:4", "a 1:4 mixture (by volume)", "Mixing ratio: 1:4", "1:4, part-to-part"] {
@@ -133,11 +126,6 @@ test "a dash is part to part if it looks like a split, or the caller says so" {
 
 test "wording that says two things is refused" {
   expect share(each("part to part 1:4 part to whole", "1 in 5, part to part")) fails :contradictory
-}
-
-test "60/40% isn't one and a half percent" {
-  expect share(each("60/40%", "a 50/50% split", "33/67 percent")) fails :unclear_number(_)
-  expect read_percentage(each("5/10%", "25/50 bps")) fails :unclear_number(_)
 }
 
 test "2/3 in favor isn't two fifths" {

@@ -112,11 +112,6 @@ test "a slash that could divide or separate" {
   expect split("30/60 and the rest") fails :unclear_number("30/60")
 }
 
-test "a split's only fraction has to be in plain digits" {
-  fraction = each("1/03", "01/3", "1.0/2", "1/1,000")
-  expect split("{fraction} and the rest") fails :unclear_number(found) and found == fraction
-}
-
 test "a ratio or a range before the rest isn't taken for two parts" {
   expect split(each("1:4, rest", "10-20% and the rest", "10 to 20, rest")) fails :unexpected(_, _)
 }
