@@ -107,35 +107,35 @@ test "a part that was rounded down to nothing gets a step, if the caller asks" {
   expect for_all(seats, Fraction(50), Fraction(5)) == "30, 15, 5"
 }
 
-test "the step comes from the part that can best spare it" {
+test "a left-out part's step comes from the part that can best spare it" {
   heirs = split("Ann 49%, Bob 28%, Cy 21%, rest to Di")
   expect for_all(heirs, Fraction(20)) == "10, 5, 4, 1"
   expect plain(heirs.share_out(Fraction(20), Fraction(1))) == "10, 6, 4, 0"
 }
 
-test "in a tie the step comes from the later part, and a refund mirrors that" {
+test "in a tie a left-out part's step comes from the later part, and a refund mirrors that" {
   mix = ratio("12:12:1")
   expect plain(mix.share_out(Fraction(10), Fraction(1), no_part_left_out: true)) == "5, 4, 1"
   expect plain(mix.share_out(Fraction(-10), Fraction(1), no_part_left_out: true)) == "-5, -4, -1"
   expect plain(mix.share_out(Fraction(10), Fraction(1))) == "5, 5, 0"
 }
 
-test "a part keeps its only step" {
+test "a part with only one step never gives it to another" {
   expect for_all(split("89/7/4"), Fraction(10)) == "8, 1, 1"
   expect plain(split("89/7/4").share_out(Fraction(10), Fraction(1))) == "9, 1, 0"
 }
 
-test "a part that's due nothing still gets nothing" {
+test "a part that's due nothing gets nothing, even if no part may be left out" {
   expect for_all(ratio("0:47:48:3:2").split, Fraction(10)) == "0, 4, 4, 1, 1"
   expect for_all(ratio("0:47:48:3:2").split, Fraction(0)) == "0, 0, 0, 0, 0"
 }
 
-test "asking changes nothing where no part would be left out" {
+test "no_part_left_out changes nothing where no part would be left out" {
   expect for_all(ratio("1:1:1").split, Fraction(100), cent) == "33.34, 33.33, 33.33"
   expect for_all(split("66/30/4"), Fraction(10), none) == "6.6, 3, 0.4"
 }
 
-test "asking doesn't change how a bad step or amount is refused" {
+test "no_part_left_out doesn't change how a bad step or amount is refused" {
   seats = split("66/30/4")
   expect seats.share_out(Fraction(10), Fraction(0), no_part_left_out: true) fails :out_of_range
   expect seats.share_out(

@@ -3,7 +3,7 @@
 import proportions { Comparison, read_percentage, read_ratio, read_share, read_split }
 import ./helpers { Field, answers, readings, summary }
 
-test "a split of the total is still part to part" {
+test "a split of the total is part to part" {
   compares = each(none, some(Comparison.part_to_part), some(Comparison.part_to_whole))
   expect summary(read_share("a 50/50 split of the total", compares)) == "1 in 2"
   expect summary(read_share("a 40:60 split of the whole", compares)) == "2 in 5"
@@ -16,7 +16,7 @@ test "a split has no direction" {
   expect read_share("a 50/50 split in favor") fails :contradictory
 }
 
-test "those words keep their meaning with a fraction, or without \"split\"" {
+test "\"of the total\" and \"in favor\" keep their meaning with a fraction, or without \"split\"" {
   expect summary(read_share("a 1/3 split of the total")) == "1 in 3"
   expect summary(read_share("60/40 in favor")) == "3 in 5"
   expect summary(read_share("a 1:4 mix of the total")) == "1 in 4"
@@ -61,7 +61,7 @@ test "\"of the total\" changes nothing in a split, in any field" (
   }
 }
 
-test "nor does it after names, or units" {
+test "\"of the total\" changes nothing in a split that has names or units" {
   text = each("split 2:1 resin to hardener", "split 60/40 Ann/Bob")
   expect summary(read_ratio("{text}, of the total", :part_to_whole))
     == summary(read_ratio(text, :part_to_whole))

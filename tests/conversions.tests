@@ -51,7 +51,7 @@ test "each form of every small share is read back as that share" {
   for part in 0..=whole { check_round_trips(part, whole) }
 }
 
-test "and so is each form of a large one" (part: u32, others: u32) {
+test "each form of a large share is read back as that share" (part: u32, others: u32) {
   check_round_trips(part, Int(part) + others + 1)
 }
 
@@ -80,14 +80,18 @@ test "any percentage or change is read back as it's written" (large: Large, usua
   }
 }
 
-test "so is any scale, and its lengths convert back" (model: u32, real: u32, length: Large) {
+test "any scale is read back as it's written, and its lengths convert back" (
+  model: u32,
+  real: u32,
+  length: Large,
+) {
   scale =
     Scale.of(Fraction(Int(model) + 1), Fraction(Int(real) + 1)) else panic("both are above zero")
   expect read_scale("{scale}").value == scale
   expect scale.to_real(scale.to_model(length.fraction())) == length.fraction()
 }
 
-test "so is any split, and its ratio" (first: u32, more: List<u32>) {
+test "any split is read back as it's written, and so is its ratio" (first: u32, more: List<u32>) {
   split = Split.by_weights([Fraction(first), Fraction(1, 3)] + more.map(weight => Fraction(weight)))
   expect read_split("{split}").value == split
   expect read_split("{split.ratio()}").value == split

@@ -31,7 +31,7 @@ test "parts say what they compare" {
   expect ratio(text, each(Comparison.all)) == "1:4"
 }
 
-test "a mix may have three parts, whose later amounts may be bare after colons" {
+test "each of three amounts has its \"parts\", unless colons join them" {
   expect ratio(each("1 part : 2 : 3", "1 part to 2 parts to 3 parts")) == "1:2:3"
 }
 

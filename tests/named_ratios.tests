@@ -43,7 +43,7 @@ test "only terms that are joined by colons, slashes or \"to\" may have a list" {
   expect named_ratio(each("Ann 60%, Bob 40%", "1/3 / 2/3 a/b/c/d")) fails :unexpected(_, _)
 }
 
-test "no other field accepts names that way" {
+test "only a ratio or a split accepts a closing list or named parts" {
   text = each("1:4 cement to sand", "Ann 60%, rest to Bob")
   expect proportions.read_share(text, each(Comparison.all)) fails :unexpected(_, _)
   expect proportions.read_percentage(text, :part_to_part) fails :unexpected(_, _)
@@ -100,7 +100,7 @@ test "a fraction and the rest aren't two terms" {
   expect summary(proportions.read_split("2/3 oil and the rest vinegar")) == "66 2/3%, 33 1/3%"
 }
 
-test "anywhere else, the rest is a name" {
+test "\"rest\" is a name, unless it follows both a slash and a comma or \"and\"" {
   expect named_ratio("20/10 work/rest") == "2:1 for work|rest"
   expect named_ratio("1{each(":2 work to", "/2 work to", ":2 work and")} rest")
     == "1:2 for work|rest"
@@ -140,7 +140,7 @@ test "a last name that's just \"final\" is left to the caller" {
     == "1:4, or 1:5 (part to part) for syrup|final"
 }
 
-test "it's the whole after \"in\", or with a word for an amount" {
+test "\"final\" is the whole after \"in\", or with a word for an amount" {
   compares = each(Comparison.all)
   expect named_ratio("1:5 syrup to final volume", compares) == "1:4 for syrup|final volume"
   expect named_ratio("1 part stock in 5 parts final", compares) == "1:4 for stock|final"

@@ -53,7 +53,7 @@ test "named parts are only separated by what counts as a comma" {
   ) fails :unexpected(_, _)
 }
 
-test "a stray word is refused as it was before there were names" {
+test "a stray word is refused for itself, and not for a missing name" {
   expect named_split(each("around 60%, rest", "around 60/40", "around")) fails :unexpected(
     "around",
     0,
@@ -107,7 +107,7 @@ test "the words around a split aren't taken into its names" {
   expect named_split("Odds: Ann 60%, Bob 40%") fails :wrong_kind
 }
 
-test "a name may look like those words" {
+test "a name may look like a heading or an article" {
   name = each("a", "the smiths", "share", "mix", "risk", "mixed nuts", "share capital", "risk-free")
   colon = each("", ":")
   expect named_split("{name}{colon} 60%, Bob 40%") == "60%, 40% for {name}|bob"
@@ -220,7 +220,7 @@ test "the \"&\" of a name doesn't separate two parts" {
   expect answer("60% S&P 500, 40% bonds") == "didn't expect \"&\""
 }
 
-test "any other \"&\" still does" {
+test "an \"&\" that isn't inside a name separates two parts" {
   expect named_split("60% Ann{each(" & ", "& ", " &", "&")}40% Bob") == "60%, 40% for ann|bob"
   expect named_split("Ann 60%&Bob 40%") == "60%, 40% for ann|bob"
   expect named_split("half&half") == "50%, 50% for "

@@ -66,7 +66,7 @@ test "the end of a number isn't the start of a name" {
   expect named_split("1/3rd Ann, 2/3rds Bob") fails :unexpected("rd", 3)
 }
 
-test "a word that's read as a number, a unit or a heading is no such name" {
+test "a unit, a heading or a name may follow a number that it can't be the end of" {
   expect named_ratio("1:3 thousand doctors to patients") == "1:3000 for doctors|patients"
   expect named_ratio("1:2 K/Na") == "1:2 for k|na"
   expect named_split("25bps fee, rest fund") == "0.25%, 99.75% for fee|fund"
@@ -106,7 +106,7 @@ test "letters that touch a number's figures never come back in a name" (letters:
   }
 }
 
-test "nor does a \"hundred\" straight after a number" {
+test "a \"hundred\" straight after a number never comes back in a name" {
   number = each("3", "2.5", "1½", "three", "half", "two thirds", "3 thousand", "two hundred")
   names = names_in(each(places_after_a_number).replace("#", "{number} Hundred"))
   expect not names.any(name => name.starts_with("hundred"))

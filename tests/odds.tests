@@ -27,20 +27,25 @@ test "odds on are a favorite's, whichever number comes first" {
   expect odds(each("2 to 1 on", "1/2 on", "1-2 odds-on")) == "2 to 1 in favor"
 }
 
+test "\"on\" and \"for\" may come first, after \"odds\" or as a label" {
+  expect odds(each("odds on 2:1", "odds for 2:1", "for: 2:1", "a 2-1 on chance"))
+    == "2 to 1 in favor"
+}
+
 test "even odds need no direction" {
   expect odds(each("evens", "even money", "an even chance", "fifty-fifty", "1 to 1")) == "evens"
   expect odds("1:1") == "evens, or 1 to 0 in favor (part to whole)"
   expect summary(read_share(each("evens", "a 50/50 chance", "odds of 1:1"))) == "1 in 2"
 }
 
-test "other odds are refused if nobody says which way they run" {
+test "uneven odds are refused if nobody says which way they run" {
   expect odds(each("3 to 1", "3:1", "3/1", "3-1")) fails :ambiguous([_, _])
   expect read_share(each("odds of 3:1", "a million to one chance"), :part_to_part) fails :ambiguous(
     [_, _]
   )
 }
 
-test "the caller can say which way they run, and gets the other readings as rivals" {
+test "the caller can say which way odds run, and gets the other readings as rivals" {
   expect odds("3/1", :against) == "3 to 1 against, or 3 to 1 in favor (odds in favor)"
   expect odds("1:4", :in_favor)
     == "4 to 1 against, or 4 to 1 in favor (odds against), or 3 to 1 against (part to whole)"
@@ -77,12 +82,10 @@ test "what may not be odds is refused" {
   expect odds(each("odds ratio 3:1", "1:2:3"), :against) fails :wrong_kind
 }
 
-test "where odds or a ratio are expected, the fraction is a rival" {
+test "where odds or a ratio are expected, a slash that may divide has the fraction as a rival" {
   expect odds("2/3 in favor") == "3 to 2 against, or 2 to 1 in favor (part to whole)"
   expect summary(read_ratio("mix 1/4", :part_to_whole)) == "1:4, or 1:3 (part to whole)"
 }
-
-expect odds(each("odds on 2:1", "odds for 2:1", "for: 2:1", "a 2-1 on chance")) == "2 to 1 in favor"
 
 test "a 1 to 250 risk isn't a near certainty where odds run against" {
   expect odds(each("a 1 to 250 risk", "Probability 1-4"), :against) fails :ambiguous([_, _])
@@ -90,7 +93,7 @@ test "a 1 to 250 risk isn't a near certainty where odds run against" {
   expect complaint.ends_with("250 in 251 (odds against) or 1 in 251 (odds in favor)")
 }
 
-test "a risk is still read if it's even or has a direction, and so is a bookmaker's chance" {
+test "a risk is read if it's even or has a direction, and so is a bookmaker's chance" {
   expect read_odds("a 250 to 1 risk against", :against).value.chance.fraction == Fraction(1, 251)
   expect odds("a 1 to 1 risk", :against) == "evens"
   expect read_odds("a 4-7 chance", :against).value.chance.fraction == Fraction(7, 11)

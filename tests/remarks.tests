@@ -14,13 +14,13 @@ test "v/v may close a split, or a list of names" {
   expect named_ratio("70:30 methanol/water v/v") == "7:3 for methanol|water"
 }
 
-test "other remarks that can be told from names are refused" {
+test "remarks that can be told from names are refused" {
   text = each("1:10 w/v", "1:10 vol/vol", "1:10 dilution, freshly made", "1:4 risk, lifetime")
   expect named_ratio(text, each(Comparison.all)) fails _
   expect named_split(text) fails _
 }
 
-test "names may look like those remarks" {
+test "names may look like remarks" {
   expect named_ratio("1:3 risk/reward") == "1:3 for risk|reward"
   expect named_ratio("1:2 cement, sand") == "1:2 for cement|sand"
   expect named_ratio("1:2 risk capital, scale") == "1:2 for risk capital|scale"
@@ -28,7 +28,7 @@ test "names may look like those remarks" {
   expect named_split("60% risk, 40% reward") == "60%, 40% for risk|reward"
 }
 
-test "no other field reads v/v" {
+test "a share or a percentage doesn't read v/v or w/w" {
   expect proportions.read_share("1:10 v/v", :part_to_whole) fails :unexpected("v", 5)
   expect proportions.read_percentage("5% w/w") fails :unexpected("w", 3)
 }
@@ -63,7 +63,7 @@ test "a closing v/v is \"by volume\" and w/w is \"by weight\", and w/v is refuse
   expect readings(text.replace("#", "w/v"), fields) == [none, none, none]
 }
 
-test "their letters are never names, wherever they stand" {
+test "the letters of v/v, w/w and w/v are never names, wherever they stand" {
   place = each("# 1:10", "1:10 # ethanol", "1:2:7 # oil/water", "1:2:7 #/v", "70:30 # mix of a/b")
   expect readings(place.replace("#", each("v/v", "w/w", "w/v")), fields) == [none, none, none]
 }

@@ -89,7 +89,7 @@ test "a risk or a mix isn't a scale, however its numbers are written" {
   expect scale(text) fails :wrong_kind
 }
 
-test "a share with no such word is still a scale" {
+test "a share with no word for a risk or a mix is a scale" {
   expect scale(each("1 in 50", "1 part in 50", "a ratio of 1 in 50")) == "1:50"
   expect scale(each("50%", "half scale")) == "1:2"
 }
@@ -121,7 +121,7 @@ test "the words around a scale decide whether it's one, and not how its numbers 
   }
 }
 
-test "the same goes for words that stand between its numbers" {
+test "the words between a scale's numbers decide whether it's one, and not their joiner" {
   for last in [
     "",
     "parts",

@@ -26,7 +26,7 @@ test "one in five and one to four give the same share, whatever the field says o
   expect read_share(text, compares).value.fraction == Fraction(1, 5)
 }
 
-test "so does any other such pair" (part: u32, others: u32) {
+test "a to b and a in a + b give the same share, for any numbers" (part: u32, others: u32) {
   whole = Int(part) + others
   if whole == 0 {
     expect read_share(each("0 to 0", "0 in 0")) fails :out_of_range
@@ -43,7 +43,7 @@ test "a colon form is refused if nobody says what it compares" (first: u32, seco
   expect read_percentage(text) fails :ambiguous(_)
 }
 
-test "the refusal offers the readings" {
+test "the refusal of a colon form offers its readings" {
   start = "it doesn't say what it compares, and could mean"
   expect complaint("1:4") == "{start} 1 in 5 (part to part) or 1 in 4 (part to whole)"
   expect complaint("3:2") == "{start} 3 in 5 (part to part)"
@@ -150,7 +150,7 @@ test "no everyday word silently changes what a fraction is worth" {
   }
 }
 
-test "words that only go with terms still settle a slash" {
+test "words that only go with terms settle a slash" {
   text = each("odds of 1/4 in favor", "mixing ratio 1/4", "1/4 (part to part)", "a 20/80 split")
   expect share(text) == "1 in 5"
   expect share("1/4 on") == "4 in 5"
@@ -191,7 +191,7 @@ test "5 for every 100 may be 5 in 100" {
   expect summary(read_ratio("5 for every 100", :part_to_part)) == "1:20, or 1:19 (part to whole)"
 }
 
-test "that's no rival if a word rules it out, or it's no share" {
+test "\"for every\" has no part-to-whole rival if a word rules that out, or it's no share" {
   expect share("Mix 5 for every 100") == "1 in 21"
   expect share("5 parts salt for every 100 parts water") == "1 in 21"
   expect share("200 for every 100") == "2 in 3, or 1 in 3 (odds against)"

@@ -55,7 +55,7 @@ test "a mixed number keeps its value wherever it stands" {
   check_spelling("{count}{each(" ", "-", " and ")}{part}", "{whole} {plain}")
 }
 
-test "so does a number with a hyphen between its words" {
+test "a number with a hyphen between its words keeps its value wherever it stands" {
   (count, whole) = each(counts)
   check_spelling("{count}-quarter", whole.with_noun("quarter", "quarters"))
   check_spelling("{count}-hundred", "{whole}00")

@@ -41,7 +41,7 @@ test "a number that starts with \"0.\" is a clear decimal" {
   expect summary(read_share("0.250/2")) == "1 in 8"
 }
 
-test "such a point is a decimal in an amount that's no fraction" {
+test "a point that may group thousands is a decimal in an amount that's no fraction" {
   expect summary(read_share("5.000%")) == "1 in 20"
   expect summary(read_change("from 1/2% to 5.000%", :points)).starts_with("+4.5 percentage points")
   expect summary(read_split("1/2, 5.000%, rest")) == "50%, 5%, 45%"
@@ -102,7 +102,7 @@ test "a fraction's numbers are unclear just where they are beside a colon, in ev
   }
 }
 
-test "so is the count of a fraction in words" {
+test "a point that may group thousands is refused in the count of a fraction in words" {
   expect read_share("2.500 millionths") fails :unclear_number("2.500")
   expect read_share("2.5 millionths").value.fraction == Fraction(1, 400_000)
 }
