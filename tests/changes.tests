@@ -40,6 +40,11 @@ test "wording that leaves no doubt has no rival" {
   expect change(each("no change", "0%")) == "0% relative"
 }
 
+test "a sign may repeat the trend, but not oppose it" {
+  expect change("down -5 points") == "-5 percentage points"
+  expect change(each("down +5%", "a -5% increase", "fell from 4% to 5%")) fails :contradictory
+}
+
 test "two rates give the change in both measures" {
   expect change(each("from 4% to 5%", "up from 4 to 5 percent"))
     == "+25% relative, or +1 percentage point (a change in points)"
@@ -69,19 +74,6 @@ test "a first rate that may or may not share the second one's unit is refused" {
     == "+25 percentage points, or +100% relative (a relative change)"
 }
 
-test "a sign may repeat the trend, but not oppose it" {
-  expect change("down -5 points") == "-5 percentage points"
-  expect change(each("down +5%", "a -5% increase", "fell from 4% to 5%")) fails :contradictory
-}
-
-test "what isn't a change is refused" {
-  expect change(each("up 5", "from 4 to 5")) fails :missing_unit
-  expect change("up a quarter", :points) fails :missing_unit
-  expect change("5 points relative") fails :contradictory
-  expect change(each("up to 5%", "rose to 5%", "up 5% down", "1:4")) fails :unexpected(_, _)
-  expect change("up from 4%") fails :incomplete
-}
-
 test "a second rate that may or may not share the first one's unit is refused" {
   expect change(
     each("from half a percent to three quarters", "from 1/4% to 1/2")
@@ -107,4 +99,12 @@ test "wording settles a change in ppm, and two rates follow the field" {
   expect change("an absolute rise of 2 ppb", each(Measure.all)) == "+0.0000002 percentage points"
   expect change("from 400 ppm to 402 ppm")
     == "+0.5% relative, or +0.0002 percentage points (a change in points)"
+}
+
+test "what isn't a change is refused" {
+  expect change(each("up 5", "from 4 to 5")) fails :missing_unit
+  expect change("up a quarter", :points) fails :missing_unit
+  expect change("5 points relative") fails :contradictory
+  expect change(each("up to 5%", "rose to 5%", "up 5% down", "1:4")) fails :unexpected(_, _)
+  expect change("up from 4%") fails :incomplete
 }

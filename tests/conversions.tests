@@ -63,6 +63,13 @@ test "a scale can be given in percent" {
   expect read_scale("1:8").value.percent() == Fraction(25, 2)
 }
 
+test "odds convert to decimal odds" {
+  expect read_odds("6/4 against").value.decimal_odds() == Fraction(5, 2)
+  expect read_odds("0%").value.decimal_odds() is none
+}
+
+test "a split converts to a ratio" { expect "{read_split("60/30/rest").value.ratio()}" == "6:3:1" }
+
 // Its numerator and denominator may each be far beyond the range of an Int.
 data Large { top: (Int, Int), bottom: (u32, u32, u32) }
 

@@ -23,6 +23,23 @@ test "a last name that may be the whole is left to the caller" {
     == "1:9, or 1:10 (part to part) for stock|solution"
 }
 
+test "a last name that's just \"final\" is left to the caller" {
+  expect named_ratio("40:60 midterm to final") == "2:3, or 2:1 (part to whole) for midterm|final"
+  expect named_ratio("60:40 midterm to final") == "3:2 for midterm|final"
+  expect named_ratio("1:5 syrup to final", :part_to_whole)
+    == "1:4, or 1:5 (part to part) for syrup|final"
+}
+
+test "\"final\" is the whole after \"in\", or with a word for an amount" {
+  compares = each(Comparison.all)
+  expect named_ratio("1:5 syrup to final volume", compares) == "1:4 for syrup|final volume"
+  expect named_ratio("1 part stock in 5 parts final", compares) == "1:4 for stock|final"
+}
+
+test "a list can't start with the whole, even if it's hyphenated" {
+  expect named_ratio("1:4 of the whole drink{each("-to-", " to ")}syrup") fails :wrong_kind
+}
+
 test "a ratio has as many names as terms" {
   expect named_ratio(each("2:1 resin/hardener/dye", "1:2:4 cement to sand")) fails :unmatched_names
   expect named_ratio("2:1 resin") fails :unexpected("resin", 4)
@@ -31,10 +48,6 @@ test "a ratio has as many names as terms" {
 test "a list that would be one name is divided at each \"-to-\"" {
   expect named_ratio("1:2:3 cement-to-sand-to-gravel") == "1:2:3 for cement|sand|gravel"
   expect named_ratio("2:1 oil-to-parts") fails :unexpected("oil", 4)
-}
-
-test "a list can't start with the whole, even if it's hyphenated" {
-  expect named_ratio("1:4 of the whole drink{each("-to-", " to ")}syrup") fails :wrong_kind
 }
 
 test "only terms that are joined by colons, slashes or \"to\" may have a list" {
@@ -131,17 +144,4 @@ test "a remainder is refused after any slash, wherever it's listed" {
     "mix 1/4 oil, rest-of-mix",
   )
   expect named_ratio(text) fails :wrong_kind
-}
-
-test "a last name that's just \"final\" is left to the caller" {
-  expect named_ratio("40:60 midterm to final") == "2:3, or 2:1 (part to whole) for midterm|final"
-  expect named_ratio("60:40 midterm to final") == "3:2 for midterm|final"
-  expect named_ratio("1:5 syrup to final", :part_to_whole)
-    == "1:4, or 1:5 (part to part) for syrup|final"
-}
-
-test "\"final\" is the whole after \"in\", or with a word for an amount" {
-  compares = each(Comparison.all)
-  expect named_ratio("1:5 syrup to final volume", compares) == "1:4 for syrup|final volume"
-  expect named_ratio("1 part stock in 5 parts final", compares) == "1:4 for stock|final"
 }

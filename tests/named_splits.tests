@@ -27,9 +27,49 @@ test "a name leaves the words of its amount alone" {
   expect named_split("60% of the shares, 40 per cent to-do") == "60%, 40% for shares|to-do"
 }
 
+test "a word that could be a unit or start a name is the unit" {
+  expect named_split("1/2 BP shares, rest cash") == "0.005%, 99.995% for shares|cash"
+  expect named_split("1/2 to BP shares, rest cash") == "50%, 50% for bp shares|cash"
+}
+
+test "a bare number straight before its name needs a unit" {
+  text = each("20 kg cement, rest sand", "Ann 60, 40 Bob", "0.6 Ann, rest Bob", "100 grams")
+  expect named_split(text) fails :missing_unit
+}
+
 test "named parts have to fit the whole" {
   expect answer("Ann 60%, Bob 50%, Cy rest") == "the parts are 10% more than the whole"
   expect answer("Ann 60%, Bob 30%") == "the parts leave 10% of the whole over"
+}
+
+test "a named reading keeps the rivals that have as many parts" {
+  expect named_split("33/34 to Ann, rest to Bob") == "97 1/17%, 2 16/17% for ann|bob"
+  expect named_split("0.6 to Ann, rest to Bob")
+    == "60%, 40%, or 0.6%, 99.4% (in percent) for ann|bob"
+}
+
+const amounts: List<Text> = [
+  "rest", "the balance", "0", "0.5", "30", "70", "30%", "-5%", "1/2", "2/4", "13/20", "a third",
+  "half a percent", "1/2 of a percent", "33 and 1/3%", "40 bp", "5 points", "12,5%", "60/40%",
+  "1/0", "33-1/3%",
+]
+
+test "amounts are read or refused as they are without their names" {
+  (first, second) = (each(amounts), each(amounts))
+  for (ending, more) in [("", ""), (", rest", ", rest to Cy")] {
+    for text in ["Ann {first}, {second} to Bob{more}", "{first} to Ann and Bob: {second}{more}"] {
+      plain = read_split("{first}, {second}{ending}") catch refusal {
+        expect answer(text) == "{refusal}"
+        continue
+      }
+
+      named = read_split(text)
+      expect named.value == plain.value and named.meaning == plain.meaning
+      expect named.names.join(" ") == if more.is_empty() { "ann bob" } else { "ann bob cy" }
+      expect named.rivals
+        == plain.rivals.filter(rival => rival.value.parts.size == named.names.size)
+    }
+  }
 }
 
 test "every part has one name, or none has" {
@@ -80,20 +120,15 @@ test "no name in a split has a word that's ruled out, wherever it stands" {
   expect named_split(text.replace("#", name)) fails _
 }
 
-test "a bare number straight before its name needs a unit" {
-  text = each("20 kg cement, rest sand", "Ann 60, 40 Bob", "0.6 Ann, rest Bob", "100 grams")
-  expect named_split(text) fails :missing_unit
+test "a word that isn't ruled out is a name, even if it suggests a total or a sum" {
+  expect named_split("Ann 30%, Bob 20%, overall 50%") == "30%, 20%, 50% for ann|bob|overall"
+  expect named_split("1:5 syrup to whole") == "16 2/3%, 83 1/3% for syrup|whole"
+  expect named_split("Ann minus 5%, rest to Bob") == "5%, 95% for ann minus|bob"
 }
 
 test "the same name twice is contradictory" {
   text = each("Ann 60%, ann 40%", "A 60%, a 40%", "Zoë 1/3, Bob 1/3, rest to ZOË")
   expect named_split(text) fails :contradictory
-}
-
-test "a named reading keeps the rivals that have as many parts" {
-  expect named_split("33/34 to Ann, rest to Bob") == "97 1/17%, 2 16/17% for ann|bob"
-  expect named_split("0.6 to Ann, rest to Bob")
-    == "60%, 40%, or 0.6%, 99.4% (in percent) for ann|bob"
 }
 
 test "the words around a split aren't taken into its names" {
@@ -118,41 +153,6 @@ test "a name may look like a heading or an article" {
 test "an opening \"split\" is a heading, even where it could be part of the name" {
   expect named_split("Split peas 60%, rice 40%") == "60%, 40% for peas|rice"
   expect named_split("60% split peas, 40% rice") == "60%, 40% for split peas|rice"
-}
-
-test "a word that isn't ruled out is a name, even if it suggests a total or a sum" {
-  expect named_split("Ann 30%, Bob 20%, overall 50%") == "30%, 20%, 50% for ann|bob|overall"
-  expect named_split("1:5 syrup to whole") == "16 2/3%, 83 1/3% for syrup|whole"
-  expect named_split("Ann minus 5%, rest to Bob") == "5%, 95% for ann minus|bob"
-}
-
-test "a word that could be a unit or start a name is the unit" {
-  expect named_split("1/2 BP shares, rest cash") == "0.005%, 99.995% for shares|cash"
-  expect named_split("1/2 to BP shares, rest cash") == "50%, 50% for bp shares|cash"
-}
-
-const amounts: List<Text> = [
-  "rest", "the balance", "0", "0.5", "30", "70", "30%", "-5%", "1/2", "2/4", "13/20", "a third",
-  "half a percent", "1/2 of a percent", "33 and 1/3%", "40 bp", "5 points", "12,5%", "60/40%",
-  "1/0", "33-1/3%",
-]
-
-test "amounts are read or refused as they are without their names" {
-  (first, second) = (each(amounts), each(amounts))
-  for (ending, more) in [("", ""), (", rest", ", rest to Cy")] {
-    for text in ["Ann {first}, {second} to Bob{more}", "{first} to Ann and Bob: {second}{more}"] {
-      plain = read_split("{first}, {second}{ending}") catch refusal {
-        expect answer(text) == "{refusal}"
-        continue
-      }
-
-      named = read_split(text)
-      expect named.value == plain.value and named.meaning == plain.meaning
-      expect named.names.join(" ") == if more.is_empty() { "ann bob" } else { "ann bob cy" }
-      expect named.rivals
-        == plain.rivals.filter(rival => rival.value.parts.size == named.names.size)
-    }
-  }
 }
 
 test "a split may end with a name for each part" {
@@ -220,13 +220,6 @@ test "the \"&\" of a name doesn't separate two parts" {
   expect answer("60% S&P 500, 40% bonds") == "didn't expect \"&\""
 }
 
-test "an \"&\" that isn't inside a name separates two parts" {
-  expect named_split("60% Ann{each(" & ", "& ", " &", "&")}40% Bob") == "60%, 40% for ann|bob"
-  expect named_split("Ann 60%&Bob 40%") == "60%, 40% for ann|bob"
-  expect named_split("half&half") == "50%, 50% for "
-  expect named_split("half&half milk and cream") == "50%, 50% for milk|cream"
-}
-
 test "where each part has a name, the refusal points to any \"&\" between two letters" {
   name = each(
     "S&P",
@@ -253,14 +246,21 @@ test "where each part has a name, the refusal points to any \"&\" between two le
   }
 }
 
-test "a text whose parts don't each have a name is refused for what's wrong with it" {
-  expect named_split("half&half please") fails :unexpected("please", 10)
-  expect named_split("half&half Ann/Bob/Cy") fails :unmatched_names
-  expect named_split("rest&rest") fails :several_remainders
-}
-
 test "an \"&\" between two letters is refused even where it could separate named parts" {
   expect named_split(
     each("Ann half&Bob half", "Ann half&half Bob", "Mix half&half Bob")
   ) fails :unexpected("&", 8)
+}
+
+test "an \"&\" that isn't inside a name separates two parts" {
+  expect named_split("60% Ann{each(" & ", "& ", " &", "&")}40% Bob") == "60%, 40% for ann|bob"
+  expect named_split("Ann 60%&Bob 40%") == "60%, 40% for ann|bob"
+  expect named_split("half&half") == "50%, 50% for "
+  expect named_split("half&half milk and cream") == "50%, 50% for milk|cream"
+}
+
+test "a text whose parts don't each have a name is refused for what's wrong with it" {
+  expect named_split("half&half please") fails :unexpected("please", 10)
+  expect named_split("half&half Ann/Bob/Cy") fails :unmatched_names
+  expect named_split("rest&rest") fails :several_remainders
 }

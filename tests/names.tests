@@ -75,6 +75,11 @@ test "a unit, a heading or a name may follow a number that it can't be the end o
     == "60%, 40% for hundred club|hundred acres"
 }
 
+test "an \"of\" that touches a number is no part of a name" {
+  expect named_ratio("2:1of resin to hardener") == "2:1 for resin|hardener"
+  expect named_split("1/3of the oil, rest water") == "33 1/3%, 66 2/3% for oil|water"
+}
+
 // The names that a ratio and a split find in the text.
 fn names_in(text: Str) -> List<Text> {
   (read_ratio(text, :part_to_part).names catch _ { [] }) + (read_split(text).names catch _ { [] })
@@ -110,11 +115,6 @@ test "a \"hundred\" straight after a number never comes back in a name" {
   number = each("3", "2.5", "1½", "three", "half", "two thirds", "3 thousand", "two hundred")
   names = names_in(each(places_after_a_number).replace("#", "{number} Hundred"))
   expect not names.any(name => name.starts_with("hundred"))
-}
-
-test "an \"of\" that touches a number is no part of a name" {
-  expect named_ratio("2:1of resin to hardener") == "2:1 for resin|hardener"
-  expect named_split("1/3of the oil, rest water") == "33 1/3%, 66 2/3% for oil|water"
 }
 
 test "a wrong count of names is refused before a repeated name is" {

@@ -61,18 +61,9 @@ test "odds may be certain, but not empty" {
   expect odds("0 to 0 against") fails :out_of_range
 }
 
-test "odds convert to decimal odds" {
-  expect read_odds("6/4 against").value.decimal_odds() == Fraction(5, 2)
-  expect read_odds("0%").value.decimal_odds() is none
-}
-
-test "a risk is never read as a bet" {
-  expect odds(each("a 1:4 risk", "1/99 chance", "1:10 dilution"), :against) fails :ambiguous([_, _])
-  expect read_odds("99/1", :against).value.chance.fraction == Fraction(1, 100)
-}
-
-test "a ratio of two risks is no share" {
-  expect read_share(each("risk ratio 1/2", "risk ratio 50%")) fails :wrong_kind
+test "where odds or a ratio are expected, a slash that may divide has the fraction as a rival" {
+  expect odds("2/3 in favor") == "3 to 2 against, or 2 to 1 in favor (part to whole)"
+  expect summary(read_ratio("mix 1/4", :part_to_whole)) == "1:4, or 1:3 (part to whole)"
 }
 
 test "what may not be odds is refused" {
@@ -82,9 +73,13 @@ test "what may not be odds is refused" {
   expect odds(each("odds ratio 3:1", "1:2:3"), :against) fails :wrong_kind
 }
 
-test "where odds or a ratio are expected, a slash that may divide has the fraction as a rival" {
-  expect odds("2/3 in favor") == "3 to 2 against, or 2 to 1 in favor (part to whole)"
-  expect summary(read_ratio("mix 1/4", :part_to_whole)) == "1:4, or 1:3 (part to whole)"
+test "a risk is never read as a bet" {
+  expect odds(each("a 1:4 risk", "1/99 chance", "1:10 dilution"), :against) fails :ambiguous([_, _])
+  expect read_odds("99/1", :against).value.chance.fraction == Fraction(1, 100)
+}
+
+test "a ratio of two risks is no share" {
+  expect read_share(each("risk ratio 1/2", "risk ratio 50%")) fails :wrong_kind
 }
 
 test "a 1 to 250 risk isn't a near certainty where odds run against" {

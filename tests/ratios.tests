@@ -1,4 +1,4 @@
-import proportions { Comparison, Fraction, read_ratio, read_split }
+import proportions { Comparison, Fraction, read_ratio }
 import ./helpers { summary }
 
 fn ratio(text: Str, compares: Comparison = :part_to_part) -> Text {
@@ -23,8 +23,6 @@ test "three terms can only be part to part" {
   expect ratio("mix 1:2:3", :part_to_whole) == "1:2:3"
 }
 
-test "a split converts to a ratio" { expect "{read_split("60/30/rest").value.ratio()}" == "6:3:1" }
-
 test "each part's share is its term over the sum of the terms" (first: u16, more: List<u16>) {
   terms = more.map(term => Int(term)) + [Int(first), 6]
   found = read_ratio(terms.map(term => "{term}").join(":"), :part_to_part).value
@@ -36,16 +34,16 @@ test "each part's share is its term over the sum of the terms" (first: u16, more
   expect "{found}" == terms.map(term => "{term / common}").join(":")
 }
 
-test "what isn't a ratio is refused" {
-  expect ratio(each("0:0", "0:0:0")) fails :out_of_range
-  expect ratio("0.5") fails :missing_unit
-  expect ratio("1 cup to 4 liters") fails :unexpected("cup", 2)
-}
-
 test "a hyphenated mixed number isn't taken for a ratio" {
   expect ratio("2-1/2") fails :unexpected("-", 1)
 }
 
 test "two fractions with a slash between them aren't four parts" {
   expect ratio("1/3 / 2/3") fails :unexpected("/", _)
+}
+
+test "what isn't a ratio is refused" {
+  expect ratio(each("0:0", "0:0:0")) fails :out_of_range
+  expect ratio("0.5") fails :missing_unit
+  expect ratio("1 cup to 4 liters") fails :unexpected("cup", 2)
 }

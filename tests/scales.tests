@@ -21,6 +21,11 @@ test "the ways to write a scale" {
   expect read_scale("1:50").value.to_model(Fraction(125)) == Fraction(5, 2)
 }
 
+test "a share with no word for a risk or a mix is a scale" {
+  expect scale(each("1 in 50", "1 part in 50", "a ratio of 1 in 50")) == "1:50"
+  expect scale(each("50%", "half scale")) == "1:2"
+}
+
 test "two lengths are brought to one unit" {
   expect scale(each("4 cm to 1 km", "1cm:250m", "1 mm represents 25 metres")) == "1:25000"
   expect scale(each("one inch to the mile", "1 in = 1760 yd")) == "1:63360"
@@ -28,21 +33,9 @@ test "two lengths are brought to one unit" {
   expect scale("1 inch to 254 cm") == "1:100"
 }
 
-test "a scale never becomes a share, whatever the field says of colons" {
-  text = each("scale 1:4", "1 cm : 4 m", "scale of 1 in 4", "25% scale", "aspect ratio 3:4")
-  expect read_share(text, each(Comparison.all)) fails :wrong_kind
-  expect read_ratio(text, :part_to_part) fails :wrong_kind
-  expect read_odds(text, :against) fails :wrong_kind
-  expect read_split("scale 1:4") fails :wrong_kind
-}
-
-test "what isn't a scale is refused" {
-  expect scale(
-    each("mix 1:4", "3 to 1 against", "odds 3:1", "1:4 dilution", "1:2:3")
-  ) fails :wrong_kind
-  expect scale(each("0:4", "1:0", "-50%")) fails :out_of_range
-  expect scale("50") fails :missing_unit
-  expect scale("1 cm to 4") fails :unexpected(_, _)
+test "a scale may start with an article that stands for one" {
+  expect scale(each("an inch to the mile", "scale of an inch to a mile", "a mile to the inch"))
+    == "1:63360"
 }
 
 test "miles to the inch is a map, and not an enlargement" {
@@ -71,9 +64,21 @@ test "an enlargement is in small units, or says which length represents which" {
   expect scale("1 m = 1 cm") fails :ambiguous([])
 }
 
-test "a scale may start with an article that stands for one" {
-  expect scale(each("an inch to the mile", "scale of an inch to a mile", "a mile to the inch"))
-    == "1:63360"
+test "a scale never becomes a share, whatever the field says of colons" {
+  text = each("scale 1:4", "1 cm : 4 m", "scale of 1 in 4", "25% scale", "aspect ratio 3:4")
+  expect read_share(text, each(Comparison.all)) fails :wrong_kind
+  expect read_ratio(text, :part_to_part) fails :wrong_kind
+  expect read_odds(text, :against) fails :wrong_kind
+  expect read_split("scale 1:4") fails :wrong_kind
+}
+
+test "what isn't a scale is refused" {
+  expect scale(
+    each("mix 1:4", "3 to 1 against", "odds 3:1", "1:4 dilution", "1:2:3")
+  ) fails :wrong_kind
+  expect scale(each("0:4", "1:0", "-50%")) fails :out_of_range
+  expect scale("50") fails :missing_unit
+  expect scale("1 cm to 4") fails :unexpected(_, _)
 }
 
 test "a risk or a mix isn't a scale, however its numbers are written" {
@@ -87,11 +92,6 @@ test "a risk or a mix isn't a scale, however its numbers are written" {
     "1 part bleach in 10 parts water",
   )
   expect scale(text) fails :wrong_kind
-}
-
-test "a share with no word for a risk or a mix is a scale" {
-  expect scale(each("1 in 50", "1 part in 50", "a ratio of 1 in 50")) == "1:50"
-  expect scale(each("50%", "half scale")) == "1:2"
 }
 
 test "a risk or a mix that has another fault is refused for that" {

@@ -105,28 +105,6 @@ test "bare numbers that are all below one are fractions of the whole" {
   expect split("0.6/0.5/rest") fails :overfull(_)
 }
 
-test "a slash that could divide or separate" {
-  expect split("1/4 and the rest") == "25%, 75%"
-  expect split("1/4/rest") == "1%, 4%, 95%, or 25%, 75% (as a fraction of one)"
-  expect read_split("10/20/5/30 and the rest").value == read_split("10/20/5/30/35").value
-  expect split("30/60 and the rest") fails :unclear_number("30/60")
-}
-
-test "a ratio or a range before the rest isn't taken for two parts" {
-  expect split(each("1:4, rest", "10-20% and the rest", "10 to 20, rest")) fails :unexpected(_, _)
-}
-
-test "what isn't a split is refused" {
-  expect split(each("60/rest/rest", "rest, 60 and the rest")) fails :several_remainders
-  expect split(each("60/-10/rest", "0:0")) fails :out_of_range
-  expect split(each("1/2, 30, rest", "60/30bp/rest")) fails :missing_unit
-  expect split(each("3 to 1 against", "1:4 part to whole", "5 points, rest")) fails :wrong_kind
-  expect split(each("60%, half of the rest, rest", "10-20%, 30%, rest")) fails :unexpected(_, _)
-  expect split("12,5%, rest") fails :unclear_number("12,5")
-  expect split("60/30/") fails :incomplete
-  expect split("60/30/others") fails :unexpected("others", 6)
-}
-
 test "a bare one may be the whole" {
   expect split("1.0/rest") == "1%, 99%, or 100%, 0% (as a fraction of one)"
 }
@@ -137,25 +115,6 @@ test "bare numbers that fit the whole as fractions have that reading, as the val
   parts = [first, second, 10 - first - second].map(tenths => Fraction(tenths, 10))
   reading = read_split([parts[0].to_fixed(1), parts[1].to_fixed(1), "rest"].join(each("/", ", ")))
   expect reading.value.parts == parts or reading.rivals.any(rival => rival.value.parts == parts)
-}
-
-test "two fractions that are joined by \"and\" are two parts" {
-  expect split("1/3 and {each("2/3", "⅔", "two thirds")}") == "33 1/3%, 66 2/3%"
-}
-
-test "any fraction and its complement are a split, whichever word or sign joins them" {
-  link = each(" and ", ", ", ", and ", " & ", "; ", " + ", " plus ", " / ", " : ", " to ")
-  for bottom in 2..=12 {
-    for top in 1..bottom {
-      parts = [Fraction(top, bottom), Fraction(bottom - top, bottom)]
-      expect read_split("{parts[0]}{link}{parts[1]}").value.parts == parts
-    }
-  }
-}
-
-test "a number after a slash may be mixed, where it can't be a denominator" {
-  expect split("60/20 and a half/rest") == "60%, 20.5%, 19.5%"
-  expect split("33 and a third/66 and two thirds") == "33 1/3%, 66 2/3%"
 }
 
 test "weights can't have a remainder, so numbers beside one are in percent" {
@@ -175,6 +134,13 @@ test "colons and \"to\" may join the same weights" {
   expect split(
     each("a 2:1 to 1 split of the total", "a 2 to 1:1 split of the total")
   ) fails :wrong_kind
+}
+
+test "a slash that could divide or separate" {
+  expect split("1/4 and the rest") == "25%, 75%"
+  expect split("1/4/rest") == "1%, 4%, 95%, or 25%, 75% (as a fraction of one)"
+  expect read_split("10/20/5/30 and the rest").value == read_split("10/20/5/30/35").value
+  expect split("30/60 and the rest") fails :unclear_number("30/60")
 }
 
 test "33/34 and the rest may be three parts" {
@@ -214,4 +180,38 @@ test "a lone fraction's numbers are a rival exactly when they're two-digit perce
 
     expect reading.rivals.map(rival => "{rival.value}") == expected
   }
+}
+
+test "a ratio or a range before the rest isn't taken for two parts" {
+  expect split(each("1:4, rest", "10-20% and the rest", "10 to 20, rest")) fails :unexpected(_, _)
+}
+
+test "two fractions that are joined by \"and\" are two parts" {
+  expect split("1/3 and {each("2/3", "⅔", "two thirds")}") == "33 1/3%, 66 2/3%"
+}
+
+test "any fraction and its complement are a split, whichever word or sign joins them" {
+  link = each(" and ", ", ", ", and ", " & ", "; ", " + ", " plus ", " / ", " : ", " to ")
+  for bottom in 2..=12 {
+    for top in 1..bottom {
+      parts = [Fraction(top, bottom), Fraction(bottom - top, bottom)]
+      expect read_split("{parts[0]}{link}{parts[1]}").value.parts == parts
+    }
+  }
+}
+
+test "a number after a slash may be mixed, where it can't be a denominator" {
+  expect split("60/20 and a half/rest") == "60%, 20.5%, 19.5%"
+  expect split("33 and a third/66 and two thirds") == "33 1/3%, 66 2/3%"
+}
+
+test "what isn't a split is refused" {
+  expect split(each("60/rest/rest", "rest, 60 and the rest")) fails :several_remainders
+  expect split(each("60/-10/rest", "0:0")) fails :out_of_range
+  expect split(each("1/2, 30, rest", "60/30bp/rest")) fails :missing_unit
+  expect split(each("3 to 1 against", "1:4 part to whole", "5 points, rest")) fails :wrong_kind
+  expect split(each("60%, half of the rest, rest", "10-20%, 30%, rest")) fails :unexpected(_, _)
+  expect split("12,5%, rest") fails :unclear_number("12,5")
+  expect split("60/30/") fails :incomplete
+  expect split("60/30/others") fails :unexpected("others", 6)
 }

@@ -30,6 +30,11 @@ test "a point that may group thousands is refused in a fraction" {
   expect read_split("1/10.000, 1/2, rest") fails :unclear_number("10.000")
 }
 
+test "a point that may group thousands is refused in the count of a fraction in words" {
+  expect read_share("2.500 millionths") fails :unclear_number("2.500")
+  expect read_share("2.5 millionths").value.fraction == Fraction(1, 400_000)
+}
+
 test "a fraction is read if its numbers are clear" {
   expect summary(read_scale("1/25,000")) == "1:25000"
   expect read_share("1/1.234").value.fraction == Fraction(500, 617)
@@ -100,11 +105,6 @@ test "a fraction's numbers are unclear just where they are beside a colon, in ev
       }
     }
   }
-}
-
-test "a point that may group thousands is refused in the count of a fraction in words" {
-  expect read_share("2.500 millionths") fails :unclear_number("2.500")
-  expect read_share("2.5 millionths").value.fraction == Fraction(1, 400_000)
 }
 
 test "60/40% isn't one and a half percent" {
