@@ -17,7 +17,7 @@ fn Ingredient.new(amount: Fraction, name: Name) -> Ingredient {
   Ingredient { amount, name: name.text, is_of_the_whole: name.is_of_the_whole }
 }
 
-type Mix { ingredients: List<Ingredient>, link: Joiner }
+type Mix { amounts: List<Fraction>, names: List<Text>, link: Joiner, last: Role }
 
 pub fn is_next(tokens: Tokens) -> Bool {
   claim if result { has_telling_words(tokens.all) }
@@ -36,7 +36,7 @@ pub fn read_to_end(edit tokens: Tokens, opening: [Cue]) -> Phrase fails Refusal 
   }
 
   mix = Mix(ingredients, link)
-  cues = read_ending(edit tokens, opening, mix.amounts(), link)
+  cues = read_ending(edit tokens, opening, mix.amounts, link)
   mix.phrase(tokens, cues)
 }
 
@@ -66,7 +66,7 @@ fn accept_closing_names(take tokens: Tokens, slash: Slash) -> Phrase? fails Refu
   mix.phrase(tokens, cues)
 }
 
-fn Mix.new(take ingredients: List<Ingredient>, link: Joiner) -> Mix fails Refusal {
+fn Mix.new(ingredients: [Ingredient], link: Joiner) -> Mix fails Refusal {
   // The 2 of "1 part cement to 2 to 3 parts sand" starts a range, and isn't an ingredient.
   has_bare_number = ingredients.any(ingredient => ingredient.name is none)
   if has_bare_number and ingredients.size > 2 and link is :to | :dash { fail :wrong_kind }
@@ -76,18 +76,19 @@ fn Mix.new(take ingredients: List<Ingredient>, link: Joiner) -> Mix fails Refusa
     fail :wrong_kind
   }
 
-  Mix { ingredients, link }
+  Mix {
+    amounts: ingredients.map(ingredient => ingredient.amount),
+    names: ingredients.map(ingredient => copy (ingredient.name else "")),
+    link,
+    last: (ingredients.last() else panic("a mix has two parts or more")).role(),
+  }
 }
 
-fn Mix.amounts(self) -> List<Fraction> { @ingredients.map(ingredient => ingredient.amount) }
-
 // Weighs the name of the last part with the cues that stand around the mix.
-fn Mix.phrase(self, tokens: Tokens, take cues: List<Cue>) -> Phrase fails Refusal {
-  last = @ingredients.last() else panic("a mix has two parts or more")
-  (joiner, cue) = said_by(last.role(), @link)
+fn Mix.phrase(take self, tokens: Tokens, take cues: List<Cue>) -> Phrase fails Refusal {
+  (joiner, cue) = said_by(@last, @link)
   if cue is some(said) { cues.push(said) }
-  names = @ingredients.map(ingredient => copy (ingredient.name else ""))
-  :terms(Terms(tokens, @amounts(), joiner, cues, names))
+  :terms(Terms(tokens, @amounts, joiner, cues, @names))
 }
 
 // What a mix's last part is, going by its name.

@@ -67,17 +67,12 @@ pub fn total_a_hundred(numbers: [Fraction]) -> Bool {
     a.top() * b.bottom() + b.top() * a.bottom() == 100 * a.bottom() * b.bottom()
   }
 
-  var total = copy (numbers.first() else return false)
-  for at in 1..numbers.size {
-    invariant if numbers is [a, b] {
-      if at == 1 {
-        total == a
-      } else {
-        total.equals(a.top() * b.bottom() + b.top() * a.bottom(), a.bottom() * b.bottom())
-      }
-    }
+  [first, second, ..] = numbers else return numbers == [Fraction(100)]
+  var total = first.add(second)
+  for number in numbers[2..] {
+    invariant if numbers.size == 2 { total == first.add(second) }
 
-    total = total.add(numbers[at])
+    total = total.add(number)
   }
 
   total == Fraction(100)
