@@ -58,7 +58,10 @@ fn of_large(a: Integer, b: Integer) -> Integer {
   var x = a.abs(), y = b.abs()
   proof signs_are_ignored(a.value(), b.value(), x.value(), y.value())
   while not y.is_zero() {
+    // Neither number is negative.
     invariant x.value() >= 0 and y.value() >= 0
+
+    // They have the same common divisors as the two that were given.
     invariant share_divisors(a.value(), b.value(), x.value(), y.value())
 
     if of_small(x, y) is some(common) {

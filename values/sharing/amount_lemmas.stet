@@ -131,29 +131,6 @@ proof fn terms_stand_for_parts(parts: [Fraction], terms: [Integer], count: Int) 
   terms_need_as_many_as_parts(parts, terms, steps.sum(terms), count)
 }
 
-proof fn near_terms_are_near_parts(
-  parts: [Fraction],
-  terms: [Integer],
-  counts: [Integer],
-  count: Int,
-) {
-  spec whole = steps.sum(terms)
-
-  require are_terms_of(terms, parts), counts.size == terms.size
-  require every at, term in terms {
-    -whole < counts[at].value() * whole - count * term.value() < whole
-  }
-
-  claim every at, part in parts { is_near(counts[at].value(), part, count) } by {
-    scaling_keeps_a_bound(
-      counts[at].value() * part.bottom() - count * part.top(),
-      counts[at].value() * whole - count * terms[at].value(),
-      whole,
-      part.bottom(),
-    )
-  }
-}
-
 proof fn fair_counts_are_fair_amounts(
   tally: Tally,
   parts: [Fraction],
@@ -240,10 +217,10 @@ proof fn equal_dues_need_as_many(top: Int, bottom: Int, other_top: Int, other_bo
   require bottom > 0, other_bottom > 0, top * other_bottom == other_top * bottom
   claim fewest_steps(top, bottom) == fewest_steps(other_top, other_bottom)
 
-  prove (top > 0) == (other_top > 0)
-
   if top > 0 {
     floor = top / bottom
+
+    // The first fraction lies between two whole numbers.
     prove floor * bottom <= top < (floor + 1) * bottom
 
     // The other fraction lies between the same two whole numbers.

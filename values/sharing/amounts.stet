@@ -186,9 +186,7 @@ fn Split.apportion_steps(self, count: Integer, no_part_left_out: Bool) -> List<I
 
   terms = @ratio().terms()
   proof terms_stand_for_parts(@parts, terms, count.value())
-  counts = apportion(count, terms, no_part_left_out)
-  proof near_terms_are_near_parts(@parts, terms, counts, count.value())
-  counts
+  apportion(count, terms, no_part_left_out)
 }
 
 // Returns every part's exact amount, given that of the part at position `at`, counted from 0.
